@@ -1,0 +1,16 @@
+// The rule for calling a difference a reordering.
+
+// Only LF ends a line, so a CR before it is part of the line. A file that lacks its last LF isn't a
+// reordering of one that has it.
+pub spec fn have_same_lines(a: [u8], b: [u8]) -> Bool {
+  is_permutation(a.split('\n').list(), b.split('\n').list())
+    and (a.last() == '\n') == (b.last() == '\n')
+}
+
+// Returns true if the files differ, but hold exactly the same lines, equally often.
+pub fn is_reordering(a: [u8], b: [u8]) -> Bool {
+  claim if result { a != b and have_same_lines(a, b) }
+
+  if a.size != b.size or a == b or (a.last() == '\n') != (b.last() == '\n') { return false }
+  a.split('\n').list().sorted() == b.split('\n').list().sorted()
+}
