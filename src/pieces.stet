@@ -1,0 +1,89 @@
+// Cuts a file into its dates, its paths and the plain bytes between them.
+import ./dates
+
+pub type PieceKind = plain | date | path
+pub data Piece { kind: PieceKind, from: Size, to: Size } where from <= to
+
+pub fn Piece.of(self, file: [u8]) -> [u8] { file[@from..@to] }
+
+// What's left to compare once dates and paths are set aside.
+pub fn Piece.masked(self, file: [u8]) -> (PieceKind, [u8]) {
+  (@kind, if @kind is :plain { @of(file) } else { file[..0] })
+}
+
+// What the watch learned of both builds. Both files of a pair are cut with the same clues, so that
+// equal bytes are cut in the same way.
+pub data Clues {
+  watched_at: Moment,
+  work_folders: List<List<u8>> = [],
+  temporary_names: Set<List<u8>> = Set(),
+}
+
+// A name directly in one of these depends on who builds, or is random.
+const personal_folders: List<Text> = ["/home/", "/tmp/", "/var/tmp/", "/build/"]
+
+const name_bytes = ascii_set_where(c => c is 'a'..='z' | 'A'..='Z' | '0'..='9' | '_' | '.' | '-')
+
+// Plain pieces also end with each line, so that two files can be lined up again after a difference.
+pub fn Clues.cut(self, file: [u8]) -> List<Piece> {
+  var pieces = List<Piece>(), from = 0, at = 0
+  while at < file.size {
+    if @date_or_path(file, at) is some(found) {
+      if from < at { pieces.push(Piece { kind: :plain, from, to: at }) }
+      pieces.push(found)
+      at = found.to
+      from = at
+    } else {
+      at += 1
+      if at == file.size or (file[at - 1] == '\n' and file[at] != '\n') {
+        pieces.push(Piece { kind: :plain, from, to: at })
+        from = at
+      }
+    }
+  }
+
+  pieces
+}
+
+fn Clues.date_or_path(self, file: [u8], from: Size) -> Piece? {
+  path_end = if file[from] == '/' {
+    @folder_end(file, from)
+  } else {
+    @temporary_name_end(file, from)
+  }
+
+  if path_end is some(to) { return Piece { kind: :path, from, to } }
+  Piece { kind: :date, from, to: try dates.end_of_date(file, from, @watched_at) }
+}
+
+// Only the folder is set aside, and not the rest of the path. Otherwise a list of other files, or
+// of the same files in another order, would pass for a mere change of folder.
+fn Clues.folder_end(self, file: [u8], at: Size) -> Size? {
+  work_folder_end = @work_folders
+    .filter_map(folder => {
+      end = at + folder.size
+      if file[at..].starts_with(folder) and not continues_name(file, end) { end } else { none }
+    })
+    .max()
+
+  if work_folder_end is some(end) { return end }
+  follows_option = file.get(at - 2) == '-'  // as in -I/home/ann
+  if is_name_byte_at(file, at - 1) and not follows_option { return none }
+  parent = try personal_folders.first_where(folder => file[at..].starts_with(folder))
+  file.skip(at + parent.size, name_bytes)
+}
+
+fn Clues.temporary_name_end(self, file: [u8], at: Size) -> Size? {
+  if not is_name_byte_at(file, at) or is_name_byte_at(file, at - 1) { return none }
+  end = file.skip(at, name_bytes)
+  if @temporary_names.has(file[at..end]) { end } else { none }
+}
+
+fn is_name_byte_at(file: [u8], at: Int) -> Bool {
+  file.get(at) is some(byte) and name_bytes.has(byte)
+}
+
+// A dot may just end a sentence.
+fn continues_name(file: [u8], at: Int) -> Bool {
+  is_name_byte_at(file, if file.get(at) == '.' { at + 1 } else { at })
+}

@@ -1,0 +1,31 @@
+import ./samples
+
+fn marked(file: Str) -> Text {
+  samples.clues()
+    .cut(file)
+    .map(piece => {
+      text = piece.of(file).utf8_lossy()
+      if piece.kind is :plain { text } else { "<{piece.kind} {text}>" }
+    })
+    .join("")
+}
+
+test "a work folder is set aside, and the rest of its path isn't" {
+  expect marked("-I/srv/one/tmp/a.c") == "-I<path /srv/one>/tmp/a.c"
+  expect marked("in /srv/second.") == "in <path /srv/second>."
+  expect marked("/srv/onerous /srv/one.bak") == "/srv/onerous /srv/one.bak"
+}
+
+test "so are homes, names in /tmp and the builds' temporary names" {
+  expect marked("-L/home/ann/lib /tmp/x1.o") == "-L<path /home/ann>/lib <path /tmp/x1.o>"
+  expect marked("as t/ccA1b2C3.s xccA1b2C3.s") == "as t/<path ccA1b2C3.s> xccA1b2C3.s"
+}
+
+test "dates are found among other bytes" {
+  expect marked("\0Jan  8 2027\005:40:11\0") == "\0<date Jan  8 2027>\0<date 05:40:11>\0"
+}
+
+test "the pieces are the whole file" (before: List<u8>, after: List<u8>) {
+  file = concat([before, each("", "/srv/one", " 2027-01-08 "), after])
+  expect samples.clues().cut(file).flat_map(piece => piece.of(file)) == file
+}
