@@ -24,10 +24,20 @@ const personal_folders: List<Text> = ["/home/", "/tmp/", "/var/tmp/", "/build/"]
 
 const name_bytes = ascii_set_where(c => c is 'a'..='z' | 'A'..='Z' | '0'..='9' | '_' | '.' | '-')
 
+// The pieces cover the bytes before `end`, in order and with nothing left out.
+spec fn covers(cut: [Piece], end: Int) -> Bool {
+  (every i in 1..cut.size { cut[i - 1].to == cut[i].from })
+    and if cut.size == 0 { end == 0 } else { cut[0].from == 0 and cut[cut.size - 1].to == end }
+}
+
 // Plain pieces also end with each line, so that two files can be lined up again after a difference.
 pub fn Clues.cut(self, file: [u8]) -> List<Piece> {
+  claim covers(result, file.size)
+
   var pieces = List<Piece>(), from = 0, at = 0
-  while at < file.size {
+  while from != file.size {
+    invariant covers(pieces, from) and from <= at
+
     if @date_or_path(file, at) is some(found) {
       if from < at { pieces.push(Piece { kind: :plain, from, to: at }) }
       pieces.push(found)

@@ -1,0 +1,86 @@
+// Sorts the differences between two files into dates, paths, reordered lines and unexplained bytes.
+import diff
+import ./lines
+import ./pieces { Clues, Piece, PieceKind }
+
+pub data Excerpt { at: Size, bytes: List<u8> }
+
+// The first place where the files differ in some way.
+pub data Example { a: Excerpt, b: Excerpt }
+
+// Each kind of difference that the files have comes with an example.
+pub data Difference {
+  dates: Example? = none,
+  paths: Example? = none,
+  reordering: Example? = none,
+  unexplained: Example? = none,
+}
+
+const bytes_before_excerpt = 24
+const bytes_after_excerpt = 36
+
+pub fn explain(a: [u8], b: [u8], clues: Clues) -> Difference {
+  claim if result.reordering is not none { a != b and lines.have_same_lines(a, b) }
+
+  // Dates and paths explain a difference only if everything else is the same, in the same order.
+  claim if result.reordering is none and result.unexplained is none {
+    masked(a, clues.cut(a)) == masked(b, clues.cut(b))
+  }
+
+  if lines.is_reordering(a, b) { return Difference { reordering: first_mismatch(a, 0, b, 0) } }
+
+  a_pieces = clues.cut(a)
+  b_pieces = clues.cut(b)
+  a_masked = masked(a, a_pieces)
+  b_masked = masked(b, b_pieces)
+  changed = diff.items(a_masked, b_masked).filter_map(item => {
+    :same(i, j) = item else return none
+    if a_pieces[i].of(a) != b_pieces[j].of(b) { (a_pieces[i], b_pieces[j]) } else { none }
+  })
+
+  var difference = Difference {
+    dates: first_change(:date, changed, a, b),
+    paths: first_change(:path, changed, a, b),
+  }
+
+  if a_masked != b_masked {
+    same = common_prefix_size(a_masked, b_masked)
+    difference.unexplained =
+      first_mismatch(a, end_of(a_pieces[..same]), b, end_of(b_pieces[..same]))
+  }
+
+  difference
+}
+
+fn masked(file: [u8], cut: [Piece]) -> List<(PieceKind, [u8])> {
+  cut.map(piece => piece.masked(file))
+}
+
+fn end_of(cut: [Piece]) -> Size { cut.last()?.to else 0 }
+
+fn common_prefix_size<T: Equal>(a: [T], b: [T]) -> Size {
+  var size = 0
+  while size < a.size and size < b.size and a[size] == b[size] { size += 1 }
+  size
+}
+
+fn first_change(kind: PieceKind, changed: [(Piece, Piece)], a: [u8], b: [u8]) -> Example? {
+  (in_a, in_b) = try changed.first_where(both => both.0.kind == kind)
+  Example {
+    a: Excerpt { at: in_a.from, bytes: in_a.of(a) },
+    b: Excerpt { at: in_b.from, bytes: in_b.of(b) },
+  }
+}
+
+fn first_mismatch(a: [u8], a_from: Size, b: [u8], b_from: Size) -> Example {
+  same = common_prefix_size(a[a_from..], b[b_from..])
+  Example { a: excerpt_around(a, a_from + same), b: excerpt_around(b, b_from + same) }
+}
+
+// Returns the nearby part of the line that `at` is in.
+fn excerpt_around(file: [u8], at: Size) -> Excerpt {
+  before = file[..at].last_items(bytes_before_excerpt)
+  after = file[at..].first_items(bytes_after_excerpt)
+  from = if before.find_last('\n') is some(end) { end + 1 } else { 0 }
+  Excerpt { at, bytes: concat([before[from..], after.first_items(after.find_or_end('\n') + 1)]) }
+}
