@@ -1,4 +1,4 @@
-// Recognizes dates and times that are written as text.
+// Recognizes dates and times in text, and in the headers of gzip, zip and tar files.
 
 // The first layout that fits wins, so each comes before any that it begins with. The fields are
 // like strftime's, and `field_end` has their meanings.
@@ -38,6 +38,10 @@ const zones: List<Text> = [
   " AEST", " AEDT", " EST", " EDT", " CST", " CDT", " MST", " MDT", " PST", " PDT",
 ]
 
+const gzip_header: [u8; 3] = [0x1f, 0x8b, 8]
+const zip_entry_header: [u8; 4] = ['P', 'K', 3, 4]
+const zip_index_header: [u8; 4] = ['P', 'K', 1, 2]
+
 const digits = ascii_set("0123456789")
 
 // A count since 1970 looks like any other number, so it has to be near the time of the watch. This
@@ -46,6 +50,7 @@ const max_seconds_from_watch = 2 * 366 * 24 * 60 * 60
 
 // Returns the end of the date or time that begins at `at`, if there's one.
 pub fn end_of_date(bytes: [u8], at: Size, watched_at: Moment) -> Size? {
+  if archive_time_size(bytes, at) is some(size) and at + size <= bytes.size { return at + size }
   if not may_begin_date(bytes, at) { return none }
   for layout in layouts {
     if layout_end(bytes, at, layout) is some(end) { return end }
@@ -53,6 +58,21 @@ pub fn end_of_date(bytes: [u8], at: Size, watched_at: Moment) -> Size? {
 
   unix_time_end(bytes, at, watched_at)
 }
+
+// Returns the size of the time field that an archive has at `at`, if it has one there.
+fn archive_time_size(file: [u8], at: Size) -> u8? {
+  if at == 4 and file.starts_with(gzip_header) { return 4 }
+  if file.starts_with(zip_entry_header) {
+    if has_at(file, at - 10, zip_entry_header) or has_at(file, at - 12, zip_index_header) {
+      return 4
+    }
+  }
+
+  // A tar header's time is followed by its checksum, which changes with it.
+  if at % 512 == 136 and has_at(file, at - 136 + 257, "ustar") { 12 + 8 } else { none }
+}
+
+fn has_at(file: [u8], at: Int, part: [u8]) -> Bool { file.slice(at, at + part.size) == part }
 
 fn may_begin_date(bytes: [u8], at: Size) -> Bool {
   match bytes.get(at) {

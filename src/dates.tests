@@ -55,3 +55,22 @@ test "a date never runs past the end of a file that's cut short" {
   cut = date.first_bytes(each(0..32))
   if date_at(cut) is some(found) { expect cut.starts_with(found) }
 }
+
+fn dates_in(file: [u8]) -> List<(Int, Int)> {
+  var found = List<(Int, Int)>()
+  for at in 0..file.size {
+    if end_of_date(file, at, Moment.epoch()) is some(end) { found.push((at, end)) }
+  }
+
+  found
+}
+
+fn zeros(count: Size) -> List<u8> { List.filled(count, u8(0)) }
+
+test "the times in archives' headers are dates" {
+  expect dates_in([0x1f, 0x8b, 8, 0, 1, 2, 3, 4, 0, 3]) == [(4, 8)]
+  expect dates_in([0x1f, 0x8b, 8, 0, 1, 2]).is_empty()
+  expect dates_in(concat(["PK\u{3}\u{4}", zeros(26), "PK\u{1}\u{2}", zeros(42)]))
+    == [(10, 14), (42, 46)]
+  expect dates_in(concat([zeros(512 + 257), "ustar", zeros(250)])) == [(648, 668)]
+}
