@@ -1,0 +1,69 @@
+// Tells which parts of a path may be random, by comparing the names that the two builds used.
+
+pub const word_bytes = ascii_set_where(c => c is 'a'..='z' | 'A'..='Z' | '0'..='9' | '_')
+
+// mkstemp and its relatives fill in at least this many characters.
+const min_random_letters = 6
+
+// The words that both builds have in their paths. Those aren't random, however they look.
+pub type SharedWords { words: Set<Text> }
+
+pub fn SharedWords.new(a_paths: [Text], b_paths: [Text]) -> SharedWords {
+  SharedWords { words: words_of(a_paths).intersection(words_of(b_paths)) }
+}
+
+// Returns the path with a NUL, which no name can hold, for each word that may be random. So
+// tmp/ccA1b2C3.s and tmp/ccxqzrtw.s have the same shape.
+pub fn SharedWords.shape(self, path: Str) -> Text {
+  runs(path).map(run => if @may_be_random(run) { "\0" } else { run }).join("")
+}
+
+// A random name may by chance be all in lower case, as parser.o is. So that's enough to share a
+// shape, but some path of that shape has to pass this stricter test.
+pub fn SharedWords.looks_random(self, path: Str) -> Bool {
+  runs(path).any(run => {
+    @may_be_random(run) and (has_digit(run) or run.bytes[1..].any(byte => byte is 'A'..='Z'))
+  })
+}
+
+// Returns the random names of files and folders in a path. A bare number is left out, since inside
+// a file it could mean anything.
+pub fn SharedWords.temporary_names(self, path: Str) -> List<Text> {
+  path.split('/')
+    .filter(name => @looks_random(name) and name.to_u64() is none)
+    .map(name => copy name)
+}
+
+fn SharedWords.may_be_random(self, run: Str) -> Bool {
+  word_bytes.has(run[0])
+    and not @words.has(run)
+    and (has_digit(run) or run.size >= min_random_letters)
+}
+
+fn has_digit(word: Str) -> Bool { word.bytes.any(byte => byte.is_digit()) }
+
+fn words_of(paths: [Text]) -> Set<Text> {
+  var words = Set<Text>()
+  for path in paths {
+    for run in runs(path) { words.add(run) }
+  }
+
+  words
+}
+
+// Splits a path into its words and what's between them.
+fn runs(path: Str) -> List<Str> {
+  var found = List<Str>(), rest = path
+  while not rest.is_empty() {
+    size = if word_bytes.has(rest[0]) {
+      rest.skip(0, word_bytes)
+    } else {
+      rest.find_in(word_bytes) else rest.size
+    }
+
+    found.push(rest[..size])
+    rest = rest[size..]
+  }
+
+  found
+}
