@@ -1,4 +1,5 @@
 // What several modules' tests share.
+import ./build { Build, Capture, Fate, Origin, Sighting }
 import ./pieces { Clues }
 
 pub fn clues() -> Clues {
@@ -7,4 +8,42 @@ pub fn clues() -> Clues {
     work_folders: [copy "/srv/one".bytes, copy "/srv/second".bytes],
     temporary_names: Set.of([copy "ccA1b2C3.s".bytes, copy "ccZ9y8X7.s".bytes]),
   }
+}
+
+// Each file is "path=contents", or just a path if it's unseen. A capture's digest is its contents.
+pub fn build_of(files: [Str], start: Int = 0) -> Build {
+  var made = Build { origin: Origin { folders: ["/srv/one"], watched_at: clues().watched_at } }
+  for number, file in files {
+    (path, contents) = file.cut('=')
+    fate: Fate = if contents is some(digest) {
+      :captured(Capture { number, digest })
+    } else {
+      :unseen(:vanished)
+    }
+
+    made.sightings.push(Sighting { path, time: start + number * 1000, fate })
+  }
+
+  made
+}
+
+// Generated builds have few names and contents, so that they often meet.
+pub table Name | path: Str {
+  fixed        | "main.o"
+  first        | "ccA1b2C3.s"
+  second       | "ccZ9y8X7.s"
+  third        | "ccQ5w6E7.s"
+  fourth       | "ccM3n4B5.s"
+}
+
+pub table Contents | suffix: Str {
+  unseen           | ""
+  lexer            | "=lexer token 1"
+  changed_lexer    | "=lexer token 2"
+  parser           | "=parser tree"
+}
+
+pub fn generated_build(files: [(Name, Contents)]) -> Build {
+  written = files.map(((name, contents)) => "{name.path}{contents.suffix}")
+  build_of(written.map(file => file[..]))
 }

@@ -1,0 +1,46 @@
+// What the watcher saw of one build.
+import json { Json }
+
+pub table Side | label: Str {
+  a            | "A"
+  b            | "B"
+}
+
+// A copy in the store. `digest` is the SHA-256 of its bytes, in hex.
+pub data Capture { number: Size, digest: Text }
+
+pub table Miss | text: Str {
+  vanished     | "it vanished before it could be copied"
+  overwritten  | "it was written again before it could be copied"
+  not_closed   | "it wasn't seen to close"
+  unreadable   | "it couldn't be read"
+  events_lost  | "the kernel dropped events before it was copied"
+  stopped      | "the watch ended before it was copied"
+}
+
+pub type Fate = captured(Capture) | unseen(Miss)
+
+// One version of one file. `path` is the last name that the file had, below the work folder. `time`
+// is when this version closed, in microseconds since the watch of both builds began.
+pub data Sighting is Json { path: Text, time: Int, fate: Fate }
+
+pub fn Sighting.digest(self) -> Str? {
+  if @fate is :captured(capture) { capture.digest } else { none }
+}
+
+pub fn Sighting.is_unseen(self) -> Bool { @fate is :unseen(_) }
+
+// A way in which files may have come and gone without even their names being seen.
+pub type BlindSpot =
+  | late_folder(Text)
+  | unwatched_folder(Text)
+  | events_lost
+  | work_folder_gone
+  | cut_short
+
+pub BlindSpot is Json
+
+// `folders` has each known spelling of the work folder, beginning with its real path.
+pub data Origin is Json { folders: List<Text>, watched_at: Moment } where folders.size > 0
+
+pub data Build { origin: Origin, sightings: List<Sighting> = [], blind_spots: List<BlindSpot> = [] }

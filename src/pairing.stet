@@ -1,0 +1,155 @@
+// Pairs the captures of two builds: first the files, and then the versions of each.
+import ./build { Build, Capture, Side }
+import ./likeness { Profile }
+import ./names { SharedWords }
+import ./pairs { Pair, Pairs }
+import ./pieces { Clues }
+import ./versions
+
+// Everything that one build had under one path. `sightings` are positions in the build's list, and
+// `last` is the last version, if that was captured.
+type History { path: Text, sightings: List<Size>, last: Capture? }
+
+// The files of each build whose temporary names have one shape, as positions among the histories.
+type Group { a: List<Size> = [], b: List<Size> = [], looks_random: Bool = false }
+
+type Matcher { a: List<History>, b: List<History>, files: Pairs }
+
+pub fn clues_of(a: Build, b: Build) -> Clues {
+  words = shared_words(a, b)
+  temporary = (paths_of(a) + paths_of(b)).flat_map(path => words.temporary_names(path))
+  Clues {
+    watched_at: a.origin.watched_at,
+    work_folders: (a.origin.folders + b.origin.folders).map(folder => copy folder.bytes),
+    temporary_names: Set.of(temporary.map(name => copy name.bytes)),
+  }
+}
+
+// `profile_of` is only called for temporary files that digests alone can't pair.
+pub fn pair_up<E>(a: Build, b: Build, profile_of: fn(Side, Capture) -> Profile fails E) -> Pairs {
+  var matcher = Matcher { a: histories(a), b: histories(b), files: Pairs() }
+  matcher.pair_by_path()
+  for group in matcher.temporary_groups(shared_words(a, b)) {
+    matcher.pair_group(group, profile_of)
+  }
+
+  var captures = Pairs()
+  for file in matcher.files.all {
+    in_a = matcher.a[file.a].sightings
+    in_b = matcher.b[file.b].sightings
+    a_digests = in_a.map(at => a.sightings[at].digest())
+    b_digests = in_b.map(at => b.sightings[at].digest())
+    for (i, j) in versions.line_up(a_digests, b_digests) {
+      if a_digests[i] is not none and b_digests[j] is not none {
+        captures.offer(Pair { a: in_a[i], b: in_b[j], basis: file.basis })
+      }
+    }
+  }
+
+  captures
+}
+
+fn paths_of(one: Build) -> List<Text> { one.sightings.map(sighting => sighting.path) }
+fn shared_words(a: Build, b: Build) -> SharedWords { SharedWords(paths_of(a), paths_of(b)) }
+
+fn histories(one: Build) -> List<History> {
+  var by_path = Map<Text, History>()
+  for at, sighting in one.sightings {
+    edit history = by_path.get_or_insert(sighting.path, History {
+      path: sighting.path,
+      sightings: [],
+      last: none,
+    })
+
+    history.sightings.push(at)
+    history.last = if sighting.fate is :captured(capture) { capture } else { none }
+  }
+
+  by_path.values()
+}
+
+fn Matcher.pair_by_path(edit self) {
+  var in_b = Map<Text, Size>()
+  for b, history in @b { in_b[history.path] = b }
+  for a, history in @a {
+    if in_b.get(history.path) is some(b) { @files.offer(Pair { a, b, basis: :name }) }
+  }
+}
+
+fn Matcher.temporary_groups(self, words: SharedWords) -> List<Group> {
+  var by_shape = Map<Text, Group>()
+  for a, history in @a {
+    edit group = by_shape.get_or_insert(words.shape(history.path), Group {})
+    group.a.push(a)
+    if words.looks_random(history.path) { group.looks_random = true }
+  }
+
+  for b, history in @b {
+    edit group = by_shape.get(words.shape(history.path)) else continue
+    group.b.push(b)
+    if words.looks_random(history.path) { group.looks_random = true }
+  }
+
+  by_shape.values().filter(group => group.looks_random)
+}
+
+// Tries the surest evidence first.
+fn Matcher.pair_group<E>(
+  edit self,
+  group: Group,
+  profile_of: fn(Side, Capture) -> Profile fails E,
+) {
+  if group.a is [a] and group.b is [b] { return @files.offer(Pair { a, b, basis: :name }) }
+
+  captured = Group {
+    a: group.a.filter(at => @a[at].last is not none),
+    b: group.b.filter(at => @b[at].last is not none),
+  }
+
+  a_captures = group.a.filter_map(at => @a[at].last)
+  b_captures = group.b.filter_map(at => @b[at].last)
+  @pair_equal(captured, a_captures.map(one => one.digest), b_captures.map(one => one.digest))
+  unpaired = @unpaired(captured)
+  if unpaired.a.is_empty() or unpaired.b.is_empty() { return }
+
+  // The files that are paired by now still show which words are common.
+  a_profiles = a_captures.map(capture => profile_of(:a, capture))
+  b_profiles = b_captures.map(capture => profile_of(:b, capture))
+  @pair_equal(
+    captured,
+    a_profiles.map(one => one.fingerprint),
+    b_profiles.map(one => one.fingerprint),
+  )
+
+  // The twin of an unseen file is left over. Guessing would pair it with a stranger, and report a
+  // difference that isn't there.
+  may_guess = captured.a == group.a and captured.b == group.b
+  for found in likeness.best_matches(a_profiles, b_profiles) {
+    if found.is_strong or may_guess {
+      @files.offer(Pair { a: captured.a[found.a], b: captured.b[found.b], basis: :contents })
+    }
+  }
+
+  rest = @unpaired(captured)
+  if may_guess and rest.a.size == rest.b.size {
+    for at, a in rest.a { @files.offer(Pair { a, b: rest.b[at], basis: :order }) }
+  }
+}
+
+// Pairs the files that have equal keys, in order. There's a key for each file of the group.
+fn Matcher.pair_equal<K: Key + Copy>(edit self, group: Group, a_keys: [K], b_keys: [K]) {
+  var waiting = Map<K, List<Size>>()
+  for at, b in reverse group.b {
+    if not @files.has_b(b) { waiting.get_or_insert(b_keys[at], []).push(b) }
+  }
+
+  for at, a in group.a {
+    if @files.has_a(a) { continue }
+    edit twins = waiting.get(a_keys[at]) else continue
+    if twins.pop() is some(b) { @files.offer(Pair { a, b, basis: :contents }) }
+  }
+}
+
+fn Matcher.unpaired(self, group: Group) -> Group {
+  Group { a: group.a.filter(a => not @files.has_a(a)), b: group.b.filter(b => not @files.has_b(b)) }
+}

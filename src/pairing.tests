@@ -1,0 +1,71 @@
+import ./samples { Contents, Name, build_of, generated_build }
+
+fn pairs_of(a: Build, b: Build) -> List<Pair> {
+  pair_up(a, b, (_, capture) => Profile.of(capture.digest, clues_of(a, b))).all
+}
+
+fn paired(a: [Str], b: [Str]) -> Text {
+  pairs_of(build_of(a), build_of(b))
+    .map(pair => "{pair.a}-{pair.b} {pair.basis}")
+    .sorted()
+    .join(", ")
+}
+
+test "files of one path are paired version by version" {
+  expect paired(["x=1", "y=1", "x=2", "z=1"], ["y=2", "x=1", "x=3"])
+    == "0-1 name, 1-0 name, 2-2 name"
+}
+
+test "an unseen version is in no pair, and doesn't shift the next" {
+  expect paired(["x", "x=2"], ["x=1", "x=2"]) == "1-1 name"
+}
+
+test "a lone temporary name of its shape needs no other evidence" {
+  expect paired(["ccA1b2C3.s=x", "ccA1b2C3.o=y"], ["ccZ9y8X7.o=x", "ccZ9y8X7.s=y"])
+    == "0-1 name, 1-0 name"
+}
+
+test "different real names aren't paired, even with equal contents" {
+  expect paired(["parser.o=x"], ["scanner.o=x"]) == ""
+}
+
+test "shuffled temporary files are paired by their contents" {
+  (x, y, other_x, other_y) = each(
+    ("x", "y", "x", "y"),
+    ("x 05:40:11", "y 05:40:11", "x 05:40:12", "y 05:40:12"),
+    ("lexer 1", "parser 2", "lexer 3", "parser 4"),
+  )
+
+  expect paired(["t.1={x}", "t.2={y}"], ["t.3={other_y}", "t.4={other_x}"])
+    == "0-1 contents, 1-0 contents"
+}
+
+test "a temporary file's earlier versions follow its last" {
+  expect paired(["t.1=p", "t.1=x", "t.2=y"], ["t.3=y", "t.4=q", "t.4=x"])
+    == "0-1 contents, 1-2 contents, 2-0 contents"
+}
+
+test "order is the last resort" {
+  expect paired(["t.1=p", "t.2=q"], ["t.3=r", "t.4=s"]) == "0-0 order, 1-1 order"
+  expect paired(["t.1=p", "t.2=q"], ["t.3=r"]) == ""
+}
+
+test "the twins of two different unseen files aren't paired with each other" {
+  expect paired(["t.1", "t.2=parser tree next"], ["t.3=lexer token next", "t.4"]) == ""
+}
+
+test "each capture is in at most one pair" (a: List<(Name, Contents)>, b: List<(Name, Contents)>) {
+  found = pairs_of(generated_build(a), generated_build(b))
+  for pair in found {
+    expect found.count(other => other.a == pair.a or other.b == pair.b) == 1
+    expect a[pair.a].1 != :unseen and b[pair.b].1 != :unseen
+  }
+}
+
+test "a build that's renamed and reversed is paired whole" (files: List<u8>) {
+  a = List.filled_by(files.size, at => "t.a{at}={files[at]}")
+  b = List.filled_by(files.size, at => "t.b{at}={files[at]}").reversed()
+  found = pairs_of(build_of(a.map(file => file[..])), build_of(b.map(file => file[..])))
+  expect found.size == files.size
+  for pair in found { expect files[pair.a] == files.reversed()[pair.b] }
+}
