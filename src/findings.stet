@@ -1,0 +1,103 @@
+// Decides what matches, what disagrees first, and what can't be told.
+import ./build { Build, Sighting }
+import ./pairs { Pair, Pairs }
+
+// What one build has that wasn't compared with anything.
+pub data Leftovers { unseen: List<Sighting>, unpaired: List<Sighting> }
+
+pub table Verdict | exit_code: u8 {
+  agree           | 0
+  diverge         | 1
+  inconclusive    | 3
+}
+
+// `disagreeing` has the earliest pair first.
+pub data Findings {
+  verdict: Verdict,
+  matching: List<Pair>,
+  disagreeing: List<Pair>,
+  a: Leftovers,
+  b: Leftovers,
+}
+
+spec fn both_captured_alike(a: Sighting, b: Sighting) -> Bool {
+  a.fate is :captured(x) and b.fate is :captured(y) and x.digest == y.digest
+}
+
+spec fn first_close(pair: Pair, a: Build, b: Build) -> Int {
+  min(a.sightings[pair.a].time, b.sightings[pair.b].time)
+}
+
+pub fn judge(a: Build, b: Build, paired: Pairs) -> Findings {
+  require paired.all.all(pair => pair.a < a.sightings.size and pair.b < b.sightings.size)
+
+  // Every unseen file is listed, and none is counted as matching.
+  claim every file in a.sightings {
+    if file.fate is :unseen(_) { result.a.unseen.has(file) }
+  }
+
+  claim every file in b.sightings {
+    if file.fate is :unseen(_) { result.b.unseen.has(file) }
+  }
+
+  claim every pair in result.matching {
+    both_captured_alike(a.sightings[pair.a], b.sightings[pair.b])
+  }
+
+  // Each pair is counted once.
+  claim is_permutation(result.matching + result.disagreeing, paired.all)
+
+  // The first pair does disagree, and none that disagrees is earlier.
+  claim every pair in result.disagreeing {
+    not both_captured_alike(a.sightings[pair.a], b.sightings[pair.b])
+      and first_close(result.disagreeing[0], a, b) <= first_close(pair, a, b)
+  }
+
+  claim (result.verdict is :diverge) == (result.disagreeing.size > 0)
+
+  // The builds are never said to agree if anything was missed.
+  claim if result.verdict is :agree {
+    a.blind_spots.is_empty()
+      and b.blind_spots.is_empty()
+      and (every file in a.sightings { file.fate is :captured(_) })
+      and (every file in b.sightings { file.fate is :captured(_) })
+  }
+
+  matching = paired.all.filter(pair => is_match(pair, a, b))
+  disagreeing =
+    paired.all.filter(pair => not is_match(pair, a, b)).sorted_by(pair => time_of(pair, a, b))
+  a_left = leftovers(a, at => paired.has_a(at))
+  b_left = leftovers(b, at => paired.has_b(at))
+  verdict: Verdict = if not disagreeing.is_empty() {
+    :diverge
+  } else if not matching.is_empty() and is_all_compared(a, a_left) and is_all_compared(b, b_left) {
+    :agree
+  } else {
+    :inconclusive
+  }
+
+  Findings { verdict, matching, disagreeing, a: a_left, b: b_left }
+}
+
+// A pair dates from its earlier file. So a step that comes before another in both builds does so
+// here too, however far one build is ahead.
+pub fn time_of(pair: Pair, a: Build, b: Build) -> Int {
+  min(a.sightings[pair.a].time, b.sightings[pair.b].time)
+}
+
+fn is_match(pair: Pair, a: Build, b: Build) -> Bool {
+  a.sightings[pair.a].digest() is some(digest) and b.sightings[pair.b].digest() == digest
+}
+
+fn leftovers(one: Build, is_paired: fn(Size) -> Bool) -> Leftovers {
+  var unpaired = List<Sighting>()
+  for at, file in one.sightings {
+    if not file.is_unseen() and not is_paired(at) { unpaired.push(file) }
+  }
+
+  Leftovers { unseen: one.sightings.filter(file => file.is_unseen()), unpaired }
+}
+
+fn is_all_compared(one: Build, left: Leftovers) -> Bool {
+  one.blind_spots.is_empty() and left.unseen.is_empty() and left.unpaired.is_empty()
+}
