@@ -1,0 +1,169 @@
+// Compares two builds, and writes the report.
+import codec
+import system
+import ./build { BlindSpot, Build, Capture, Side, Sighting }
+import ./difference { Difference, Example }
+import ./findings { Findings, Verdict }
+import ./likeness { Profile }
+import ./pairing
+import ./pairs { Pair }
+
+pub data Report { verdict: Verdict, text: Text }
+
+// `differences` has an item for each disagreeing pair.
+type Comparison { a: read Build, b: read Build, found: Findings, differences: List<Difference> }
+
+pub fn compare<E>(a: Build, b: Build, contents: fn(Side, Capture) -> List<u8> fails E) -> Report {
+  clues = pairing.clues_of(a, b)
+  paired = pairing.pair_up(a, b, (side, capture) => Profile.of(contents(side, capture), clues))
+  found = findings.judge(a, b, paired)
+  differences = found.disagreeing.map(pair => {
+    in_a = contents(:a, capture_of(a.sightings[pair.a]))
+    in_b = contents(:b, capture_of(b.sightings[pair.b]))
+    difference.explain(in_a, in_b, clues)
+  })
+
+  Report {
+    verdict: found.verdict,
+    text: Comparison { a, b, found, differences }.paragraphs().join("\n"),
+  }
+}
+
+fn capture_of(file: Sighting) -> Capture {
+  :captured(capture) = file.fate else panic("only captures are paired")
+  capture
+}
+
+fn Comparison.paragraphs(self) -> List<Text> {
+  [
+    @lead(),
+    @earlier_misses(),
+    @first_unexplained(),
+    @totals(),
+    section("Pairs that disagree, earliest first", @disagreement_rows()),
+    section("Unseen", both_sides(@found.a.unseen, @found.b.unseen, file_row)),
+    section(
+      "Captured, but with no twin to compare",
+      both_sides(@found.a.unpaired, @found.b.unpaired, file_row),
+    ),
+    section(
+      "Blind spots, where files may have come and gone unnoticed",
+      both_sides(@a.blind_spots, @b.blind_spots, blind_spot_row),
+    ),
+  ].filter(paragraph => not paragraph.is_empty())
+}
+
+fn Comparison.lead(self) -> Text {
+  match @found.verdict {
+    :diverge => @details("The builds first diverge at", 0)
+    :agree => "The builds agree: every file was captured, and matches its twin.\n"
+    :inconclusive if @found.matching.is_empty() => "Inconclusive: there was no pair to compare.\n"
+    :inconclusive => "Inconclusive: no pair disagrees, but not everything could be compared.\n"
+  }
+}
+
+fn Comparison.earlier_misses(self) -> Text {
+  first = @found.disagreeing.first() else return ""
+  time = findings.time_of(first, @a, @b)
+  missed = @found.a.unseen + @found.a.unpaired + @found.b.unseen + @found.b.unpaired
+  count = missed.count(file => file.time < time)
+  if count == 0 { return "" }
+  "They may diverge sooner: {count.with_noun("earlier file", "earlier files")} couldn't be compared.\n"
+}
+
+fn Comparison.first_unexplained(self) -> Text {
+  match @differences.find_where(each => each.unexplained is not none) {
+    none | some(0) => ""
+    some(rank) => @details("The first unexplained bytes are in", rank)
+  }
+}
+
+fn Comparison.details(self, opening: Str, rank: Size) -> Text {
+  pair = @found.disagreeing[rank]
+  var rows: List<Text> = [
+    file_row(:a, @a.sightings[pair.a]),
+    file_row(:b, @b.sightings[pair.b]),
+    "paired by {pair.basis.text}",
+  ]
+
+  for (kind, example) in examples(@differences[rank]) {
+    rows.push("{kind}, first at")
+    for (side, excerpt) in [(Side.a, example.a), (Side.b, example.b)] {
+      rows.push("  {side.label}  byte {excerpt.at}  \"{codec.escape_bytes(excerpt.bytes)}\"")
+    }
+  }
+
+  section("{opening} {@title(pair)}", rows)
+}
+
+fn Comparison.totals(self) -> Text {
+  rows = [(Side.a, @a.origin, @found.a), (Side.b, @b.origin, @found.b)].map(
+    ((side, origin, left)) => {
+      "{side.label}  {shown(origin.folders[0])}: {left.unseen.size} unseen, {left.unpaired.size} with no twin"
+    }
+  )
+
+  section("Pairs: {@found.matching.size} matching, {@found.disagreeing.size} disagreeing", rows)
+}
+
+fn Comparison.disagreement_rows(self) -> List<Text> {
+  List.filled_by(@differences.size, rank => {
+    pair = @found.disagreeing[rank]
+    kinds = examples(@differences[rank]).map(((kind, _)) => kind).join(", ")
+    "{seconds(findings.time_of(pair, @a, @b))}  {@title(pair)}: {kinds}"
+  })
+}
+
+fn Comparison.title(self, pair: Pair) -> Text {
+  in_a = shown(@a.sightings[pair.a].path)
+  in_b = shown(@b.sightings[pair.b].path)
+  if in_a == in_b { in_a } else { "{in_a} ~ {in_b}" }
+}
+
+fn examples(found: Difference) -> List<(Text, Example)> {
+  var all = List<(Text, Example)>()
+  if found.dates is some(example) { all.push(("embedded dates", example)) }
+  if found.paths is some(example) { all.push(("embedded paths", example)) }
+  if found.reordering is some(example) { all.push(("reordered lines", example)) }
+  if found.unexplained is some(example) { all.push(("unexplained bytes", example)) }
+  all
+}
+
+fn section(title: Str, rows: [Text]) -> Text {
+  if rows.is_empty() { "" } else { "{title}\n{rows.map(row => "  {row}\n").join("")}" }
+}
+
+fn both_sides<T>(a: [T], b: [T], row: fn(Side, T) -> Text) -> List<Text> {
+  a.map(item => row(:a, item)) + b.map(item => row(:b, item))
+}
+
+fn file_row(side: Side, file: Sighting) -> Text {
+  fate = match file.fate {
+    :captured(capture) => "copied to {side.name}/{capture.number}"
+    :unseen(miss) => "{miss.text}"
+  }
+
+  "{side.label}  {seconds(file.time)}  {shown(file.path)}: {fate}"
+}
+
+fn blind_spot_row(side: Side, spot: BlindSpot) -> Text {
+  what = match spot {
+    :late_folder(path) => "{shown(path)}/ was in use before it could be watched"
+    :unwatched_folder(path) => "{shown(path)}/ couldn't be watched"
+    :events_lost => "the kernel dropped events (see fs.inotify.max_queued_events)"
+    :work_folder_gone => "the work folder was removed or moved"
+    :cut_short => "the watcher didn't finish"
+  }
+
+  "{side.label}  {what}"
+}
+
+fn seconds(micros: Int) -> Text { "{(F64(micros) / 1e6).to_fixed(3)}s" }
+
+// A build chooses its names, so one mustn't be able to add a line or steer the terminal.
+fn shown(path: Str) -> Text {
+  bytes = system.encode_file_name(path) else copy path.bytes
+  is_safe =
+    bytes.utf8() is some(text) and not text.char_list().any(c => c < ' ' or c.is_unsafe_to_print())
+  if is_safe { path } else { codec.escape_bytes(bytes) }
+}
