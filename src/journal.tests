@@ -1,0 +1,31 @@
+import ./samples { build_of }
+
+fn sample() -> Text {
+  made = build_of(["x", "y", "x=1"])
+  encode([
+    :began(made.origin),
+    :sighting(0, made.sightings[0]),
+    :sighting(1, made.sightings[1]),
+    :sighting(0, made.sightings[2]),
+    :sighting(1, none),
+    :finished,
+  ])
+}
+
+test "a later entry replaces an earlier one" {
+  decoded = decode(sample())
+  expect decoded.sightings.map(file => file.digest()) == ["1"] and decoded.blind_spots.is_empty()
+}
+
+test "a journal that's cut off anywhere says so" {
+  whole = sample()
+  for size in whole.find_or_end('\n') + 1..whole.size {
+    expect decode(whole[..size]).blind_spots == [:cut_short]
+  }
+}
+
+test "a damaged line is refused, and not skipped" {
+  expect decode("") fails BadLine { number: 1 }
+  expect decode(sample().replace("[1,", "[7,")) fails BadLine { number: 3 }
+  expect decode(sample().replace("vanished", "?")) fails BadLine { number: 2 }
+}
