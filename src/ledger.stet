@@ -1,0 +1,243 @@
+// Follows one build's files through the kernel's events. Every version of a file starts out unseen,
+// and stays so unless a copy of it is accepted.
+import ./build { Capture, Fate, Miss, Sighting }
+
+// Paths are relative to the work folder. The two halves of a move have the same id.
+pub type Event =
+  | appeared(Text)
+  | written(Text)
+  | closed(Text)
+  | removed(Text)
+  | moved_away(Move)
+  | moved_here(Move)
+  | events_lost
+
+pub data Move { path: Text, id: Int, is_folder: Bool = false }
+
+pub type FileId = Size
+
+type Phase =
+  | appeared  // It may be open, or be complete with no close to come, as a hard link is.
+  | writing
+  | closed
+  | settled    // It has been copied, or never will be.
+  | irregular  // It's a link, a pipe or the like.
+
+pub type Need = nothing | handle | copy_soon | copy_now
+
+table need_of(phase: Phase, has_name: Bool) -> Need {
+  :closed                | _     => :copy_now
+  :appeared              | true  => :copy_soon
+  :writing               | true  => :handle
+  :appeared or :writing  | false => :nothing  // The kernel no longer reports its writes or its close.
+  :settled or :irregular | _     => :nothing
+}
+
+// Why the latest version would be unseen, if nothing more happened.
+table miss_of(phase: Phase, has_name: Bool) -> Miss? {
+  :settled or :irregular | _     => none
+  _                      | false => :vanished
+  :appeared or :writing  | true  => :not_closed
+  :closed                | true  => :stopped
+}
+
+type File {
+  path: Text?,
+  versions: List<Size> = [],
+  phase: Phase = :appeared,
+  // Until this is set, a write continues the latest version. So the empty file that mkstemp leaves
+  // for another program to fill isn't a version of its own.
+  is_complete: Bool = false,
+  // This changes whenever a copy that's under way can no longer be trusted.
+  revision: Int = 0,
+}
+
+fn File.latest(self) -> Size {
+  @versions.last() else panic("a file is added with a version")
+}
+
+pub type Ledger {
+  files: List<File> = [],
+  sightings: List<Sighting?> = [],
+  named: Map<Text, FileId> = Map(),
+  // The files between the halves of each move, with their paths below what's moving.
+  moving: Map<Int, List<(Text, FileId)>> = Map(),
+  touched: Set<FileId> = Set(),
+  unsaved: Set<Size> = Set(),
+  time: Int = 0,
+}
+
+pub fn Ledger.new() -> Ledger { Ledger {} }
+pub fn Ledger.path(self, id: FileId) -> Text? { @files[id].path }
+pub fn Ledger.revision(self, id: FileId) -> Int { @files[id].revision }
+
+pub fn Ledger.need(self, id: FileId) -> Need {
+  need_of(@files[id].phase, @files[id].path is not none)
+}
+
+// Returns the files whose need or path may have changed since the last call.
+pub fn Ledger.take_touched(edit self) -> List<FileId> { replace(edit @touched, Set()).keys() }
+
+// Returns the sightings that have changed since the last call, with their numbers.
+pub fn Ledger.take_unsaved(edit self) -> List<(Size, Sighting?)> {
+  replace(edit @unsaved, Set()).map(number => (number, @sightings[number]))
+}
+
+// `now` is in microseconds. Events that are read together still get times in their order.
+pub fn Ledger.apply(edit self, event: Event, now: Int) {
+  @time = max(now, @time + 1)
+  match event {
+    :appeared(path) => _ = @file_at(path)
+    :written(path) => @write(@file_at(path))
+    :closed(path) => @close(@file_at(path))
+    :removed(path) => _ = @detach(path)
+    :moved_away(move) => @move_away(move)
+    :moved_here(move) => @move_here(move)
+    :events_lost => @lose_track()
+  }
+}
+
+// Takes a copy that was begun at `revision`, unless the file may have changed since then.
+pub fn Ledger.accept(
+  edit self,
+  id: FileId,
+  revision: Int,
+  capture: Capture,
+  is_empty: Bool,
+) -> Bool {
+  if revision != @revision(id) { return false }
+  if not is_empty { @files[id].is_complete = true }
+  @settle(id, :captured(capture))
+  true
+}
+
+pub fn Ledger.mark_unreadable(edit self, id: FileId) { @settle(id, :unseen(:unreadable)) }
+
+pub fn Ledger.mark_irregular(edit self, id: FileId) {
+  for number in @files[id].versions {
+    @sightings[number] = none
+    @unsaved.add(number)
+  }
+
+  @enter(id, :irregular)
+}
+
+fn Ledger.file_at(edit self, path: Str) -> FileId {
+  if @named.get(path) is some(known) { return known }
+  id = @files.size
+  @files.push(File { path })
+  @named[path] = id
+  @add_version(id)
+  @enter(id, :appeared)
+  id
+}
+
+fn Ledger.add_version(edit self, id: FileId) {
+  path = @path(id) else panic("events only reach a file by its name")
+  @files[id].versions.push(@sightings.size)
+  @files[id].is_complete = false
+  @sightings.push(Sighting { path, time: @time, fate: :unseen(:not_closed) })
+}
+
+fn Ledger.write(edit self, id: FileId) {
+  if @files[id].phase is :writing | :irregular { return }
+  if @files[id].is_complete {
+    if @files[id].phase is :closed { @set_fate(id, :unseen(:overwritten)) }
+    @add_version(id)
+  }
+
+  @enter(id, :writing)
+}
+
+// A close with no write is no new version, but it's copied again, since writes through mmap aren't
+// reported.
+fn Ledger.close(edit self, id: FileId) {
+  edit file = @files[id]
+  if file.phase is :irregular { return }
+  if not file.is_complete {
+    if edit @sightings[file.latest()] is some(sighting) { sighting.time = @time }
+  }
+
+  if file.phase is :writing { file.is_complete = true }
+  @enter(id, :closed)
+}
+
+fn Ledger.move_away(edit self, move: Move) {
+  inside = "{move.path}/"
+  paths: List<Text> = if move.is_folder {
+    @named.filter_map((path, _) => if path.starts_with(inside) { path } else { none })
+  } else {
+    [move.path]
+  }
+
+  for path in paths {
+    if @detach(path) is some(id) {
+      @moving.get_or_insert(move.id, []).push((path[move.path.size..], id))
+    }
+  }
+}
+
+fn Ledger.move_here(edit self, move: Move) {
+  _ = @detach(move.path)
+  if @moving.swap_remove(move.id) is some(moved) {
+    for (below, id) in moved { @attach(id, "{move.path}{below}") }
+  } else if not move.is_folder {
+    id = @file_at(move.path)  // It was written somewhere else, or before the watch.
+    @write(id)
+    @close(id)
+  }
+}
+
+fn Ledger.detach(edit self, path: Str) -> FileId? {
+  id = try @named.swap_remove(path)
+  @files[id].path = none
+  if @files[id].phase is :appeared { @files[id].revision += 1 }  // It may still have been open.
+  @refresh(id)
+  id
+}
+
+fn Ledger.attach(edit self, id: FileId, path: Str) {
+  _ = @detach(path)
+  @named[path] = id
+  @files[id].path = path
+  for number in @files[id].versions {
+    if edit @sightings[number] is some(sighting) { sighting.path = path }
+    @unsaved.add(number)
+  }
+
+  @refresh(id)
+}
+
+// Any name may now lead to another file, and any file may have been written.
+fn Ledger.lose_track(edit self) {
+  @named.clear()
+  @moving.clear()
+  for id in 0..@files.size {
+    @files[id].path = none
+    if @files[id].phase is not :settled | :irregular { @settle(id, :unseen(:events_lost)) }
+  }
+}
+
+fn Ledger.settle(edit self, id: FileId, fate: Fate) {
+  @set_fate(id, fate)
+  @enter(id, :settled)
+}
+
+fn Ledger.enter(edit self, id: FileId, phase: Phase) {
+  @files[id].phase = phase
+  @files[id].revision += 1
+  @refresh(id)
+}
+
+fn Ledger.refresh(edit self, id: FileId) {
+  @touched.add(id)
+  if miss_of(@files[id].phase, @files[id].path is not none) is some(miss) {
+    @set_fate(id, :unseen(miss))
+  }
+}
+
+fn Ledger.set_fate(edit self, id: FileId, fate: Fate) {
+  number = @files[id].latest()
+  if edit @sightings[number] is some(sighting) { sighting.fate = fate }
+  @unsaved.add(number)
+}
