@@ -33,7 +33,7 @@ pub fn Sighting.is_unseen(self) -> Bool { @fate is :unseen(_) }
 // A way in which files may have come and gone without even their names being seen.
 pub type BlindSpot =
   | late_folder(Text)
-  | unwatched_folder(Text)
+  | unwatched_folder(path: Text, reason: Text)
   | events_lost
   | work_folder_gone
   | cut_short

@@ -149,7 +149,7 @@ fn file_row(side: Side, file: Sighting) -> Text {
 fn blind_spot_row(side: Side, spot: BlindSpot) -> Text {
   what = match spot {
     :late_folder(path) => "{shown(path)}/ was in use before it could be watched"
-    :unwatched_folder(path) => "{shown(path)}/ couldn't be watched"
+    :unwatched_folder(path, reason) => "{shown(path)}/ couldn't be watched: {reason}"
     :events_lost => "the kernel dropped events (see fs.inotify.max_queued_events)"
     :work_folder_gone => "the work folder was removed or moved"
     :cut_short => "the watcher didn't finish"

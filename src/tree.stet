@@ -1,0 +1,206 @@
+// Watches a work folder and all the folders below it, with inotify.
+//
+// A copy can only be trusted once every event from before it has been read. So this watches one
+// more folder, in the store, and renames a file there: the *fence*. The kernel queues events in
+// order, so when that rename is reported, so is everything before it. A `TreeWatch` has no way to
+// do that.
+import io
+import system
+import unix
+import ./build { BlindSpot }
+import ./ledger { Event, Move }
+
+pub type Tree {
+  top: Path,
+  pub readonly folder: io.Folder,
+  watcher: unix.Watcher,
+  fence: Fence,
+  // For each watch, what comes before a name in its folder: nothing, or a path and a slash.
+  prefixes: Map<Int, Text> = Map(),
+  // The watches between the halves of each move, with their prefixes below what's moving.
+  moving: Map<Int, List<(Int, Text)>> = Map(),
+  unhandled: List<unix.Change> = [],
+  news: News = News {},
+}
+
+type Fence { folder: io.Folder, watch: Int, number: Int = 0 }
+
+pub data News { events: List<Event> = [], blind_spots: List<BlindSpot> = [] }
+
+// What was in a folder when its watch began.
+type Survey { files: List<Text> = [], was_used: Bool = false }
+
+pub fn Tree.start(top: Path, fence_path: Path) -> Tree {
+  watcher = match Watch.open() {
+    :ok(opened) => opened
+    :failed(reason) => fail io.error(top, reason)
+  }
+
+  fence_folder = io.Folder.open_or_create(fence_path)
+  fence_folder.save("0", "", durable: false)
+  fence = Fence { folder: fence_folder, watch: add_watch(watcher, fence_path) }
+  _ = add_watch(watcher, top)  // Unlike a folder below it, this one has to be watched.
+  var tree = Tree { top, folder: io.Folder.open_to_read(top), watcher, fence }
+  _ = tree.watch_below("")
+  tree
+}
+
+fn add_watch(watcher: unix.Watcher, path: Path) -> Int {
+  match Watch.add(watcher, path) {
+    :ok(id) => id
+    :failed(reason) => fail io.error(path, reason)
+  }
+}
+
+// Waits for something to happen. Returns false, and loses nothing, if it's canceled or times out.
+pub fn Tree.wait(edit self) -> Bool {
+  match Watch.read(@watcher) {
+    :ok(changes) => @unhandled.append(changes)
+    :timed_out | :canceled => return false
+    :failed(reason) => fail io.error(@top, reason)
+    :malformed => fail io.error(@top, :other)
+  }
+
+  true
+}
+
+// Returns all that happened before this call, and hasn't been returned yet.
+pub fn Tree.catch_up(edit self) -> News {
+  @fence.advance()
+  var is_behind = true
+  while is_behind {
+    if @unhandled.is_empty() and not @wait() { fail io.error(@top, :canceled) }
+    for change in replace(edit @unhandled, []) {
+      if change.kind is :events_lost {
+        @start_over()
+        is_behind = true
+      } else if @fence.is_reached(change) {
+        is_behind = false
+      } else if @prefixes.get(change.id) is some(prefix) {
+        @handle(change, "{prefix}{system.decode_file_name(change.name)}")
+      }
+    }
+  }
+
+  replace(edit @news, News {})
+}
+
+// The kernel doesn't report the removal of a folder that's open, so this has to be asked.
+pub fn Tree.is_gone(self) -> Bool {
+  not (io.stat(@top) is some(now) and @folder.stat() is some(held) and now.is_same_file(held))
+}
+
+fn Fence.advance(edit self) {
+  @folder.rename("{@number}", "{@number + 1}", durable: false)
+  @number += 1
+}
+
+fn Fence.is_reached(self, change: unix.Change) -> Bool {
+  change.id == @watch and change.kind is :moved_here and change.name.to_int() == @number
+}
+
+fn Tree.start_over(edit self) {
+  @news.events.push(:events_lost)
+  @news.blind_spots.push(:events_lost)
+  @prefixes.clear()
+  @moving.clear()
+  _ = @watch_below("")
+  @fence.advance()  // Its event may be among those that were lost.
+}
+
+fn Tree.handle(edit self, change: unix.Change, path: Str) {
+  if change.name.is_empty() {
+    if path.is_empty() and change.kind is :watch_ended { @news.blind_spots.push(:work_folder_gone) }
+    return
+  }
+
+  move = Move { path, id: change.move_id, is_folder: change.is_folder }
+  match change.kind {
+    :created if change.is_folder => @add_folder(path, is_new: true)
+    :created => @news.events.push(:appeared(path))
+    :written => @news.events.push(:written(path))
+    :closed_after_write => @news.events.push(:closed(path))
+    :removed => @news.events.push(:removed(path))
+    :moved_away => @move_away(move)
+    :moved_here => @move_here(move)
+    :metadata_changed | :watch_ended | :events_lost | :unreadable => {}
+  }
+}
+
+fn Tree.move_away(edit self, move: Move) {
+  @news.events.push(:moved_away(move))
+  if not move.is_folder { return }
+  inside = "{move.path}/"
+  moved = @prefixes.filter_map((id, prefix) => (id, copy try prefix.strip_prefix(inside)))
+  for (id, _) in moved { _ = @prefixes.swap_remove(id) }
+  @moving[move.id] = moved
+}
+
+fn Tree.move_here(edit self, move: Move) {
+  @news.events.push(:moved_here(move))
+  if not move.is_folder { return }
+  for (id, below) in @moving.swap_remove(move.id) else [] { @prefixes[id] = "{move.path}/{below}" }
+  @add_folder(move.path, is_new: false)
+}
+
+// A file that comes and goes before a new folder is watched causes no event, so the best that can
+// be done is to name the folder.
+fn Tree.add_folder(edit self, path: Str, is_new: Bool) {
+  survey = @watch_below(path)
+  if is_new and survey.was_used { @news.blind_spots.push(:late_folder(path)) }
+  for file in survey.files { @news.events.push(:appeared(file)) }
+}
+
+fn Tree.watch_below(edit self, top: Str) -> Survey {
+  var survey = Survey {}, waiting: List<Text> = [top]
+  while waiting.pop() is some(path) {
+    subfolders = @watch_one(path, edit survey) catch e {
+      @news.blind_spots.push(match e.reason {
+        :missing | :not_folder => :late_folder(path)
+        :too_many => :unwatched_folder(path, "there are too many (see fs.inotify.max_user_watches)")
+        else => :unwatched_folder(path, "{e.reason}")
+      })
+
+      continue
+    }
+
+    waiting.append(subfolders)
+  }
+
+  survey
+}
+
+// Watches a folder before listing it, so that nothing arrives in between. Returns its subfolders.
+fn Tree.watch_one(edit self, path: Str, edit survey: Survey) -> List<Text> {
+  prefix = if path.is_empty() { "" } else { "{path}/" }
+  place = @top.inside(path) else @top
+  id = add_watch(@watcher, place)
+
+  // If it's watched already, it was taken for an earlier folder of this name, which was missed.
+  if @prefixes.has(id) { survey.was_used = true }
+  @prefixes[id] = prefix
+
+  opened = io.Folder.open_to_read(place)
+  entries = opened.list()
+  files = entries.filter(entry => entry.stat.kind is :file)
+  subfolders = entries.filter(entry => entry.stat.kind is :folder).map(entry => entry.name)
+  survey.files.append(files.map(entry => "{prefix}{entry.name}"))
+  survey.was_used =
+    survey.was_used or not files.is_empty() or may_have_lost_entry(opened, subfolders)
+  subfolders.map(name => "{prefix}{name}")
+}
+
+// A folder whose last change made it or a subfolder, as `mkdir -p` does, shows no sign of other
+// use.
+fn may_have_lost_entry(folder: io.Folder, subfolders: [Text]) -> Bool {
+  changed = folder.stat()?.modified else return true
+  if was_made_since(folder, changed) { return false }
+  not subfolders.any(name => was_made_since(folder.subfolder(name), changed) catch _ { false })
+}
+
+// Returns false if the disk doesn't keep birth times.
+fn was_made_since(folder: io.Folder, time: system.FileTime) -> Bool {
+  FileInfo.id_of(folder.handle) is :ok(identity)
+    and identity.created is some(born)
+    and system.FileTime.from_nanos(born) >= time
+}

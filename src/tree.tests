@@ -1,0 +1,69 @@
+import system { Disks, FakeDisk }
+import tasks
+import unix { FakeWatch }
+
+with Fs, Disk, Disks, FileInfo, FileControl = FakeDisk.new(), Watch = FakeWatch.new()
+
+fn started() -> Tree {
+  io.make_folders("work/old")
+  Tree.start("work", "fence")
+}
+
+fn write(path: Path) { io.open_to_write(path).add("x") }
+
+// The fake disk keeps no birth times, so this has the next folder that's asked say "just now".
+fn answer_birth_time() {
+  FileInfo.id_of.answer_next(:ok(unix.FileIdentity {
+    mount: 1,
+    created: Clock.now().micros() * 1000,
+  }))
+}
+
+test "catching up returns at once, with all that has happened" {
+  var tree = started()
+  expect tree.catch_up() == News {}
+  write("work/old/x")
+  io.remove("work/old/x")
+  expect tree.catch_up().events
+    == [:appeared("old/x"), :written("old/x"), :closed("old/x"), :removed("old/x")]
+}
+
+test "new and renamed folders are followed" {
+  var tree = started()
+  io.make_folders("work/new/deep")
+  for _ in 0..2 { answer_birth_time() }
+  expect tree.catch_up() == News {}
+  io.rename("work/new", "work/old/moved")
+  write("work/old/moved/deep/x")
+  expect tree.catch_up().events.last() == :closed("old/moved/deep/x")
+}
+
+test "a folder that's moved out is no longer followed" {
+  var tree = started()
+  io.rename("work/old", "outside")
+  write("outside/x")
+  expect tree.catch_up().events is [:moved_away(_)]
+}
+
+test "a folder that was used before it was watched is a blind spot" {
+  var tree = started()
+  for name in ["full", "emptied", "gone"] { io.make_folders("work/{name}") }
+  if each(true, false) { answer_birth_time() }
+  _ = tasks.sleep(1s)
+  write("work/full/x")
+  write("work/emptied/x")
+  io.remove("work/emptied/x")
+  io.remove("work/gone")
+  expect tree.catch_up() == News {
+    events: [:appeared("full/x"), :removed("gone")],
+    blind_spots: [:late_folder("full"), :late_folder("emptied"), :late_folder("gone")],
+  }
+}
+
+test "a work folder that was replaced is noticed" {
+  tree = started()
+  expect not tree.is_gone()
+  io.remove_tree("work")
+  io.make_folders("work")
+  expect tree.is_gone()
+}
