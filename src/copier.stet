@@ -1,0 +1,195 @@
+// Copies a build's files into the store, racing the build.
+//
+// A file is opened as soon as it appears, so that it can still be read after it's removed. But the
+// build may have moved on by the time of any open or read, so nothing that `work` does counts until
+// the caller has caught up with the events and called `confirm`.
+import codec
+import io
+import sha256
+import ./build { Capture }
+import ./ledger { Event, FileId, Ledger }
+
+// These keep each call of `work` short, so that one large file doesn't make it miss small ones.
+const opens_per_turn = 256
+const slices_per_turn = 16
+const slice_bytes = 256 * 1024
+
+pub type Copier {
+  copies: io.Folder,
+  max_held: Size,
+  to_open: Deque<FileId> = Deque(),
+  held: Map<FileId, Held> = Map(),
+  ready: Deque<FileId> = Deque(),
+  // Files that may still be open for writing. They're tried again in the next turn.
+  postponed: List<FileId> = [],
+  next_number: Size = 0,
+  unconfirmed: Unconfirmed = Unconfirmed {},
+  lookups: Int = 0,
+}
+
+type Held { file: io.File, copy_number: Size, is_queued: Bool = false, progress: Progress? = none }
+type Progress { revision: Int, size: Size = 0, hash: sha256.Sha256 }
+
+type Unconfirmed {
+  opened: List<(FileId, Text)> = [],
+  irregular: List<(FileId, Text)> = [],
+  copied: List<FileId> = [],
+}
+
+pub fn Copier.new(take copies: io.Folder, max_held: Size) -> Copier { Copier { copies, max_held } }
+
+pub fn Copier.is_busy(self) -> Bool {
+  not @ready.is_empty()
+    or @unconfirmed != Unconfirmed {}
+    or (not @to_open.is_empty() and @has_room())
+}
+
+pub fn Copier.has_postponed(self) -> Bool { not @postponed.is_empty() }
+fn Copier.has_room(self) -> Bool { @held.size < @max_held }
+
+// Takes up a file whose need has changed.
+pub fn Copier.attend(edit self, id: FileId, book: Ledger) {
+  if book.need(id) is :nothing {
+    @release(id)
+  } else if @held.has(id) {
+    @schedule(id, book)
+  } else {
+    @to_open.push_back(id)
+  }
+}
+
+pub fn Copier.work(edit self, source: io.Folder, edit book: Ledger) {
+  retries = replace(edit @postponed, [])
+  for _ in 0..opens_per_turn {
+    if not @has_room() { break }
+    @open(@to_open.pop_front() else break, source, edit book)
+  }
+
+  for _ in 0..min(@ready.size, slices_per_turn) {
+    @advance(@ready.pop_front() else break, source, edit book)
+  }
+
+  for id in retries { @advance(id, source, edit book) }
+}
+
+// `events` are all those since the last turn, and `book` has had them already.
+pub fn Copier.confirm(edit self, events: [Event], edit book: Ledger) {
+  pending = replace(edit @unconfirmed, Unconfirmed {})
+  new_names = Set.of(events.filter_map(new_name))
+  for (id, path) in pending.opened {
+    if was_taken_over(path, new_names) {
+      @release(id)
+      @attend(id, book)
+    }
+  }
+
+  for (id, path) in pending.irregular {
+    if was_taken_over(path, new_names) { @attend(id, book) } else { book.mark_irregular(id) }
+  }
+
+  for id in pending.copied {
+    held = @held.get(id) else continue
+    progress = held.progress else panic("a file that was copied has its progress")
+    capture = Capture { number: held.copy_number, digest: codec.hex(progress.hash.digest()) }
+    if book.accept(id, progress.revision, capture, is_empty: progress.size == 0) {
+      _ = @held.swap_remove(id)
+    }
+  }
+}
+
+fn new_name(event: Event) -> Text? {
+  match event {
+    :appeared(path) => path
+    :moved_here(move) => move.path
+    :written(_) | :closed(_) | :removed(_) | :moved_away(_) | :events_lost => none
+  }
+}
+
+// If the path or a folder above it has just got a new holder, an open may have reached either one.
+fn was_taken_over(path: Str, new_names: Set<Text>) -> Bool {
+  new_names.has(path)
+    or (path.cut_last('/') is (parent, some(_)) and was_taken_over(parent, new_names))
+}
+
+fn Copier.open(edit self, id: FileId, source: io.Folder, edit book: Ledger) {
+  if @held.has(id) or book.need(id) is :nothing { return }
+  path = book.path(id) else return
+  file = source.open(path) catch e {
+    match e.reason {
+      :missing | :not_folder | :is_folder => {}  // An event will say where it went.
+      :link | :not_file => @unconfirmed.irregular.push((id, path))
+      else => book.mark_unreadable(id)
+    }
+
+    return
+  }
+
+  @wait_for_folder(source, path)
+  @held[id] = Held { file, copy_number: @next_number }
+  @next_number += 1
+  @unconfirmed.opened.push((id, path))
+  @schedule(id, book)
+}
+
+// A name leads to its new file a moment before the event for that is queued. The folder stays
+// locked in between, and looking up a name that the kernel hasn't cached waits for that lock.
+fn Copier.wait_for_folder(edit self, source: io.Folder, path: Str) {
+  @lookups += 1
+  prefix = if path.find_last('/') is some(slash) { path[..slash + 1] } else { "" }
+  _ = source.exists("{prefix}.twins-{@lookups}") catch _ {}  // Only the wait matters.
+}
+
+fn Copier.schedule(edit self, id: FileId, book: Ledger) {
+  edit held = @held.get(id) else panic("only a file that's held is scheduled")
+  if book.need(id) is :handle { return }
+  if held.progress?.revision != book.revision(id) {
+    held.progress = Progress { revision: book.revision(id), hash: sha256.Sha256.new() }
+  }
+
+  if replace(edit held.is_queued, true) { return }
+  if book.need(id) is :copy_now { @ready.push_back(id) } else { @postponed.push(id) }
+}
+
+// Copies one slice of a file.
+fn Copier.advance(edit self, id: FileId, source: io.Folder, edit book: Ledger) {
+  edit held = @held.get(id) else return
+  if not replace(edit held.is_queued, false) { return }
+  edit progress = held.progress else return
+  if progress.revision != book.revision(id) { return }
+
+  var slice = List<u8>()
+  held.file.read_with(progress.size, slice_bytes, bytes => slice.extend(bytes)) catch e {
+    // A file that has just been cut short is busy, and its event follows.
+    if e.reason is not :busy { book.mark_unreadable(id) }
+    return
+  }
+
+  target = @copies.open_to_write("{held.copy_number}", durable: false)
+  if target.size() > progress.size { target.resize(progress.size) }  // It has an abandoned attempt.
+  target.write_at(progress.size, slice)
+  target.close()
+  progress.hash.add(slice)
+  progress.size += slice.size
+
+  if slice.size == slice_bytes {
+    held.is_queued = true
+    @ready.push_back(id)
+  } else if has_writer(source, book.path(id)) {
+    held.is_queued = true
+    @postponed.push(id)
+  } else {
+    @unconfirmed.copied.push(id)
+  }
+}
+
+// A write can be read before it's reported. But if nobody has the file open for writing after the
+// read, every write's event is queued. Where the kernel won't say, the events have to do.
+fn has_writer(source: io.Folder, path: Text?) -> Bool {
+  path is some(name) and (source.is_open_for_writing(name) catch _ { none }) == true
+}
+
+// Lets go of a file whose copy wasn't accepted.
+fn Copier.release(edit self, id: FileId) {
+  held = @held.swap_remove(id) else return
+  if held.progress is not none { @copies.remove("{held.copy_number}", durable: false) }
+}

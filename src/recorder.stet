@@ -1,0 +1,89 @@
+// Records one build in its half of the store: the event loop around the tree, the ledger and the
+// copier.
+import io
+import tasks
+import ./build { Origin }
+import ./copier { Copier }
+import ./journal { Entry }
+import ./ledger { Ledger }
+import ./store
+import ./tree { Tree }
+
+// `started` is the same for both builds, so that their times can be compared. `max_held` is how
+// many of the build's files may be open at once.
+pub data Plan { work: Path, saved_in: Path, origin: Origin, started: MonotonicTime, max_held: Size }
+
+pub type Recorder { plan: Plan, watched: Tree, book: Ledger, copies: Copier, log: io.File }
+
+// A writer lets go of a file a little after its close is reported, and no event says when.
+const first_retry = 1ms
+const slowest_retry = 1s
+
+fn Plan.fence(self) -> Path { "{@saved_in}/fence" }
+
+// Nothing that happens after this returns is missed, though it's only handled by `run`.
+pub fn Recorder.start(plan: Plan) -> Recorder {
+  folder = io.Folder.open_or_create(plan.saved_in)
+  log = folder.create_new(store.journal_name, replacing: none)
+  log.add(journal.encode([:began(plan.origin)]))
+  watched = Tree.start(plan.work, plan.fence())
+  Recorder { plan, watched, book: Ledger(), copies: Copier(folder, plan.max_held), log }
+}
+
+// Records until the task is canceled. Only the waits are cut short by that, and never a copy.
+pub fn Recorder.run(edit self) {
+  var retry = first_retry
+  while tasks.yield_now() {
+    if not @copies.is_busy() {
+      limit = if @copies.has_postponed() { retry } else { forever }
+      has_news = tasks.limit_waits(limit, () => @watched.wait())
+      retry = if has_news { first_retry } else { min(retry * 2, slowest_retry) }
+    }
+
+    tasks.uncanceled(forever, () => @turn(takes_new_work: true))
+  }
+
+  tasks.uncanceled(forever, () => @finish())
+}
+
+fn Recorder.turn(edit self, takes_new_work: Bool) {
+  @catch_up(takes_new_work)
+  @work()
+}
+
+fn Recorder.catch_up(edit self, takes_new_work: Bool) {
+  news = @watched.catch_up()
+  now = (Clock.monotonic() - @plan.started).micros()
+  for event in news.events { @book.apply(event, now) }
+  @copies.confirm(news.events, edit @book)
+  for id in @book.take_touched() {
+    if takes_new_work or @book.need(id) is :nothing { @copies.attend(id, @book) }
+  }
+
+  @save(news.blind_spots.map(spot => Entry.blind_spot(spot)))
+}
+
+fn Recorder.work(edit self) {
+  @copies.work(@watched.folder, edit @book)
+  @save(@book.take_unsaved().map(((number, sighting)) => Entry.sighting(number, sighting)))
+}
+
+// Copies what has closed by now. It takes up nothing later, so that it ends even if the build
+// doesn't.
+fn Recorder.finish(edit self) {
+  @turn(takes_new_work: true)
+  @drain()
+  @drain()  // Whatever was postponed gets one more try.
+  if @watched.is_gone() { @save([:blind_spot(:work_folder_gone)]) }
+  @save([:finished])
+  io.remove_tree(@plan.fence(), durable: false)
+}
+
+fn Recorder.drain(edit self) {
+  @turn(takes_new_work: false)
+  while @copies.is_busy() { @turn(takes_new_work: false) }
+}
+
+fn Recorder.save(self, entries: [Entry]) {
+  if not entries.is_empty() { @log.add(journal.encode(entries)) }
+}
