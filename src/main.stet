@@ -1,12 +1,16 @@
+// twins watch FOLDER_A FOLDER_B STORE
 // twins report STORE
 import cli
 import io
 import system
 import ./report
+import ./session
 import ./store { Store }
 
 // Finds where two builds of one package diverge.
 type Twins =
+  // capture until Ctrl-C, then report
+  | watch(folder_a: cli.File, folder_b: cli.File, store: cli.File)
   | report(store: cli.File)  // print the report of an earlier watch
 
 Twins is cli.Cli
@@ -22,6 +26,11 @@ fn print_report(saved: Store) -> u8 {
 
 fn run(command: Twins) -> u8 {
   match command {
+    :watch(a, b, folder) => {
+      saved = Store { top: folder.path() }
+      session.watch(a.path(), b.path(), saved)
+      print_report(saved)
+    }
     :report(folder) => print_report(Store { top: folder.path() })
   }
 }
@@ -32,6 +41,7 @@ fn main() -> u8 {
     message = match failure {
       io.Error(e) => e.unquoted()
       store.Damaged(e) => e.message
+      session.Refusal(e) => "{e.message}"
     }
 
     io.report(trouble, "twins: {system.unquoted_line(message)}")

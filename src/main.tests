@@ -1,7 +1,11 @@
 // These tests run the real main on a simulated machine.
 import codec
+import io
 import sha256
-import server/scenarios { CommandResult, run_command, write_file }
+import tasks
+import server/scenarios {
+  CommandResult, HostProcess, becomes_true, main_host, run_command, start_command, write_file,
+}
 import ./journal
 import ./samples
 
@@ -34,5 +38,67 @@ test "a saved watch is reported, unless it's damaged" with scenarios {
     expect run_command("report s") == refusal("s/b/0: this copy has changed since it was made")
     write_file("s/b/journal", "?\n")
     expect run_command("report s") == refusal("s/b/journal: line 1 is damaged")
+  })
+}
+
+fn with_work_folders(scene: fn()) {
+  scenarios.run(main, autostart: false, files: [("one/source", "1"), ("two/source", "2")], scene)
+}
+
+fn start_watching() -> HostProcess {
+  watcher = start_command("watch one two s")
+  expect becomes_true(1m, () => watcher.stderr().contains("watching"))
+  watcher
+}
+
+// Plays a build that writes each file, and removes it a second later.
+fn play_build(folder: Path, files: [(Str, Str)]) {
+  main_host().run_function(() => {
+    for (name, contents) in files {
+      io.open_to_write("{folder}/{name}").add(contents) catch e { panic("{e}") }
+      _ = tasks.sleep(1s)
+      io.remove("{folder}/{name}") catch e { panic("{e}") }
+    }
+  })
+}
+
+fn play_both_builds() {
+  _ = tasks.all(
+    () => play_build("one", [("same", "x"), ("ccA1b2C3.s", "Jan  8 2027"), ("out", "1")]),
+    () => play_build("two", [("same", "x"), ("ccZ9y8X7.s", "Jan  9 2027"), ("out", "2")]),
+  )
+}
+
+test "two builds at once are watched until a signal" with scenarios {
+  with_work_folders(() => {
+    watcher = start_watching()
+    play_both_builds()
+    watcher.signal(each(:int, :term, :hup))
+    expect watcher.wait_for_exit(1m) == 1
+    expect watcher.stdout().starts_with("The builds first diverge at ccA1b2C3.s ~ ccZ9y8X7.s\n")
+    expect watcher.stdout().contains("Pairs: 1 matching, 2 disagreeing")
+    expect run_command("report s") == CommandResult { exit_code: 1, stdout: watcher.stdout() }
+  })
+}
+
+test "what a killed watcher had captured can still be reported" with scenarios {
+  with_work_folders(() => {
+    watcher = start_watching()
+    play_both_builds()
+    watcher.signal(:kill)
+    text = run_command("report s").stdout
+    expect text.contains("Pairs: 1 matching, 2 disagreeing")
+      and text.contains("the watcher didn't finish")
+  })
+}
+
+test "folders that overlap, are missing or are in use are refused" with scenarios {
+  with_work_folders(() => {
+    expect run_command("watch one one s") == refusal("the two work folders have to be apart")
+    expect run_command("watch one two two/s")
+      == refusal("the store has to be outside both work folders")
+    expect run_command("watch one three s") == refusal("three: no such file or folder")
+    write_file("s/mine", "")
+    expect run_command("watch one two s") == refusal("the store has to be a new or empty folder")
   })
 }
