@@ -1,0 +1,105 @@
+#!/usr/bin/env python3
+"""Races the built program, $PROGRAM, on the real kernel. It runs in an empty folder."""
+import json
+import os
+import random
+import time
+from pathlib import Path
+
+from harness import paused, watching
+
+
+def versions(name):
+    """Returns the contents of each version that was sighted in a/, or None if it's unseen."""
+    sightings = {}
+    for line in Path(f"{name}/store/a/journal").read_text().splitlines():
+        entry = json.loads(line)
+        if "sighting" in entry:
+            number, sighting = entry["sighting"]
+            sightings[number] = sighting
+    captures = [sighting["fate"].get("captured") for sighting in sightings.values() if sighting]
+    return [each and Path(f"{name}/store/a/{each['number']}").read_text() for each in captures]
+
+
+def overwrite(text):
+    Path("a/x").write_text(text)
+
+
+def recreate(text):
+    Path("a/x").unlink(missing_ok=True)
+    overwrite(text)
+
+
+def rename_over(text):
+    Path("a/draft").write_text(text)
+    os.rename("a/draft", "a/x")
+
+
+def no_version_is_lost_or_mistaken(replace):
+    texts = [f"version {number}\n" * 50 for number in range(3000)]
+    with watching(replace.__name__):
+        for text in texts:
+            replace(text)
+            # A copy takes about this long, so the next write lands at every point in one.
+            until = time.perf_counter() + random.uniform(0, 0.0005)
+            while time.perf_counter() < until:
+                pass
+    seen = versions(replace.__name__)
+    assert len(seen) == len(texts), len(seen)
+    assert seen[-1] == texts[-1]
+    for captured, text in zip(seen, texts):
+        assert captured in (None, text), (captured[:20], text[:20])
+    print(f"{replace.__name__}: {seen.count(None)} of {len(seen)} unseen")
+
+
+def what_a_paused_watcher_missed_is_listed():
+    with watching("paused") as watcher, paused(watcher):
+        for side in "ab":
+            Path(f"{side}/kept").write_text("same")
+            Path(f"{side}/gone").write_text("same")
+            os.remove(f"{side}/gone")
+            os.mkdir(f"{side}/new")
+            time.sleep(0.05)
+            Path(f"{side}/new/gone").write_text("same")
+            os.remove(f"{side}/new/gone")
+    assert watcher.returncode == 3 and "1 matching" in watcher.report, watcher.report
+    assert watcher.report.count("gone: it vanished") == 2, watcher.report
+    assert watcher.report.count("new/ was in use") == 2, watcher.report
+
+
+def an_overflow_is_admitted_and_survived():
+    queue_size = int(Path("/proc/sys/fs/inotify/max_queued_events").read_text())
+    with watching("overflow") as watcher:
+        with paused(watcher), open("a/p", "wb", 0) as p, open("a/q", "wb", 0) as q:
+            for _ in range(queue_size):
+                p.write(b"x")
+                q.write(b"x")
+        deadline = time.monotonic() + 60
+        while "events_lost" not in Path("store/a/journal").read_text():
+            assert time.monotonic() < deadline
+            time.sleep(0.01)
+        for side in "ab":
+            Path(f"{side}/later").write_text("same")
+    assert watcher.returncode == 3 and "1 matching" in watcher.report, watcher.report
+    assert "the kernel dropped events (see" in watcher.report, watcher.report
+
+
+def odd_files_are_handled():
+    with watching("odd") as watcher:
+        for side in "ab":
+            Path(os.fsdecode(side.encode() + b"/\xff\n")).write_text("odd name")
+            Path(f"{side}/empty").touch()
+            Path("outside").write_text("moved in")
+            os.rename("outside", f"{side}/moved")
+            os.link(f"{side}/moved", f"{side}/linked")
+            os.symlink("../store", f"{side}/link")
+            os.mkfifo(f"{side}/pipe")
+    assert watcher.returncode == 0 and "4 matching" in watcher.report, watcher.report
+    assert len(os.listdir("odd/a")) == 6
+
+
+for way in (overwrite, recreate, rename_over):
+    no_version_is_lost_or_mistaken(way)
+what_a_paused_watcher_missed_is_listed()
+an_overflow_is_admitted_and_survived()
+odd_files_are_handled()
