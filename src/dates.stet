@@ -74,10 +74,11 @@ fn archive_time_size(file: [u8], at: Size) -> u8? {
 
 fn has_at(file: [u8], at: Int, part: [u8]) -> Bool { file.slice(at, at + part.size) == part }
 
+// This is asked at every byte, so it rules out all it can before the layouts are tried.
 fn may_begin_date(bytes: [u8], at: Size) -> Bool {
-  match bytes.get(at) {
-    some('0'..='9') => not is_digit_at(bytes, at - 1)
-    some('A'..='Z') => not is_letter_at(bytes, at - 1) and bytes.get(at + 1) is some('a'..='z')
+  match bytes[at..] {
+    ['0'..='9', '0'..='9' | ' ', ..] => not is_digit_at(bytes, at - 1)
+    ['A'..='Z', 'a'..='z', 'a'..='z', ..] => not is_letter_at(bytes, at - 1)
     else => false
   }
 }

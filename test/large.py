@@ -1,0 +1,41 @@
+#!/usr/bin/env python3
+"""Gives the built program, $PROGRAM, many temporary files and a large one. SCALE multiplies both."""
+import os
+import random
+import time
+from pathlib import Path
+
+from harness import watching
+
+scale = int(os.environ.get("SCALE", 1))
+
+
+def shuffled_temporary_files_find_their_twins(count):
+    with watching("many") as watcher:
+        for side in "ab":
+            for done, unit in enumerate(random.sample(range(count), count)):
+                text = f"unit{unit} {side}\n" + "boilerplate\n" * 100
+                Path(f"{side}/cc{side}{unit}.s").write_text(text)
+                # This keeps the kernel's queue from overflowing, however busy the machine is.
+                while done % 1000 == 0 and f"cc{side}{unit}.s" not in journal(side):
+                    assert watcher.poll() is None
+                    time.sleep(0.01)
+    assert f"0 matching, {count} disagreeing" in watcher.report, watcher.report[:2000]
+    rows = {line.split("s  ")[-1] for line in watcher.report.splitlines()}
+    assert all(f"cca{unit}.s ~ ccb{unit}.s: unexplained bytes" in rows for unit in range(count))
+
+
+def journal(side):
+    return Path(f"store/{side}/journal").read_text()
+
+
+def a_date_is_found_in_a_large_file(megabytes):
+    half = os.urandom(megabytes << 19)
+    with watching("large") as watcher:
+        Path("a/image").write_bytes(half + b"\0Jan  8 2027\0" + half)
+        Path("b/image").write_bytes(half + b"\0Jan  9 2027\0" + half)
+    assert "image: embedded dates\n" in watcher.report, watcher.report
+
+
+shuffled_temporary_files_find_their_twins(10_000 * scale)
+a_date_is_found_in_a_large_file(30 * scale)
