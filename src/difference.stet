@@ -18,6 +18,7 @@ pub data Difference {
 
 const bytes_before_excerpt = 24
 const bytes_after_excerpt = 36
+const binary_excerpt_bytes = 12
 
 pub fn explain(a: [u8], b: [u8], clues: Clues) -> Difference {
   claim if result.reordering is not none { a != b and lines.have_same_lines(a, b) }
@@ -77,10 +78,12 @@ fn first_mismatch(a: [u8], a_from: Size, b: [u8], b_from: Size) -> Example {
   Example { a: excerpt_around(a, a_from + same), b: excerpt_around(b, b_from + same) }
 }
 
-// Returns the nearby part of the line that `at` is in.
+// Returns the nearby part of the line that `at` is in. Binary data is only shown from `at` on,
+// since the difference would be lost among the escapes.
 fn excerpt_around(file: [u8], at: Size) -> Excerpt {
   before = file[..at].last_items(bytes_before_excerpt)
   after = file[at..].first_items(bytes_after_excerpt)
   from = if before.find_last('\n') is some(end) { end + 1 } else { 0 }
-  Excerpt { at, bytes: concat([before[from..], after.first_items(after.find_or_end('\n') + 1)]) }
+  line = concat([before[from..], after.first_items(after.find_or_end('\n') + 1)])
+  Excerpt { at, bytes: if line.has(0) { after.first_items(binary_excerpt_bytes) } else { line } }
 }

@@ -47,6 +47,11 @@ test "an example shows the first unexplained byte in its line" {
   }
 }
 
+test "a binary example begins at the first unexplained byte" {
+  found = explain("\0\0x\0", "\0\0y\0", samples.clues())
+  expect found.unexplained?.a == Excerpt { at: 2, bytes: "x\0".bytes }
+}
+
 test "any two files that differ get an explanation" (a: List<u8>, b: List<u8>) {
   expect kinds(a, b).is_empty() == (a == b)
 }
