@@ -40,6 +40,14 @@ pub type BlindSpot =
 
 pub BlindSpot is Json
 
+// Returns the folder below which files may have been missed, which is "" for the work folder.
+pub fn BlindSpot.folder(self) -> Str {
+  match self {
+    :late_folder(path) | :unwatched_folder(path, _) => path
+    :events_lost | :work_folder_gone | :cut_short => ""
+  }
+}
+
 // `folders` has each known spelling of the work folder, beginning with its real path.
 pub data Origin is Json { folders: List<Text>, watched_at: Moment } where folders.size > 0
 

@@ -29,8 +29,10 @@ pub fn clues_of(a: Build, b: Build) -> Clues {
 pub fn pair_up<E>(a: Build, b: Build, profile_of: fn(Side, Capture) -> Profile fails E) -> Pairs {
   var matcher = Matcher { a: histories(a), b: histories(b), files: Pairs() }
   matcher.pair_by_path()
-  for group in matcher.temporary_groups(shared_words(a, b)) {
-    matcher.pair_group(group, profile_of)
+  words = shared_words(a, b)
+  blind_shapes = Set.of((a.blind_spots + b.blind_spots).map(spot => words.shape(spot.folder())))
+  for shape, group in matcher.temporary_groups(words) {
+    matcher.pair_group(group, is_below_any(shape, blind_shapes), profile_of)
   }
 
   var captures = Pairs()
@@ -51,6 +53,12 @@ pub fn pair_up<E>(a: Build, b: Build, profile_of: fn(Side, Capture) -> Profile f
 
 fn paths_of(one: Build) -> List<Text> { one.sightings.map(sighting => sighting.path) }
 fn shared_words(a: Build, b: Build) -> SharedWords { SharedWords(paths_of(a), paths_of(b)) }
+
+// The work folder itself is "".
+fn is_below_any(path: Str, folders: Set<Text>) -> Bool {
+  (parent, some(_)) = path.cut_last('/') else return folders.has("")
+  folders.has(parent) or is_below_any(parent, folders)
+}
 
 fn histories(one: Build) -> List<History> {
   var by_path = Map<Text, History>()
@@ -76,7 +84,7 @@ fn Matcher.pair_by_path(edit self) {
   }
 }
 
-fn Matcher.temporary_groups(self, words: SharedWords) -> List<Group> {
+fn Matcher.temporary_groups(self, words: SharedWords) -> Map<Text, Group> {
   var by_shape = Map<Text, Group>()
   for a, history in @a {
     edit group = by_shape.get_or_insert(words.shape(history.path), Group {})
@@ -90,13 +98,15 @@ fn Matcher.temporary_groups(self, words: SharedWords) -> List<Group> {
     if words.looks_random(history.path) { group.looks_random = true }
   }
 
-  by_shape.values().filter(group => group.looks_random)
+  by_shape.retain((_, group) => group.looks_random)
+  by_shape
 }
 
 // Tries the surest evidence first.
 fn Matcher.pair_group<E>(
   edit self,
   group: Group,
+  is_in_blind_spot: Bool,
   profile_of: fn(Side, Capture) -> Profile fails E,
 ) {
   if group.a is [a] and group.b is [b] { return @files.offer(Pair { a, b, basis: :name }) }
@@ -123,7 +133,7 @@ fn Matcher.pair_group<E>(
 
   // The twin of an unseen file is left over. Guessing would pair it with a stranger, and report a
   // difference that isn't there.
-  may_guess = captured.a == group.a and captured.b == group.b
+  may_guess = captured.a == group.a and captured.b == group.b and not is_in_blind_spot
   for found in likeness.best_matches(a_profiles, b_profiles) {
     if found.is_strong or may_guess {
       @files.offer(Pair { a: captured.a[found.a], b: captured.b[found.b], basis: :contents })

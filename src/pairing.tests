@@ -54,6 +54,15 @@ test "the twins of two different unseen files aren't paired with each other" {
   expect paired(["t.1", "t.2=parser tree next"], ["t.3=lexer token next", "t.4"]) == ""
 }
 
+test "nor are those of files that a blind spot may have hidden" {
+  a = build_of(["d.1/x=p", "d.2/x=q", "t.1=p", "t.2=q"])
+  b = build_of(["d.3/x=r", "d.4/x=s", "t.3=r", "t.4=s"])
+  expect pairs_of(a, b).size == 4
+  expect pairs_of(a, Build { ..b, blind_spots: [:late_folder("d.5")] }).map(pair => pair.a)
+    == [2, 3]
+  expect pairs_of(Build { ..a, blind_spots: [:events_lost] }, b).is_empty()
+}
+
 test "each capture is in at most one pair" (a: List<(Name, Contents)>, b: List<(Name, Contents)>) {
   found = pairs_of(generated_build(a), generated_build(b))
   for pair in found {
