@@ -49,6 +49,7 @@ pub fn BlindSpot.folder(self) -> Str {
 }
 
 // `folders` has each known spelling of the work folder, beginning with its real path.
-pub data Origin is Json { folders: List<Text>, watched_at: Moment } where folders.size > 0
+pub data Origin is Json { folders: List<Text>, watched_at: Moment }
+  where folders.size > 0 and folders.all(folder => folder.starts_with("/"))
 
 pub data Build { origin: Origin, sightings: List<Sighting> = [], blind_spots: List<BlindSpot> = [] }

@@ -25,6 +25,7 @@ test "a journal that's cut off anywhere says so" {
 }
 
 test "a damaged line is refused, and not skipped" {
+  expect decode(sample().replace("/srv/one", "")) fails BadLine { number: 1 }
   expect decode("") fails BadLine { number: 1 }
   expect decode(sample().replace("[1,", "[7,")) fails BadLine { number: 3 }
   expect decode(sample().replace("vanished", "?")) fails BadLine { number: 2 }

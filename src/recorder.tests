@@ -1,4 +1,5 @@
 // These tests play a build by hand on a fake disk, between the recorder's steps.
+import file_details
 import system { Disks, FakeDisk }
 import unix { FakeWatch }
 
@@ -62,6 +63,20 @@ test "a file that's still open is unseen" {
   file.add("half")
   expect recording.outcome() == ["x not_closed"]
   file.close()
+}
+
+test "a file that may not be read is unseen" {
+  var recording = started()
+  write("x", "1")
+  file_details.chmod("work/x", 0o200)
+  expect recording.outcome() == ["x unreadable"]
+}
+
+test "a full store ends the watch with a failure" {
+  var recording = started()
+  write("x", "1".repeat(100_000))
+  Fs.free_bytes = 10_000
+  expect recording.finish() fails io.Error { reason: :full, .. }
 }
 
 test "a large file doesn't hold up a small one" {
