@@ -16,3 +16,36 @@
 5. A capture holds what the file held when it closed, and never what was put there later.
 6. A date or a path never hides another difference in the same file.
 7. The watcher changes nothing in the work folders.
+
+## Other rules
+- Only regular files that are written, linked or moved in during the watch are compared. Untouched
+  sources, symbolic links, pipes, permissions and file times aren't.
+- Each close after a write makes a version. A close with no write copies the same version again, so
+  an empty placeholder or a `touch` adds none. A file that's removed while still open is unseen.
+- A renamed file is reported under its last name, with all of its versions.
+- A pair's time is that of whichever of its files closed first.
+- A path that both builds used is paired with itself, even if it's a process id that they happened to
+  share. Its versions pair in order. If their numbers differ, the last two pair, equal ones anchor the
+  rest, and any that are ambiguous have no twin.
+- A word in a path may be random if only one build used it, and it has a digit or at least six
+  characters. Paths that differ only in such words are candidates, if one of those words has a digit
+  or an inner capital.
+- A lone candidate in each build is a pair. Several are paired by equal contents, then by equal
+  contents apart from dates and paths, then by rare words, and last by order, which the report calls a
+  guess. Weak likeness and order aren't used if a candidate is unseen or may be in a blind spot.
+- Only LF ends a line. Lines that moved aren't a reordering if any also changed, even by a date, or if
+  only one file ends in LF. They're unexplained.
+- A date is one of the common English and numeric layouts, a Unix time within two years of the watch,
+  or the time in a gzip, zip or tar header. A tar header's checksum counts as part of its time.
+- A path is either work folder, a temporary name that was seen, or a name directly in /home, /tmp,
+  /var/tmp or /build. The rest of a longer path has to be equal. Offsets and checksums that a path or
+  a date changes are unexplained.
+- The store has to be new or empty, and outside the work folders, which have to be apart. Only its
+  owner can read the copies. If it can't be written, the watch ends with exit code 2.
+- What a killed watcher had captured can still be reported, with a blind spot that says so.
+- A folder that can't be watched, dropped events and a removed work folder are blind spots. A work
+  folder that's made again isn't followed.
+- Rule 5 relies on asking the kernel whether a file still has a writer, which it only tells the owner
+  or root. For another user's build, a copy may rarely catch a rewrite that has just begun.
+- That question takes a lease for some microseconds. A build step that opens the same file for writing
+  just then waits for it, or with O_NONBLOCK is told to try again.
