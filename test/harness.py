@@ -6,10 +6,11 @@ import subprocess
 
 
 @contextlib.contextmanager
-def watching(name):
-    """Watches a/ and b/ in a new folder. Afterward the watcher has its `report`."""
+def watching(name, folders=()):
+    """Watches a new a/ and b/, each with these folders. Afterward the watcher has its `report`."""
     for side in "ab":
-        os.makedirs(f"{name}/{side}")
+        for folder in ("", *folders):
+            os.makedirs(f"{name}/{side}/{folder}")
     os.chdir(name)
     command = [os.environ["PROGRAM"], "watch", "a", "b", "store"]
     watcher = subprocess.Popen(command, stdout=subprocess.PIPE, stderr=subprocess.PIPE, text=True)
