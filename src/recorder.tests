@@ -23,6 +23,13 @@ fn write(name: Str, contents: Str) {
   file.write_at(0, contents)
 }
 
+// Linux reports this as a write with no close, which the fake disk doesn't.
+fn set_time(name: Str) {
+  is_folder = Fs.is_folder("work/{name}")
+  :ok(work) = Watch.add.calls[1].result else panic("the work folder is watched after the fence")
+  Watch.emit(work, :written, is_folder, 0, name)
+}
+
 // Ends the watch, and returns "path=contents" for each capture, or the path and why it's unseen.
 fn Recorder.outcome(edit self) -> List<Text> {
   @finish()
@@ -100,6 +107,12 @@ type Name = x | y
 type Act = write(Name) | remove(Name) | rename(Name)
 type Step = act(Act) | turn | overtaken_turn(List<Act>)
 
+fn Name.other(self) -> Name {
+  if self is :x { :y } else { :x }
+}
+
+fn exists(name: Name) -> Bool { io.exists("work/{name.name}") }
+
 // The versions that the build has closed. Each one's contents are its position in `paths`.
 type Truth { paths: List<Name> = [], live: Map<Name, List<Size>> = Map() }
 
@@ -116,7 +129,7 @@ fn Truth.perform(edit self, act: Act) {
     }
     :rename(name) => {
       moved = @live.swap_remove(name) else return
-      other: Name = if name is :x { :y } else { :x }
+      other = name.other()
       io.rename("work/{name.name}", "work/{other.name}")
       for version in moved { @paths[version] = other }
       @live[other] = moved
@@ -160,4 +173,32 @@ test "a successor isn't taken for the file that had its name" {
 
 test "later contents aren't taken for earlier ones" {
   expect check_steps([:act(:write(:x)), :overtaken_turn([:write(:x)])]) == ["x overwritten", "x=1"]
+}
+
+type FolderStep = make(Name) | remove(Name) | rename(Name) | set_time(Name) | set_mode(Name) | turn
+
+test "a folder is never a file, whatever is done to it" (steps: List<FolderStep>) {
+  io.make_folders("work/x")
+  var recording = started()
+  for step in steps {
+    match step {
+      :make(name) => io.make_folders("work/{name.name}")
+      :remove(name) => io.remove("work/{name.name}")
+      :rename(name) => if exists(name) { io.rename("work/{name.name}", "work/{name.other().name}") }
+      :set_time(name) => if exists(name) { set_time(name.name) }
+      :set_mode(name) => if exists(name) { file_details.chmod("work/{name.name}", 0o700) }
+      :turn => recording.turn(true)
+    }
+  }
+
+  expect recording.outcome() == []
+}
+
+test "a folder is never a file, whatever the kernel says of it" {
+  io.make_folders("work/x")
+  var recording = started()
+  kind = each(unix.ChangeKind.all)
+  Watch.after(0s, kind, "work/x/")
+  _ = tasks.sleep(1s)
+  expect recording.outcome() == []
 }
