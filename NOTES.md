@@ -16,6 +16,7 @@
 5. A capture holds what the file held when it closed, and never what was put there later.
 6. A date or a path never hides another difference in the same file.
 7. The watcher changes nothing in the work folders.
+8. A folder is never listed or counted as a file.
 
 ## Other rules
 - Only regular files that are written, linked or moved in during the watch are compared. Untouched

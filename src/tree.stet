@@ -118,6 +118,8 @@ fn Tree.handle(edit self, change: unix.Change, path: Str) {
   match change.kind {
     :created if change.is_folder => @add_folder(path, is_new: true)
     :created => @news.events.push(:appeared(path))
+    // Setting a folder's time is reported as a write.
+    :written | :closed_after_write if change.is_folder => {}
     :written => @news.events.push(:written(path))
     :closed_after_write => @news.events.push(:closed(path))
     :removed => @news.events.push(:removed(path))
