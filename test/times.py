@@ -1,6 +1,7 @@
 #!/usr/bin/env python3
 """Sets modification times under the built program, $PROGRAM. Linux reports that as a write."""
 import hashlib
+import os
 import re
 import subprocess
 import time
@@ -67,7 +68,62 @@ def a_touched_folder_still_shows_what_vanished_in_it():
     expect(watcher, 3, matching=1, unseen=[("A", "d/gone"), ("B", "d/gone")])
 
 
+def expect_lead(watcher, name):
+    assert watcher.report.startswith(f"The builds first diverge at {name}\n"), watcher.report
+    assert f"s  {name}: unexplained bytes\n" in watcher.report, watcher.report
+
+
+def a_time_hides_no_difference():
+    with watching("differs") as watcher:
+        write("f", "a", "b")
+        run("touch -c -m f", sides="a")
+    expect(watcher, 1, disagreeing=1)
+    expect_lead(watcher, "f")
+
+
+def a_time_adds_no_version():
+    with watching("agrees") as watcher:
+        write("f", "x", "x")
+        run("touch -c -m f", sides="a")
+    expect(watcher, 0, matching=1)
+
+
+def truncating_by_name_adds_a_version():
+    with watching("truncated") as watcher:
+        write("f", "xxxx", "xxxx")
+        for side, size in zip("ab", (2, 3)):
+            os.truncate(f"{side}/f", size)
+            wait_for_capture(side, "x" * size)
+    expect(watcher, 1, matching=1, disagreeing=1)
+    expect_lead(watcher, "f")
+
+
+def a_touched_file_that_stays_open_is_unseen():
+    with watching("open") as watcher:
+        write("f", "x", "x")
+        files = [open(f"{side}/g", "wb", 0) for side in "ab"]
+        for file in files:
+            file.write(b"y")
+        run("touch -c -m g")
+    expect(watcher, 3, matching=1, unseen=[("A", "g"), ("B", "g")])
+
+
+def a_touched_file_that_is_gone_is_unseen_and_hides_no_difference():
+    with watching("gone") as watcher:
+        write("f", "a", "b")
+        write("g", "c", "d")
+        with paused(watcher):
+            run("touch -c -m f && touch g && rm f g", sides="a")
+    expect(watcher, 1, disagreeing=2, unseen=[("A", "f"), ("A", "g")])
+    expect_lead(watcher, "f")
+
+
 a_touched_folder_is_no_file()
 an_unpacked_archive_has_only_its_files()
 a_file_may_take_a_touched_folders_name()
 a_touched_folder_still_shows_what_vanished_in_it()
+a_time_hides_no_difference()
+a_time_adds_no_version()
+truncating_by_name_adds_a_version()
+a_touched_file_that_stays_open_is_unseen()
+a_touched_file_that_is_gone_is_unseen_and_hides_no_difference()
