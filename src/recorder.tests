@@ -1,7 +1,12 @@
 // These tests play a build by hand on a fake disk, between the recorder's steps.
+import codec
 import file_details
+import sha256
 import system { Disks, FakeDisk }
 import unix { FakeWatch }
+import ./build { Build, Side }
+import ./likeness { Profile }
+import ./pairing
 
 with Fs, Disk, Disks, FileInfo, FileControl = FakeDisk.new(), Watch = FakeWatch.new()
 
@@ -26,9 +31,19 @@ fn write(name: Str, contents: Str) {
 // Linux reports this as a write with no close, which the fake disk doesn't.
 fn set_time(name: Str) {
   is_folder = Fs.is_folder("work/{name}")
-  :ok(work) = Watch.add.calls[1].result else panic("the work folder is watched after the fence")
+  added = Watch.add.calls.last_where(call => "{call.args.path.display()}" == "work")
+  some(:ok(work)) = added?.result else panic("the work folder is watched")
   Watch.emit(work, :written, is_folder, 0, name)
 }
+
+// Changes a file without opening it, as truncate(2) does. That's reported just as a time is.
+fn change_by_name(name: Str, contents: Str) {
+  Fs.files["work/{name}"] = copy contents.bytes
+  set_time(name)
+}
+
+// A plain `touch`, which is reported as a close with no write.
+fn touch(name: Str) { io.open_to_write("work/{name}", durable: false).close() }
 
 // Ends the watch, and returns "path=contents" for each capture, or the path and why it's unseen.
 fn Recorder.outcome(edit self) -> List<Text> {
@@ -38,6 +53,11 @@ fn Recorder.outcome(edit self) -> List<Text> {
     :captured(capture) => "{file.path}={saved.contents(:a, capture).utf8_lossy()}"
     :unseen(miss) => "{file.path} {miss.name}"
   })
+}
+
+fn Recorder.keep_up(edit self) {
+  for _ in 0..2 { @turn(takes_new_work: true) }
+  while @copies.is_busy() { @turn(takes_new_work: true) }
 }
 
 // Takes a turn in which the build acts after the events are read, and before they're acted on.
@@ -116,12 +136,16 @@ fn exists(name: Name) -> Bool { io.exists("work/{name.name}") }
 // The versions that the build has closed. Each one's contents are its position in `paths`.
 type Truth { paths: List<Name> = [], live: Map<Name, List<Size>> = Map() }
 
+fn Truth.add_version(edit self, name: Name) {
+  @live.get_or_insert(name, []).push(@paths.size)
+  @paths.push(name)
+}
+
 fn Truth.perform(edit self, act: Act) {
   match act {
     :write(name) => {
       write(name.name, "{@paths.size}")
-      @live.get_or_insert(name, []).push(@paths.size)
-      @paths.push(name)
+      @add_version(name)
     }
     :remove(name) => {
       io.remove("work/{name.name}")
@@ -201,4 +225,85 @@ test "a folder is never a file, whatever the kernel says of it" {
   Watch.after(0s, kind, "work/x/")
   _ = tasks.sleep(1s)
   expect recording.outcome() == []
+}
+
+type CalmStep = act(Act) | set_time(Name) | touch(Name) | change_by_name(Name)
+
+test "a watcher that keeps up has one capture for each change of bytes, and nothing else" (
+  steps: List<CalmStep>,
+) {
+  var recording = started(), truth = Truth {}
+  for step in steps {
+    match step {
+      :act(act) => truth.perform(act)
+      :set_time(name) => if exists(name) { set_time(name.name) }
+      :touch(name) => if exists(name) { touch(name.name) }
+      :change_by_name(name) => if exists(name) {
+        change_by_name(name.name, "{truth.paths.size}")
+        truth.add_version(name)
+      }
+    }
+
+    recording.keep_up()
+  }
+
+  expect recording.outcome() == List.filled_by(truth.paths.size, at => "{truth.paths[at]}={at}")
+  expect io.list_names("store/a").size == 1 + truth.paths.size
+}
+
+// What happens in one build after it has written a file. None of it changes any bytes.
+type Aside = set_time | overtaken_by_time | touch | turn | keep_up
+type Asides = List<Aside> where it.size <= 5
+data Round { differs: Bool, in_a: Asides, in_b: Asides, is_removed: Bool }
+type Rounds = List<Round> where it.size <= 5
+
+// Each round writes its number to x, and the build's name too if the round differs.
+fn recorded(rounds: [Round], side: Side) -> Build {
+  var recording = started()
+  for number, round in rounds {
+    write("x", if round.differs { "{number}{side}" } else { "{number}" })
+    for aside in if side is :a { round.in_a } else { round.in_b } {
+      match aside {
+        :set_time => set_time("x")
+        :overtaken_by_time => recording.overtaken_turn(() => set_time("x"))
+        :touch => {
+          recording.keep_up()  // Straight after a time is set, it would look like a real write.
+          touch("x")
+        }
+        :turn => recording.turn(true)
+        :keep_up => recording.keep_up()
+      }
+    }
+
+    if round.is_removed { io.remove("work/x") }
+  }
+
+  recording.finish()
+  seen = store.Store { top: "store" }.load(:a)
+  for folder in ["work", "store"] { io.remove_tree("./{folder}") }
+  seen
+}
+
+fn digest_of(contents: Str) -> Text { codec.hex(sha256.sha256(contents)) }
+
+test "changes of time neither hide a difference nor make one up, however they race" (
+  rounds: Rounds,
+) {
+  a = recorded(rounds, :a)
+  b = recorded(rounds, :b)
+  paired = pairing.pair_up(a, b, (_, _) => Profile.of("", pairing.clues_of(a, b)))
+  compared = paired.all.map(pair => (a.sightings[pair.a].digest(), b.sightings[pair.b].digest()))
+  var expected = 0
+  for number, round in rounds {
+    in_a = digest_of(if round.differs { "{number}a" } else { "{number}" })
+    in_b = digest_of(if round.differs { "{number}b" } else { "{number}" })
+    is_in_a = round.in_a.has(:keep_up) or a.sightings.any(file => file.digest() == in_a)
+    is_in_b = round.in_b.has(:keep_up) or b.sightings.any(file => file.digest() == in_b)
+    if is_in_a and is_in_b {
+      expect compared.any(((x, y)) => x == in_a and y == in_b)
+      expected += 1
+    }
+  }
+
+  expect compared.size == expected
 }
