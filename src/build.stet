@@ -22,13 +22,18 @@ pub type Fate = captured(Capture) | unseen(Miss)
 
 // One version of one file. `path` is the last name that the file had, below the work folder. `time`
 // is when this version closed, in microseconds since the watch of both builds began.
-pub data Sighting is Json { path: Text, time: Int, fate: Fate }
+// `may_be_touch` is set if it isn't known to be a version at all, since setting the file's time
+// would have looked the same.
+pub data Sighting is Json { path: Text, time: Int, fate: Fate, may_be_touch: Bool = false }
 
 pub fn Sighting.digest(self) -> Str? {
   if @fate is :captured(capture) { capture.digest } else { none }
 }
 
 pub fn Sighting.is_unseen(self) -> Bool { @fate is :unseen(_) }
+
+// It's listed as unseen, though there may have been nothing to see.
+pub fn Sighting.is_in_doubt(self) -> Bool { @may_be_touch and @is_unseen() }
 
 // A way in which files may have come and gone without even their names being seen.
 pub type BlindSpot =

@@ -11,6 +11,7 @@ import ./ledger { Event, FileId, Ledger }
 
 // These keep each call of `work` short, so that one large file doesn't make it miss small ones.
 const opens_per_turn = 256
+const questions_per_turn = 16
 const slices_per_turn = 16
 const slice_bytes = 256 * 1024
 
@@ -22,6 +23,9 @@ pub type Copier {
   ready: Deque<FileId> = Deque(),
   // Files that may still be open for writing. They're tried again in the next turn.
   postponed: List<FileId> = [],
+  // Files that were reported as written. If one turns out to have no writer, no close is to come.
+  to_ask: Deque<FileId> = Deque(),
+  asked: Deque<FileId> = Deque(),
   next_number: Size = 0,
   unconfirmed: Unconfirmed = Unconfirmed {},
   lookups: Int = 0,
@@ -33,6 +37,8 @@ type Progress { revision: Int, size: Size = 0, hash: sha256.Sha256 }
 type Unconfirmed {
   opened: List<(FileId, Text)> = [],
   irregular: List<(FileId, Text)> = [],
+  // with the path and the revision that were asked about
+  writerless: List<(FileId, Text, Int)> = [],
   copied: List<FileId> = [],
 }
 
@@ -40,11 +46,12 @@ pub fn Copier.new(take copies: io.Folder, max_held: Size) -> Copier { Copier { c
 
 pub fn Copier.is_busy(self) -> Bool {
   not @ready.is_empty()
+    or not @to_ask.is_empty()
     or @unconfirmed != Unconfirmed {}
     or (not @to_open.is_empty() and @has_room())
 }
 
-pub fn Copier.has_postponed(self) -> Bool { not @postponed.is_empty() }
+pub fn Copier.has_postponed(self) -> Bool { not @postponed.is_empty() or not @asked.is_empty() }
 fn Copier.has_room(self) -> Bool { @held.size < @max_held }
 
 // Takes up a file whose need has changed.
@@ -58,8 +65,26 @@ pub fn Copier.attend(edit self, id: FileId, book: Ledger) {
   }
 }
 
+// No event says when a writer lets go, so the files that had one take turns to be asked again.
+pub fn Copier.ask_one_again(edit self, book: Ledger) {
+  while @asked.pop_front() is some(id) {
+    if book.need(id) is :handle { return @to_ask.push_back(id) }
+  }
+}
+
+pub fn Copier.ask_all_again(edit self) {
+  while @asked.pop_front() is some(id) { @to_ask.push_back(id) }
+}
+
 pub fn Copier.work(edit self, source: io.Folder, edit book: Ledger) {
   retries = replace(edit @postponed, [])
+
+  // This comes before the opens, so that it only meets handles that have been confirmed.
+  var questions = 0
+  while questions < questions_per_turn and @to_ask.pop_front() is some(id) {
+    if @ask(id, source, edit book) { questions += 1 }
+  }
+
   for _ in 0..opens_per_turn {
     if not @has_room() { break }
     @open(@to_open.pop_front() else break, source, edit book)
@@ -85,6 +110,14 @@ pub fn Copier.confirm(edit self, events: [Event], edit book: Ledger) {
 
   for (id, path) in pending.irregular {
     if was_taken_over(path, new_names) { @attend(id, book) } else { book.mark_irregular(id) }
+  }
+
+  // A name that's gone has no writer either, so the answer only counts if the file kept its name.
+  for (id, path, revision) in pending.writerless {
+    if book.path(id) == path and not was_taken_over(path, new_names) {
+      book.mark_writerless(id, revision)
+      if book.need(id) is :copy_now { @attend(id, book) }
+    }
   }
 
   for id in pending.copied {
@@ -141,13 +174,29 @@ fn Copier.wait_for_folder(edit self, source: io.Folder, path: Str) {
 
 fn Copier.schedule(edit self, id: FileId, book: Ledger) {
   edit held = @held.get(id) else panic("only a file that's held is scheduled")
-  if book.need(id) is :handle { return }
+  if book.need(id) is :handle { return @to_ask.push_back(id) }
   if held.progress?.revision != book.revision(id) {
     held.progress = Progress { revision: book.revision(id), hash: sha256.Sha256.new() }
   }
 
   if replace(edit held.is_queued, true) { return }
   if book.need(id) is :copy_now { @ready.push_back(id) } else { @postponed.push(id) }
+}
+
+// Asks the kernel whether a file has a writer. A close is queued before its writer lets go, so
+// after a no, the next events have it or it never comes. Returns false if there was no need to ask.
+fn Copier.ask(edit self, id: FileId, source: io.Folder, edit book: Ledger) -> Bool {
+  :handle = book.need(id) else return false
+  held = @held.get(id) else return false
+  path = book.path(id) else panic("only a file that has a name waits for its close")
+  if (held.file.size() catch _ { 0 }) > 0 { book.mark_filled(id) }
+  if is_open_for_writing(source, path) == false {
+    @wait_for_folder(source, path)
+    @unconfirmed.writerless.push((id, path, book.revision(id)))
+  }
+
+  @asked.push_back(id)
+  true
 }
 
 // Copies one slice of a file.
@@ -185,7 +234,11 @@ fn Copier.advance(edit self, id: FileId, source: io.Folder, edit book: Ledger) {
 // A write can be read before it's reported. But if nobody has the file open for writing after the
 // read, every write's event is queued. Where the kernel won't say, the events have to do.
 fn has_writer(source: io.Folder, path: Text?) -> Bool {
-  path is some(name) and (source.is_open_for_writing(name) catch _ { none }) == true
+  path is some(name) and is_open_for_writing(source, name) == true
+}
+
+fn is_open_for_writing(source: io.Folder, path: Str) -> Bool? {
+  source.is_open_for_writing(path) catch _ { none }
 }
 
 // Lets go of a file whose copy wasn't accepted.

@@ -17,6 +17,11 @@ test "a later entry replaces an earlier one" {
   expect decoded.sightings.map(file => file.digest()) == ["1"] and decoded.blind_spots.is_empty()
 }
 
+test "a sighting from before may_be_touch was saved is a sure version" {
+  older = sample().replace(`,"may_be_touch":false`, "")
+  expect not older.contains("may_be_touch") and decode(older) == decode(sample())
+}
+
 test "a journal that's cut off anywhere says so" {
   whole = sample()
   for size in whole.find_or_end('\n') + 1..whole.size {

@@ -1,5 +1,8 @@
 // Follows one build's files through the kernel's events. Every version of a file starts out unseen,
 // and stays so unless a copy of it is accepted.
+//
+// The kernel reports a write for setting a file's time or truncating it by name too, and then no
+// close follows. So a version is in doubt until a close after a write, or its copy, bears it out.
 import ./build { Capture, Fate, Miss, Sighting }
 
 // Paths are relative to the work folder. The two halves of a move have the same id.
@@ -18,7 +21,7 @@ pub type FileId = Size
 
 type Phase =
   | appeared  // It may be open, or be complete with no close to come, as a hard link is.
-  | writing
+  | writing   // A write has been reported, and no close since.
   | closed
   | settled    // It has been copied, or never will be.
   | irregular  // It's a link, a pipe or the like.
@@ -48,8 +51,11 @@ type File {
   // Until this is set, a write continues the latest version. So the empty file that mkstemp leaves
   // for another program to fill isn't a version of its own.
   is_complete: Bool = false,
-  // This changes whenever a copy that's under way can no longer be trusted.
+  // The latest version only stands in for the one before it, which keeps its capture meanwhile.
+  is_second_look: Bool = false,
+  // This changes whenever what the copier has just seen of the file can no longer be trusted.
   revision: Int = 0,
+  written_at: Int = 0,
 }
 
 fn File.latest(self) -> Size {
@@ -88,8 +94,8 @@ pub fn Ledger.apply(edit self, event: Event, now: Int) {
   @time = max(now, @time + 1)
   match event {
     :appeared(path) => _ = @file_at(path)
-    :written(path) => @write(@file_at(path))
-    :closed(path) => @close(@file_at(path))
+    :written(path) => @write(@file_at(path, may_be_touch: true))
+    :closed(path) => @close(@file_at(path, may_be_touch: true))
     :removed(path) => _ = @detach(path)
     :moved_away(move) => @move_away(move)
     :moved_here(move) => @move_here(move)
@@ -97,7 +103,8 @@ pub fn Ledger.apply(edit self, event: Event, now: Int) {
   }
 }
 
-// Takes a copy that was begun at `revision`, unless the file may have changed since then.
+// Takes a copy that was begun at `revision`, unless the file may have changed since then, or the
+// copy only shows that it hasn't changed since its last capture.
 pub fn Ledger.accept(
   edit self,
   id: FileId,
@@ -106,9 +113,43 @@ pub fn Ledger.accept(
   is_empty: Bool,
 ) -> Bool {
   if revision != @revision(id) { return false }
-  if not is_empty { @files[id].is_complete = true }
+  edit file = @files[id]
+  if not is_empty or (file.versions.size > 1 and not file.is_second_look) {
+    file.is_complete = true
+  }
+
+  if @version_before_doubt(id) is some(earlier) {
+    if @sighting(earlier).digest() == capture.digest {
+      @drop_latest(id)
+      @enter(id, :settled)
+      return false
+    }
+
+    if @files[id].is_second_look {
+      @drop_latest(id)
+    } else {
+      // If the earlier one was missed, it may have held these very bytes.
+      @set_may_be_touch(@files[id].latest(), false)
+      if @sighting(earlier).is_unseen() { @set_may_be_touch(earlier, true) }
+    }
+  }
+
   @settle(id, :captured(capture))
   true
+}
+
+// The file had no writer at `revision`. Unless it has been written since, no close is to come.
+pub fn Ledger.mark_writerless(edit self, id: FileId, revision: Int) {
+  if revision != @revision(id) { return }
+  @sighting(@files[id].latest()).time = @files[id].written_at
+  @enter(id, :closed)
+}
+
+// The file that's being written has bytes, so any empty placeholder that was captured is past.
+pub fn Ledger.mark_filled(edit self, id: FileId) {
+  if not @files[id].is_second_look { return }
+  @drop_latest(id)
+  @refresh(id)
 }
 
 pub fn Ledger.mark_unreadable(edit self, id: FileId) { @settle(id, :unseen(:unreadable)) }
@@ -122,28 +163,58 @@ pub fn Ledger.mark_irregular(edit self, id: FileId) {
   @enter(id, :irregular)
 }
 
-fn Ledger.file_at(edit self, path: Str) -> FileId {
+fn Ledger.sighting(self, number: Size) -> edit Sighting {
+  @sightings[number] else panic("a regular file's versions have their sightings")
+}
+
+// If the latest version is in doubt, returns the last one that isn't.
+fn Ledger.version_before_doubt(self, id: FileId) -> Size? {
+  if not @sighting(@files[id].latest()).is_in_doubt() { return none }
+  @files[id].versions.last_where(number => not @sighting(number).is_in_doubt())
+}
+
+fn Ledger.file_at(edit self, path: Str, may_be_touch: Bool = false) -> FileId {
   if @named.get(path) is some(known) { return known }
   id = @files.size
   @files.push(File { path })
   @named[path] = id
-  @add_version(id)
+  @add_version(id, may_be_touch)
   @enter(id, :appeared)
   id
 }
 
-fn Ledger.add_version(edit self, id: FileId) {
+fn Ledger.add_version(edit self, id: FileId, may_be_touch: Bool) {
   path = @path(id) else panic("events only reach a file by its name")
   @files[id].versions.push(@sightings.size)
-  @files[id].is_complete = false
-  @sightings.push(Sighting { path, time: @time, fate: :unseen(:not_closed) })
+  @sightings.push(Sighting { path, time: @time, fate: :unseen(:not_closed), may_be_touch })
+}
+
+// Prepares to copy the latest version again, without giving up a capture that it has.
+fn Ledger.look_again(edit self, id: FileId) {
+  if @sighting(@files[id].latest()).is_unseen() { return }
+  @add_version(id, may_be_touch: true)
+  @files[id].is_second_look = true
+}
+
+fn Ledger.drop_latest(edit self, id: FileId) {
+  number = @files[id].latest()
+  _ = @files[id].versions.pop()
+  @files[id].is_second_look = false
+  @sightings[number] = none
+  @unsaved.add(number)
 }
 
 fn Ledger.write(edit self, id: FileId) {
+  @files[id].written_at = @time
+  @files[id].revision += 1
   if @files[id].phase is :writing | :irregular { return }
   if @files[id].is_complete {
     if @files[id].phase is :closed { @set_fate(id, :unseen(:overwritten)) }
-    @add_version(id)
+    @add_version(id, may_be_touch: true)
+    @files[id].is_complete = false
+    @files[id].is_second_look = false
+  } else {
+    @look_again(id)
   }
 
   @enter(id, :writing)
@@ -152,13 +223,16 @@ fn Ledger.write(edit self, id: FileId) {
 // A close with no write is no new version, but it's copied again, since writes through mmap aren't
 // reported.
 fn Ledger.close(edit self, id: FileId) {
-  edit file = @files[id]
-  if file.phase is :irregular { return }
-  if not file.is_complete {
-    if edit @sightings[file.latest()] is some(sighting) { sighting.time = @time }
+  if @files[id].phase is :irregular { return }
+  if @files[id].phase is :writing {
+    if @files[id].is_second_look { @drop_latest(id) }
+    @set_may_be_touch(@files[id].latest(), false)
+  } else {
+    @look_again(id)
   }
 
-  if file.phase is :writing { file.is_complete = true }
+  if not @files[id].is_complete { @sighting(@files[id].latest()).time = @time }
+  if @files[id].phase is :writing { @files[id].is_complete = true }
   @enter(id, :closed)
 }
 
@@ -234,6 +308,11 @@ fn Ledger.refresh(edit self, id: FileId) {
   if miss_of(@files[id].phase, @files[id].path is not none) is some(miss) {
     @set_fate(id, :unseen(miss))
   }
+}
+
+fn Ledger.set_may_be_touch(edit self, number: Size, may_be_touch: Bool) {
+  @sighting(number).may_be_touch = may_be_touch
+  @unsaved.add(number)
 }
 
 fn Ledger.set_fate(edit self, id: FileId, fate: Fate) {

@@ -48,6 +48,7 @@ pub fn Recorder.run(edit self) {
 
 fn Recorder.turn(edit self, takes_new_work: Bool) {
   @catch_up(takes_new_work)
+  if takes_new_work { @copies.ask_one_again(@book) }
   @work()
 }
 
@@ -73,6 +74,7 @@ fn Recorder.work(edit self) {
 fn Recorder.finish(edit self) {
   @turn(takes_new_work: true)
   @drain()
+  @copies.ask_all_again()
   @drain()  // Whatever was postponed gets one more try.
   if @watched.is_gone() { @save([:blind_spot(:work_folder_gone)]) }
   @save([:finished])

@@ -26,6 +26,7 @@ fn write(name: Str, contents: Str) {
   file = io.open_to_write("work/{name}", durable: false)
   if file.size() > 0 { file.resize(0) }
   file.write_at(0, contents)
+  file.close()  // The fake would report a drop late, after what `set_time` reports.
 }
 
 // Linux reports this as a write with no close, which the fake disk doesn't.
@@ -225,6 +226,111 @@ test "a folder is never a file, whatever the kernel says of it" {
   Watch.after(0s, kind, "work/x/")
   _ = tasks.sleep(1s)
   expect recording.outcome() == []
+}
+
+fn started_with_capture(contents: Str) -> Recorder {
+  var recording = started()
+  write("x", contents)
+  recording.keep_up()
+  recording
+}
+
+test "a time that's set on another user's file is unseen" {
+  var recording = started_with_capture("1")
+  set_time("x")
+  file_details.chown("work/x", user: 1000, group: none)
+  Fs.user = 2000
+  expect recording.outcome() == ["x=1", "x not_closed"]
+}
+
+test "a time that's set on an open file is unseen" {
+  contents = each("", "1")
+  var recording = started_with_capture(contents)
+  file = io.open_to_write("work/x")
+  set_time("x")
+  expect recording.outcome() == ["x={contents}", "x not_closed"]
+  file.close()
+}
+
+test "a file that's removed just as it's asked about may still have had a writer" {
+  var recording = started_with_capture("1")
+  file = io.open_to_write("work/x")
+  file.add("half")
+  recording.turn(true)
+  recording.overtaken_turn(() => io.remove("work/x"))
+  expect recording.outcome() == ["x=1", "x vanished"]
+  file.close()
+}
+
+test "a writer that's slow to let go is asked about again" {
+  var recording = started_with_capture("1")
+  change_by_name("x", "2")
+  FileInfo.has_writer_in.answer_next(:yes)
+  for _ in 0..2 { recording.keep_up() }
+  io.remove("work/x")
+  expect recording.outcome() == ["x=1", "x=2"]
+}
+
+test "an empty file keeps its capture when its time is set, but not once it's filled" {
+  var recording = started_with_capture("")
+  set_time("x")
+  if each(true, false) {
+    expect recording.outcome() == ["x="]
+  } else {
+    recording.keep_up()
+    file = io.open_to_write("work/x")
+    file.add("half")
+    expect recording.outcome() == ["x not_closed"]
+    file.close()
+  }
+}
+
+test "a file that's emptied by name is a version, and no placeholder" {
+  var recording = started_with_capture("1")
+  change_by_name("x", "")
+  recording.keep_up()
+  set_time("x")
+  recording.keep_up()
+  write("x", "2")
+  expect recording.outcome() == ["x=1", "x=", "x=2"]
+}
+
+test "a truncated file doesn't stand in for the bytes that were missed" {
+  var recording = started()
+  write("x", "1234")
+  change_by_name("x", "12")
+  expect recording.outcome() == ["x overwritten", "x=12"]
+}
+
+test "a close with no write replaces the capture, in case it was written through a mapping" {
+  var recording = started_with_capture("1")
+  Fs.files["work/x"] = ['2']
+  touch("x")
+  expect recording.outcome() == ["x=2"]
+}
+
+test "a version dates from its change of bytes, and not from a change of time" {
+  var recording = started_with_capture("1")
+  write("y", "1")
+  recording.keep_up()
+  change_by_name("y", "2")
+  write("z", "1")
+  set_time("x")
+  recording.finish()
+  seen = store.Store { top: "store" }.load(:a).sightings
+  expect seen.sorted_by(file => file.time).map(file => file.path) == ["x", "y", "y", "z"]
+}
+
+test "many files may be open, or have their times set, at once" {
+  var recording = started()
+  files = List.filled_by(40, number => io.open_to_write("work/open{number}"))
+  for file in files { file.add("half") }
+  for number in 0..40 { write("{number}", "x") }
+  recording.keep_up()
+  for number in 0..40 { set_time("{number}") }
+  expect recording.outcome()
+    == List.filled_by(files.size, number => "open{number} not_closed")
+      + List.filled_by(40, number => "{number}=x")
 }
 
 type CalmStep = act(Act) | set_time(Name) | touch(Name) | change_by_name(Name)
