@@ -7,7 +7,7 @@ import ./pieces { Clues }
 import ./versions
 
 // Everything that one build had under one path. `sightings` are positions in the build's list, and
-// `last` is the last version, if that was captured.
+// `last` is the last version that isn't in doubt, if that was captured.
 type History { path: Text, sightings: List<Size>, last: Capture? }
 
 // The files of each build whose temporary names have one shape, as positions among the histories.
@@ -39,10 +39,10 @@ pub fn pair_up<E>(a: Build, b: Build, profile_of: fn(Side, Capture) -> Profile f
   for file in matcher.files.all {
     in_a = matcher.a[file.a].sightings
     in_b = matcher.b[file.b].sightings
-    a_digests = in_a.map(at => a.sightings[at].digest())
-    b_digests = in_b.map(at => b.sightings[at].digest())
-    for (i, j) in versions.line_up(a_digests, b_digests) {
-      if a_digests[i] is not none and b_digests[j] is not none {
+    a_versions = in_a.map(at => a.sightings[at])
+    b_versions = in_b.map(at => b.sightings[at])
+    for (i, j) in versions.propose(a_versions, b_versions) {
+      if not a_versions[i].is_unseen() and not b_versions[j].is_unseen() {
         captures.offer(Pair { a: in_a[i], b: in_b[j], basis: file.basis })
       }
     }
@@ -70,6 +70,7 @@ fn histories(one: Build) -> List<History> {
     })
 
     history.sightings.push(at)
+    if sighting.is_in_doubt() { continue }
     history.last = if sighting.fate is :captured(capture) { capture } else { none }
   }
 

@@ -20,6 +20,29 @@ test "an unseen version is in no pair, and doesn't shift the next" {
   expect paired(["x", "x=2"], ["x=1", "x=2"]) == "1-1 name"
 }
 
+test "a version in doubt doesn't take a capture's twin, or shift the next" {
+  expect paired(["x=1", "?x"], ["x=2"]) == "0-0 name"
+  expect paired(["x=1", "?x", "x=3"], ["x=2", "x=4", "?x"]) == "0-0 name, 2-1 name"
+  expect paired(["t.1=x", "?t.1", "t.2=y"], ["t.3=y", "t.4=x"]) == "0-1 contents, 2-0 contents"
+  expect paired(["?x"], ["x=1", "x=2"]) == ""
+}
+
+test "a version in doubt keeps its place if the other build has one for it" {
+  expect paired(["x=1", "?x"], ["x=1", "x=2"]) == "0-0 name"
+}
+
+test "a touch that was captured as a version hides no difference" {
+  expect paired(["x=a", "x=a", "x=z"], ["x=b", "x=z"]) == "0-0 name, 2-1 name"
+  expect paired(["x=a", "x=z", "x=z"], ["x=b", "x=z"]) == "0-0 name, 2-1 name"
+  expect paired(["?x=source", "x=a", "x=z"], ["x=b", "x=z"]) == "1-0 name, 2-1 name"
+  expect paired(["?x=a"], ["?x=b"]) == "0-0 name"
+}
+
+test "changes aren't counted past an unseen version, which may be a repeat" {
+  expect paired(["x=1", "x", "x=2", "x=4"], ["x=1", "x=1", "x=2", "x=3", "x=4"])
+    == "0-0 name, 2-2 name, 3-4 name"
+}
+
 test "a lone temporary name of its shape needs no other evidence" {
   expect paired(["ccA1b2C3.s=x", "ccA1b2C3.o=y"], ["ccZ9y8X7.o=x", "ccZ9y8X7.s=y"])
     == "0-1 name, 1-0 name"

@@ -11,17 +11,23 @@ pub fn clues() -> Clues {
 }
 
 // Each file is "path=contents", or just a path if it's unseen. A capture's digest is its contents.
+// A "?" before the path says that it may be just a touch.
 pub fn build_of(files: [Str], start: Int = 0) -> Build {
   var made = Build { origin: Origin { folders: ["/srv/one"], watched_at: clues().watched_at } }
   for number, file in files {
-    (path, contents) = file.cut('=')
+    (path, contents) = file.trim_prefix("?").cut('=')
     fate: Fate = if contents is some(digest) {
       :captured(Capture { number, digest })
     } else {
       :unseen(:vanished)
     }
 
-    made.sightings.push(Sighting { path, time: start + number * 1000, fate })
+    made.sightings.push(Sighting {
+      path,
+      time: start + number * 1000,
+      fate,
+      may_be_touch: file.starts_with("?"),
+    })
   }
 
   made
