@@ -35,21 +35,41 @@ def rename_over(text):
     os.rename("a/draft", "a/x")
 
 
+def linger():
+    """A copy takes about this long, so the next change lands at every point in one."""
+    until = time.perf_counter() + random.uniform(0, 0.0005)
+    while time.perf_counter() < until:
+        pass
+
+
 def no_version_is_lost_or_mistaken(replace):
     texts = [f"version {number}\n" * 50 for number in range(3000)]
     with watching(replace.__name__):
         for text in texts:
             replace(text)
-            # A copy takes about this long, so the next write lands at every point in one.
-            until = time.perf_counter() + random.uniform(0, 0.0005)
-            while time.perf_counter() < until:
-                pass
+            linger()
     seen = versions(replace.__name__)
     assert len(seen) == len(texts), len(seen)
     assert seen[-1] == texts[-1]
     for captured, text in zip(seen, texts):
         assert captured in (None, text), (captured[:20], text[:20])
     print(f"{replace.__name__}: {seen.count(None)} of {len(seen)} unseen")
+
+
+def changes_by_name_are_never_repeated_or_mistaken():
+    text = "0123456789" * 200
+    with watching("by_name"):
+        overwrite(text)
+        for size in range(len(text) - 1, 0, -1):
+            for _ in range(2):  # The second changes only the time.
+                os.truncate("a/x", size)
+                linger()
+    captured = [each for each in versions("by_name") if each is not None]
+    assert captured[-1] == "0"
+    assert all(text.startswith(each) for each in captured)
+    assert all(len(one) > len(later) for one, later in zip(captured, captured[1:]))
+    assert None not in versions("by_name")[1:]
+    assert len(os.listdir("by_name/store/a")) == 1 + len(captured)
 
 
 def what_a_paused_watcher_missed_is_listed():
@@ -100,6 +120,7 @@ def odd_files_are_handled():
 
 for way in (overwrite, recreate, rename_over):
     no_version_is_lost_or_mistaken(way)
+changes_by_name_are_never_repeated_or_mistaken()
 what_a_paused_watcher_missed_is_listed()
 an_overflow_is_admitted_and_survived()
 odd_files_are_handled()
