@@ -37,7 +37,7 @@ type Progress { revision: Int, size: Size = 0, hash: sha256.Sha256 }
 type Unconfirmed {
   opened: List<(FileId, Text)> = [],
   irregular: List<(FileId, Text)> = [],
-  // with the path and the revision that were asked about
+  // Each has the path and the revision that the kernel was asked about.
   writerless: List<(FileId, Text, Int)> = [],
   copied: List<FileId> = [],
 }
@@ -189,7 +189,8 @@ fn Copier.ask(edit self, id: FileId, source: io.Folder, edit book: Ledger) -> Bo
   :handle = book.need(id) else return false
   held = @held.get(id) else return false
   path = book.path(id) else panic("only a file that has a name waits for its close")
-  if (held.file.size() catch _ { 0 }) > 0 { book.mark_filled(id) }
+  is_filled = (held.file.size() > 0) catch _ { false }  // Without a size, it stays in doubt.
+  if is_filled { book.mark_filled(id) }
   if is_open_for_writing(source, path) == false {
     @wait_for_folder(source, path)
     @unconfirmed.writerless.push((id, path, book.revision(id)))

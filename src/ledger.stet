@@ -26,6 +26,7 @@ type Phase =
   | settled    // It has been copied, or never will be.
   | irregular  // It's a link, a pipe or the like.
 
+// With `handle`, the file is held open, and the kernel is asked whether it still has a writer.
 pub type Need = nothing | handle | copy_soon | copy_now
 
 table need_of(phase: Phase, has_name: Bool) -> Need {
