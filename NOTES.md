@@ -1,11 +1,11 @@
 # Notes
 
 ## Open questions
-- **Is a date or a path a "real" difference?** The spec asks for the earliest real difference, and
-  also for the earliest pair that disagrees. The report leads with the earliest pair whose bytes
-  differ at all. If all of that pair is explained, it goes on to the earliest with unexplained bytes.
-- **Who starts the builds?** The volunteer does, once the watcher says that it's ready. The watcher
-  runs no program, and stops at a signal.
+- **How far does "a change of time alone never hides a difference" reach?** Twice the events are
+  those of a real write, and are taken for one, since the other reading could report a difference
+  that isn't there. A version in doubt keeps its place if the other build has a version more for it.
+  So does an unseen version from a `touch -m` that opened the file. Either is listed as unseen, so the
+  builds aren't said to agree.
 
 ## Rules that must always hold
 1. A file that vanished before it could be captured is listed as unseen, and never counted as
@@ -13,21 +13,35 @@
 2. Each capture belongs to at most one pair, and a pair has one file from each build.
 3. A difference is called reordering only when both files hold exactly the same lines, equally often.
 4. The report leads with the earliest pair that disagrees.
-5. A capture holds what the file held when it closed, and never what was put there later.
+5. A capture holds what the file held when it closed or was changed by name, and never what was put
+   there later.
 6. A date or a path never hides another difference in the same file.
 7. The watcher changes nothing in the work folders.
 8. A folder is never listed or counted as a file.
+9. A change of time alone never hides a difference between two captured files.
+10. Bytes that weren't captured never count as matching.
 
 ## Other rules
+- A date or a path is a real difference. The report leads with the earliest pair whose bytes differ at
+  all. If all of that pair is explained, it goes on to the earliest with unexplained bytes.
+- The volunteer starts the builds, once the watcher says that it's ready. The watcher runs no program,
+  and stops at a signal.
 - Only regular files that are written, linked or moved in during the watch are compared. Untouched
-  sources, symbolic links, pipes, permissions and file times aren't.
+  sources, symbolic links, pipes, permissions and file times aren't. A source whose time is set may be
+  captured.
 - Each close after a write makes a version. A close with no write copies the same version again, so
-  an empty placeholder or a `touch` adds none. A file that's removed while still open is unseen.
+  an empty placeholder or a plain `touch` adds none. A file that's removed while still open is unseen.
+- Setting a captured file's time without opening it adds no version and nothing unseen. Changing its
+  bytes that way, as by truncating it by name, makes a version. Until a copy shows which it was, the
+  version is *in doubt*, and unseen.
 - A renamed file is reported under its last name, with all of its versions.
 - A pair's time is that of whichever of its files closed first.
 - A path that both builds used is paired with itself, even if it's a process id that they happened to
   share. Its versions pair in order. If their numbers differ, the last two pair, equal ones anchor the
   rest, and any that are ambiguous have no twin.
+- Versions in doubt are left out of that count, unless the numbers are only equal with them. If the
+  numbers still differ, but the bytes were seen to change equally often, the changes that disagree are
+  paired first.
 - A word in a path may be random if only one build used it, and it has a digit or at least six
   characters. Paths that differ only in such words are candidates, if one of those words has a digit
   or an inner capital.
