@@ -20,12 +20,28 @@ pub data Findings {
   b: Leftovers,
 }
 
-spec fn both_captured_alike(a: Sighting, b: Sighting) -> Bool {
-  a.fate is :captured(x) and b.fate is :captured(y) and x.digest == y.digest
+spec fn is_alike(pair: Pair, a: Build, b: Build) -> Bool {
+  a.sightings.get(pair.a)?.fate is some(:captured(x))
+    and b.sightings.get(pair.b)?.fate is some(:captured(y))
+    and x.digest == y.digest
 }
 
 spec fn first_close(pair: Pair, a: Build, b: Build) -> Int {
   min(a.sightings[pair.a].time, b.sightings[pair.b].time)
+}
+
+// Nothing was missed in this build, and each of its files is at one of these positions.
+spec fn is_all_among(one: Build, positions: [Size]) -> Bool {
+  one.blind_spots.is_empty()
+    and every at, file in one.sightings { file.fate is :captured(_) and positions.has(at) }
+}
+
+// What exit code 0 promises: there are pairs, they all match, and they leave nothing out.
+pub spec fn all_match(a: Build, b: Build, pairs: [Pair]) -> Bool {
+  pairs.size > 0
+    and (every pair in pairs { is_alike(pair, a, b) })
+    and is_all_among(a, pairs.map(pair => pair.a))
+    and is_all_among(b, pairs.map(pair => pair.b))
 }
 
 pub fn judge(a: Build, b: Build, paired: Pairs) -> Findings {
@@ -40,8 +56,19 @@ pub fn judge(a: Build, b: Build, paired: Pairs) -> Findings {
     if file.fate is :unseen(_) { result.b.unseen.has(file) }
   }
 
-  claim every pair in result.matching {
-    both_captured_alike(a.sightings[pair.a], b.sightings[pair.b])
+  claim every pair in result.matching { is_alike(pair, a, b) }
+
+  // A capture that's in no pair is listed too.
+  claim every at, file in a.sightings {
+    if file.fate is :captured(_) and not paired.all.any(pair => pair.a == at) {
+      result.a.unpaired.has(file)
+    }
+  }
+
+  claim every at, file in b.sightings {
+    if file.fate is :captured(_) and not paired.all.any(pair => pair.b == at) {
+      result.b.unpaired.has(file)
+    }
   }
 
   // Each pair is counted once.
@@ -49,19 +76,13 @@ pub fn judge(a: Build, b: Build, paired: Pairs) -> Findings {
 
   // The first pair does disagree, and none that disagrees is earlier.
   claim every pair in result.disagreeing {
-    not both_captured_alike(a.sightings[pair.a], b.sightings[pair.b])
-      and first_close(result.disagreeing[0], a, b) <= first_close(pair, a, b)
+    not is_alike(pair, a, b) and first_close(result.disagreeing[0], a, b) <= first_close(pair, a, b)
   }
 
   claim (result.verdict is :diverge) == (result.disagreeing.size > 0)
 
-  // The builds are never said to agree if anything was missed.
-  claim if result.verdict is :agree {
-    a.blind_spots.is_empty()
-      and b.blind_spots.is_empty()
-      and (every file in a.sightings { file.fate is :captured(_) })
-      and (every file in b.sightings { file.fate is :captured(_) })
-  }
+  // The builds are said to agree exactly when every file was captured, and matches its twin.
+  claim (result.verdict is :agree) == all_match(a, b, paired.all)
 
   matching = paired.all.filter(pair => is_match(pair, a, b))
   disagreeing =

@@ -14,6 +14,8 @@ pub type Pairs { pub readonly all: List<Pair>, used_a: Set<Size>, used_b: Set<Si
     every j in 0..i { @all[i].a != @all[j].a and @all[i].b != @all[j].b }
   }
   claim every pair in @all { @used_a.has(pair.a) and @used_b.has(pair.b) }
+  claim every a in @used_a { @all.any(pair => pair.a == a) }
+  claim every b in @used_b { @all.any(pair => pair.b == b) }
 
 pub fn Pairs.new() -> Pairs { Pairs { all: [], used_a: Set(), used_b: Set() } }
 pub fn Pairs.has_a(self, a: Size) -> Bool { @used_a.has(a) }
