@@ -21,7 +21,7 @@ const bytes_after_excerpt = 36
 const binary_excerpt_bytes = 12
 
 pub fn explain(a: [u8], b: [u8], clues: Clues) -> Difference {
-  claim if result.reordering is not none { a != b and lines.have_same_lines(a, b) }
+  claim (result.reordering is not none) == (a != b and lines.have_same_lines(a, b))
 
   // Dates and paths explain a difference only if everything else is the same, in the same order.
   claim if result.reordering is none and result.unexplained is none {
