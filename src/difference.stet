@@ -20,12 +20,31 @@ const bytes_before_excerpt = 24
 const bytes_after_excerpt = 36
 const binary_excerpt_bytes = 12
 
+spec fn has_a_kind(found: Difference) -> Bool {
+  found.dates is not none
+    or found.paths is not none
+    or found.reordering is not none
+    or found.unexplained is not none
+}
+
+// The pieces are of one kind, and are equal unless they're dates or paths.
+spec fn correspond(a: [u8], in_a: Piece, b: [u8], in_b: Piece) -> Bool {
+  in_a.kind == in_b.kind and (in_a.kind is :date | :path or in_a.bytes_in(a) == in_b.bytes_in(b))
+}
+
+spec fn all_correspond(a: [u8], a_cut: [Piece], b: [u8], b_cut: [Piece]) -> Bool {
+  a_cut.size == b_cut.size and every i in 0..a_cut.size { correspond(a, a_cut[i], b, b_cut[i]) }
+}
+
 pub fn explain(a: [u8], b: [u8], clues: Clues) -> Difference {
+  // Files that differ get at least one kind of difference, and equal ones get none.
+  claim has_a_kind(result) == (a != b)
+
   claim (result.reordering is not none) == (a != b and lines.have_same_lines(a, b))
 
-  // Dates and paths explain a difference only if everything else is the same, in the same order.
-  claim if result.reordering is none and result.unexplained is none {
-    masked(a, clues.cut(a)) == masked(b, clues.cut(b))
+  // Dates and paths explain a difference exactly when all else is the same, in the same order.
+  claim if result.reordering is none {
+    (result.unexplained is none) == all_correspond(a, clues.cut(a), b, clues.cut(b))
   }
 
   if lines.is_reordering(a, b) { return Difference { reordering: first_mismatch(a, 0, b, 0) } }
@@ -34,14 +53,24 @@ pub fn explain(a: [u8], b: [u8], clues: Clues) -> Difference {
   b_pieces = clues.cut(b)
   a_masked = masked(a, a_pieces)
   b_masked = masked(b, b_pieces)
-  changed = diff.items(a_masked, b_masked).filter_map(item => {
-    :same(i, j) = item else return none
-    if a_pieces[i].of(a) != b_pieces[j].of(b) { (a_pieces[i], b_pieces[j]) } else { none }
-  })
+  changed = line_up(a_masked, b_masked)
+    .filter(((i, j)) => a_pieces[i].of(a) != b_pieces[j].of(b))
+    .map(((i, j)) => (a_pieces[i], b_pieces[j]))
 
   var difference = Difference {
     dates: first_change(:date, changed, a, b),
     paths: first_change(:path, changed, a, b),
+  }
+
+  prove (a_masked == b_masked) == all_correspond(a, a_pieces, b, b_pieces)
+  prove if a_masked == b_masked and changed.is_empty() { a == b } by {
+    prove every i in 0..a_pieces.size { a_pieces[i].bytes_in(a) == b_pieces[i].bytes_in(b) }
+    pieces.equal_by_pieces(a, a_pieces, a.size, b, b_pieces, b.size)
+  }
+
+  prove if a_masked == b_masked { changed.is_empty() == (a == b) }
+  prove if a_masked == b_masked {
+    every both in changed { both.0.kind is :date | :path }
   }
 
   if a_masked != b_masked {
@@ -50,11 +79,22 @@ pub fn explain(a: [u8], b: [u8], clues: Clues) -> Difference {
       first_mismatch(a, end_of(a_pieces[..same]), b, end_of(b_pieces[..same]))
   }
 
+  prove if a != b { has_a_kind(difference) } by { cases a_masked == b_masked }
   difference
 }
 
 fn masked(file: [u8], cut: [Piece]) -> List<(PieceKind, [u8])> {
   cut.map(piece => piece.masked(file))
+}
+
+// Returns the positions of the pieces that go together.
+fn line_up(a: [(PieceKind, [u8])], b: [(PieceKind, [u8])]) -> List<(Size, Size)> {
+  claim if a == b {
+    result.size == a.size and every i in 0..a.size { result[i] == (i, i) }
+  }
+
+  if a == b { return List.filled_by(a.size, i => (i, i)) }
+  diff.items(a, b).filter_map(item => if item is :same(i, j) { (i, j) } else { none })
 }
 
 fn end_of(cut: [Piece]) -> Size { cut.last()?.to else 0 }

@@ -25,9 +25,33 @@ const personal_folders: List<Text> = ["/home/", "/tmp/", "/var/tmp/", "/build/"]
 const name_bytes = ascii_set_where(c => c is 'a'..='z' | 'A'..='Z' | '0'..='9' | '_' | '.' | '-')
 
 // The pieces cover the bytes before `end`, in order and with nothing left out.
-spec fn covers(cut: [Piece], end: Int) -> Bool {
+pub spec fn covers(cut: [Piece], end: Int) -> Bool {
   (every i in 1..cut.size { cut[i - 1].to == cut[i].from })
     and if cut.size == 0 { end == 0 } else { cut[0].from == 0 and cut[cut.size - 1].to == end }
+}
+
+pub spec fn Piece.bytes_in(self, file: [u8]) -> [u8]? { file.slice(@from, @to) }
+
+// Nothing is lost in cutting: if the pieces of two files are equal, so is all that they cover.
+pub proof fn equal_by_pieces(
+  a: [u8],
+  a_cut: [Piece],
+  a_end: Int,
+  b: [u8],
+  b_cut: [Piece],
+  b_end: Int,
+) {
+  require covers(a_cut, a_end), 0 <= a_end <= a.size
+  require covers(b_cut, b_end), 0 <= b_end <= b.size
+  require a_cut.size == b_cut.size
+  require every i in 0..a_cut.size { a_cut[i].bytes_in(a) == b_cut[i].bytes_in(b) }
+  claim a[..a_end] == b[..b_end]
+
+  if a_cut.size > 0 {
+    last = a_cut.size - 1
+    equal_by_pieces(a, a_cut[..last], a_cut[last].from, b, b_cut[..last], b_cut[last].from)
+    prove a[a_cut[last].from..a_end] == b[b_cut[last].from..b_end]
+  }
 }
 
 // Plain pieces also end with each line, so that two files can be lined up again after a difference.
