@@ -20,14 +20,21 @@ pub data Findings {
   b: Leftovers,
 }
 
-spec fn is_alike(pair: Pair, a: Build, b: Build) -> Bool {
+pub spec fn is_alike(pair: Pair, a: Build, b: Build) -> Bool {
   a.sightings.get(pair.a)?.fate is some(:captured(x))
     and b.sightings.get(pair.b)?.fate is some(:captured(y))
     and x.digest == y.digest
 }
 
 spec fn first_close(pair: Pair, a: Build, b: Build) -> Int {
-  min(a.sightings[pair.a].time, b.sightings[pair.b].time)
+  min(a.sightings.get(pair.a)?.time else 0, b.sightings.get(pair.b)?.time else 0)
+}
+
+// The pair disagrees, and none of the pairs that disagree is earlier.
+pub spec fn is_first_to_disagree(pair: Pair, a: Build, b: Build, pairs: [Pair]) -> Bool {
+  not is_alike(pair, a, b) and every other in pairs {
+    is_alike(other, a, b) or first_close(pair, a, b) <= first_close(other, a, b)
+  }
 }
 
 // Nothing was missed in this build, and each of its files is at one of these positions.
@@ -79,7 +86,12 @@ pub fn judge(a: Build, b: Build, paired: Pairs) -> Findings {
     not is_alike(pair, a, b) and first_close(result.disagreeing[0], a, b) <= first_close(pair, a, b)
   }
 
+  claim if result.disagreeing.first() is some(first) {
+    paired.all.has(first) and is_first_to_disagree(first, a, b, paired.all)
+  }
+
   claim (result.verdict is :diverge) == (result.disagreeing.size > 0)
+  claim (result.verdict is :diverge) == any pair in paired.all { not is_alike(pair, a, b) }
 
   // The builds are said to agree exactly when every file was captured, and matches its twin.
   claim (result.verdict is :agree) == all_match(a, b, paired.all)

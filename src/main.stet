@@ -25,6 +25,17 @@ fn print_report(saved: Store) -> u8 {
 }
 
 fn run(command: Twins) -> u8 {
+  // It prints the report and nothing else, and exits with the code that README.md gives.
+  claim if succeeds {
+    any report.compare(_, _, _) returned made {
+      io.printed() == made.text and match made.verdict {
+        :agree => result == 0
+        :diverge => result == 1
+        :inconclusive => result == 3
+      }
+    }
+  }
+
   match command {
     :watch(a, b, folder) => {
       saved = Store { top: folder.path() }

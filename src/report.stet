@@ -13,7 +13,33 @@ pub data Report { verdict: Verdict, text: Text }
 // `differences` has an item for each disagreeing pair.
 type Comparison { a: read Build, b: read Build, found: Findings, differences: List<Difference> }
 
+const divergence = "The builds first diverge at"
+const agreement = "The builds agree: every file was captured, and matches its twin.\n"
+
+// The report's verdict and its first lines are the right ones for these pairs.
+pub spec fn is_true_to(made: Report, a: Build, b: Build, pairs: [Pair]) -> Bool {
+  if any pair in pairs { not findings.is_alike(pair, a, b) } {
+    made.verdict is :diverge and any pair in pairs {
+      findings.is_first_to_disagree(pair, a, b, pairs) and leads_with(made.text, pair, a, b)
+    }
+  } else if findings.all_match(a, b, pairs) {
+    made.verdict is :agree and made.text.starts_with(agreement)
+  } else {
+    made.verdict is :inconclusive and made.text.starts_with("Inconclusive")
+  }
+}
+
+spec fn leads_with(text: Str, pair: Pair, a: Build, b: Build) -> Bool {
+  a.sightings.get(pair.a) is some(in_a)
+    and b.sightings.get(pair.b) is some(in_b)
+    and text.starts_with(heading(divergence, in_a, in_b))
+}
+
 pub fn compare<E>(a: Build, b: Build, contents: fn(Side, Capture) -> List<u8> fails E) -> Report {
+  claim if succeeds {
+    any pairing.pair_up(_, _, _) returned paired { is_true_to(result, a, b, paired.all) }
+  }
+
   clues = pairing.clues_of(a, b)
   paired = pairing.pair_up(a, b, (side, capture) => Profile.of(contents(side, capture), clues))
   found = findings.judge(a, b, paired)
@@ -23,10 +49,9 @@ pub fn compare<E>(a: Build, b: Build, contents: fn(Side, Capture) -> List<u8> fa
     difference.explain(in_a, in_b, clues)
   })
 
-  Report {
-    verdict: found.verdict,
-    text: Comparison { a, b, found, differences }.paragraphs().join("\n"),
-  }
+  made = Report { verdict: found.verdict, text: Comparison { a, b, found, differences }.text() }
+  prove is_true_to(made, a, b, paired.all) by { cases made.verdict }
+  made
 }
 
 fn capture_of(file: Sighting) -> Capture {
@@ -34,9 +59,18 @@ fn capture_of(file: Sighting) -> Capture {
   capture
 }
 
-fn Comparison.paragraphs(self) -> List<Text> {
+fn Comparison.text(self) -> Text {
+  claim match @found.verdict {
+    :diverge => @found.disagreeing.first() is some(first) and leads_with(result, first, @a, @b)
+    :agree => result.starts_with(agreement)
+    :inconclusive => result.starts_with("Inconclusive")
+  }
+
+  "{@lead()}\n{@body()}"
+}
+
+fn Comparison.body(self) -> Text {
   [
-    @lead(),
     @earlier_misses(),
     @first_unexplained(),
     @totals(),
@@ -50,13 +84,15 @@ fn Comparison.paragraphs(self) -> List<Text> {
       "Blind spots, where files may have come and gone unnoticed",
       both_sides(@a.blind_spots, @b.blind_spots, blind_spot_row),
     ),
-  ].filter(paragraph => not paragraph.is_empty())
+  ]
+    .filter(paragraph => not paragraph.is_empty())
+    .join("\n")
 }
 
 fn Comparison.lead(self) -> Text {
   match @found.verdict {
-    :diverge => @details("The builds first diverge at", 0)
-    :agree => "The builds agree: every file was captured, and matches its twin.\n"
+    :diverge => @details(divergence, 0)
+    :agree => agreement
     :inconclusive if @found.matching.is_empty() => "Inconclusive: there was no pair to compare.\n"
     :inconclusive => "Inconclusive: no pair disagrees, but not everything could be compared.\n"
   }
@@ -80,12 +116,7 @@ fn Comparison.first_unexplained(self) -> Text {
 
 fn Comparison.details(self, opening: Str, rank: Size) -> Text {
   pair = @found.disagreeing[rank]
-  var rows: List<Text> = [
-    file_row(:a, @a.sightings[pair.a]),
-    file_row(:b, @b.sightings[pair.b]),
-    "paired by {pair.basis.text}",
-  ]
-
+  var rows: List<Text> = ["paired by {pair.basis.text}"]
   for (kind, example) in examples(@differences[rank]) {
     rows.push("{kind}, first at")
     for (side, excerpt) in [(Side.a, example.a), (Side.b, example.b)] {
@@ -93,7 +124,12 @@ fn Comparison.details(self, opening: Str, rank: Size) -> Text {
     }
   }
 
-  section("{opening} {@title(pair)}", rows)
+  heading(opening, @a.sightings[pair.a], @b.sightings[pair.b]) + indented(rows)
+}
+
+// Names two files, and says when each closed and where its copy is.
+fn heading(opening: Str, in_a: Sighting, in_b: Sighting) -> Text {
+  section("{opening} {title(in_a, in_b)}", [file_row(:a, in_a), file_row(:b, in_b)])
 }
 
 fn Comparison.totals(self) -> Text {
@@ -110,13 +146,14 @@ fn Comparison.disagreement_rows(self) -> List<Text> {
   List.filled_by(@differences.size, rank => {
     pair = @found.disagreeing[rank]
     kinds = examples(@differences[rank]).map(((kind, _)) => kind).join(", ")
-    "{seconds(findings.time_of(pair, @a, @b))}  {@title(pair)}: {kinds}"
+    name = title(@a.sightings[pair.a], @b.sightings[pair.b])
+    "{seconds(findings.time_of(pair, @a, @b))}  {name}: {kinds}"
   })
 }
 
-fn Comparison.title(self, pair: Pair) -> Text {
-  in_a = shown(@a.sightings[pair.a].path)
-  in_b = shown(@b.sightings[pair.b].path)
+fn title(a: Sighting, b: Sighting) -> Text {
+  in_a = shown(a.path)
+  in_b = shown(b.path)
   if in_a == in_b { in_a } else { "{in_a} ~ {in_b}" }
 }
 
@@ -129,9 +166,11 @@ fn examples(found: Difference) -> List<(Text, Example)> {
   all
 }
 
-fn section(title: Str, rows: [Text]) -> Text {
-  if rows.is_empty() { "" } else { "{title}\n{rows.map(row => "  {row}\n").join("")}" }
+fn section(first_line: Str, rows: [Text]) -> Text {
+  if rows.is_empty() { "" } else { "{first_line}\n{indented(rows)}" }
 }
+
+fn indented(rows: [Text]) -> Text { rows.map(row => "  {row}\n").join("") }
 
 fn both_sides<T>(a: [T], b: [T], row: fn(Side, T) -> Text) -> List<Text> {
   a.map(item => row(:a, item)) + b.map(item => row(:b, item))

@@ -1,4 +1,4 @@
-import ./samples { build_of }
+import ./samples { Contents, Name, build_of, generated_build }
 
 fn report_on(a: Build, b: Build) -> Text {
   compare(a, b, (_, capture) => capture.digest.bytes).text
@@ -55,4 +55,28 @@ test "a file that's unseen in both builds isn't a match" {
 test "a name can't forge a line of the report" {
   text = report_on(build_of(["x\nThe builds agree", "é"]), build_of([]))
   expect text.contains(`x\nThe builds agree: it vanished`) and text.contains("é: it vanished")
+}
+
+// Returns the rows of the section that has this first line.
+fn rows_under(text: Str, first_line: Str) -> List<Text> {
+  paragraph =
+    text.split_text("\n\n").first_where(each => each.starts_with(first_line)) else return []
+  paragraph.lines()[1..].map(row => copy row.trim())
+}
+
+test "the report accounts for every file once, and names each one that's unseen" (
+  a_files: List<(Name, Contents)>,
+  b_files: List<(Name, Contents)>,
+) {
+  text = report_on(generated_build(a_files), generated_build(b_files))
+  totals = text.lines().first_where(line => line.starts_with("Pairs: ")) else panic("no totals")
+  pair_count = totals.words().filter_map(word => word.to_int()).sum()
+  for (label, files) in [("A", a_files[..]), ("B", b_files[..])] {
+    unseen = files.filter(file => file.1 == :unseen)
+    listed = rows_under(text, "Unseen").filter(row => row.starts_with(label))
+    expect listed.map(row => row.words().get(2))
+      == unseen.map(file => "{file.0.path}:").map(name => some(name[..]))
+    twinless = rows_under(text, "Captured, but").count(row => row.starts_with(label))
+    expect pair_count + unseen.size + twinless == files.size
+  }
 }
