@@ -25,8 +25,18 @@ pub fn clues_of(a: Build, b: Build) -> Clues {
   }
 }
 
+spec fn is_of_captures(pair: Pair, a: Build, b: Build) -> Bool {
+  a.sightings.get(pair.a)?.fate is some(:captured(_))
+    and b.sightings.get(pair.b)?.fate is some(:captured(_))
+}
+
 // `profile_of` is only called for temporary files that digests alone can't pair.
 pub fn pair_up<E>(a: Build, b: Build, profile_of: fn(Side, Capture) -> Profile fails E) -> Pairs {
+  // A pair is of two captures, one from each build.
+  claim if succeeds {
+    every pair in result.all { is_of_captures(pair, a, b) }
+  }
+
   var matcher = Matcher { a: histories(a), b: histories(b), files: Pairs() }
   matcher.pair_by_path()
   words = shared_words(a, b)

@@ -101,3 +101,33 @@ test "a build that's renamed and reversed is paired whole" (files: List<u8>) {
   expect found.size == files.size
   for pair in found { expect files[pair.a] == files.reversed()[pair.b] }
 }
+
+type Version = same | differs | repeat_in_a | doubt_in_a | doubt_in_b
+
+test "however a file is touched between its versions, each one that differs meets its twin" (
+  steps: List<Version>,
+) {
+  var a: List<Text> = ["x=first"], b: List<Text> = ["x=first"], expected = List<(Text, Text)>()
+  for number, step in steps {
+    match step {
+      :same | :differs => {
+        twin = if step is :same { "{number}" } else { "{number}b" }
+        a.push("x={number}")
+        b.push("x={twin}")
+        if step is :differs { expected.push(("{number}", twin)) }
+      }
+      :repeat_in_a => a.push(a.last_where(file => file != "?x") else panic("there's a first"))
+      :doubt_in_a => a.push("?x")
+      :doubt_in_b => b.push("?x")
+    }
+  }
+
+  // This is the open question in NOTES.md: B's doubts can't be told from versions that A repeats.
+  if a.size == b.size and steps.has(:repeat_in_a) { return }
+
+  in_a = build_of(a.map(file => file[..]))
+  in_b = build_of(b.map(file => file[..]))
+  compared = pairs_of(in_a, in_b)
+    .map(pair => (in_a.sightings[pair.a].digest(), in_b.sightings[pair.b].digest()))
+  for (x, y) in expected { expect compared.any(both => both.0 == x and both.1 == y) }
+}
