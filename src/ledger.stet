@@ -49,6 +49,8 @@ type File {
   path: Text?,
   versions: List<Size> = [],
   phase: Phase = :appeared,
+  // It isn't tried again until its next event. It keeps its phase, so a close still ends a version.
+  is_unreadable: Bool = false,
   // Until this is set, a write continues the latest version. So the empty file that mkstemp leaves
   // for another program to fill isn't a version of its own.
   is_complete: Bool = false,
@@ -79,6 +81,7 @@ pub fn Ledger.path(self, id: FileId) -> Text? { @files[id].path }
 pub fn Ledger.revision(self, id: FileId) -> Int { @files[id].revision }
 
 pub fn Ledger.need(self, id: FileId) -> Need {
+  if @files[id].is_unreadable { return :nothing }
   need_of(@files[id].phase, @files[id].path is not none)
 }
 
@@ -153,7 +156,11 @@ pub fn Ledger.mark_filled(edit self, id: FileId) {
   @refresh(id)
 }
 
-pub fn Ledger.mark_unreadable(edit self, id: FileId) { @settle(id, :unseen(:unreadable)) }
+pub fn Ledger.mark_unreadable(edit self, id: FileId) {
+  @files[id].is_unreadable = true
+  @files[id].revision += 1
+  @refresh(id)
+}
 
 pub fn Ledger.mark_irregular(edit self, id: FileId) {
   for number in @files[id].versions {
@@ -208,9 +215,13 @@ fn Ledger.drop_latest(edit self, id: FileId) {
 fn Ledger.write(edit self, id: FileId) {
   @files[id].written_at = @time
   @files[id].revision += 1
-  if @files[id].phase is :writing | :irregular { return }
+  if @files[id].phase is :irregular { return }
+  if @files[id].phase is :writing and not @files[id].is_unreadable { return }
   if @files[id].is_complete {
-    if @files[id].phase is :closed { @set_fate(id, :unseen(:overwritten)) }
+    if @files[id].phase is :closed and not @files[id].is_unreadable {
+      @set_fate(id, :unseen(:overwritten))
+    }
+
     @add_version(id, may_be_touch: true)
     @files[id].is_complete = false
     @files[id].is_second_look = false
@@ -289,7 +300,8 @@ fn Ledger.lose_track(edit self) {
   @moving.clear()
   for id in 0..@files.size {
     @files[id].path = none
-    if @files[id].phase is not :settled | :irregular { @settle(id, :unseen(:events_lost)) }
+    if @files[id].phase is :settled | :irregular { continue }
+    @settle(id, :unseen(if @files[id].is_unreadable { :unreadable } else { :events_lost }))
   }
 }
 
@@ -300,6 +312,7 @@ fn Ledger.settle(edit self, id: FileId, fate: Fate) {
 
 fn Ledger.enter(edit self, id: FileId, phase: Phase) {
   @files[id].phase = phase
+  @files[id].is_unreadable = false
   @files[id].revision += 1
   @refresh(id)
 }
@@ -307,7 +320,7 @@ fn Ledger.enter(edit self, id: FileId, phase: Phase) {
 fn Ledger.refresh(edit self, id: FileId) {
   @touched.add(id)
   if miss_of(@files[id].phase, @files[id].path is not none) is some(miss) {
-    @set_fate(id, :unseen(miss))
+    @set_fate(id, :unseen(if @files[id].is_unreadable { :unreadable } else { miss }))
   }
 }
 

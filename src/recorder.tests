@@ -100,6 +100,33 @@ test "a file that may not be read is unseen" {
   expect recording.outcome() == ["x unreadable"]
 }
 
+test "a version that couldn't be read stays unseen when the next one can be" {
+  var recording = started()
+  file = io.open_to_write("work/x")
+  file.add("1")
+  file_details.chmod("work/x", 0o200)
+  recording.keep_up()
+  file.close()
+  recording.keep_up()
+  file_details.chmod("work/x", 0o600)
+  write("x", "2")
+  expect recording.outcome() == ["x unreadable", "x=2"]
+}
+
+test "a file that can be read by the time it closes is captured" {
+  var recording = started()
+  file = io.open_to_write("work/x")
+  file_details.chmod("work/x", 0o200)
+  for part in ["1", "2"] {
+    file.add(part)
+    recording.keep_up()
+  }
+
+  file_details.chmod("work/x", 0o600)
+  file.close()
+  expect recording.outcome() == ["x=12"]
+}
+
 test "a full store ends the watch with a failure" {
   var recording = started()
   write("x", "1".repeat(100_000))
