@@ -199,9 +199,9 @@ fn Ledger.add_version(edit self, id: FileId, may_be_touch: Bool) {
 
 // Prepares to copy the latest version again, without giving up a capture that it has.
 fn Ledger.look_again(edit self, id: FileId) {
-  if @sighting(@files[id].latest()).is_unseen() { return }
+  if @files[id].phase is not :settled { return }
+  @files[id].is_second_look = not @sighting(@files[id].latest()).is_unseen()
   @add_version(id, may_be_touch: true)
-  @files[id].is_second_look = true
 }
 
 fn Ledger.drop_latest(edit self, id: FileId) {

@@ -46,6 +46,12 @@ fn change_by_name(name: Str, contents: Str) {
 // A plain `touch`, which is reported as a close with no write.
 fn touch(name: Str) { io.open_to_write("work/{name}", durable: false).close() }
 
+// Of a write through mmap, only the close is reported.
+fn write_through_mapping(name: Str, contents: Str) {
+  Fs.files["work/{name}"] = copy contents.bytes
+  touch(name)
+}
+
 // Ends the watch, and returns "path=contents" for each capture, or the path and why it's unseen.
 fn Recorder.outcome(edit self) -> List<Text> {
   @finish()
@@ -331,9 +337,17 @@ test "a truncated file doesn't stand in for the bytes that were missed" {
 
 test "a close with no write replaces the capture, in case it was written through a mapping" {
   var recording = started_with_capture("1")
-  Fs.files["work/x"] = ['2']
-  touch("x")
+  write_through_mapping("x", "2")
   expect recording.outcome() == ["x=2"]
+}
+
+test "a version that was overwritten isn't revived by a later close" {
+  var recording = started_with_capture("1")
+  write_through_mapping("x", "2")
+  change_by_name("x", "1")
+  recording.keep_up()
+  touch("x")
+  expect recording.outcome() == ["x=1", "x overwritten"]
 }
 
 test "a version dates from its change of bytes, and not from a change of time" {
