@@ -29,8 +29,9 @@
 - Only regular files that are written, linked or moved in during the watch are compared. Untouched
   sources, symbolic links, pipes, permissions and file times aren't. A source whose time is set may be
   captured.
-- Each close after a write makes a version. A close with no write copies the same version again, so
-  an empty placeholder or a plain `touch` adds none. A file that's removed while still open is unseen.
+- Each close after a write makes a version. A close with no write makes one only if the bytes differ
+  from the last capture, as after a write through mmap. So an empty placeholder or a plain `touch` adds
+  none. A file that's removed while still open is unseen.
 - Setting a captured file's time without opening it adds no version and nothing unseen. Changing its
   bytes that way, as by truncating it by name, makes a version. Until a copy shows which it was, the
   version is *in doubt*, and unseen.

@@ -54,8 +54,9 @@ type File {
   // Until this is set, a write continues the latest version. So the empty file that mkstemp leaves
   // for another program to fill isn't a version of its own.
   is_complete: Bool = false,
-  // The latest version only stands in for the one before it, which keeps its capture meanwhile.
-  is_second_look: Bool = false,
+  // The version before the latest is the capture of such an empty file. The two become one version
+  // once the file is seen to be filled.
+  has_placeholder: Bool = false,
   // This changes whenever what the copier has just seen of the file can no longer be trusted.
   revision: Int = 0,
   written_at: Int = 0,
@@ -118,7 +119,7 @@ pub fn Ledger.accept(
 ) -> Bool {
   if revision != @revision(id) { return false }
   edit file = @files[id]
-  if not is_empty or (file.versions.size > 1 and not file.is_second_look) {
+  if not is_empty or (file.versions.size > 1 and not file.has_placeholder) {
     file.is_complete = true
   }
 
@@ -129,7 +130,7 @@ pub fn Ledger.accept(
       return false
     }
 
-    if @files[id].is_second_look {
+    if @files[id].has_placeholder {
       @drop_latest(id)
     } else {
       // If the earlier one was missed, it may have held these very bytes.
@@ -151,7 +152,7 @@ pub fn Ledger.mark_writerless(edit self, id: FileId, revision: Int) {
 
 // The file that's being written has bytes, so any empty placeholder that was captured is past.
 pub fn Ledger.mark_filled(edit self, id: FileId) {
-  if not @files[id].is_second_look { return }
+  if not @files[id].has_placeholder { return }
   @drop_latest(id)
   @refresh(id)
 }
@@ -197,17 +198,17 @@ fn Ledger.add_version(edit self, id: FileId, may_be_touch: Bool) {
   @sightings.push(Sighting { path, time: @time, fate: :unseen(:not_closed), may_be_touch })
 }
 
-// Prepares to copy the latest version again, without giving up a capture that it has.
+// Prepares to copy a file again, as a version in doubt, so that it gives up no capture.
 fn Ledger.look_again(edit self, id: FileId) {
   if @files[id].phase is not :settled { return }
-  @files[id].is_second_look = not @sighting(@files[id].latest()).is_unseen()
   @add_version(id, may_be_touch: true)
+  @files[id].has_placeholder = not @files[id].is_complete
 }
 
 fn Ledger.drop_latest(edit self, id: FileId) {
   number = @files[id].latest()
   _ = @files[id].versions.pop()
-  @files[id].is_second_look = false
+  @files[id].has_placeholder = false
   @sightings[number] = none
   @unsaved.add(number)
 }
@@ -224,7 +225,7 @@ fn Ledger.write(edit self, id: FileId) {
 
     @add_version(id, may_be_touch: true)
     @files[id].is_complete = false
-    @files[id].is_second_look = false
+    @files[id].has_placeholder = false
   } else {
     @look_again(id)
   }
@@ -232,12 +233,12 @@ fn Ledger.write(edit self, id: FileId) {
   @enter(id, :writing)
 }
 
-// A close with no write is no new version, but it's copied again, since writes through mmap aren't
-// reported.
+// After a close with no write the file is copied again, since writes through mmap aren't reported.
+// That's a new version only if its bytes have changed.
 fn Ledger.close(edit self, id: FileId) {
   if @files[id].phase is :irregular { return }
   if @files[id].phase is :writing {
-    if @files[id].is_second_look { @drop_latest(id) }
+    if @files[id].has_placeholder { @drop_latest(id) }
     @set_may_be_touch(@files[id].latest(), false)
   } else {
     @look_again(id)

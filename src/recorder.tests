@@ -335,10 +335,10 @@ test "a truncated file doesn't stand in for the bytes that were missed" {
   expect recording.outcome() == ["x overwritten", "x=12"]
 }
 
-test "a close with no write replaces the capture, in case it was written through a mapping" {
+test "a write through a mapping makes a version, and leaves the earlier capture alone" {
   var recording = started_with_capture("1")
   write_through_mapping("x", "2")
-  expect recording.outcome() == ["x=2"]
+  expect recording.outcome() == ["x=1", "x=2"]
 }
 
 test "a version that was overwritten isn't revived by a later close" {
@@ -374,7 +374,12 @@ test "many files may be open, or have their times set, at once" {
       + List.filled_by(40, number => "{number}=x")
 }
 
-type CalmStep = act(Act) | set_time(Name) | touch(Name) | change_by_name(Name)
+type CalmStep =
+  | act(Act)
+  | set_time(Name)
+  | touch(Name)
+  | change_by_name(Name)
+  | write_through_mapping(Name)
 
 test "a watcher that keeps up has one capture for each change of bytes, and nothing else" (
   steps: List<CalmStep>,
@@ -387,6 +392,10 @@ test "a watcher that keeps up has one capture for each change of bytes, and noth
       :touch(name) => if exists(name) { touch(name.name) }
       :change_by_name(name) => if exists(name) {
         change_by_name(name.name, "{truth.paths.size}")
+        truth.add_version(name)
+      }
+      :write_through_mapping(name) => if exists(name) {
+        write_through_mapping(name.name, "{truth.paths.size}")
         truth.add_version(name)
       }
     }

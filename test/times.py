@@ -1,6 +1,7 @@
 #!/usr/bin/env python3
 """Sets modification times under the built program, $PROGRAM. Linux reports that as a write."""
 import hashlib
+import mmap
 import os
 import re
 import subprocess
@@ -98,6 +99,17 @@ def truncating_by_name_adds_a_version():
     expect_lead(watcher, "f")
 
 
+def a_write_through_a_mapping_hides_no_earlier_difference():
+    """Linux reports only its close, just as for a plain touch."""
+    with watching("mapped") as watcher:
+        write("f", "a", "b")
+        for side in "ab":
+            with open(f"{side}/f", "r+b") as file, mmap.mmap(file.fileno(), 0) as mapping:
+                mapping[:] = b"z"
+    expect(watcher, 1, matching=1, disagreeing=1)
+    expect_lead(watcher, "f")
+
+
 def a_touched_file_that_stays_open_is_unseen():
     with watching("open") as watcher:
         write("f", "x", "x")
@@ -125,5 +137,6 @@ a_touched_folder_still_shows_what_vanished_in_it()
 a_time_hides_no_difference()
 a_time_adds_no_version()
 truncating_by_name_adds_a_version()
+a_write_through_a_mapping_hides_no_earlier_difference()
 a_touched_file_that_stays_open_is_unseen()
 a_touched_file_that_is_gone_is_unseen_and_hides_no_difference()
