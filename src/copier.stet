@@ -109,12 +109,12 @@ pub fn Copier.confirm(edit self, events: [Event], edit book: Ledger) {
   }
 
   for (id, path) in pending.irregular {
-    if was_taken_over(path, new_names) { @attend(id, book) } else { book.mark_irregular(id) }
+    if kept_name(id, path, book, new_names) { book.mark_irregular(id) } else { @attend(id, book) }
   }
 
   // A name that's gone has no writer either, so the answer only counts if the file kept its name.
   for (id, path, revision) in pending.writerless {
-    if book.path(id) == path and not was_taken_over(path, new_names) {
+    if kept_name(id, path, book, new_names) {
       book.mark_writerless(id, revision)
       if book.need(id) is :copy_now { @attend(id, book) }
     }
@@ -138,6 +138,11 @@ fn new_name(event: Event) -> Text? {
   }
 }
 
+// Returns true if what was learned by looking up `path` in the last turn is true of this file.
+fn kept_name(id: FileId, path: Str, book: Ledger, new_names: Set<Text>) -> Bool {
+  book.path(id) == path and not was_taken_over(path, new_names)
+}
+
 // If the path or a folder above it has just got a new holder, an open may have reached either one.
 fn was_taken_over(path: Str, new_names: Set<Text>) -> Bool {
   new_names.has(path)
@@ -150,7 +155,10 @@ fn Copier.open(edit self, id: FileId, source: io.Folder, edit book: Ledger) {
   file = source.open(path) catch e {
     match e.reason {
       :missing | :not_folder | :is_folder => {}  // An event will say where it went.
-      :link | :not_file => @unconfirmed.irregular.push((id, path))
+      :link | :not_file => {
+        @wait_for_folder(source, path)
+        @unconfirmed.irregular.push((id, path))
+      }
       else => book.mark_unreadable(id)
     }
 

@@ -163,7 +163,13 @@ pub fn Ledger.mark_unreadable(edit self, id: FileId) {
   @refresh(id)
 }
 
+// The file's name led to a link, a pipe or the like. If it has been copied, that was something
+// else.
 pub fn Ledger.mark_irregular(edit self, id: FileId) {
+  if @files[id].versions.any(number => @sightings[number]?.fate is some(:captured(_))) {
+    return @mark_unreadable(id)
+  }
+
   for number in @files[id].versions {
     @sightings[number] = none
     @unsaved.add(number)

@@ -68,6 +68,10 @@ test "a pipe is no sighting" {
   expect played("create p, pipe p, write p, close p, remove p") == ""
 }
 
+test "a file that has been copied is never taken for a pipe" {
+  expect played("write x, close x, copy x, write x, close x, pipe x") == "x captured, x unreadable"
+}
+
 test "a copy is refused if the file may have changed while it was made" {
   (before, meanwhile, is_accepted) = each(
     ("close x", "write x", false),

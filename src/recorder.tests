@@ -233,6 +233,32 @@ test "later contents aren't taken for earlier ones" {
   expect check_steps([:act(:write(:x)), :overtaken_turn([:write(:x)])]) == ["x overwritten", "x=1"]
 }
 
+// The kernel drops all the events that haven't been read.
+fn Recorder.lose_events(edit self) {
+  _ = @watched.catch_up()
+  Watch.emit(-1, :events_lost, false, 0, "")
+}
+
+test "a link that takes a file's name unnoticed doesn't wipe out its versions" {
+  var recording = started_with_capture("1")
+  write("x", "2")
+  recording.overtaken_turn(() => {
+    io.remove("work/x")
+    file_details.make_symlink("y", "work/x")
+  })
+
+  recording.lose_events()
+  expect recording.outcome() == ["x=1", "x events_lost"]
+}
+
+test "a link is no file, even if it's renamed as it's looked at" {
+  var recording = started()
+  file_details.make_symlink("z", "work/x")
+  recording.turn(true)
+  if each(true, false) { io.rename("work/x", "work/y") }
+  expect recording.outcome() == []
+}
+
 type FolderStep = make(Name) | remove(Name) | rename(Name) | set_time(Name) | set_mode(Name) | turn
 
 test "a folder is never a file, whatever is done to it" (steps: List<FolderStep>) {
