@@ -35,7 +35,8 @@
 - Setting a captured file's time without opening it adds no version and nothing unseen. Changing its
   bytes that way, as by truncating it by name, makes a version. Until a copy shows which it was, the
   version is *in doubt*, and unseen.
-- A renamed file is reported under its last name, with all of its versions.
+- A renamed file is reported under its last name, with all of its versions. Renaming a watched folder
+  doesn't touch the files in it.
 - A pair's time is that of whichever of its files closed first.
 - A path that both builds used is paired with itself, even if it's a process id that they happened to
   share. Its versions pair in order. If their numbers differ, the last two pair, equal ones anchor the
@@ -59,8 +60,9 @@
 - The store has to be new or empty, and outside the work folders, which have to be apart. Only its
   owner can read the copies. If it can't be written, the watch ends with exit code 2.
 - What a killed watcher had captured can still be reported, with a blind spot that says so.
-- A folder that can't be watched, dropped events and a removed work folder are blind spots. A work
-  folder that's made again isn't followed.
+- A folder that can't be watched, dropped events and a removed work folder are blind spots. So is a
+  folder whose name has passed to another by the time it's looked at. A work folder that's made again
+  isn't followed.
 - Rule 5 relies on asking the kernel whether a file still has a writer, which it only tells the owner
   or root. For another user's build, a copy may rarely catch a rewrite that has just begun.
 - That question takes a lease for some microseconds. A build step that opens the same file for writing

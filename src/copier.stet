@@ -38,6 +38,7 @@ type Unconfirmed {
   opened: List<(FileId, Text)> = [],
   irregular: List<(FileId, Text)> = [],
   // Each has the path and the revision that the kernel was asked about.
+  unreadable: List<(FileId, Text, Int)> = [],
   writerless: List<(FileId, Text, Int)> = [],
   copied: List<FileId> = [],
 }
@@ -87,7 +88,7 @@ pub fn Copier.work(edit self, source: io.Folder, edit book: Ledger) {
 
   for _ in 0..opens_per_turn {
     if not @has_room() { break }
-    @open(@to_open.pop_front() else break, source, edit book)
+    @open(@to_open.pop_front() else break, source, book)
   }
 
   for _ in 0..min(@ready.size, slices_per_turn) {
@@ -110,6 +111,14 @@ pub fn Copier.confirm(edit self, events: [Event], edit book: Ledger) {
 
   for (id, path) in pending.irregular {
     if kept_name(id, path, book, new_names) { book.mark_irregular(id) } else { @attend(id, book) }
+  }
+
+  for (id, path, revision) in pending.unreadable {
+    if not kept_name(id, path, book, new_names) {
+      @attend(id, book)
+    } else if book.revision(id) == revision {
+      book.mark_unreadable(id)
+    }
   }
 
   // A name that's gone has no writer either, so the answer only counts if the file kept its name.
@@ -149,7 +158,7 @@ fn was_taken_over(path: Str, new_names: Set<Text>) -> Bool {
     or (path.cut_last('/') is (parent, some(_)) and was_taken_over(parent, new_names))
 }
 
-fn Copier.open(edit self, id: FileId, source: io.Folder, edit book: Ledger) {
+fn Copier.open(edit self, id: FileId, source: io.Folder, book: Ledger) {
   if @held.has(id) or book.need(id) is :nothing { return }
   path = book.path(id) else return
   file = source.open(path) catch e {
@@ -159,7 +168,7 @@ fn Copier.open(edit self, id: FileId, source: io.Folder, edit book: Ledger) {
         @wait_for_folder(source, path)
         @unconfirmed.irregular.push((id, path))
       }
-      else => book.mark_unreadable(id)
+      else => @unconfirmed.unreadable.push((id, path, book.revision(id)))
     }
 
     return

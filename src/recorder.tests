@@ -22,8 +22,10 @@ fn started(max_held: Size = 100) -> Recorder {
   })
 }
 
-fn write(name: Str, contents: Str) {
-  file = io.open_to_write("work/{name}", durable: false)
+fn write(name: Str, contents: Str) { write_at("work/{name}", contents) }
+
+fn write_at(path: Path, contents: Str) {
+  file = io.open_to_write(path, durable: false)
   if file.size() > 0 { file.resize(0) }
   file.write_at(0, contents)
   file.close()  // The fake would report a drop late, after what `set_time` reports.
@@ -257,6 +259,111 @@ test "a link is no file, even if it's renamed as it's looked at" {
   recording.turn(true)
   if each(true, false) { io.rename("work/x", "work/y") }
   expect recording.outcome() == []
+}
+
+// Here x and y are folders, and each act but the last is on the name f in one of them.
+type NestedAct =
+  | write(Name)
+  | write_unreadable(Name)
+  | remove(Name)
+  | link_over(Name)
+  | swap_folders
+
+type NestedStep = act(NestedAct) | turn | overtaken_turn(List<NestedAct>)
+
+type NestedTruth { versions: Truth = Truth {}, unreadable: Set<Size> = Set(), links: Size = 0 }
+
+fn NestedTruth.perform(edit self, act: NestedAct) {
+  match act {
+    :write(folder) | :write_unreadable(folder) => {
+      path: Path = "work/{folder.name}/f"
+      if @versions.live.has(folder) { file_details.chmod(path, 0o600) } else { io.remove(path) }
+      write_at(path, "{@versions.paths.size}")
+      if act is :write_unreadable(_) {
+        file_details.chmod(path, 0o200)
+        @unreadable.add(@versions.paths.size)
+      }
+
+      @versions.add_version(folder)
+    }
+    :remove(folder) => {
+      io.remove("work/{folder.name}/f")
+      _ = @versions.live.swap_remove(folder)
+    }
+    :link_over(folder) => {
+      file_details.make_symlink("nowhere", "link")
+      io.rename("link", "work/{folder.name}/f")
+      _ = @versions.live.swap_remove(folder)
+      @links += 1
+    }
+    :swap_folders => {
+      for (from, to) in [("x", "aside"), ("y", "x"), ("aside", "y")] {
+        io.rename("work/{from}", "work/{to}")
+      }
+
+      @versions.live = Map.of_pairs(@versions.live.map((folder, moved) => (folder.other(), moved)))
+      for folder, moved in @versions.live {
+        for version in moved { @versions.paths[version] = folder }
+      }
+    }
+  }
+}
+
+fn check_nested_steps(steps: [NestedStep]) -> List<Text> {
+  for folder in Name.all { io.make_folders("work/{folder.name}") }
+  var recording = started(), truth = NestedTruth {}
+  for step in steps {
+    match step {
+      :act(act) => truth.perform(act)
+      :turn => recording.turn(true)
+      :overtaken_turn(acts) =>
+        recording.overtaken_turn(() => for act in acts { truth.perform(act) })
+    }
+  }
+
+  seen = recording.outcome()
+  var rest = copy seen
+  for version, folder in truth.versions.paths {
+    can_be_copied =
+      truth.versions.live.get(folder)?.last() == version and not truth.unreadable.has(version)
+    found = rest.find("{folder}/f={version}")
+      else if can_be_copied {
+        none
+      } else {
+        rest.find_where(file => file.starts_with("{folder}/f "))
+      }
+
+    at = found else panic("version {version} of {folder}/f isn't in {seen}")
+    _ = rest.remove(at)
+  }
+
+  // A link that was gone before it was looked at can't be told from a file.
+  expect rest.size <= truth.links and rest.all(file => not file.contains("="))
+  seen
+}
+
+test "each version is captured or unseen, however folders, links and permissions race" (
+  steps: List<NestedStep>,
+) {
+  _ = check_nested_steps(steps)
+}
+
+test "a file isn't also seen in the folder that had its folder's name" {
+  expect check_nested_steps([
+    :overtaken_turn([:swap_folders, :swap_folders, :write_unreadable(:x)]),
+  ]) == ["x/f unreadable"]
+}
+
+test "a file that comes to a renamed folder isn't seen before it's there" {
+  expect check_nested_steps([:overtaken_turn([:swap_folders, :link_over(:x), :write(:x)])])
+    == ["x/f vanished", "x/f=0"]
+}
+
+test "a file isn't given up because its successor can't be read" {
+  expect check_nested_steps([
+    :act(:write(:y)),
+    :overtaken_turn([:swap_folders, :write_unreadable(:y)]),
+  ]) == ["x/f=0", "y/f unreadable"]
 }
 
 type FolderStep = make(Name) | remove(Name) | rename(Name) | set_time(Name) | set_mode(Name) | turn

@@ -19,6 +19,11 @@ pub type Tree {
   prefixes: Map<Int, Text> = Map(),
   // The watches between the halves of each move, with their prefixes below what's moving.
   moving: Map<Int, List<(Int, Text)>> = Map(),
+  // For each watch that a survey gave its prefix during the watch, the fence's number at that time.
+  surveyed_at: Map<Int, Int> = Map(),
+  // Paths that led to a folder whose move there is still to be read. They're surveyed again after
+  // it.
+  overtaken: List<Text> = [],
   unhandled: List<unix.Change> = [],
   news: News = News {},
 }
@@ -42,6 +47,7 @@ pub fn Tree.start(top: Path, fence_path: Path) -> Tree {
   _ = add_watch(watcher, top)  // Unlike a folder below it, this one has to be watched.
   var tree = Tree { top, folder: io.Folder.open_to_read(top), watcher, fence }
   _ = tree.watch_below("")
+  tree.surveyed_at.clear()
   tree
 }
 
@@ -66,6 +72,17 @@ pub fn Tree.wait(edit self) -> Bool {
 
 // Returns all that happened before this call, and hasn't been returned yet.
 pub fn Tree.catch_up(edit self) -> News {
+  @read_to_fence()
+  while not @overtaken.is_empty() {
+    waiting = replace(edit @overtaken, [])
+    @read_to_fence()
+    for path in waiting { @add_folder(path, is_new: false, may_put_off: false) }
+  }
+
+  replace(edit @news, News {})
+}
+
+fn Tree.read_to_fence(edit self) {
   @fence.advance()
   var is_behind = true
   while is_behind {
@@ -81,8 +98,6 @@ pub fn Tree.catch_up(edit self) -> News {
       }
     }
   }
-
-  replace(edit @news, News {})
 }
 
 // The kernel doesn't report the removal of a folder that's open, so this has to be asked.
@@ -147,16 +162,16 @@ fn Tree.move_here(edit self, move: Move) {
 
 // A file that comes and goes before a new folder is watched causes no event, so the best that can
 // be done is to name the folder.
-fn Tree.add_folder(edit self, path: Str, is_new: Bool) {
-  survey = @watch_below(path)
+fn Tree.add_folder(edit self, path: Str, is_new: Bool, may_put_off: Bool = true) {
+  survey = @watch_below(path, may_put_off)
   if is_new and survey.was_used { @news.blind_spots.push(:late_folder(path)) }
   for file in survey.files { @news.events.push(:appeared(file)) }
 }
 
-fn Tree.watch_below(edit self, top: Str) -> Survey {
+fn Tree.watch_below(edit self, top: Str, may_put_off: Bool = false) -> Survey {
   var survey = Survey {}, waiting: List<Text> = [top]
   while waiting.pop() is some(path) {
-    subfolders = @watch_one(path, edit survey) catch e {
+    subfolders = @watch_one(path, may_put_off, edit survey) catch e {
       @news.blind_spots.push(match e.reason {
         :missing | :not_folder => :late_folder(path)
         :too_many => :unwatched_folder(path, "there are too many (see fs.inotify.max_user_watches)")
@@ -173,23 +188,47 @@ fn Tree.watch_below(edit self, top: Str) -> Survey {
 }
 
 // Watches a folder before listing it, so that nothing arrives in between. Returns its subfolders.
-fn Tree.watch_one(edit self, path: Str, edit survey: Survey) -> List<Text> {
+fn Tree.watch_one(edit self, path: Str, may_put_off: Bool, edit survey: Survey) -> List<Text> {
   prefix = if path.is_empty() { "" } else { "{path}/" }
   place = @top.inside(path) else @top
   id = add_watch(@watcher, place)
 
   // If it's watched already, it was taken for an earlier folder of this name, which was missed.
-  if @prefixes.has(id) { survey.was_used = true }
+  known = @prefixes.get(id)
+  if known is not none { survey.was_used = true }
+  if known is not none and known != prefix {
+    @news.blind_spots.push(:late_folder(path))
+
+    // The events that come before its move have to keep its old name.
+    if may_put_off and @is_in_step(id) {
+      @overtaken.push(path)
+      return []
+    }
+  }
+
+  if known != prefix { @surveyed_at[id] = @fence.number }
   @prefixes[id] = prefix
 
   opened = io.Folder.open_to_read(place)
   entries = opened.list()
   files = entries.filter(entry => entry.stat.kind is :file)
   subfolders = entries.filter(entry => entry.stat.kind is :folder).map(entry => entry.name)
-  survey.files.append(files.map(entry => "{prefix}{entry.name}"))
+
+  // A folder that was only renamed has events for its files, and the listing may be ahead of them.
+  if not @is_in_step(id) {
+    survey.files.append(files.map(entry => "{prefix}{entry.name}"))
+  }
+
   survey.was_used =
     survey.was_used or not files.is_empty() or may_have_lost_entry(opened, subfolders)
   subfolders.map(name => "{prefix}{name}")
+}
+
+// A survey is ahead of the events, so older moves can spoil the prefix that it gave a watch. They
+// all come before the next fence.
+fn Tree.is_in_step(self, id: Int) -> Bool {
+  number = @surveyed_at.get(id) else return true
+  number + 1 < @fence.number
 }
 
 // A folder whose last change made it or a subfolder, as `mkdir -p` does, shows no sign of other

@@ -67,3 +67,27 @@ test "a work folder that was replaced is noticed" {
   io.make_folders("work")
   expect tree.is_gone()
 }
+
+test "a folder keeps its old name for the events before its move, and is followed after it" {
+  var tree = started()
+  io.make_folders("work/new")
+  write("work/old/x")
+  io.rename("work/old", "work/new/moved")
+  news = tree.catch_up()
+  expect news.events.has(:closed("old/x")) and news.events.last() == :appeared("new/moved/x")
+  expect news.blind_spots.has(:late_folder("new/moved"))
+  write("work/new/moved/y")
+  expect tree.catch_up().events.last() == :closed("new/moved/y")
+}
+
+test "a new folder isn't confused with an earlier one that was renamed from its name" {
+  var tree = started()
+  io.make_folders("work/draft")
+  io.rename("work/draft", "work/done")
+  io.make_folders("work/draft")
+  _ = tree.catch_up()
+  for folder in ["draft", "done"] {
+    write("work/{folder}/x")
+    expect tree.catch_up().events.last() == :closed("{folder}/x")
+  }
+}
