@@ -9,6 +9,10 @@ pub table Side | label: Str {
 // A copy in the store. `digest` is the SHA-256 of its bytes, in hex.
 pub data Capture { number: Size, digest: Text }
 
+const digest_of_nothing = "e3b0c44298fc1c149afbf4c8996fb92427ae41e4649b934ca495991b7852b855"
+
+pub fn Capture.is_empty(self) -> Bool { @digest == digest_of_nothing }
+
 pub table Miss | text: Str {
   vanished     | "it vanished before it could be copied"
   overwritten  | "it was written again before it could be copied"

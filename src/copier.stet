@@ -133,9 +133,7 @@ pub fn Copier.confirm(edit self, events: [Event], edit book: Ledger) {
     held = @held.get(id) else continue
     progress = held.progress else panic("a file that was copied has its progress")
     capture = Capture { number: held.copy_number, digest: codec.hex(progress.hash.digest()) }
-    if book.accept(id, progress.revision, capture, is_empty: progress.size == 0) {
-      _ = @held.swap_remove(id)
-    }
+    if book.accept(id, progress.revision, capture) { _ = @held.swap_remove(id) }
   }
 }
 

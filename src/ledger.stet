@@ -110,28 +110,22 @@ pub fn Ledger.apply(edit self, event: Event, now: Int) {
 
 // Takes a copy that was begun at `revision`, unless the file may have changed since then, or the
 // copy only shows that it hasn't changed since its last capture.
-pub fn Ledger.accept(
-  edit self,
-  id: FileId,
-  revision: Int,
-  capture: Capture,
-  is_empty: Bool,
-) -> Bool {
-  if revision != @revision(id) { return false }
+pub fn Ledger.accept(edit self, id: FileId, revision: Int, capture: Capture) -> Bool {
+  if revision != @revision(id) or @need(id) is not :copy_now | :copy_soon { return false }
   edit file = @files[id]
-  if not is_empty or (file.versions.size > 1 and not file.has_placeholder) {
+  if not capture.is_empty() or (file.versions.size > 1 and not file.has_placeholder) {
     file.is_complete = true
   }
 
   if @version_before_doubt(id) is some(earlier) {
     if @sighting(earlier).digest() == capture.digest {
-      @drop_latest(id)
       @enter(id, :settled)
+      @drop_latest(id)
       return false
     }
 
     if @files[id].has_placeholder {
-      @drop_latest(id)
+      @fill_placeholder(id)
     } else {
       // If the earlier one was missed, it may have held these very bytes.
       @set_may_be_touch(@files[id].latest(), false)
@@ -145,15 +139,15 @@ pub fn Ledger.accept(
 
 // The file had no writer at `revision`. Unless it has been written since, no close is to come.
 pub fn Ledger.mark_writerless(edit self, id: FileId, revision: Int) {
-  if revision != @revision(id) { return }
-  @sighting(@files[id].latest()).time = @files[id].written_at
+  if revision != @revision(id) or @files[id].phase is not :writing { return }
+  @set_time(@files[id].latest(), @files[id].written_at)
   @enter(id, :closed)
 }
 
 // The file that's being written has bytes, so any empty placeholder that was captured is past.
 pub fn Ledger.mark_filled(edit self, id: FileId) {
   if not @files[id].has_placeholder { return }
-  @drop_latest(id)
+  @fill_placeholder(id)
   @refresh(id)
 }
 
@@ -170,15 +164,14 @@ pub fn Ledger.mark_irregular(edit self, id: FileId) {
     return @mark_unreadable(id)
   }
 
+  @enter(id, :irregular)
   for number in @files[id].versions {
     @sightings[number] = none
     @unsaved.add(number)
   }
-
-  @enter(id, :irregular)
 }
 
-fn Ledger.sighting(self, number: Size) -> edit Sighting {
+fn Ledger.sighting(self, number: Size) -> read Sighting {
   @sightings[number] else panic("a regular file's versions have their sightings")
 }
 
@@ -201,14 +194,17 @@ fn Ledger.file_at(edit self, path: Str, may_be_touch: Bool = false) -> FileId {
 fn Ledger.add_version(edit self, id: FileId, may_be_touch: Bool) {
   path = @path(id) else panic("events only reach a file by its name")
   @files[id].versions.push(@sightings.size)
+  @files[id].has_placeholder = false
+  @unsaved.add(@sightings.size)
   @sightings.push(Sighting { path, time: @time, fate: :unseen(:not_closed), may_be_touch })
 }
 
 // Prepares to copy a file again, as a version in doubt, so that it gives up no capture.
 fn Ledger.look_again(edit self, id: FileId) {
   if @files[id].phase is not :settled { return }
+  was_empty = @sighting(@files[id].latest()).fate is :captured(capture) and capture.is_empty()
   @add_version(id, may_be_touch: true)
-  @files[id].has_placeholder = not @files[id].is_complete
+  @files[id].has_placeholder = was_empty and not @files[id].is_complete
 }
 
 fn Ledger.drop_latest(edit self, id: FileId) {
@@ -219,19 +215,26 @@ fn Ledger.drop_latest(edit self, id: FileId) {
   @unsaved.add(number)
 }
 
+// The placeholder takes the latest version's place, and is unseen until it's copied again.
+fn Ledger.fill_placeholder(edit self, id: FileId) {
+  stand_in = @files[id].versions.pop() else panic("a placeholder has a version after it")
+  placeholder = @files[id].latest()
+  @files[id].has_placeholder = false
+  @sightings[stand_in] = none
+  if edit @sightings[placeholder] is some(sighting) { sighting.fate = :unseen(:not_closed) }
+  @unsaved.extend([placeholder, stand_in])
+}
+
 fn Ledger.write(edit self, id: FileId) {
   @files[id].written_at = @time
   @files[id].revision += 1
   if @files[id].phase is :irregular { return }
   if @files[id].phase is :writing and not @files[id].is_unreadable { return }
   if @files[id].is_complete {
-    if @files[id].phase is :closed and not @files[id].is_unreadable {
-      @set_fate(id, :unseen(:overwritten))
-    }
-
+    earlier = @files[id].latest()
     @add_version(id, may_be_touch: true)
+    if @need(id) is :copy_now { @set_fate(earlier, :unseen(:overwritten)) }
     @files[id].is_complete = false
-    @files[id].has_placeholder = false
   } else {
     @look_again(id)
   }
@@ -244,13 +247,13 @@ fn Ledger.write(edit self, id: FileId) {
 fn Ledger.close(edit self, id: FileId) {
   if @files[id].phase is :irregular { return }
   if @files[id].phase is :writing {
-    if @files[id].has_placeholder { @drop_latest(id) }
+    if @files[id].has_placeholder { @fill_placeholder(id) }
     @set_may_be_touch(@files[id].latest(), false)
   } else {
     @look_again(id)
   }
 
-  if not @files[id].is_complete { @sighting(@files[id].latest()).time = @time }
+  if not @files[id].is_complete { @set_time(@files[id].latest(), @time) }
   if @files[id].phase is :writing { @files[id].is_complete = true }
   @enter(id, :closed)
 }
@@ -313,8 +316,8 @@ fn Ledger.lose_track(edit self) {
 }
 
 fn Ledger.settle(edit self, id: FileId, fate: Fate) {
-  @set_fate(id, fate)
   @enter(id, :settled)
+  @set_fate(@files[id].latest(), fate)
 }
 
 fn Ledger.enter(edit self, id: FileId, phase: Phase) {
@@ -327,17 +330,24 @@ fn Ledger.enter(edit self, id: FileId, phase: Phase) {
 fn Ledger.refresh(edit self, id: FileId) {
   @touched.add(id)
   if miss_of(@files[id].phase, @files[id].path is not none) is some(miss) {
-    @set_fate(id, :unseen(if @files[id].is_unreadable { :unreadable } else { miss }))
+    @set_fate(
+      @files[id].latest(),
+      :unseen(if @files[id].is_unreadable { :unreadable } else { miss }),
+    )
   }
 }
 
 fn Ledger.set_may_be_touch(edit self, number: Size, may_be_touch: Bool) {
-  @sighting(number).may_be_touch = may_be_touch
+  if edit @sightings[number] is some(sighting) { sighting.may_be_touch = may_be_touch }
   @unsaved.add(number)
 }
 
-fn Ledger.set_fate(edit self, id: FileId, fate: Fate) {
-  number = @files[id].latest()
+fn Ledger.set_time(edit self, number: Size, time: Int) {
+  if edit @sightings[number] is some(sighting) { sighting.time = time }
+  @unsaved.add(number)
+}
+
+fn Ledger.set_fate(edit self, number: Size, fate: Fate) {
   if edit @sightings[number] is some(sighting) { sighting.fate = fate }
   @unsaved.add(number)
 }

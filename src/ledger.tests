@@ -1,3 +1,6 @@
+import codec
+import sha256
+
 // Plays steps such as "write x, close x, copy x", and returns each sighting's path and fate.
 fn played(steps: Str) -> Text {
   var book = Ledger()
@@ -11,7 +14,11 @@ fn played(steps: Str) -> Text {
     .join(", ")
 }
 
-const some_copy = Capture { number: 0, digest: "" }
+fn copy_of(contents: Str) -> Capture {
+  Capture { number: 0, digest: codec.hex(sha256.sha256(contents)) }
+}
+
+expect copy_of("").is_empty() and not copy_of("x").is_empty()
 
 fn Ledger.play(edit self, step: Str) {
   match step.words().list() {
@@ -25,7 +32,7 @@ fn Ledger.play(edit self, step: Str) {
     ["pipe", path] => @mark_irregular(@file_at(path))
     ["copy", path] => {
       id = @file_at(path)
-      _ = @accept(id, @revision(id), some_copy, is_empty: not @files[id].is_complete)
+      _ = @accept(id, @revision(id), copy_of(if @files[id].is_complete { "x" } else { "" }))
     }
     else => panic("an unknown step")
   }
@@ -74,6 +81,7 @@ test "a file that has been copied is never taken for a pipe" {
 
 test "a copy is refused if the file may have changed while it was made" {
   (before, meanwhile, is_accepted) = each(
+    ("write x", "from y", false),
     ("close x", "write x", false),
     ("close x", "close x", false),
     ("close x", "overflow", false),
@@ -86,5 +94,5 @@ test "a copy is refused if the file may have changed while it was made" {
   book.play(before)
   revision = book.revision(0)
   book.play(meanwhile)
-  expect book.accept(0, revision, some_copy, is_empty: false) == is_accepted
+  expect book.accept(0, revision, copy_of("x")) == is_accepted
 }
