@@ -4,6 +4,7 @@
 // The kernel reports a write for setting a file's time or truncating it by name too, and then no
 // close follows. So a version is in doubt until a close after a write, or its copy, bears it out.
 import ./build { Capture, Fate, Miss, Sighting }
+import ./sightings { Sightings }
 
 // Paths are relative to the work folder. The two halves of a move have the same id.
 pub type Event =
@@ -68,12 +69,11 @@ fn File.latest(self) -> Size {
 
 pub type Ledger {
   files: List<File> = [],
-  sightings: List<Sighting?> = [],
+  sightings: Sightings = Sightings(),
   named: Map<Text, FileId> = Map(),
   // The files between the halves of each move, with their paths below what's moving.
   moving: Map<Int, List<(Text, FileId)>> = Map(),
   touched: Set<FileId> = Set(),
-  unsaved: Set<Size> = Set(),
   time: Int = 0,
 }
 
@@ -90,9 +90,7 @@ pub fn Ledger.need(self, id: FileId) -> Need {
 pub fn Ledger.take_touched(edit self) -> List<FileId> { replace(edit @touched, Set()).keys() }
 
 // Returns the sightings that have changed since the last call, with their numbers.
-pub fn Ledger.take_unsaved(edit self) -> List<(Size, Sighting?)> {
-  replace(edit @unsaved, Set()).map(number => (number, @sightings[number]))
-}
+pub fn Ledger.take_unsaved(edit self) -> List<(Size, Sighting?)> { @sightings.take_unsaved() }
 
 // `now` is in microseconds. Events that are read together still get times in their order.
 pub fn Ledger.apply(edit self, event: Event, now: Int) {
@@ -118,7 +116,7 @@ pub fn Ledger.accept(edit self, id: FileId, revision: Int, capture: Capture) -> 
   }
 
   if @version_before_doubt(id) is some(earlier) {
-    if @sighting(earlier).digest() == capture.digest {
+    if @sightings.at(earlier).digest() == capture.digest {
       @enter(id, :settled)
       @drop_latest(id)
       return false
@@ -128,8 +126,8 @@ pub fn Ledger.accept(edit self, id: FileId, revision: Int, capture: Capture) -> 
       @fill_placeholder(id)
     } else {
       // If the earlier one was missed, it may have held these very bytes.
-      @set_may_be_touch(@files[id].latest(), false)
-      if @sighting(earlier).is_unseen() { @set_may_be_touch(earlier, true) }
+      @sightings.set_may_be_touch(@files[id].latest(), false)
+      if @sightings.at(earlier).is_unseen() { @sightings.set_may_be_touch(earlier, true) }
     }
   }
 
@@ -140,7 +138,7 @@ pub fn Ledger.accept(edit self, id: FileId, revision: Int, capture: Capture) -> 
 // The file had no writer at `revision`. Unless it has been written since, no close is to come.
 pub fn Ledger.mark_writerless(edit self, id: FileId, revision: Int) {
   if revision != @revision(id) or @files[id].phase is not :writing { return }
-  @set_time(@files[id].latest(), @files[id].written_at)
+  @sightings.set_time(@files[id].latest(), @files[id].written_at)
   @enter(id, :closed)
 }
 
@@ -160,25 +158,18 @@ pub fn Ledger.mark_unreadable(edit self, id: FileId) {
 // The file's name led to a link, a pipe or the like. If it has been copied, that was something
 // else.
 pub fn Ledger.mark_irregular(edit self, id: FileId) {
-  if @files[id].versions.any(number => @sightings[number]?.fate is some(:captured(_))) {
+  if @files[id].versions.any(number => @sightings.all[number]?.fate is some(:captured(_))) {
     return @mark_unreadable(id)
   }
 
   @enter(id, :irregular)
-  for number in @files[id].versions {
-    @sightings[number] = none
-    @unsaved.add(number)
-  }
-}
-
-fn Ledger.sighting(self, number: Size) -> read Sighting {
-  @sightings[number] else panic("a regular file's versions have their sightings")
+  for number in @files[id].versions { @sightings.drop(number) }
 }
 
 // If the latest version is in doubt, returns the last one that isn't.
 fn Ledger.version_before_doubt(self, id: FileId) -> Size? {
-  if not @sighting(@files[id].latest()).is_in_doubt() { return none }
-  @files[id].versions.last_where(number => not @sighting(number).is_in_doubt())
+  if not @sightings.at(@files[id].latest()).is_in_doubt() { return none }
+  @files[id].versions.last_where(number => not @sightings.at(number).is_in_doubt())
 }
 
 fn Ledger.file_at(edit self, path: Str, may_be_touch: Bool = false) -> FileId {
@@ -193,16 +184,15 @@ fn Ledger.file_at(edit self, path: Str, may_be_touch: Bool = false) -> FileId {
 
 fn Ledger.add_version(edit self, id: FileId, may_be_touch: Bool) {
   path = @path(id) else panic("events only reach a file by its name")
-  @files[id].versions.push(@sightings.size)
+  number = @sightings.add(Sighting { path, time: @time, fate: :unseen(:not_closed), may_be_touch })
+  @files[id].versions.push(number)
   @files[id].has_placeholder = false
-  @unsaved.add(@sightings.size)
-  @sightings.push(Sighting { path, time: @time, fate: :unseen(:not_closed), may_be_touch })
 }
 
 // Prepares to copy a file again, as a version in doubt, so that it gives up no capture.
 fn Ledger.look_again(edit self, id: FileId) {
   if @files[id].phase is not :settled { return }
-  was_empty = @sighting(@files[id].latest()).fate is :captured(capture) and capture.is_empty()
+  was_empty = @sightings.at(@files[id].latest()).fate is :captured(capture) and capture.is_empty()
   @add_version(id, may_be_touch: true)
   @files[id].has_placeholder = was_empty and not @files[id].is_complete
 }
@@ -211,18 +201,15 @@ fn Ledger.drop_latest(edit self, id: FileId) {
   number = @files[id].latest()
   _ = @files[id].versions.pop()
   @files[id].has_placeholder = false
-  @sightings[number] = none
-  @unsaved.add(number)
+  @sightings.drop(number)
 }
 
 // The placeholder takes the latest version's place, and is unseen until it's copied again.
 fn Ledger.fill_placeholder(edit self, id: FileId) {
   stand_in = @files[id].versions.pop() else panic("a placeholder has a version after it")
-  placeholder = @files[id].latest()
   @files[id].has_placeholder = false
-  @sightings[stand_in] = none
-  if edit @sightings[placeholder] is some(sighting) { sighting.fate = :unseen(:not_closed) }
-  @unsaved.extend([placeholder, stand_in])
+  @sightings.drop(stand_in)
+  @sightings.set_fate(@files[id].latest(), :unseen(:not_closed))
 }
 
 fn Ledger.write(edit self, id: FileId) {
@@ -233,7 +220,7 @@ fn Ledger.write(edit self, id: FileId) {
   if @files[id].is_complete {
     earlier = @files[id].latest()
     @add_version(id, may_be_touch: true)
-    if @need(id) is :copy_now { @set_fate(earlier, :unseen(:overwritten)) }
+    if @need(id) is :copy_now { @sightings.set_fate(earlier, :unseen(:overwritten)) }
     @files[id].is_complete = false
   } else {
     @look_again(id)
@@ -248,12 +235,12 @@ fn Ledger.close(edit self, id: FileId) {
   if @files[id].phase is :irregular { return }
   if @files[id].phase is :writing {
     if @files[id].has_placeholder { @fill_placeholder(id) }
-    @set_may_be_touch(@files[id].latest(), false)
+    @sightings.set_may_be_touch(@files[id].latest(), false)
   } else {
     @look_again(id)
   }
 
-  if not @files[id].is_complete { @set_time(@files[id].latest(), @time) }
+  if not @files[id].is_complete { @sightings.set_time(@files[id].latest(), @time) }
   if @files[id].phase is :writing { @files[id].is_complete = true }
   @enter(id, :closed)
 }
@@ -296,11 +283,7 @@ fn Ledger.attach(edit self, id: FileId, path: Str) {
   _ = @detach(path)
   @named[path] = id
   @files[id].path = path
-  for number in @files[id].versions {
-    if edit @sightings[number] is some(sighting) { sighting.path = path }
-    @unsaved.add(number)
-  }
-
+  for number in @files[id].versions { @sightings.set_path(number, path) }
   @refresh(id)
 }
 
@@ -317,7 +300,7 @@ fn Ledger.lose_track(edit self) {
 
 fn Ledger.settle(edit self, id: FileId, fate: Fate) {
   @enter(id, :settled)
-  @set_fate(@files[id].latest(), fate)
+  @sightings.set_fate(@files[id].latest(), fate)
 }
 
 fn Ledger.enter(edit self, id: FileId, phase: Phase) {
@@ -330,24 +313,9 @@ fn Ledger.enter(edit self, id: FileId, phase: Phase) {
 fn Ledger.refresh(edit self, id: FileId) {
   @touched.add(id)
   if miss_of(@files[id].phase, @files[id].path is not none) is some(miss) {
-    @set_fate(
+    @sightings.set_fate(
       @files[id].latest(),
       :unseen(if @files[id].is_unreadable { :unreadable } else { miss }),
     )
   }
-}
-
-fn Ledger.set_may_be_touch(edit self, number: Size, may_be_touch: Bool) {
-  if edit @sightings[number] is some(sighting) { sighting.may_be_touch = may_be_touch }
-  @unsaved.add(number)
-}
-
-fn Ledger.set_time(edit self, number: Size, time: Int) {
-  if edit @sightings[number] is some(sighting) { sighting.time = time }
-  @unsaved.add(number)
-}
-
-fn Ledger.set_fate(edit self, number: Size, fate: Fate) {
-  if edit @sightings[number] is some(sighting) { sighting.fate = fate }
-  @unsaved.add(number)
 }

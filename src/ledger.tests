@@ -5,7 +5,7 @@ import sha256
 fn played(steps: Str) -> Text {
   var book = Ledger()
   for step in steps.split(',') { book.play(step) }
-  book.sightings
+  book.sightings.all
     .filter_map(each => each)
     .map(sighting => match sighting.fate {
       :captured(_) => "{sighting.path} captured"
