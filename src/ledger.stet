@@ -3,6 +3,8 @@
 //
 // The kernel reports a write for setting a file's time or truncating it by name too, and then no
 // close follows. So a version is in doubt until a close after a write, or its copy, bears it out.
+part ledger_terms
+
 import ./build { Capture, Fate, Miss, Sighting }
 import ./sightings { Sightings }
 
@@ -49,7 +51,7 @@ table miss_of(phase: Phase, has_name: Bool) -> Miss? {
 type File {
   path: Text?,
   versions: List<Size> = [],
-  phase: Phase = :appeared,
+  phase: Phase = :settled,
   // It isn't tried again until its next event. It keeps its phase, so a close still ends a version.
   is_unreadable: Bool = false,
   // Until this is set, a write continues the latest version. So the empty file that mkstemp leaves
@@ -75,7 +77,42 @@ pub type Ledger {
   moving: Map<Int, List<(Text, FileId)>> = Map(),
   touched: Set<FileId> = Set(),
   time: Int = 0,
+  // For each sighting, its file and its position among that file's versions.
+  places: ProofOnly<List<(FileId, Size)>> = proof_only([]),
 }
+  claim @places.size == @sightings.all.size
+  claim every id, file in @files {
+    every at, number in file.versions { @places.get(number) == (id, at) }
+  }
+  claim every file in @files { is_consistent(file, @sightings.all) }
+
+  // Only `accept` makes a capture, and a version that's unseen stays so. Each method that's left
+  // out here says what it does instead.
+  claim every method except [
+    apply,
+    close,
+    mark_filled,
+    fill_placeholder,
+    accept,
+    drop_repeat,
+    mark_irregular,
+  ] { keeps_fates(old @sightings.all, @sightings.all) }
+
+  // Bytes that were captured are never given up or replaced, and an overwritten version is never
+  // captured.
+  claim every pub method {
+    every number in 0..old @sightings.all.size {
+      match fate_at(old @sightings.all, number) {
+        some(:captured(capture)) =>
+          capture.is_empty() or fate_at(@sightings.all, number) == :captured(capture)
+        some(:unseen(:overwritten)) => fate_at(@sightings.all, number) is not some(:captured(_))
+        else => true
+      }
+    }
+  }
+
+  // So a copy that has gone stale is refused for good.
+  claim every method { keeps_revisions(old @files, @files) }
 
 pub fn Ledger.new() -> Ledger { Ledger {} }
 pub fn Ledger.path(self, id: FileId) -> Text? { @files[id].path }
@@ -94,6 +131,30 @@ pub fn Ledger.take_unsaved(edit self) -> List<(Size, Sighting?)> { @sightings.ta
 
 // `now` is in microseconds. Events that are read together still get times in their order.
 pub fn Ledger.apply(edit self, event: Event, now: Int) {
+  claim keeps_fates(old @sightings.all, @sightings.all)
+    or (event is :closed(_) and any file in old @files {
+      reopens_placeholder(file, old @sightings.all, @sightings.all)
+    })
+
+  // A write or a close leaves a version that's unseen, and spoils any copy that's under way.
+  claim if event is :written(path) | :closed(path) {
+    @named.get(path) is some(id) and awaits_fresh_copy(id, old @files, @files, @sightings.all)
+  }
+
+  // A write after a version has ended begins a new one, so no copy can give the old one later
+  // bytes.
+  claim if event is :written(path) and (old @named).get(path) is some(id) {
+    begins_version_if_due(id, old @files, @files, old @sightings.all.size)
+  }
+
+  claim if event is :closed(path) and (old @named).get(path) is some(id) {
+    ends_version_if_due(id, old @files, @files, @sightings.all)
+  }
+
+  claim if event is :events_lost {
+    every file in @files { not is_pending(file.phase) }
+  }
+
   @time = max(now, @time + 1)
   match event {
     :appeared(path) => _ = @file_at(path)
@@ -109,29 +170,61 @@ pub fn Ledger.apply(edit self, event: Event, now: Int) {
 // Takes a copy that was begun at `revision`, unless the file may have changed since then, or the
 // copy only shows that it hasn't changed since its last capture.
 pub fn Ledger.accept(edit self, id: FileId, revision: Int, capture: Capture) -> Bool {
+  require id < @files.size
+  spec file_was = (old @files)[id]
+  spec latest = from_end(file_was, 0)
+  spec before = old @sightings.all
+  spec is_awaited = revision == file_was.revision and (old self).need(id) is :copy_now | :copy_soon
+
+  claim if not is_awaited { not result and @sightings.all == before }
+
+  // The copy becomes the capture of the file's latest version, and of no other.
+  claim if result {
+    fate_at(@sightings.all, from_end(@files[id], 0)) == :captured(capture)
+      and if file_was.has_placeholder {
+        from_end(@files[id], 0) == from_end(file_was, 1)
+          and fills_placeholder(file_was, before, @sightings.all)
+      } else {
+        @files[id].versions == file_was.versions
+          and keeps_fates_but(before, @sightings.all, latest, latest)
+      }
+  }
+
+  // Or else that version is dropped, but only if the file keeps a capture of the same bytes.
+  claim if is_awaited and not result {
+    keeps_fates_but(before, @sightings.all, latest, latest)
+      and fate_at(@sightings.all, latest) is none
+      and any number in @files[id].versions {
+        fate_at(@sightings.all, number) is some(:captured(kept)) and kept.digest == capture.digest
+      }
+  }
+
   if revision != @revision(id) or @need(id) is not :copy_now | :copy_soon { return false }
   edit file = @files[id]
   if not capture.is_empty() or (file.versions.size > 1 and not file.has_placeholder) {
     file.is_complete = true
   }
 
-  if @version_before_doubt(id) is some(earlier) {
-    if @sightings.at(earlier).digest() == capture.digest {
-      @enter(id, :settled)
-      @drop_latest(id)
+  if @files[id].has_placeholder {
+    if capture.is_empty() {
+      @drop_repeat(id)
       return false
     }
 
-    if @files[id].has_placeholder {
-      @fill_placeholder(id)
-    } else {
-      // If the earlier one was missed, it may have held these very bytes.
-      @sightings.set_may_be_touch(@files[id].latest(), false)
-      if @sightings.at(earlier).is_unseen() { @sightings.set_may_be_touch(earlier, true) }
+    @fill_placeholder(id)
+  } else if @version_before_doubt(id) is some(earlier) {
+    if @sightings.at(earlier).digest() == capture.digest {
+      @drop_repeat(id)
+      return false
     }
+
+    // If the earlier one was missed, it may have held these very bytes.
+    @sightings.set_may_be_touch(@files[id].latest(), false)
+    if @sightings.at(earlier).is_unseen() { @sightings.set_may_be_touch(earlier, true) }
   }
 
-  @settle(id, :captured(capture))
+  @enter(id, :settled)
+  @sightings.set_fate(@files[id].latest(), :captured(capture))
   true
 }
 
@@ -144,6 +237,10 @@ pub fn Ledger.mark_writerless(edit self, id: FileId, revision: Int) {
 
 // The file that's being written has bytes, so any empty placeholder that was captured is past.
 pub fn Ledger.mark_filled(edit self, id: FileId) {
+  require id < @files.size
+  claim keeps_fates(old @sightings.all, @sightings.all)
+    or reopens_placeholder((old @files)[id], old @sightings.all, @sightings.all)
+
   if not @files[id].has_placeholder { return }
   @fill_placeholder(id)
   @refresh(id)
@@ -158,6 +255,18 @@ pub fn Ledger.mark_unreadable(edit self, id: FileId) {
 // The file's name led to a link, a pipe or the like. If it has been copied, that was something
 // else.
 pub fn Ledger.mark_irregular(edit self, id: FileId) {
+  require id < @files.size
+
+  // It only drops this file's versions, and only if none of them was captured.
+  claim every number in 0..@sightings.all.size {
+    keeps_fate(fate_at(old @sightings.all, number), fate_at(@sightings.all, number))
+      or (fate_at(@sightings.all, number) is none
+        and (old @files)[id].versions.has(number)
+        and every other in (old @files)[id].versions {
+          fate_at(old @sightings.all, other) is not some(:captured(_))
+        })
+  }
+
   if @files[id].versions.any(number => @sightings.all[number]?.fate is some(:captured(_))) {
     return @mark_unreadable(id)
   }
@@ -173,6 +282,16 @@ fn Ledger.version_before_doubt(self, id: FileId) -> Size? {
 }
 
 fn Ledger.file_at(edit self, path: Str, may_be_touch: Bool = false) -> FileId {
+  claim @named.get(path) == result
+  claim if (old @named).has(path) {
+    identical(self, old self)
+  } else {
+    result == old @files.size
+      and @files.get(result) is some(file)
+      and file.phase is :appeared
+      and not file.has_placeholder
+  }
+
   if @named.get(path) is some(known) { return known }
   id = @files.size
   @files.push(File { path })
@@ -184,6 +303,7 @@ fn Ledger.file_at(edit self, path: Str, may_be_touch: Bool = false) -> FileId {
 
 fn Ledger.add_version(edit self, id: FileId, may_be_touch: Bool) {
   path = @path(id) else panic("events only reach a file by its name")
+  @places = proof_only(@places + [(id, @files[id].versions.size)])
   number = @sightings.add(Sighting { path, time: @time, fate: :unseen(:not_closed), may_be_touch })
   @files[id].versions.push(number)
   @files[id].has_placeholder = false
@@ -197,7 +317,9 @@ fn Ledger.look_again(edit self, id: FileId) {
   @files[id].has_placeholder = was_empty and not @files[id].is_complete
 }
 
-fn Ledger.drop_latest(edit self, id: FileId) {
+// The latest version turned out to be no version.
+fn Ledger.drop_repeat(edit self, id: FileId) {
+  @enter(id, :settled)
   number = @files[id].latest()
   _ = @files[id].versions.pop()
   @files[id].has_placeholder = false
@@ -206,6 +328,9 @@ fn Ledger.drop_latest(edit self, id: FileId) {
 
 // The placeholder takes the latest version's place, and is unseen until it's copied again.
 fn Ledger.fill_placeholder(edit self, id: FileId) {
+  require id < @files.size and @files[id].has_placeholder
+  claim reopens_placeholder((old @files)[id], old @sightings.all, @sightings.all)
+
   stand_in = @files[id].versions.pop() else panic("a placeholder has a version after it")
   @files[id].has_placeholder = false
   @sightings.drop(stand_in)
@@ -213,6 +338,14 @@ fn Ledger.fill_placeholder(edit self, id: FileId) {
 }
 
 fn Ledger.write(edit self, id: FileId) {
+  require id < @files.size
+  claim identical(@named, old @named)
+  claim awaits_fresh_copy(id, old @files, @files, @sightings.all)
+  claim begins_version_if_due(id, old @files, @files, old @sightings.all.size)
+  claim if @files[id].has_placeholder {
+    (old @files)[id].has_placeholder or (old @files)[id].phase is :settled
+  }
+
   @files[id].written_at = @time
   @files[id].revision += 1
   if @files[id].phase is :irregular { return }
@@ -232,6 +365,15 @@ fn Ledger.write(edit self, id: FileId) {
 // After a close with no write the file is copied again, since writes through mmap aren't reported.
 // That's a new version only if its bytes have changed.
 fn Ledger.close(edit self, id: FileId) {
+  require id < @files.size
+  claim keeps_fates(old @sightings.all, @sightings.all)
+    or ((old @files)[id].has_placeholder
+      and reopens_placeholder((old @files)[id], old @sightings.all, @sightings.all))
+
+  claim identical(@named, old @named)
+  claim awaits_fresh_copy(id, old @files, @files, @sightings.all)
+  claim ends_version_if_due(id, old @files, @files, @sightings.all)
+
   if @files[id].phase is :irregular { return }
   if @files[id].phase is :writing {
     if @files[id].has_placeholder { @fill_placeholder(id) }
@@ -272,6 +414,8 @@ fn Ledger.move_here(edit self, move: Move) {
 }
 
 fn Ledger.detach(edit self, path: Str) -> FileId? {
+  claim not @named.has(path)
+
   id = try @named.swap_remove(path)
   @files[id].path = none
   if @files[id].phase is :appeared { @files[id].revision += 1 }  // It may still have been open.
@@ -289,21 +433,24 @@ fn Ledger.attach(edit self, id: FileId, path: Str) {
 
 // Any name may now lead to another file, and any file may have been written.
 fn Ledger.lose_track(edit self) {
+  claim every file in @files { not is_pending(file.phase) }
+
   @named.clear()
   @moving.clear()
   for id in 0..@files.size {
     @files[id].path = none
     if @files[id].phase is :settled | :irregular { continue }
-    @settle(id, :unseen(if @files[id].is_unreadable { :unreadable } else { :events_lost }))
+    miss: Miss = if @files[id].is_unreadable { :unreadable } else { :events_lost }
+    @enter(id, :settled)
+    @sightings.set_fate(@files[id].latest(), :unseen(miss))
   }
 }
 
-fn Ledger.settle(edit self, id: FileId, fate: Fate) {
-  @enter(id, :settled)
-  @sightings.set_fate(@files[id].latest(), fate)
-}
-
 fn Ledger.enter(edit self, id: FileId, phase: Phase) {
+  proved require if is_pending(phase) {
+    @files.get(id) is some(file) and is_open(fate_at(@sightings.all, from_end(file, 0)))
+  }
+
   @files[id].phase = phase
   @files[id].is_unreadable = false
   @files[id].revision += 1
