@@ -1,8 +1,12 @@
 """Starts and stops the built program, $PROGRAM, for the scripts beside this one."""
 import contextlib
+import hashlib
 import os
+import re
 import signal
 import subprocess
+import time
+from pathlib import Path
 
 
 @contextlib.contextmanager
@@ -31,3 +35,24 @@ def paused(watcher):
     os.waitpid(watcher.pid, os.WUNTRACED)
     yield
     watcher.send_signal(signal.SIGCONT)
+
+
+def wait_for_journal(side, text):
+    deadline = time.monotonic() + 60
+    while text not in Path(f"store/{side}/journal").read_text():
+        assert time.monotonic() < deadline, f"{text} wasn't recorded"
+        time.sleep(0.01)
+
+
+def wait_for_capture(side, text):
+    wait_for_journal(side, hashlib.sha256(text.encode()).hexdigest())
+
+
+def expect(watcher, code, matching=0, disagreeing=0, unseen=()):
+    """`unseen` has the build and the path of each unseen file. No capture may lack a twin."""
+    report = watcher.report
+    assert watcher.returncode == code, report
+    assert f"Pairs: {matching} matching, {disagreeing} disagreeing\n" in report, report
+    assert re.findall(r"^  ([AB])  \S+s  (.*): (?!copied to)", report, re.M) == list(unseen), report
+    counts = [str(sum(side == build for side, _ in unseen)) for build in "AB"]
+    assert re.findall(r": (\d+) unseen, 0 with no twin\n", report) == counts, report

@@ -1,14 +1,11 @@
 #!/usr/bin/env python3
 """Sets modification times under the built program, $PROGRAM. Linux reports that as a write."""
-import hashlib
 import mmap
 import os
-import re
 import subprocess
-import time
 from pathlib import Path
 
-from harness import paused, watching
+from harness import expect, paused, wait_for_capture, watching
 
 
 def run(command, sides="ab"):
@@ -21,23 +18,6 @@ def write(name, in_a, in_b):
     for side, text in zip("ab", (in_a, in_b)):
         Path(f"{side}/{name}").write_text(text)
         wait_for_capture(side, text)
-
-
-def wait_for_capture(side, text):
-    digest, deadline = hashlib.sha256(text.encode()).hexdigest(), time.monotonic() + 60
-    while digest not in Path(f"store/{side}/journal").read_text():
-        assert time.monotonic() < deadline, f"{text} wasn't captured"
-        time.sleep(0.01)
-
-
-def expect(watcher, code, matching=0, disagreeing=0, unseen=()):
-    """`unseen` has the build and the path of each unseen file. No capture may lack a twin."""
-    report = watcher.report
-    assert watcher.returncode == code, report
-    assert f"Pairs: {matching} matching, {disagreeing} disagreeing\n" in report, report
-    assert re.findall(r"^  ([AB])  \S+s  (.*): (?!copied to)", report, re.M) == list(unseen), report
-    counts = [str(sum(side == build for side, _ in unseen)) for build in "AB"]
-    assert re.findall(r": (\d+) unseen, 0 with no twin\n", report) == counts, report
 
 
 def a_touched_folder_is_no_file():
