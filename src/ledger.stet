@@ -230,6 +230,8 @@ pub fn Ledger.accept(edit self, id: FileId, revision: Int, capture: Capture) -> 
 
 // The file had no writer at `revision`. Unless it has been written since, no close is to come.
 pub fn Ledger.mark_writerless(edit self, id: FileId, revision: Int) {
+  claim if revision != (old self).revision(id) { identical(self, old self) }
+
   if revision != @revision(id) or @files[id].phase is not :writing { return }
   @sightings.set_time(@files[id].latest(), @files[id].written_at)
   @enter(id, :closed)

@@ -24,3 +24,9 @@ test "one word in common among many is a weak match" {
 test "a tie is no match" {
   expect matches(["lexer parser"], ["lexer", "parser"]).is_empty()
 }
+
+test "the file with the most words in common wins, whichever comes first" {
+  (b, twin) = each((["lexer token", "parser"], 0), (["parser", "lexer token"], 1))
+  expect matches([each("lexer token parser", "parser lexer token")], b).map(found => found.b)
+    == [twin]
+}

@@ -81,6 +81,21 @@ test "two builds at once are watched until a signal" with scenarios {
   })
 }
 
+test "the earliest pair is found by one clock for both builds" with scenarios {
+  with_work_folders(() => {
+    watcher = start_watching()
+    (one, two) = each(("one", "two"), ("two", "one"))
+    first: Path = "./{one}"
+    second: Path = "./{two}"
+    play_build(first, [("same", "x"), ("early", "1")])
+    play_build(second, [("late", "2"), ("early", "2"), ("same", "x")])
+    play_build(first, [("late", "1")])
+    watcher.signal(:term)
+    expect watcher.wait_for_exit(1m) == 1
+    expect watcher.stdout().starts_with("The builds first diverge at early\n")
+  })
+}
+
 test "what a killed watcher had captured can still be reported" with scenarios {
   with_work_folders(() => {
     watcher = start_watching()
@@ -94,9 +109,16 @@ test "what a killed watcher had captured can still be reported" with scenarios {
 
 test "folders that overlap, are missing or are in use are refused" with scenarios {
   with_work_folders(() => {
-    expect run_command("watch one one s") == refusal("the two work folders have to be apart")
-    expect run_command("watch one two two/s")
-      == refusal("the store has to be outside both work folders")
+    write_file("one/inner/source", "")
+    for folders in ["one one", "one one/inner", "one/inner one"] {
+      expect run_command("watch {folders} s") == refusal("the two work folders have to be apart")
+    }
+
+    for operands in ["one two one/s", "one two two/s", "one two two", "one/inner two one"] {
+      expect run_command("watch {operands}")
+        == refusal("the store has to be outside both work folders")
+    }
+
     expect run_command("watch one three s") == refusal("three: no such file or folder")
     write_file("s/mine", "")
     expect run_command("watch one two s") == refusal("the store has to be a new or empty folder")

@@ -68,6 +68,11 @@ test "a temporary file's earlier versions follow its last" {
     == "0-1 contents, 1-2 contents, 2-0 contents"
 }
 
+test "a file that has its twin doesn't use up another's" {
+  expect paired(["t.1=x 05:40:11", "t.2=x 05:40:12"], ["t.3=x 05:40:13", "t.4=x 05:40:11"])
+    == "0-1 contents, 1-0 contents"
+}
+
 test "order is the last resort" {
   expect paired(["t.1=p", "t.2=q"], ["t.3=r", "t.4=s"]) == "0-0 order, 1-1 order"
   expect paired(["t.1=p", "t.2=q"], ["t.3=r"]) == ""
@@ -130,4 +135,15 @@ test "however a file is touched between its versions, each one that differs meet
   compared = pairs_of(in_a, in_b)
     .map(pair => (in_a.sightings[pair.a].digest(), in_b.sightings[pair.b].digest()))
   for (x, y) in expected { expect compared.any(both => both.0 == x and both.1 == y) }
+}
+
+test "a path that both builds used is only paired with itself" (
+  a: List<(Name, Contents)>,
+  b: List<(Name, Contents)>,
+) {
+  for pair in pairs_of(generated_build(a), generated_build(b)) {
+    (in_a, in_b) = (a[pair.a].0, b[pair.b].0)
+    is_shared = b.any(file => file.0 == in_a) or a.any(file => file.0 == in_b)
+    expect (in_a == in_b) == is_shared
+  }
 }

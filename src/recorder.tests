@@ -235,6 +235,25 @@ test "later contents aren't taken for earlier ones" {
   expect check_steps([:act(:write(:x)), :overtaken_turn([:write(:x)])]) == ["x overwritten", "x=1"]
 }
 
+test "a write that can be read before it's reported isn't taken for the earlier version" {
+  var recording = started()
+  write("x", "1")
+  file = io.open_to_write("work/x")
+  Fs.files["work/x"] = ['2']
+  recording.keep_up()
+  file.write_at(0, "2")
+  file.close()
+  expect recording.outcome() == ["x overwritten", "x=2"]
+}
+
+test "nothing is left of a longer copy that was given up" {
+  var recording = started()
+  write("x", "0123456789".repeat(100_000))
+  recording.turn(true)
+  write("x", "1")
+  expect recording.outcome() == ["x overwritten", "x=1"]
+}
+
 // The kernel drops all the events that haven't been read.
 fn Recorder.lose_events(edit self) {
   _ = @watched.catch_up()
@@ -493,6 +512,26 @@ test "a version dates from its change of bytes, and not from a change of time" {
   recording.finish()
   seen = store.Store { top: "store" }.load(:a).sightings
   expect seen.sorted_by(file => file.time).map(file => file.path) == ["x", "y", "y", "z"]
+}
+
+test "a version dates from its close, and not from its first write" {
+  var recording = started()
+  file = io.open_to_write("work/slow")
+  file.add("1")
+  write("quick", "1")
+  file.close()
+  recording.finish()
+  seen = store.Store { top: "store" }.load(:a).sightings
+  expect seen.sorted_by(each => each.time).map(each => each.path) == ["quick", "slow"]
+}
+
+test "dropped events and a work folder that's moved away are blind spots" {
+  var recording = started()
+  recording.lose_events()
+  recording.keep_up()
+  io.rename("work", "elsewhere")
+  recording.finish()
+  expect store.Store { top: "store" }.load(:a).blind_spots == [:events_lost, :work_folder_gone]
 }
 
 test "many files may be open, or have their times set, at once" {

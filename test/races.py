@@ -3,6 +3,7 @@
 import json
 import os
 import random
+import subprocess
 import time
 from pathlib import Path
 
@@ -118,9 +119,36 @@ def odd_files_are_handled():
     assert len(os.listdir("odd/a")) == 6
 
 
+def snapshot():
+    """Has all that a write would change in the work folders. Reading may change an access time."""
+    stats = {path: path.lstat() for side in "ab" for path in (Path(side), *Path(side).rglob("*"))}
+    return {path: (s.st_mode, s.st_size, s.st_mtime_ns, s.st_ctime_ns) for path, s in stats.items()}
+
+
+def the_work_folders_are_left_alone_and_the_copies_are_private():
+    with watching("alone", ["d"]) as watcher:
+        with paused(watcher):
+            for side in "ab":
+                Path(f"{side}/d/x").write_text(side)
+                os.symlink("d", f"{side}/link")
+            before = snapshot()
+            time.sleep(0.05)  # A change in the same tick of the clock would leave the same times.
+    os.chdir("alone")
+    assert watcher.returncode == 1 and snapshot() == before
+    assert all(os.stat(path).st_mode & 0o077 == 0 for path in ("store", "store/a", "store/b"))
+
+    os.symlink("a/d", "inside")
+    command = [os.environ["PROGRAM"], "watch", "a", "b", "inside/store"]
+    refused = subprocess.run(command, capture_output=True, text=True, timeout=60)
+    assert refused.returncode == 2 and "outside both" in refused.stderr, refused
+    assert snapshot() == before
+    os.chdir("..")
+
+
 for way in (overwrite, recreate, rename_over):
     no_version_is_lost_or_mistaken(way)
 changes_by_name_are_never_repeated_or_mistaken()
 what_a_paused_watcher_missed_is_listed()
 an_overflow_is_admitted_and_survived()
 odd_files_are_handled()
+the_work_folders_are_left_alone_and_the_copies_are_private()
