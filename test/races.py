@@ -3,11 +3,12 @@
 import json
 import os
 import random
+import shutil
 import subprocess
 import time
 from pathlib import Path
 
-from harness import paused, watching
+from harness import paused, wait_for_capture, watching
 
 
 def versions(name):
@@ -119,6 +120,16 @@ def odd_files_are_handled():
     assert len(os.listdir("odd/a")) == 6
 
 
+def a_removed_work_folder_is_a_blind_spot():
+    with watching("removed") as watcher:
+        for side in "ab":
+            Path(f"{side}/x").write_text("same")
+            wait_for_capture(side, "same")
+        shutil.rmtree("a")
+    assert watcher.returncode == 3, watcher.report
+    assert "A  the work folder was removed" in watcher.report, watcher.report
+
+
 def snapshot():
     """Has all that a write would change in the work folders. Reading may change an access time."""
     stats = {path: path.lstat() for side in "ab" for path in (Path(side), *Path(side).rglob("*"))}
@@ -151,4 +162,5 @@ changes_by_name_are_never_repeated_or_mistaken()
 what_a_paused_watcher_missed_is_listed()
 an_overflow_is_admitted_and_survived()
 odd_files_are_handled()
+a_removed_work_folder_is_a_blind_spot()
 the_work_folders_are_left_alone_and_the_copies_are_private()
