@@ -31,7 +31,8 @@
   captured.
 - Each close after a write makes a version. A close with no write makes one only if the bytes differ
   from the last capture, as after a write through mmap. So an empty placeholder or a plain `touch` adds
-  none. A file that's removed while still open is unseen.
+  none. A file that's removed while still open is unseen, and so is one that's moved out of the
+  watched folders before its copy is done.
 - Setting a captured file's time without opening it adds no version and nothing unseen. Changing its
   bytes that way, as by truncating it by name, makes a version. Until a copy shows which it was, the
   version is *in doubt*, and unseen.

@@ -54,6 +54,8 @@ type File {
   phase: Phase = :settled,
   // It isn't tried again until its next event. It keeps its phase, so a close still ends a version.
   is_unreadable: Bool = false,
+  // It has been moved, and hasn't arrived in a watched folder. Writes there aren't reported.
+  is_away: Bool = false,
   // Until this is set, a write continues the latest version. So the empty file that mkstemp leaves
   // for another program to fill isn't a version of its own.
   is_complete: Bool = false,
@@ -119,7 +121,7 @@ pub fn Ledger.path(self, id: FileId) -> Text? { @files[id].path }
 pub fn Ledger.revision(self, id: FileId) -> Int { @files[id].revision }
 
 pub fn Ledger.need(self, id: FileId) -> Need {
-  if @files[id].is_unreadable { return :nothing }
+  if @files[id].is_unreadable or @files[id].is_away { return :nothing }
   need_of(@files[id].phase, @files[id].path is not none)
 }
 
@@ -399,6 +401,7 @@ fn Ledger.move_away(edit self, move: Move) {
 
   for path in paths {
     if @detach(path) is some(id) {
+      @files[id].is_away = true
       @moving.get_or_insert(move.id, []).push((path[move.path.size..], id))
     }
   }
@@ -429,6 +432,7 @@ fn Ledger.attach(edit self, id: FileId, path: Str) {
   _ = @detach(path)
   @named[path] = id
   @files[id].path = path
+  @files[id].is_away = false
   for number in @files[id].versions { @sightings.set_path(number, path) }
   @refresh(id)
 }

@@ -87,12 +87,13 @@ test "a copy is refused if the file may have changed while it was made" {
     ("close x", "overflow", false),
     ("create x", "remove x", false),
     ("close x", "remove x", true),
-    ("close x", "from x", true),
+    ("close x", "from x", false),
+    ("close x", "from x, to y", true),
   )
 
   var book = Ledger()
   book.play(before)
   revision = book.revision(0)
-  book.play(meanwhile)
+  for step in meanwhile.split(',') { book.play(step) }
   expect book.accept(0, revision, copy_of("x")) == is_accepted
 }

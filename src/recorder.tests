@@ -246,6 +246,17 @@ test "a write that can be read before it's reported isn't taken for the earlier 
   expect recording.outcome() == ["x overwritten", "x=2"]
 }
 
+test "a file that's moved out before it's copied isn't captured with what's written there" {
+  var recording = started()
+  file = io.open_to_write("work/x")
+  recording.keep_up()
+  file.add("1")
+  file.close()
+  io.rename("work/x", "outside")
+  write_at("outside", "2")
+  expect recording.outcome() == ["x vanished"]
+}
+
 test "nothing is left of a longer copy that was given up" {
   var recording = started()
   write("x", "0123456789".repeat(100_000))
