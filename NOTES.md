@@ -62,7 +62,8 @@
   owner can read the copies. If it can't be written, the watch ends with exit code 2.
 - What a killed watcher had captured can still be reported, with a blind spot that says so.
 - A folder that can't be watched, dropped events and a removed work folder are blind spots. So is a
-  folder whose name has passed to another by the time it's looked at. A work folder that's made again
+  folder whose name has passed to another by the time it's looked at, and a rename that's undone at once,
+  since RENAME_EXCHANGE looks the same. A work folder that's made again
   isn't followed.
 - Rule 5 relies on asking the kernel whether a file still has a writer, which it only tells the owner
   or root. For another user's build, a copy may rarely catch a rewrite that has just begun.

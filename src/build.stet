@@ -46,6 +46,7 @@ pub type BlindSpot =
   | events_lost
   | work_folder_gone
   | cut_short
+  | swapped_names(Text, Text)
 
 pub BlindSpot is Json
 
@@ -53,7 +54,7 @@ pub BlindSpot is Json
 pub fn BlindSpot.folder(self) -> Str {
   match self {
     :late_folder(path) | :unwatched_folder(path, _) => path
-    :events_lost | :work_folder_gone | :cut_short => ""
+    :events_lost | :work_folder_gone | :cut_short | :swapped_names(_, _) => ""
   }
 }
 

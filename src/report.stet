@@ -192,6 +192,7 @@ fn blind_spot_row(side: Side, spot: BlindSpot) -> Text {
     :events_lost => "the kernel dropped events (see fs.inotify.max_queued_events)"
     :work_folder_gone => "the work folder was removed or moved"
     :cut_short => "the watcher didn't finish"
+    :swapped_names(one, other) => "{shown(one)} and {shown(other)} may have swapped names"
   }
 
   "{side.label}  {what}"

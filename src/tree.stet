@@ -24,6 +24,8 @@ pub type Tree {
   // Paths that led to a folder whose move there is still to be read. They're surveyed again after
   // it.
   overtaken: List<Text> = [],
+  // The paths in the latest unbroken run of moves, up to the last four.
+  move_paths: List<Text> = [],
   unhandled: List<unix.Change> = [],
   news: News = News {},
 }
@@ -88,6 +90,10 @@ fn Tree.read_to_fence(edit self) {
   while is_behind {
     if @unhandled.is_empty() and not @wait() { fail io.error(@top, :canceled) }
     for change in replace(edit @unhandled, []) {
+      if change.id == @fence.watch or change.kind is not :moved_away | :moved_here {
+        @move_paths.clear()
+      }
+
       if change.kind is :events_lost {
         @start_over()
         is_behind = true
@@ -146,6 +152,7 @@ fn Tree.handle(edit self, change: unix.Change, path: Str) {
 
 fn Tree.move_away(edit self, move: Move) {
   @news.events.push(:moved_away(move))
+  @watch_for_swap(move.path)
   if not move.is_folder { return }
   inside = "{move.path}/"
   moved = @prefixes.filter_map((id, prefix) => (id, copy try prefix.strip_prefix(inside)))
@@ -155,9 +162,23 @@ fn Tree.move_away(edit self, move: Move) {
 
 fn Tree.move_here(edit self, move: Move) {
   @news.events.push(:moved_here(move))
+  @watch_for_swap(move.path)
   if not move.is_folder { return }
   for (id, below) in @moving.swap_remove(move.id) else [] { @prefixes[id] = "{move.path}/{below}" }
   @add_folder(move.path, is_new: false)
+}
+
+// RENAME_EXCHANGE is reported as a move and its reverse, after which each name would be taken for
+// the wrong file.
+fn Tree.watch_for_swap(edit self, path: Str) {
+  if @move_paths.size == 4 { _ = @move_paths.remove(0) }
+  @move_paths.push(path)
+  if @move_paths is [from, to, back_from, back_to]
+      and from != to
+      and back_from == to
+      and back_to == from {
+    @news.blind_spots.push(:swapped_names(from, to))
+  }
 }
 
 // A file that comes and goes before a new folder is watched causes no event, so the best that can

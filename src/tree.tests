@@ -91,3 +91,13 @@ test "a new folder isn't confused with an earlier one that was renamed from its 
     expect tree.catch_up().events.last() == :closed("{folder}/x")
   }
 }
+
+test "a rename that's undone at once may have been a swap, unless the fence came between" {
+  var tree = started()
+  write("work/x")
+  io.rename("work/x", "work/y")
+  is_at_once = each(true, false)
+  if not is_at_once { _ = tree.catch_up() }
+  io.rename("work/y", "work/x")
+  expect tree.catch_up().blind_spots == if is_at_once { [:swapped_names("x", "y")] } else { [] }
+}

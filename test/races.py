@@ -1,5 +1,6 @@
 #!/usr/bin/env python3
 """Races the built program, $PROGRAM, on the real kernel. It runs in an empty folder."""
+import ctypes
 import json
 import os
 import random
@@ -130,6 +131,20 @@ def a_removed_work_folder_is_a_blind_spot():
     assert "A  the work folder was removed" in watcher.report, watcher.report
 
 
+def swapped_names_are_a_blind_spot():
+    at_cwd, rename_exchange = -100, 2
+    with watching("swapped") as watcher:
+        for side in "ab":
+            Path(f"{side}/y").write_text("same")
+            wait_for_capture(side, "same")
+            with paused(watcher):
+                Path(f"{side}/x").write_text(side)
+                names = (at_cwd, f"{side}/x".encode(), at_cwd, f"{side}/y".encode())
+                assert ctypes.CDLL(None).renameat2(*names, rename_exchange) == 0
+    assert watcher.returncode == 3, watcher.report
+    assert watcher.report.count("x and y may have swapped names") == 2, watcher.report
+
+
 def snapshot():
     """Has all that a write would change in the work folders. Reading may change an access time."""
     stats = {path: path.lstat() for side in "ab" for path in (Path(side), *Path(side).rglob("*"))}
@@ -163,4 +178,5 @@ what_a_paused_watcher_missed_is_listed()
 an_overflow_is_admitted_and_survived()
 odd_files_are_handled()
 a_removed_work_folder_is_a_blind_spot()
+swapped_names_are_a_blind_spot()
 the_work_folders_are_left_alone_and_the_copies_are_private()
