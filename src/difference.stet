@@ -64,7 +64,6 @@ pub fn explain(a: [u8], b: [u8], clues: Clues) -> Difference {
 
   prove (a_masked == b_masked) == all_correspond(a, a_pieces, b, b_pieces)
   prove if a_masked == b_masked and changed.is_empty() { a == b } by {
-    prove every i in 0..a_pieces.size { a_pieces[i].bytes_in(a) == b_pieces[i].bytes_in(b) }
     pieces.equal_by_pieces(a, a_pieces, a.size, b, b_pieces, b.size)
   }
 
@@ -79,7 +78,7 @@ pub fn explain(a: [u8], b: [u8], clues: Clues) -> Difference {
       first_mismatch(a, end_of(a_pieces[..same]), b, end_of(b_pieces[..same]))
   }
 
-  prove if a != b { has_a_kind(difference) } by { cases a_masked == b_masked }
+  prove if a != b { has_a_kind(difference) }
   difference
 }
 

@@ -37,18 +37,18 @@ pub spec fn is_first_to_disagree(pair: Pair, a: Build, b: Build, pairs: [Pair]) 
   }
 }
 
-// Nothing was missed in this build, and each of its files is at one of these positions.
-spec fn is_all_among(one: Build, positions: [Size]) -> Bool {
-  one.blind_spots.is_empty()
-    and every at, file in one.sightings { file.fate is :captured(_) and positions.has(at) }
+spec fn missed_nothing(one: Build) -> Bool {
+  one.blind_spots.is_empty() and every file in one.sightings { file.fate is :captured(_) }
 }
 
 // What exit code 0 promises: there are pairs, they all match, and they leave nothing out.
 pub spec fn all_match(a: Build, b: Build, pairs: [Pair]) -> Bool {
   pairs.size > 0
     and (every pair in pairs { is_alike(pair, a, b) })
-    and is_all_among(a, pairs.map(pair => pair.a))
-    and is_all_among(b, pairs.map(pair => pair.b))
+    and missed_nothing(a)
+    and missed_nothing(b)
+    and (every at in 0..a.sightings.size { pairs.any(pair => pair.a == at) })
+    and (every at in 0..b.sightings.size { pairs.any(pair => pair.b == at) })
 }
 
 pub fn judge(a: Build, b: Build, paired: Pairs) -> Findings {
@@ -109,6 +109,15 @@ pub fn judge(a: Build, b: Build, paired: Pairs) -> Findings {
     :inconclusive
   }
 
+  // These steps spare the proof of the verdict a long search.
+  prove every at in 0..a.sightings.size { paired.has_a(at) == paired.all.any(pair => pair.a == at) }
+  prove every at in 0..b.sightings.size { paired.has_b(at) == paired.all.any(pair => pair.b == at) }
+  prove is_all_compared(a, a_left)
+    == (missed_nothing(a) and every at in 0..a.sightings.size { paired.has_a(at) })
+  prove is_all_compared(b, b_left)
+    == (missed_nothing(b) and every at in 0..b.sightings.size { paired.has_b(at) })
+  prove disagreeing.is_empty() == every pair in paired.all { is_alike(pair, a, b) }
+  prove if disagreeing.is_empty() { matching.size == paired.all.size }
   Findings { verdict, matching, disagreeing, a: a_left, b: b_left }
 }
 
@@ -125,6 +134,11 @@ fn is_match(pair: Pair, a: Build, b: Build) -> Bool {
 fn leftovers(one: Build, is_paired: fn(Size) -> Bool) -> Leftovers {
   var unpaired = List<Sighting>()
   for at, file in one.sightings {
+    // With this, the verdict's proof needn't search for it.
+    invariant unpaired.is_empty() == every earlier in 0..at {
+      one.sightings[earlier].fate is :unseen(_) or is_paired(earlier)
+    }
+
     if not file.is_unseen() and not is_paired(at) { unpaired.push(file) }
   }
 

@@ -121,6 +121,11 @@ pub fn Ledger.path(self, id: FileId) -> Text? { @files[id].path }
 pub fn Ledger.revision(self, id: FileId) -> Int { @files[id].revision }
 
 pub fn Ledger.need(self, id: FileId) -> Need {
+  // No copy is wanted of a file that's being written, or that has been moved out of sight.
+  claim if result is :copy_now | :copy_soon {
+    @files.get(id) is some(file) and file.phase is :appeared | :closed and not file.is_away
+  }
+
   if @files[id].is_unreadable or @files[id].is_away { return :nothing }
   need_of(@files[id].phase, @files[id].path is not none)
 }

@@ -50,7 +50,6 @@ pub proof fn equal_by_pieces(
   if a_cut.size > 0 {
     last = a_cut.size - 1
     equal_by_pieces(a, a_cut[..last], a_cut[last].from, b, b_cut[..last], b_cut[last].from)
-    prove a[a_cut[last].from..a_end] == b[b_cut[last].from..b_end]
   }
 }
 

@@ -49,9 +49,7 @@ pub fn compare<E>(a: Build, b: Build, contents: fn(Side, Capture) -> List<u8> fa
     difference.explain(in_a, in_b, clues)
   })
 
-  made = Report { verdict: found.verdict, text: Comparison { a, b, found, differences }.text() }
-  prove is_true_to(made, a, b, paired.all) by { cases made.verdict }
-  made
+  Report { verdict: found.verdict, text: Comparison { a, b, found, differences }.text() }
 }
 
 fn capture_of(file: Sighting) -> Capture {

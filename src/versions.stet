@@ -88,11 +88,6 @@ fn sure_positions(file: [Sighting]) -> List<Size> {
   var found = List<Size>()
   for at, version in file {
     invariant found.map(each => Int(each)) == range_list(0, at).filter(each => is_sure(file[each]))
-    invariant every each in found { each < at and is_sure(file[each]) }
-    invariant found.size > 0 or every each in 0..at { not is_sure(file[each]) }
-    invariant every later in 0..found.size {
-      every k in 0..later { found[k] < found[later] }
-    }
 
     if not version.is_in_doubt() { found.push(at) }
   }
@@ -146,9 +141,6 @@ fn changes(file: [Sighting]) -> List<Size>? {
 
   var found = List<Size>()
   for at, version in file {
-    invariant found.map(each => Int(each)) == new_bytes_at(file, at)
-    invariant every each in found { each < at and file[each].fate is :captured(_) }
-
     if version.may_be_touch { continue }
     digest = try version.digest()
     if not (found.last() is some(last) and file[last].digest() == digest) { found.push(at) }
