@@ -6,6 +6,11 @@
   that isn't there. A version in doubt keeps its place if the other build has a version more for it.
   So does an unseen version from a `touch -m` that opened the file. Either is listed as unseen, so the
   builds aren't said to agree.
+- **Should a plain `touch` before a file's first copy leave an unseen version?** It looks just like a
+  write through mmap, which would have replaced bytes that weren't captured, against rules 1 and 5.
+  Likewise a new hard link that's written at once looks like any new file. Each is taken for the
+  harmless case, since otherwise builds that agree would often get exit code 3. So here, exit code 0
+  can miss a difference in the earlier bytes.
 
 ## Rules that must always hold
 1. A file that vanished before it could be captured is listed as unseen, and never counted as
@@ -30,8 +35,8 @@
   sources, symbolic links, pipes, permissions and file times aren't. A source whose time is set may be
   captured.
 - Each close after a write makes a version. A close with no write makes one only if the bytes differ
-  from the last capture, as after a write through mmap. So an empty placeholder or a plain `touch` adds
-  none. A file that's removed while still open is unseen, and so is one that's moved out of the
+  from the last capture, as after a write through mmap. So an empty placeholder or a plain `touch`
+  adds none. A file that's removed while still open is unseen, and so is one that's moved out of the
   watched folders before its copy is done.
 - Setting a captured file's time without opening it adds no version and nothing unseen. Changing its
   bytes that way, as by truncating it by name, makes a version. Until a copy shows which it was, the
@@ -62,9 +67,8 @@
   owner can read the copies. If it can't be written, the watch ends with exit code 2.
 - What a killed watcher had captured can still be reported, with a blind spot that says so.
 - A folder that can't be watched, dropped events and a removed work folder are blind spots. So is a
-  folder whose name has passed to another by the time it's looked at, and a rename that's undone at once,
-  since RENAME_EXCHANGE looks the same. A work folder that's made again
-  isn't followed.
+  folder whose name has passed to another by the time it's looked at, and a rename that's undone at
+  once, since RENAME_EXCHANGE looks the same. A work folder that's made again isn't followed.
 - Rule 5 relies on asking the kernel whether a file still has a writer, which it only tells the owner
   or root. For another user's build, a copy may rarely catch a rewrite that has just begun.
 - That question takes a lease for some microseconds. A build step that opens the same file for writing
