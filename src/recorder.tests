@@ -22,7 +22,10 @@ fn started(max_held: Size = 100) -> Recorder {
   })
 }
 
-fn write(name: Str, contents: Str) { write_at("work/{name}", contents) }
+fn write(name: Str, contents: Str) {
+  work: Path = "work"
+  write_at(work.inside(name) else panic("it's below the work folder"), contents)
+}
 
 fn write_at(path: Path, contents: Str) {
   file = io.open_to_write(path, durable: false)
@@ -394,6 +397,20 @@ test "a file isn't given up because its successor can't be read" {
     :act(:write(:y)),
     :overtaken_turn([:swap_folders, :write_unreadable(:y)]),
   ]) == ["x/f=0", "y/f unreadable"]
+}
+
+test "a file isn't taken for one in a new folder that has its folder's name" {
+  io.make_folders("work/draft")
+  var recording = started()
+  write("draft/f", "1")
+  recording.overtaken_turn(() => {
+    io.rename("work/draft", "work/first")
+    io.make_folders("work/draft")
+    write("draft/f", "2")
+  })
+
+  io.rename("work/draft", "work/second")
+  expect recording.outcome() == ["first/f=1", "second/f=2"]
 }
 
 type FolderStep = make(Name) | remove(Name) | rename(Name) | set_time(Name) | set_mode(Name) | turn
