@@ -399,6 +399,64 @@ test "a file isn't given up because its successor can't be read" {
   ]) == ["x/f=0", "y/f unreadable"]
 }
 
+// Here the folders x and y come and go. A write is to the name f, and makes its folder if need be.
+type TreeAct = write(Name) | remove_file(Name) | rename(Name) | remove(Name)
+type TreeStep = act(TreeAct) | keep_up | overtaken_turn(List<TreeAct>)
+
+fn Truth.change_tree(edit self, act: TreeAct) {
+  match act {
+    :write(folder) => {
+      io.make_folders("work/{folder.name}")
+      write("{folder.name}/f", "{@paths.size}")
+      @add_version(folder)
+    }
+    :remove_file(folder) => if @live.swap_remove(folder) is not none {
+      io.remove("work/{folder.name}/f")
+    }
+    :rename(folder) => if exists(folder) {
+      other = folder.other()
+      @change_tree(:remove(other))
+      io.rename("work/{folder.name}", "work/{other.name}")
+      moved = @live.swap_remove(folder) else return
+      for version in moved { @paths[version] = other }
+      @live[other] = moved
+    }
+    :remove(folder) => {
+      io.remove_tree("work/{folder.name}")
+      _ = @live.swap_remove(folder)
+    }
+  }
+}
+
+fn check_tree_steps(steps: [TreeStep]) {
+  for folder in Name.all { io.make_folders("work/{folder.name}") }
+  var recording = started(), truth = Truth {}
+  for step in steps {
+    match step {
+      :act(act) => truth.change_tree(act)
+      :keep_up => recording.keep_up()
+      :overtaken_turn(acts) =>
+        recording.overtaken_turn(() => for act in acts { truth.change_tree(act) })
+    }
+  }
+
+  seen = recording.outcome()
+  versions = List.filled_by(truth.paths.size, at => "{truth.paths[at]}/f={at}")
+  for file in seen.filter(each => each.contains("=")) {
+    expect versions.has(file) and seen.count(each => each == file) == 1
+  }
+
+  for _, live in truth.live { expect seen.has(versions[live[live.size - 1]]) }
+  expect seen.size == versions.size
+    or not store.Store { top: "store" }.load(:a).blind_spots.is_empty()
+}
+
+test "no file is mistaken, or lost without a word, however folders come and go" (
+  steps: List<TreeStep>,
+) {
+  check_tree_steps(steps)
+}
+
 test "a file isn't taken for one in a new folder that has its folder's name" {
   io.make_folders("work/draft")
   var recording = started()
