@@ -7,7 +7,7 @@ import codec
 import io
 import sha256
 import ./build { Capture }
-import ./ledger { Event, FileId, Ledger }
+import ./ledger { FileId, Ledger }
 
 // These keep each call of `work` short, so that one large file doesn't make it miss small ones.
 const opens_per_turn = 256
@@ -98,10 +98,10 @@ pub fn Copier.work(edit self, source: io.Folder, edit book: Ledger) {
   for id in retries { @advance(id, source, edit book) }
 }
 
-// `events` are all those since the last turn, and `book` has had them already.
-pub fn Copier.confirm(edit self, events: [Event], edit book: Ledger) {
+// `new_names` are the paths that got a new holder since the last turn, and `book` has had all the
+// events since then.
+pub fn Copier.confirm(edit self, new_names: Set<Text>, edit book: Ledger) {
   pending = replace(edit @unconfirmed, Unconfirmed {})
-  new_names = Set.of(events.filter_map(new_name))
   for (id, path) in pending.opened {
     if was_taken_over(path, new_names) {
       @release(id)
@@ -134,14 +134,6 @@ pub fn Copier.confirm(edit self, events: [Event], edit book: Ledger) {
     progress = held.progress else panic("a file that was copied has its progress")
     capture = Capture { number: held.copy_number, digest: codec.hex(progress.hash.digest()) }
     if book.accept(id, progress.revision, capture) { _ = @held.swap_remove(id) }
-  }
-}
-
-fn new_name(event: Event) -> Text? {
-  match event {
-    :appeared(path) => path
-    :moved_here(move) => move.path
-    :written(_) | :closed(_) | :removed(_) | :moved_away(_) | :events_lost => none
   }
 }
 

@@ -56,7 +56,7 @@ fn Recorder.catch_up(edit self, takes_new_work: Bool) {
   news = @watched.catch_up()
   now = (Clock.monotonic() - @plan.started).micros()
   for event in news.events { @book.apply(event, now) }
-  @copies.confirm(news.events, edit @book)
+  @copies.confirm(news.new_names, edit @book)
   for id in @book.take_touched() {
     if takes_new_work or @book.need(id) is :nothing { @copies.attend(id, @book) }
   }

@@ -32,7 +32,12 @@ pub type Tree {
 
 type Fence { folder: io.Folder, watch: Int, number: Int = 0 }
 
-pub data News { events: List<Event> = [], blind_spots: List<BlindSpot> = [] }
+// `new_names` has each path that got a new holder, be that a file or a folder.
+pub data News {
+  events: List<Event> = [],
+  blind_spots: List<BlindSpot> = [],
+  new_names: Set<Text> = Set(),
+}
 
 // What was in a folder when its watch began.
 type Survey { files: List<Text> = [], was_used: Bool = false }
@@ -135,6 +140,7 @@ fn Tree.handle(edit self, change: unix.Change, path: Str) {
     return
   }
 
+  if change.kind is :created | :moved_here { @news.new_names.add(path) }
   move = Move { path, id: change.move_id, is_folder: change.is_folder }
   match change.kind {
     :created if change.is_folder => @add_folder(path, is_new: true)

@@ -32,7 +32,7 @@ test "new and renamed folders are followed" {
   var tree = started()
   io.make_folders("work/new/deep")
   for _ in 0..2 { answer_birth_time() }
-  expect tree.catch_up() == News {}
+  expect tree.catch_up() == News { new_names: Set.of(["new"]) }
   io.rename("work/new", "work/old/moved")
   write("work/old/moved/deep/x")
   expect tree.catch_up().events.last() == :closed("old/moved/deep/x")
@@ -57,6 +57,7 @@ test "a folder that was used before it was watched is a blind spot" {
   expect tree.catch_up() == News {
     events: [:appeared("full/x"), :removed("gone")],
     blind_spots: [:late_folder("full"), :late_folder("emptied"), :late_folder("gone")],
+    new_names: Set.of(["full", "emptied", "gone"]),
   }
 }
 
