@@ -457,6 +457,26 @@ test "no file is mistaken, or lost without a word, however folders come and go" 
   check_tree_steps(steps)
 }
 
+test "a folder that's looked at late isn't taken for the one that had its name" {
+  check_tree_steps(
+    each(
+      [
+        :overtaken_turn([:rename(:y)]),
+        :overtaken_turn([:remove(:x)]),
+        :act(:write(:x)),
+        :overtaken_turn([:write(:y)]),
+        :act(:remove_file(:x)),
+        :act(:rename(:x)),
+      ],
+      [
+        :overtaken_turn([:rename(:y), :rename(:x), :remove(:y), :write(:x)]),
+        :keep_up,
+        :act(:write(:y)),
+      ],
+    )
+  )
+}
+
 test "a file isn't taken for one in a new folder that has its folder's name" {
   io.make_folders("work/draft")
   var recording = started()
