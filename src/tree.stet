@@ -19,8 +19,11 @@ pub type Tree {
   prefixes: Map<Int, Text> = Map(),
   // The watches between the halves of each move, with their prefixes below what's moving.
   moving: Map<Int, List<(Int, Text)>> = Map(),
-  // For each watch that a survey gave its prefix during the watch, the fence's number at that time.
-  surveyed_at: Map<Int, Int> = Map(),
+  // A survey is ahead of the events, so the name that it followed may have passed to another
+  // folder. Its watches are unconfirmed until the events have caught up with it, and none has said
+  // so.
+  unconfirmed: Map<Int, Listing> = Map(),
+  last_watch: Int = -1,
   // Paths that led to a folder whose move there is still to be read. They're surveyed again after
   // it.
   overtaken: List<Text> = [],
@@ -39,7 +42,10 @@ pub data News {
   new_names: Set<Text> = Set(),
 }
 
-// What was in a folder when its watch began.
+// The fence's number when a watch began, and the files that its folder had.
+type Listing { fence: Int, files: List<Text> = [] }
+
+// What was in a tree of folders when their watches began.
 type Survey { files: List<Text> = [], was_used: Bool = false }
 
 pub fn Tree.start(top: Path, fence_path: Path) -> Tree {
@@ -54,7 +60,7 @@ pub fn Tree.start(top: Path, fence_path: Path) -> Tree {
   _ = add_watch(watcher, top)  // Unlike a folder below it, this one has to be watched.
   var tree = Tree { top, folder: io.Folder.open_to_read(top), watcher, fence }
   _ = tree.watch_below("")
-  tree.surveyed_at.clear()
+  tree.unconfirmed.clear()
   tree
 }
 
@@ -86,7 +92,26 @@ pub fn Tree.catch_up(edit self) -> News {
     for path in waiting { @add_folder(path, is_new: false, may_put_off: false) }
   }
 
-  replace(edit @news, News {})
+  if not @unconfirmed.is_empty() { @read_to_fence() }
+
+  // What has been left undone since the call is for the next one, so `wait` mustn't hold that up.
+  var news = replace(edit @news, News {})
+  @news.events = news.withdraw(@unconfirmed.values())
+  if not @unconfirmed.is_empty() or not @overtaken.is_empty() { @fence.advance() }
+  news
+}
+
+// Takes out the events that these listings caused, and returns them.
+fn News.withdraw(edit self, listings: [Listing]) -> List<Event> {
+  var files = Set.of(listings.flat_map(listing => listing.files))
+  var withdrawn = List<Event>(), kept = List<Event>()
+  while not files.is_empty() and @events.pop() is some(event) {
+    is_listed = event is :appeared(path) and files.swap_remove(path)
+    if is_listed { withdrawn.push(event) } else { kept.push(event) }
+  }
+
+  @events.append(kept.reversed())
+  withdrawn.reversed()
 }
 
 fn Tree.read_to_fence(edit self) {
@@ -103,8 +128,10 @@ fn Tree.read_to_fence(edit self) {
         @start_over()
         is_behind = true
       } else if @fence.is_reached(change) {
+        @unconfirmed.retain((_, listing) => listing.fence == @fence.number)
         is_behind = false
       } else if @prefixes.get(change.id) is some(prefix) {
+        _ = @unconfirmed.swap_remove(change.id)  // Its own events come after its survey.
         @handle(change, "{prefix}{system.decode_file_name(change.name)}")
       }
     }
@@ -129,6 +156,7 @@ fn Tree.start_over(edit self) {
   @news.events.push(:events_lost)
   @news.blind_spots.push(:events_lost)
   @prefixes.clear()
+  @unconfirmed.clear()
   @moving.clear()
   _ = @watch_below("")
   @fence.advance()  // Its event may be among those that were lost.
@@ -141,6 +169,10 @@ fn Tree.handle(edit self, change: unix.Change, path: Str) {
   }
 
   if change.kind is :created | :moved_here { @news.new_names.add(path) }
+  if change.is_folder and change.kind is :removed | :moved_away | :moved_here {
+    @take_back_surveys(path)
+  }
+
   move = Move { path, id: change.move_id, is_folder: change.is_folder }
   match change.kind {
     :created if change.is_folder => @add_folder(path, is_new: true)
@@ -154,6 +186,17 @@ fn Tree.handle(edit self, change: unix.Change, path: Str) {
     :moved_here => @move_here(move)
     :metadata_changed | :watch_ended | :events_lost | :unreadable => {}
   }
+}
+
+// The folder at `path` has lost that name, so an unconfirmed survey may have met its successor.
+fn Tree.take_back_surveys(edit self, path: Str) {
+  inside = "{path}/"
+  spoiled = @unconfirmed.keys()
+    .filter(id => @prefixes.get(id) is some(prefix) and prefix.starts_with(inside))
+  if spoiled.is_empty() { return }
+  @news.blind_spots.push(:late_folder(path))
+  for id in spoiled { _ = @prefixes.swap_remove(id) }
+  _ = @news.withdraw(spoiled.filter_map(id => @unconfirmed.swap_remove(id)))
 }
 
 fn Tree.move_away(edit self, move: Move) {
@@ -218,32 +261,37 @@ fn Tree.watch_below(edit self, top: Str, may_put_off: Bool = false) -> Survey {
 fn Tree.watch_one(edit self, path: Str, may_put_off: Bool, edit survey: Survey) -> List<Text> {
   prefix = if path.is_empty() { "" } else { "{path}/" }
   place = @top.inside(path) else @top
-  id = add_watch(@watcher, place)
+  var id = add_watch(@watcher, place)
 
   // If it's watched already, it was taken for an earlier folder of this name, which was missed.
-  known = @prefixes.get(id)
+  known = copy @prefixes.get(id)
   if known is not none { survey.was_used = true }
   if known is not none and known != prefix {
     @news.blind_spots.push(:late_folder(path))
 
     // The events that come before its move have to keep its old name.
-    if may_put_off and @is_in_step(id) {
+    if may_put_off {
       @overtaken.push(path)
       return []
     }
   }
 
-  if known != prefix { @surveyed_at[id] = @fence.number }
-  @prefixes[id] = prefix
+  if known != prefix {
+    if id <= @last_watch { id = @renew_watch(id, place) }
+    @last_watch = id
+    @prefixes[id] = prefix
+    @unconfirmed[id] = Listing { fence: @fence.number }
+  }
 
   opened = io.Folder.open_to_read(place)
   entries = opened.list()
-  files = entries.filter(entry => entry.stat.kind is :file)
+  files = entries.filter(entry => entry.stat.kind is :file).map(entry => "{prefix}{entry.name}")
   subfolders = entries.filter(entry => entry.stat.kind is :folder).map(entry => entry.name)
 
   // A folder that was only renamed has events for its files, and the listing may be ahead of them.
-  if not @is_in_step(id) {
-    survey.files.append(files.map(entry => "{prefix}{entry.name}"))
+  if known != prefix {
+    @unconfirmed[id].files = files
+    survey.files.append(files)
   }
 
   survey.was_used =
@@ -251,11 +299,11 @@ fn Tree.watch_one(edit self, path: Str, may_put_off: Bool, edit survey: Survey) 
   subfolders.map(name => "{prefix}{name}")
 }
 
-// A survey is ahead of the events, so older moves can spoil the prefix that it gave a watch. They
-// all come before the next fence.
-fn Tree.is_in_step(self, id: Int) -> Bool {
-  number = @surveyed_at.get(id) else return true
-  number + 1 < @fence.number
+// Gives a folder's watch a new id, since its unread events may be from when it had another name.
+fn Tree.renew_watch(edit self, id: Int, place: Path) -> Int {
+  _ = @prefixes.swap_remove(id)
+  _ = Watch.remove(@watcher, id)  // This only fails if the watch has ended by itself.
+  add_watch(@watcher, place)
 }
 
 // A folder whose last change made it or a subfolder, as `mkdir -p` does, shows no sign of other

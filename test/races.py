@@ -75,6 +75,21 @@ def changes_by_name_are_never_repeated_or_mistaken():
     assert len(os.listdir("by_name/store/a")) == 1 + len(captured)
 
 
+def a_remade_folder_is_never_mistaken():
+    rounds = 2000
+    with watching("remade") as watcher:
+        for side in "ab":
+            for number in range(rounds):
+                os.mkdir(f"{side}/draft")
+                linger()
+                Path(f"{side}/draft/x").write_text(f"{number}")
+                linger()
+                os.rename(f"{side}/draft", f"{side}/{number}")
+                if number % 500 == 499:  # This keeps the kernel's queue from overflowing.
+                    wait_for_capture(side, f"{number}")
+    assert f"Pairs: {rounds} matching, 0 disagreeing" in watcher.report, watcher.report[:2000]
+
+
 def what_a_paused_watcher_missed_is_listed():
     with watching("paused") as watcher, paused(watcher):
         for side in "ab":
@@ -174,6 +189,7 @@ def the_work_folders_are_left_alone_and_the_copies_are_private():
 for way in (overwrite, recreate, rename_over):
     no_version_is_lost_or_mistaken(way)
 changes_by_name_are_never_repeated_or_mistaken()
+a_remade_folder_is_never_mistaken()
 what_a_paused_watcher_missed_is_listed()
 an_overflow_is_admitted_and_survived()
 odd_files_are_handled()
