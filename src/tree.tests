@@ -1,3 +1,4 @@
+import file_details
 import system { Disks, FakeDisk }
 import tasks
 import unix { FakeWatch }
@@ -59,6 +60,27 @@ test "a folder that was used before it was watched is a blind spot" {
     blind_spots: [:late_folder("full"), :late_folder("emptied"), :late_folder("gone")],
     new_names: Set.of(["full", "emptied", "gone"]),
   }
+}
+
+test "so is one that was moved in, and used before it was watched" {
+  var tree = started()
+  io.make_folders("outside")
+  io.rename("outside", "work/new")
+  write("work/new/x")
+  io.remove("work/new/x")
+  expect tree.catch_up().blind_spots == [:late_folder("new")]
+}
+
+test "setting a new folder's time back doesn't hide that it was used" {
+  var tree = started()
+  io.make_folders("work/new")
+  answer_birth_time()
+  _ = tasks.sleep(1s)
+  write("work/new/x")
+  io.remove("work/new/x")
+  long_ago = system.FileTime.from_nanos(-1)
+  file_details.set_times("work/new", long_ago, long_ago)
+  expect tree.catch_up().blind_spots == [:late_folder("new")]
 }
 
 test "a work folder that was replaced is noticed" {
