@@ -400,7 +400,7 @@ test "a file isn't given up because its successor can't be read" {
 }
 
 // Here the folders x and y come and go. A write is to the name f, and makes its folder if need be.
-type TreeAct = write(Name) | remove_file(Name) | rename(Name) | remove(Name)
+type TreeAct = write(Name) | remove_file(Name) | rename(Name) | remove(Name) | move_in(Name)
 type TreeStep = act(TreeAct) | keep_up | overtaken_turn(List<TreeAct>)
 
 fn Truth.change_tree(edit self, act: TreeAct) {
@@ -424,6 +424,11 @@ fn Truth.change_tree(edit self, act: TreeAct) {
     :remove(folder) => {
       io.remove_tree("work/{folder.name}")
       _ = @live.swap_remove(folder)
+    }
+    :move_in(folder) => {
+      @change_tree(:remove(folder))
+      io.make_folders("outside")
+      io.rename("outside", "work/{folder.name}")
     }
   }
 }

@@ -124,3 +124,56 @@ test "a rename that's undone at once may have been a swap, unless the fence came
   io.rename("work/y", "work/x")
   expect tree.catch_up().blind_spots == if is_at_once { [:swapped_names("x", "y")] } else { [] }
 }
+
+// `use` writes a file in a folder, and removes it again.
+type Name = old | x | y
+type Act = make(Name) | move_in(Name) | rename(Name, Name) | remove(Name) | use(Name)
+type Acts = List<Act> where it.size <= 6
+type Rounds = List<Acts> where it.size <= 4
+
+fn Name.path(self) -> Path { "work/{@name}" }
+fn Name.is_folder(self) -> Bool { Fs.is_folder("work/{@name}") }
+
+// Returns whether it wrote a file.
+fn Act.perform(self) -> Bool {
+  match self {
+    :make(name) => if not name.is_folder() {
+      io.remove(name.path())
+      io.make_folders(name.path())
+    }
+    :move_in(name) => {
+      io.remove(name.path())
+      io.make_folders("outside")
+      io.rename("outside", name.path())
+    }
+    :rename(from, to) => if from.is_folder() and from != to {
+      io.remove(to.path())
+      io.rename(from.path(), to.path())
+    }
+    :remove(name) => io.remove(name.path())
+    :use(name) => if name.is_folder() {
+      write("{name.path()}/f")
+      io.remove("{name.path()}/f")
+      return true
+    }
+  }
+
+  false
+}
+
+fn News.closed_paths(self) -> List<Text> {
+  @events.filter_map(event => if event is :closed(path) { path } else { none })
+}
+
+test "no file goes unnoticed, and each folder ends up watched under its own name" (rounds: Rounds) {
+  var tree = started()
+  for acts in rounds {
+    written = acts.map(act => act.perform()).count(wrote => wrote)
+    news = tree.catch_up()
+    expect news.closed_paths().size == written or not news.blind_spots.is_empty()
+
+    folders = Name.all.filter(name => name.is_folder())
+    for name in folders { _ = Act.use(name).perform() }
+    expect tree.catch_up().closed_paths() == folders.map(name => "{name}/f")
+  }
+}
