@@ -89,7 +89,7 @@ pub fn Tree.catch_up(edit self) -> News {
   while not @overtaken.is_empty() {
     waiting = replace(edit @overtaken, [])
     @read_to_fence()
-    for path in waiting { @add_folder(path, is_new: false, may_put_off: false) }
+    for path in waiting { @add_folder(path, may_put_off: false) }
   }
 
   if not @unconfirmed.is_empty() { @read_to_fence() }
@@ -175,7 +175,7 @@ fn Tree.handle(edit self, change: unix.Change, path: Str) {
 
   move = Move { path, id: change.move_id, is_folder: change.is_folder }
   match change.kind {
-    :created if change.is_folder => @add_folder(path, is_new: true)
+    :created if change.is_folder => @add_folder(path)
     :created => @news.events.push(:appeared(path))
     // Setting a folder's time is reported as a write.
     :written | :closed_after_write if change.is_folder => {}
@@ -214,7 +214,7 @@ fn Tree.move_here(edit self, move: Move) {
   @watch_for_swap(move.path)
   if not move.is_folder { return }
   for (id, below) in @moving.swap_remove(move.id) else [] { @prefixes[id] = "{move.path}/{below}" }
-  @add_folder(move.path, is_new: false)
+  @add_folder(move.path)
 }
 
 // RENAME_EXCHANGE is reported as a move and its reverse, after which each name would be taken for
@@ -230,11 +230,11 @@ fn Tree.watch_for_swap(edit self, path: Str) {
   }
 }
 
-// A file that comes and goes before a new folder is watched causes no event, so the best that can
+// A file that comes and goes before its folder is watched causes no event, so the best that can
 // be done is to name the folder.
-fn Tree.add_folder(edit self, path: Str, is_new: Bool, may_put_off: Bool = true) {
+fn Tree.add_folder(edit self, path: Str, may_put_off: Bool = true) {
   survey = @watch_below(path, may_put_off)
-  if is_new and survey.was_used { @news.blind_spots.push(:late_folder(path)) }
+  if survey.was_used { @news.blind_spots.push(:late_folder(path)) }
   for file in survey.files { @news.events.push(:appeared(file)) }
 }
 
@@ -263,9 +263,8 @@ fn Tree.watch_one(edit self, path: Str, may_put_off: Bool, edit survey: Survey) 
   place = @top.inside(path) else @top
   var id = add_watch(@watcher, place)
 
-  // If it's watched already, it was taken for an earlier folder of this name, which was missed.
+  // If it's watched under another name, it has taken this one from a folder that was missed.
   known = copy @prefixes.get(id)
-  if known is not none { survey.was_used = true }
   if known is not none and known != prefix {
     @news.blind_spots.push(:late_folder(path))
 
@@ -292,10 +291,9 @@ fn Tree.watch_one(edit self, path: Str, may_put_off: Bool, edit survey: Survey) 
   if known != prefix {
     @unconfirmed[id].files = files
     survey.files.append(files)
+    if not files.is_empty() or may_have_lost_entry(opened, subfolders) { survey.was_used = true }
   }
 
-  survey.was_used =
-    survey.was_used or not files.is_empty() or may_have_lost_entry(opened, subfolders)
   subfolders.map(name => "{prefix}{name}")
 }
 
@@ -307,16 +305,18 @@ fn Tree.renew_watch(edit self, id: Int, place: Path) -> Int {
 }
 
 // A folder whose last change made it or a subfolder, as `mkdir -p` does, shows no sign of other
-// use.
+// use. One whose time is before its birth has had it set, which wipes out the signs.
 fn may_have_lost_entry(folder: io.Folder, subfolders: [Text]) -> Bool {
   changed = folder.stat()?.modified else return true
-  if was_made_since(folder, changed) { return false }
-  not subfolders.any(name => was_made_since(folder.subfolder(name), changed) catch _ { false })
+  born = birth_of(folder) else return true
+  if changed <= born { return changed < born }
+  not subfolders.any(name => {
+    (birth_of(folder.subfolder(name)) catch _ { none }) is some(made) and made >= changed
+  })
 }
 
-// Returns false if the disk doesn't keep birth times.
-fn was_made_since(folder: io.Folder, time: system.FileTime) -> Bool {
-  FileInfo.id_of(folder.handle) is :ok(identity)
-    and identity.created is some(born)
-    and system.FileTime.from_nanos(born) >= time
+// Returns none if the disk doesn't keep birth times.
+fn birth_of(folder: io.Folder) -> system.FileTime? {
+  :ok(identity) = FileInfo.id_of(folder.handle) else return none
+  system.FileTime.from_nanos(try identity.created)
 }

@@ -12,12 +12,10 @@ fn started() -> Tree {
 
 fn write(path: Path) { io.open_to_write(path).add("x") }
 
-// The fake disk keeps no birth times, so this has the next folder that's asked say "just now".
-fn answer_birth_time() {
-  FileInfo.id_of.answer_next(:ok(unix.FileIdentity {
-    mount: 1,
-    created: Clock.now().micros() * 1000,
-  }))
+// The fake disk keeps no birth times, so the next folder that's asked gives this one's time as its.
+fn answer_birth_time(just_made: Path) {
+  created = io.stat(just_made)?.modified.to_nanos()
+  FileInfo.id_of.answer_next(:ok(unix.FileIdentity { mount: 1, created }))
 }
 
 test "catching up returns at once, with all that has happened" {
@@ -32,7 +30,7 @@ test "catching up returns at once, with all that has happened" {
 test "new and renamed folders are followed" {
   var tree = started()
   io.make_folders("work/new/deep")
-  for _ in 0..2 { answer_birth_time() }
+  for _ in 0..2 { answer_birth_time("work/new") }
   expect tree.catch_up() == News { new_names: Set.of(["new"]) }
   io.rename("work/new", "work/old/moved")
   write("work/old/moved/deep/x")
@@ -49,7 +47,7 @@ test "a folder that's moved out is no longer followed" {
 test "a folder that was used before it was watched is a blind spot" {
   var tree = started()
   for name in ["full", "emptied", "gone"] { io.make_folders("work/{name}") }
-  if each(true, false) { answer_birth_time() }
+  if each(true, false) { answer_birth_time("work/emptied") }
   _ = tasks.sleep(1s)
   write("work/full/x")
   write("work/emptied/x")
@@ -74,7 +72,7 @@ test "so is one that was moved in, and used before it was watched" {
 test "setting a new folder's time back doesn't hide that it was used" {
   var tree = started()
   io.make_folders("work/new")
-  answer_birth_time()
+  answer_birth_time("work/new")
   _ = tasks.sleep(1s)
   write("work/new/x")
   io.remove("work/new/x")
