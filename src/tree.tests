@@ -113,6 +113,16 @@ test "a new folder isn't confused with an earlier one that was renamed from its 
   }
 }
 
+test "a link that takes a new folder's name doesn't rename the folder that it leads to" {
+  var tree = started()
+  io.make_folders("work/new")
+  io.remove("work/new")
+  file_details.make_symlink("old", "work/new")
+  _ = tree.catch_up()
+  write("work/old/x")
+  expect tree.catch_up().events.last() == :closed("old/x")
+}
+
 test "a rename that's undone at once may have been a swap, unless the fence came between" {
   var tree = started()
   write("work/x")
