@@ -135,12 +135,23 @@ test "a rename that's undone at once may have been a swap, unless the fence came
 
 // `use` writes a file in a folder, and removes it again.
 type Name = old | x | y
-type Act = make(Name) | move_in(Name) | rename(Name, Name) | remove(Name) | use(Name)
+
+type Act =
+  | make(Name)
+  | move_in(Name)
+  | rename(Name, Name)
+  | remove(Name)
+  | link(Name, Name)
+  | use(Name)
+
 type Acts = List<Act> where it.size <= 6
 type Rounds = List<Acts> where it.size <= 4
 
 fn Name.path(self) -> Path { "work/{@name}" }
-fn Name.is_folder(self) -> Bool { Fs.is_folder("work/{@name}") }
+
+fn Name.is_folder(self) -> Bool {
+  file_details.metadata(@path(), follow: false)?.kind == :folder
+}
 
 // Returns whether it wrote a file.
 fn Act.perform(self) -> Bool {
@@ -159,6 +170,10 @@ fn Act.perform(self) -> Bool {
       io.rename(from.path(), to.path())
     }
     :remove(name) => io.remove(name.path())
+    :link(name, target) => {
+      io.remove(name.path())
+      file_details.make_symlink_below(io.Folder.open_to_edit("work"), name.name, target.name)
+    }
     :use(name) => if name.is_folder() {
       write("{name.path()}/f")
       io.remove("{name.path()}/f")
