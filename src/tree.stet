@@ -23,7 +23,7 @@ pub type Tree {
   // folder. Its watches are unconfirmed until the events have caught up with it, and none has said
   // so.
   unconfirmed: Map<Int, Listing> = Map(),
-  last_watch: Int = -1,
+  last_watch: Int = -1,  // Linux numbers watches in order.
   // Paths that led to a folder whose move there is still to be read. They're surveyed again after
   // it.
   overtaken: List<Text> = [],
@@ -243,7 +243,7 @@ fn Tree.watch_below(edit self, top: Str, may_put_off: Bool = false) -> Survey {
   while waiting.pop() is some(path) {
     subfolders = @watch_one(path, may_put_off, edit survey) catch e {
       @news.blind_spots.push(match e.reason {
-        :missing | :not_folder => :late_folder(path)
+        :missing | :not_folder | :link => :late_folder(path)
         :too_many => :unwatched_folder(path, "there are too many (see fs.inotify.max_user_watches)")
         else => :unwatched_folder(path, "{e.reason}")
       })
@@ -262,6 +262,11 @@ fn Tree.watch_one(edit self, path: Str, may_put_off: Bool, edit survey: Survey) 
   prefix = if path.is_empty() { "" } else { "{path}/" }
   place = @top.inside(path) else @top
   var id = add_watch(@watcher, place)
+  was_watched = id <= @last_watch
+  @last_watch = max(@last_watch, id)
+
+  // A watch follows links, so this has to fail at one.
+  opened = if path.is_empty() { io.Folder.open_to_read(@top) } else { @folder.subfolder(path) }
 
   // If it's watched under another name, it has taken this one from a folder that was missed.
   known = copy @prefixes.get(id)
@@ -276,13 +281,11 @@ fn Tree.watch_one(edit self, path: Str, may_put_off: Bool, edit survey: Survey) 
   }
 
   if known != prefix {
-    if id <= @last_watch { id = @renew_watch(id, place) }
-    @last_watch = id
+    if was_watched { id = @renew_watch(id, place) }
     @prefixes[id] = prefix
     @unconfirmed[id] = Listing { fence: @fence.number }
   }
 
-  opened = io.Folder.open_to_read(place)
   entries = opened.list()
   files = entries.filter(entry => entry.stat.kind is :file).map(entry => "{prefix}{entry.name}")
   subfolders = entries.filter(entry => entry.stat.kind is :folder).map(entry => entry.name)
@@ -301,7 +304,9 @@ fn Tree.watch_one(edit self, path: Str, may_put_off: Bool, edit survey: Survey) 
 fn Tree.renew_watch(edit self, id: Int, place: Path) -> Int {
   _ = @prefixes.swap_remove(id)
   _ = Watch.remove(@watcher, id)  // This only fails if the watch has ended by itself.
-  add_watch(@watcher, place)
+  renewed = add_watch(@watcher, place)
+  @last_watch = max(@last_watch, renewed)
+  renewed
 }
 
 // A folder whose last change made it or a subfolder, as `mkdir -p` does, shows no sign of other
