@@ -133,6 +133,32 @@ test "a rename that's undone at once may have been a swap, unless the fence came
   expect tree.catch_up().blind_spots == if is_at_once { [:swapped_names("x", "y")] } else { [] }
 }
 
+fn swap(one: Str, other: Str) { _ = io.Folder.open_to_edit(".").swap(one, other) }
+
+test "folders that swap names are a blind spot, and are then followed" {
+  io.make_folders("work/x")
+  io.make_folders("outside")
+  var tree = started()
+  swap(each("work/x", "outside"), "work/old")
+  expect not tree.catch_up().blind_spots.is_empty()
+  write("work/old/f")
+  write("work/x/f")
+  expect tree.catch_up().closed_paths() == ["old/f", "x/f"]
+}
+
+test "a swap is noticed though another program's event comes between its moves" {
+  var tree = started()
+  added = Watch.add.calls.last_where(call => "{call.args.path.display()}" == "work")
+  some(:ok(work)) = added?.result else panic("the work folder is watched")
+  Watch.emit(work, :moved_away, false, 1, "x")
+  Watch.emit(work, :moved_here, false, 1, "y")
+  between = each(unix.ChangeKind.written, :created, :moved_away)
+  Watch.emit(work, between, false, 2, "other")
+  Watch.emit(work, :moved_away, false, 3, "y")
+  Watch.emit(work, :moved_here, false, 3, "x")
+  expect tree.catch_up().blind_spots == [:swapped_names("x", "y")]
+}
+
 // `use` writes a file in a folder, and removes it again.
 type Name = old | x | y
 
