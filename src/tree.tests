@@ -168,6 +168,8 @@ type Act =
   | rename(Name, Name)
   | remove(Name)
   | link(Name, Name)
+  | swap(Name, Name)
+  | swap_in(Name)
   | use(Name)
 
 type Acts = List<Act> where it.size <= 6
@@ -199,6 +201,13 @@ fn Act.perform(self) -> Bool {
     :link(name, target) => {
       io.remove(name.path())
       file_details.make_symlink_below(io.Folder.open_to_edit("work"), name.name, target.name)
+    }
+    :swap(one, other) => if one.is_folder() and other.is_folder() and one != other {
+      swap("work/{one.name}", "work/{other.name}")
+    }
+    :swap_in(name) => if name.is_folder() {
+      io.make_folders("outside")
+      swap("outside", "work/{name.name}")
     }
     :use(name) => if name.is_folder() {
       write("{name.path()}/f")
