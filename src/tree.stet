@@ -27,13 +27,16 @@ pub type Tree {
   // Paths that led to a folder whose move there is still to be read. They're surveyed again after
   // it.
   overtaken: List<Text> = [],
-  // The paths in the latest unbroken run of moves, up to the last four.
-  move_paths: List<Text> = [],
+  recent: RecentMoves = RecentMoves {},
   unhandled: List<unix.Change> = [],
   news: News = News {},
 }
 
 type Fence { folder: io.Folder, watch: Int, number: Int = 0 }
+
+// The moves since the last fence. `from` has the path that each left. If a name's last change was a
+// move, `partners` has the move's other name, which is none if that's outside the work folder.
+type RecentMoves { from: Map<Int, Text> = Map(), partners: Map<Text, Text?> = Map() }
 
 // `new_names` has each path that got a new holder, be that a file or a folder.
 pub data News {
@@ -120,10 +123,7 @@ fn Tree.read_to_fence(edit self) {
   while is_behind {
     if @unhandled.is_empty() and not @wait() { fail io.error(@top, :canceled) }
     for change in replace(edit @unhandled, []) {
-      if change.id == @fence.watch or change.kind is not :moved_away | :moved_here {
-        @move_paths.clear()
-      }
-
+      if change.id == @fence.watch { @recent = RecentMoves {} }
       if change.kind is :events_lost {
         @start_over()
         is_behind = true
@@ -168,6 +168,7 @@ fn Tree.handle(edit self, change: unix.Change, path: Str) {
     return
   }
 
+  if change.kind is :created | :removed { _ = @recent.partners.swap_remove(path) }
   if change.kind is :created | :moved_here { @news.new_names.add(path) }
   if change.is_folder and change.kind is :removed | :moved_away | :moved_here {
     @take_back_surveys(path)
@@ -201,8 +202,11 @@ fn Tree.take_back_surveys(edit self, path: Str) {
 
 fn Tree.move_away(edit self, move: Move) {
   @news.events.push(:moved_away(move))
-  @watch_for_swap(move.path)
+  @recent.from[move.id] = move.path
   if not move.is_folder { return }
+
+  // If it was swapped with a folder outside, that one has the name now, though it came first.
+  if @recent.partners.get(move.path) is some(none) { @overtaken.push(move.path) }
   inside = "{move.path}/"
   moved = @prefixes.filter_map((id, prefix) => (id, copy try prefix.strip_prefix(inside)))
   for (id, _) in moved { _ = @prefixes.swap_remove(id) }
@@ -211,7 +215,7 @@ fn Tree.move_away(edit self, move: Move) {
 
 fn Tree.move_here(edit self, move: Move) {
   @news.events.push(:moved_here(move))
-  @watch_for_swap(move.path)
+  @watch_for_swap(move)
   if not move.is_folder { return }
   for (id, below) in @moving.swap_remove(move.id) else [] { @prefixes[id] = "{move.path}/{below}" }
   @add_folder(move.path)
@@ -219,15 +223,19 @@ fn Tree.move_here(edit self, move: Move) {
 
 // RENAME_EXCHANGE is reported as a move and its reverse, after which each name would be taken for
 // the wrong file.
-fn Tree.watch_for_swap(edit self, path: Str) {
-  if @move_paths.size == 4 { _ = @move_paths.remove(0) }
-  @move_paths.push(path)
-  if @move_paths is [from, to, back_from, back_to]
-      and from != to
-      and back_from == to
-      and back_to == from {
-    @news.blind_spots.push(:swapped_names(from, to))
+fn Tree.watch_for_swap(edit self, arrival: Move) {
+  to = arrival.path
+  left = @recent.from.swap_remove(arrival.id)
+  if left is some(from) {
+    if @recent.partners.get(from) == some(to) and @recent.partners.get(to) == some(from) {
+      @news.blind_spots.push(:swapped_names(to, from))
+      if arrival.is_folder { @overtaken.push(from) }
+    }
+
+    @recent.partners[from] = to
   }
+
+  @recent.partners[to] = left
 }
 
 // A file that comes and goes before its folder is watched causes no event, so the best that can
