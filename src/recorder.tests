@@ -249,6 +249,23 @@ test "a write that can be read before it's reported isn't taken for the earlier 
   expect recording.outcome() == ["x overwritten", "x=2"]
 }
 
+// Opens a file for writing and then links it in, as with O_TMPFILE. Nothing more is reported of it.
+fn linked_while_open(contents: Str) -> io.File {
+  file = io.open_to_write("outside")
+  file.add(contents)
+  file_details.make_hard_link("outside", "work/x")
+  file
+}
+
+test "a file that's linked in while open is captured as it closes" {
+  var recording = started()
+  file = linked_while_open("head? body")
+  recording.keep_up()
+  file.write_at(0, "head!")
+  file.close()
+  expect recording.outcome() == ["x=head! body"]
+}
+
 test "a file that's moved out before it's copied isn't captured with what's written there" {
   var recording = started()
   file = io.open_to_write("work/x")
