@@ -266,6 +266,29 @@ test "a file that's linked in while open is captured as it closes" {
   expect recording.outcome() == ["x=head! body"]
 }
 
+type UnreportedStep = patch_start | append | cut | turn
+type UnreportedSteps = List<UnreportedStep> where it.size <= 8
+
+test "whatever an unreported writer does, and whenever it lets go, the capture is what it left" (
+  steps: UnreportedSteps,
+  takes_two_slices: Bool,
+) {
+  var recording = started()
+  file = linked_while_open("-".repeat(if takes_two_slices { 300_000 } else { 20 }))
+  for number, step in steps {
+    match step {
+      :patch_start => file.write_at(0, "{number}")
+      :append => file.add("{number}")
+      :cut => file.resize(file.size() - 1)
+      :turn => recording.turn(true)
+    }
+  }
+
+  file.close()
+  is_as_left = recording.outcome() == ["x={io.read_text("work/x")}"]
+  expect is_as_left  // The two sides may be too long to print.
+}
+
 test "a file that's moved out before it's copied isn't captured with what's written there" {
   var recording = started()
   file = io.open_to_write("work/x")
