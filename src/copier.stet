@@ -32,7 +32,13 @@ pub type Copier {
 }
 
 type Held { file: io.File, copy_number: Size, is_queued: Bool = false, progress: Progress? = none }
-type Progress { revision: Int, size: Size = 0, hash: sha256.Sha256 }
+
+// With `expects_writer`, nothing is read until the file has no writer.
+type Progress { revision: Int, expects_writer: Bool, size: Size = 0, hash: sha256.Sha256 }
+
+fn Progress.new(revision: Int, expects_writer: Bool) -> Progress {
+  Progress { revision, expects_writer, hash: sha256.Sha256.new() }
+}
 
 type Unconfirmed {
   opened: List<(FileId, Text)> = [],
@@ -183,7 +189,7 @@ fn Copier.schedule(edit self, id: FileId, book: Ledger) {
   edit held = @held.get(id) else panic("only a file that's held is scheduled")
   if book.need(id) is :handle { return @to_ask.push_back(id) }
   if held.progress?.revision != book.revision(id) {
-    held.progress = Progress { revision: book.revision(id), hash: sha256.Sha256.new() }
+    held.progress = Progress(book.revision(id), expects_writer: book.need(id) is :copy_soon)
   }
 
   if replace(edit held.is_queued, true) { return }
@@ -214,6 +220,13 @@ fn Copier.advance(edit self, id: FileId, source: io.Folder, edit book: Ledger) {
   edit progress = held.progress else return
   if progress.revision != book.revision(id) { return }
 
+  // A writer that opened the file by another name causes no event, not even when it's done.
+  if progress.expects_writer and has_writer(source, book.path(id)) {
+    held.is_queued = true
+    return @postponed.push(id)
+  }
+
+  progress.expects_writer = false
   var slice = List<u8>()
   held.file.read_with(progress.size, slice_bytes, bytes => slice.extend(bytes)) catch e {
     // A file that has just been cut short is busy, and its event follows.
@@ -232,6 +245,7 @@ fn Copier.advance(edit self, id: FileId, source: io.Folder, edit book: Ledger) {
     held.is_queued = true
     @ready.push_back(id)
   } else if has_writer(source, book.path(id)) {
+    progress = Progress(progress.revision, expects_writer: true)
     held.is_queued = true
     @postponed.push(id)
   } else {
