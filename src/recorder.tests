@@ -757,10 +757,7 @@ fn recorded(rounds: [Round], side: Side) -> Build {
     if round.is_removed { io.remove("work/x") }
   }
 
-  recording.finish()
-  seen = store.Store { top: "store" }.load(:a)
-  for folder in ["work", "store"] { io.remove_tree("./{folder}") }
-  seen
+  recording.into_build()
 }
 
 fn digest_of(contents: Str) -> Text { codec.hex(sha256.sha256(contents)) }
@@ -785,4 +782,34 @@ test "changes of time neither hide a difference nor make one up, however they ra
   }
 
   expect compared.size == expected
+}
+
+// Ends the watch, and clears the disk for the other build.
+fn Recorder.into_build(edit self) -> Build {
+  @finish()
+  seen = store.Store { top: "store" }.load(:a)
+  for folder in ["work", "store"] { io.remove_tree("./{folder}") }
+  seen
+}
+
+fn compared_digests(a: Build, b: Build) -> List<(Text, Text)> {
+  paired = pairing.pair_up(a, b, (_, _) => Profile.of("", pairing.clues_of(a, b)))
+  paired.all.filter_map(pair => {
+    (copy try a.sightings[pair.a].digest(), copy try b.sightings[pair.b].digest())
+  })
+}
+
+// Writes the drafts 1 and 2, and then renames each to x in this order.
+fn renamed_in_order(drafts: [Str]) -> Build {
+  var recording = started()
+  for draft in ["1", "2"] { write(draft, draft) }
+  recording.keep_up()
+  for draft in drafts { io.rename("work/{draft}", "work/x") }
+  recording.into_build()
+}
+
+test "files that are renamed to one name are compared in the order that they got it" {
+  (one, two) = (digest_of("1"), digest_of("2"))
+  expect compared_digests(renamed_in_order(["1", "2"]), renamed_in_order(["2", "1"]))
+    == [(one, two), (two, one)]
 }
