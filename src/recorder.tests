@@ -813,3 +813,21 @@ test "files that are renamed to one name are compared in the order that they got
   expect compared_digests(renamed_in_order(["1", "2"]), renamed_in_order(["2", "1"]))
     == [(one, two), (two, one)]
 }
+
+test "what a name ends up holding is compared with what it does in the other build" (
+  acts: List<Act>,
+) {
+  var recording = started(), truth = Truth {}
+  for act in acts {
+    truth.perform(act)
+    recording.keep_up()
+  }
+
+  left = Name.all.filter(name => exists(name)).map(name => (name, io.read_text("work/{name.name}")))
+  a = recording.into_build()
+
+  recording = started()
+  for (name, contents) in left { write(name.name, contents) }
+  expect compared_digests(a, recording.into_build()).sorted()
+    == left.map(((_, contents)) => (digest_of(contents), digest_of(contents))).sorted()
+}
