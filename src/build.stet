@@ -27,8 +27,14 @@ pub type Fate = captured(Capture) | unseen(Miss)
 // One version of one file. `path` is the last name that the file had, below the work folder. `time`
 // is when this version closed, in microseconds since the watch of both builds began.
 // `may_be_touch` is set if it isn't known to be a version at all, since setting the file's time
-// would have looked the same.
-pub data Sighting is Json { path: Text, time: Int, fate: Fate, may_be_touch: Bool = false }
+// would have looked the same. `named_at` is when the file got its path.
+pub data Sighting is Json {
+  path: Text,
+  time: Int,
+  fate: Fate,
+  may_be_touch: Bool = false,
+  named_at: Int = 0,
+}
 
 pub fn Sighting.digest(self) -> Str? {
   if @fate is :captured(capture) { capture.digest } else { none }

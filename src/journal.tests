@@ -22,6 +22,11 @@ test "a sighting from before may_be_touch was saved is a sure version" {
   expect not older.contains("may_be_touch") and decode(older) == decode(sample())
 }
 
+test "a journal from before named_at was saved still opens" {
+  older = sample().replace(`,"named_at":0`, "")
+  expect not older.contains("named_at") and decode(older) == decode(sample())
+}
+
 test "a journal that's cut off anywhere says so" {
   whole = sample()
   for size in whole.find_or_end('\n') + 1..whole.size {

@@ -50,6 +50,7 @@ table miss_of(phase: Phase, has_name: Bool) -> Miss? {
 
 type File {
   path: Text?,
+  named_at: Int,
   versions: List<Size> = [],
   phase: Phase = :settled,
   // It isn't tried again until its next event. It keeps its phase, so a close still ends a version.
@@ -303,7 +304,7 @@ fn Ledger.file_at(edit self, path: Str, may_be_touch: Bool = false) -> FileId {
 
   if @named.get(path) is some(known) { return known }
   id = @files.size
-  @files.push(File { path })
+  @files.push(File { path, named_at: @time })
   @named[path] = id
   @add_version(id, may_be_touch)
   @enter(id, :appeared)
@@ -313,7 +314,14 @@ fn Ledger.file_at(edit self, path: Str, may_be_touch: Bool = false) -> FileId {
 fn Ledger.add_version(edit self, id: FileId, may_be_touch: Bool) {
   path = @path(id) else panic("events only reach a file by its name")
   @places = proof_only(@places + [(id, @files[id].versions.size)])
-  number = @sightings.add(Sighting { path, time: @time, fate: :unseen(:not_closed), may_be_touch })
+  number = @sightings.add(Sighting {
+    path,
+    time: @time,
+    fate: :unseen(:not_closed),
+    may_be_touch,
+    named_at: @files[id].named_at,
+  })
+
   @files[id].versions.push(number)
   @files[id].has_placeholder = false
 }
@@ -437,8 +445,9 @@ fn Ledger.attach(edit self, id: FileId, path: Str) {
   _ = @detach(path)
   @named[path] = id
   @files[id].path = path
+  @files[id].named_at = @time
   @files[id].is_away = false
-  for number in @files[id].versions { @sightings.set_path(number, path) }
+  for number in @files[id].versions { @sightings.set_path(number, path, @time) }
   @refresh(id)
 }
 

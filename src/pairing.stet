@@ -6,8 +6,9 @@ import ./pairs { Pair, Pairs }
 import ./pieces { Clues }
 import ./versions
 
-// Everything that one build had under one path. `sightings` are positions in the build's list, and
-// `last` is the last version that isn't in doubt, if that was captured.
+// Everything that one build had under one path, in the order that it came there. `sightings` are
+// positions in the build's list, and `last` is the last version that isn't in doubt, if that was
+// captured.
 type History { path: Text, sightings: List<Size>, last: Capture? }
 
 // The files of each build whose temporary names have one shape, as positions among the histories.
@@ -72,7 +73,9 @@ fn is_below_any(path: Str, folders: Set<Text>) -> Bool {
 
 fn histories(one: Build) -> List<History> {
   var by_path = Map<Text, History>()
-  for at, sighting in one.sightings {
+  positions = List.filled_by(one.sightings.size, at => Size(at))
+  for at in positions.sorted_by(each => one.sightings[each].named_at) {
+    sighting = one.sightings[at]
     edit history = by_path.get_or_insert(sighting.path, History {
       path: sighting.path,
       sightings: [],

@@ -40,8 +40,12 @@ pub fn Sightings.drop(edit self, number: Size) {
   @unsaved.add(number)
 }
 
-pub fn Sightings.set_path(edit self, number: Size, path: Str) {
-  if edit @all[number] is some(sighting) { sighting.path = path }
+pub fn Sightings.set_path(edit self, number: Size, path: Str, named_at: Int) {
+  if edit @all[number] is some(sighting) {
+    sighting.path = path
+    sighting.named_at = named_at
+  }
+
   @unsaved.add(number)
 }
 
