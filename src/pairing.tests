@@ -82,6 +82,12 @@ test "the twins of two different unseen files aren't paired with each other" {
   expect paired(["t.1", "t.2=parser tree next"], ["t.3=lexer token next", "t.4"]) == ""
 }
 
+fn assembly(unit: Str) -> Text { ".file {unit}.c .text .globl .cfi_startproc pushq movq popq" }
+
+test "nor are they for having the same boilerplate" {
+  expect paired(["t.1", "t.2={assembly("parser")}"], ["t.3={assembly("lexer")}", "t.4"]) == ""
+}
+
 test "nor are those of files that a blind spot may have hidden" {
   a = build_of(["d.1/x=p", "d.2/x=q", "t.1=p", "t.2=q"])
   b = build_of(["d.3/x=r", "d.4/x=s", "t.3=r", "t.4=s"])
