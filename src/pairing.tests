@@ -88,6 +88,35 @@ test "nor are they for having the same boilerplate" {
   expect paired(["t.1", "t.2={assembly("parser")}"], ["t.3={assembly("lexer")}", "t.4"]) == ""
 }
 
+type Sort = assembly | script | empty
+type Missed = in_neither | in_a | in_b | in_both
+
+test "builds that wrote the same files never disagree, whichever were missed" (
+  units: List<(Sort, Missed)>,
+) {
+  var a = List<Text>(), b = List<Text>()
+  for number, (sort, missed) in units {
+    contents = match sort {
+      :assembly => assembly("unit{number}")
+      :script => "#!/bin/bash exec libtool --mode=link --silent unit{number}"
+      :empty => ""
+    }
+
+    a.push(if missed is :in_a | :in_both { "t.a{number}" } else { "t.a{number}={contents}" })
+    b.insert(0, if missed is :in_b | :in_both { "t.b{number}" } else { "t.b{number}={contents}" })
+  }
+
+  expect_no_disagreement(a, b)
+}
+
+fn expect_no_disagreement(a: [Text], b: [Text]) {
+  in_a = build_of(a.map(file => file[..]))
+  in_b = build_of(b.map(file => file[..]))
+  for pair in pairs_of(in_a, in_b) {
+    expect in_a.sightings[pair.a].digest() == in_b.sightings[pair.b].digest()
+  }
+}
+
 test "nor are those of files that a blind spot may have hidden" {
   a = build_of(["d.1/x=p", "d.2/x=q", "t.1=p", "t.2=q"])
   b = build_of(["d.3/x=r", "d.4/x=s", "t.3=r", "t.4=s"])
