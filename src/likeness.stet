@@ -25,7 +25,8 @@ pub fn Profile.of(file: [u8], clues: Clues) -> Profile {
   Profile { fingerprint: whole.digest(), words: words.keys() }
 }
 
-// A match is strong if most of each file's rare words are in the other.
+// A match is strong if most of each file's rare words are in the other, and one of them has a
+// common word too. A file that's the only one of its sort has none, and its boilerplate looks rare.
 pub data Match { a: Size, b: Size, is_strong: Bool }
 
 // Returns the files that have more rare words in common with each other than with any other file. A
@@ -47,7 +48,10 @@ pub fn best_matches(a: [Profile], b: [Profile]) -> List<Match> {
   var matches = List<Match>()
   for i, tally in a_tallies {
     if tally.leader is some(j) and b_tallies[j].leader == i {
-      matches.push(Match { a: i, b: j, is_strong: tally.is_strong() and b_tallies[j].is_strong() })
+      other = b_tallies[j]
+      has_common_word = tally.rare_words < a[i].words.size or other.rare_words < b[j].words.size
+      is_strong = has_common_word and tally.is_strong() and other.is_strong()
+      matches.push(Match { a: i, b: j, is_strong })
     }
   }
 
