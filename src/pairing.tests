@@ -68,6 +68,11 @@ test "a temporary file's earlier versions follow its last" {
     == "0-1 contents, 1-2 contents, 2-0 contents"
 }
 
+test "temporary files that end alike are told apart by their earlier versions" {
+  expect paired(["t.1=p", "t.2=q", "t.1=", "t.2="], ["t.3=q", "t.4=p", "t.3=", "t.4="])
+    == "0-1 contents, 1-0 contents, 2-3 contents, 3-2 contents"
+}
+
 test "a file that has its twin doesn't use up another's" {
   expect paired(["t.1=x 05:40:11", "t.2=x 05:40:12"], ["t.3=x 05:40:13", "t.4=x 05:40:11"])
     == "0-1 contents, 1-0 contents"
