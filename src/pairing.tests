@@ -147,6 +147,15 @@ test "a build that's renamed and reversed is paired whole" (files: List<u8>) {
   for pair in found { expect files[pair.a] == files.reversed()[pair.b] }
 }
 
+test "so is one whose files have several versions" (files: List<List<Bool>>) {
+  var a = List<Text>(), b = List<Text>()
+  for at, written in files { a.append(written.map(contents => "t.a{at}={contents}")) }
+  for at, written in reverse files { b.append(written.map(contents => "t.b{at}={contents}")) }
+  expect_no_disagreement(a, b)
+  expect pairs_of(build_of(a.map(file => file[..])), build_of(b.map(file => file[..]))).size
+    == a.size
+}
+
 type Version = same | differs | repeat_in_a | doubt_in_a | doubt_in_b
 
 test "however a file is touched between its versions, each one that differs meets its twin" (
