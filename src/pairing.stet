@@ -7,9 +7,14 @@ import ./pieces { Clues }
 import ./versions
 
 // Everything that one build had under one path, in the order that it came there. `sightings` are
-// positions in the build's list, and `last` is the last version that isn't in doubt, if that was
-// captured.
-type History { path: Text, sightings: List<Size>, last: Capture? }
+// positions in the build's list. The other fields leave out the versions that are in doubt:
+// `digests` has "" for one that's unseen, and `last` is none if the last one is.
+type History {
+  path: Text,
+  sightings: List<Size> = [],
+  digests: List<Text> = [],
+  last: Capture? = none,
+}
 
 // The files of each build whose temporary names have one shape, as positions among the histories.
 type Group { a: List<Size> = [], b: List<Size> = [], looks_random: Bool = false }
@@ -76,14 +81,10 @@ fn histories(one: Build) -> List<History> {
   positions = List.filled_by(one.sightings.size, at => Size(at))
   for at in positions.sorted_by(each => one.sightings[each].named_at) {
     sighting = one.sightings[at]
-    edit history = by_path.get_or_insert(sighting.path, History {
-      path: sighting.path,
-      sightings: [],
-      last: none,
-    })
-
+    edit history = by_path.get_or_insert(sighting.path, History { path: sighting.path })
     history.sightings.push(at)
     if sighting.is_in_doubt() { continue }
+    history.digests.push(sighting.digest() else "")
     history.last = if sighting.fate is :captured(capture) { capture } else { none }
   }
 
@@ -129,6 +130,10 @@ fn Matcher.pair_group<E>(
     a: group.a.filter(at => @a[at].last is not none),
     b: group.b.filter(at => @b[at].last is not none),
   }
+
+  a_digests = captured.a.map(at => @a[at].digests)
+  b_digests = captured.b.map(at => @b[at].digests)
+  @pair_equal(captured, a_digests, b_digests)
 
   a_captures = group.a.filter_map(at => @a[at].last)
   b_captures = group.b.filter_map(at => @b[at].last)
