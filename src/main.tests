@@ -107,6 +107,16 @@ test "what a killed watcher had captured can still be reported" with scenarios {
   })
 }
 
+test "a store that fills up gives exit code 2, even after the signal" with scenarios {
+  with_work_folders(() => {
+    watcher = start_watching()
+    main_host().edit_disk(disk => { disk.free_bytes = 0 })
+    watcher.signal(each(:int, :term, :hup))
+    expect watcher.wait_for_exit(1m) == 2
+    expect watcher.stderr().contains("the disk is full")
+  })
+}
+
 test "folders that overlap, are missing or are in use are refused" with scenarios {
   with_work_folders(() => {
     write_file("one/inner/source", "")
