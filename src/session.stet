@@ -35,10 +35,15 @@ pub fn watch(a: Path, b: Path, saved: Store) {
   for plan in plans { io.make_private_folders(plan.saved_in) }
 
   var recorders = plans.map(plan => Recorder.start(plan))
+  var failure: io.Error? = none
   _ = sockets.until_signal([:int, :term, :hup], forever, () => {
     Log.line("twins: watching. Start both builds, and press Ctrl-C when they're done.")
-    tasks.each(edit recorders, (_, edit recording) => recording.run())
+
+    // Failing from here after the signal would end the program by that signal, with no exit code.
+    tasks.each(edit recorders, (_, edit recording) => recording.run()) catch e { failure = e }
   })
+
+  if failure is some(e) { fail e }
 }
 
 fn overlap(one: Path, other: Path) -> Bool { io.is_within(one, other) or io.is_within(other, one) }
