@@ -1,3 +1,4 @@
+import ./build { Origin }
 import ./samples { Contents, Name, build_of, generated_build }
 
 fn report_on(a: Build, b: Build) -> Text {
@@ -79,4 +80,27 @@ test "the report accounts for every file once, and names each one that's unseen"
     twinless = rows_under(text, "Captured, but").count(row => row.starts_with(label))
     expect pair_count + unseen.size + twinless == files.size
   }
+}
+
+// Each build has one temporary file, and a log that gives its full path, followed by `rest`.
+fn is_put_down_to_paths(folders: ([u8], [u8]), names: ([u8], [u8]), rest: Str) -> Bool {
+  clues = pairing.clues_of(build_in(folders.0, names.0), build_in(folders.1, names.1))
+  in_a = concat(["made ", folders.0, "/", names.0, rest])
+  in_b = concat(["made ", folders.1, "/", names.1, rest])
+  difference.explain(in_a, in_b, clues) is Difference { paths: some(_), unexplained: none, .. }
+}
+
+fn build_in(folder: [u8], name: [u8]) -> Build {
+  made = build_of([system.decode_file_name(name)])
+  Build { ..made, origin: Origin { ..made.origin, folders: [system.decode_file_name(folder)] } }
+}
+
+test "a temporary name is a path, even with a plus in it or at the end of a sentence" {
+  (a, b, rest) = each(("c++-3fa9c1.o", "c++-0b77de.o", "\n"), ("ccA1b2C3.o", "ccZ9y8X7.o", ".\n"))
+  expect is_put_down_to_paths(("/srv/one", "/srv/two"), (a, b), rest)
+}
+
+test "so is a work folder whose name isn't UTF-8" {
+  folders = (concat(["/srv/caf", [0xe9], "/one"]), concat(["/srv/caf", [0xe9], "/two"]))
+  expect is_put_down_to_paths((folders.0, folders.1), ("x", "x"), "\n")
 }
