@@ -104,3 +104,13 @@ test "so is a work folder whose name isn't UTF-8" {
   folders = (concat(["/srv/caf", [0xe9], "/one"]), concat(["/srv/caf", [0xe9], "/two"]))
   expect is_put_down_to_paths((folders.0, folders.1), ("x", "x"), "\n")
 }
+
+test "whatever byte a work folder or a temporary name has in it, it's a path" {
+  byte = u8(each(1..256))
+  if byte == '/' { return }
+  folders = (concat(["/srv/", [byte], "one"]), concat(["/srv/", [byte], "two"]))
+  names = (concat(["x", [byte], "3fa9c1", [byte]]), concat(["x", [byte], "0b77de", [byte]]))
+  for rest in ["", "\0", " and", ". Done"] {
+    expect is_put_down_to_paths((folders.0, folders.1), (names.0, names.1), rest)
+  }
+}
