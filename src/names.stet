@@ -2,6 +2,10 @@
 
 pub const word_bytes = ascii_set_where(c => c is 'a'..='z' | 'A'..='Z' | '0'..='9' | '_')
 
+// Inside a file, a name is taken to end at any other byte.
+pub const name_bytes =
+  ascii_set_where(c => c is 'a'..='z' | 'A'..='Z' | '0'..='9' | '_' | '.' | '-')
+
 // mkstemp and its relatives fill in at least this many characters.
 const min_random_letters = 6
 
@@ -15,21 +19,22 @@ pub fn SharedWords.new(a_paths: [Text], b_paths: [Text]) -> SharedWords {
 // Returns the path with a NUL, which no name can hold, for each word that may be random. So
 // tmp/ccA1b2C3.s and tmp/ccxqzrtw.s have the same shape.
 pub fn SharedWords.shape(self, path: Str) -> Text {
-  runs(path).map(run => if @may_be_random(run) { "\0" } else { run }).join("")
+  runs(path, word_bytes).map(run => if @may_be_random(run) { "\0" } else { run }).join("")
 }
 
 // A random name may by chance be all in lower case, as parser.o is. So that's enough to share a
 // shape, but some path of that shape has to pass this stricter test.
 pub fn SharedWords.looks_random(self, path: Str) -> Bool {
-  runs(path).any(run => {
+  runs(path, word_bytes).any(run => {
     @may_be_random(run) and (has_digit(run) or run.bytes[1..].any(byte => byte is 'A'..='Z'))
   })
 }
 
-// Returns the random names of files and folders in a path. A bare number is left out, since inside
-// a file it could mean anything.
+// Returns the random names of files and folders in a path, or the parts of them that would be taken
+// for names inside a file. A bare number is left out, since there it could mean anything.
 pub fn SharedWords.temporary_names(self, path: Str) -> List<Text> {
-  path.split('/')
+  runs(path, name_bytes)
+    .map(name => name.trim_end_chars("."))
     .filter(name => @looks_random(name) and name.to_u64() is none)
     .map(name => copy name)
 }
@@ -45,21 +50,17 @@ fn has_digit(word: Str) -> Bool { word.bytes.any(byte => byte.is_digit()) }
 fn words_of(paths: [Text]) -> Set<Text> {
   var words = Set<Text>()
   for path in paths {
-    for run in runs(path) { words.add(run) }
+    for run in runs(path, word_bytes) { words.add(run) }
   }
 
   words
 }
 
-// Splits a path into its words and what's between them.
-fn runs(path: Str) -> List<Str> {
+// Splits a path into its runs of these bytes, and what's between them.
+fn runs(path: Str, set: AsciiSet) -> List<Str> {
   var found = List<Str>(), rest = path
   while not rest.is_empty() {
-    size = if word_bytes.has(rest[0]) {
-      rest.skip(0, word_bytes)
-    } else {
-      rest.find_in(word_bytes) else rest.size
-    }
+    size = if set.has(rest[0]) { rest.skip(0, set) } else { rest.find_in(set) else rest.size }
 
     found.push(rest[..size])
     rest = rest[size..]

@@ -1,4 +1,5 @@
 // Pairs the captures of two builds: first the files, and then the versions of each.
+import system
 import ./build { Build, Capture, Side }
 import ./likeness { Profile }
 import ./names { SharedWords }
@@ -26,7 +27,9 @@ pub fn clues_of(a: Build, b: Build) -> Clues {
   temporary = (paths_of(a) + paths_of(b)).flat_map(path => words.temporary_names(path))
   Clues {
     watched_at: a.origin.watched_at,
-    work_folders: (a.origin.folders + b.origin.folders).map(folder => copy folder.bytes),
+    work_folders: (a.origin.folders + b.origin.folders).map(
+      folder => system.raw_name_bytes(folder)
+    ),
     temporary_names: Set.of(temporary.map(name => copy name.bytes)),
   }
 }

@@ -1,5 +1,6 @@
 // Cuts a file into its dates, its paths and the plain bytes between them.
 import ./dates
+import ./names { name_bytes }
 
 pub type PieceKind = plain | date | path
 pub data Piece { kind: PieceKind, from: Size, to: Size } where from <= to
@@ -21,8 +22,6 @@ pub data Clues {
 
 // A name directly in one of these depends on who builds, or is random.
 const personal_folders: List<Text> = ["/home/", "/tmp/", "/var/tmp/", "/build/"]
-
-const name_bytes = ascii_set_where(c => c is 'a'..='z' | 'A'..='Z' | '0'..='9' | '_' | '.' | '-')
 
 // The pieces cover the bytes before `end`, in order and with nothing left out.
 pub spec fn covers(cut: [Piece], end: Int) -> Bool {
@@ -108,8 +107,8 @@ fn Clues.folder_end(self, file: [u8], at: Size) -> Size? {
 
 fn Clues.temporary_name_end(self, file: [u8], at: Size) -> Size? {
   if not is_name_byte_at(file, at) or is_name_byte_at(file, at - 1) { return none }
-  end = file.skip(at, name_bytes)
-  if @temporary_names.has(file[at..end]) { end } else { none }
+  name = file[at..file.skip(at, name_bytes)].trim_end_chars(".")  // A dot may just end a sentence.
+  if @temporary_names.has(name) { at + name.size } else { none }
 }
 
 fn is_name_byte_at(file: [u8], at: Int) -> Bool {

@@ -91,8 +91,10 @@ fn is_put_down_to_paths(folders: ([u8], [u8]), names: ([u8], [u8]), rest: Str) -
 }
 
 fn build_in(folder: [u8], name: [u8]) -> Build {
-  made = build_of([system.decode_file_name(name)])
-  Build { ..made, origin: Origin { ..made.origin, folders: [system.decode_file_name(folder)] } }
+  var made = build_of(["x"])
+  made.sightings[0].path = system.decode_file_name(name)
+  made.origin = Origin { ..made.origin, folders: [system.decode_file_name(folder)] }
+  made
 }
 
 test "a temporary name is a path, even with a plus in it or at the end of a sentence" {
