@@ -81,6 +81,17 @@ test "setting a new folder's time back doesn't hide that it was used" {
   expect tree.catch_up().blind_spots == [:late_folder("new")]
 }
 
+test "the files that a new folder already has are in the order that they were written" {
+  var tree = started()
+  io.make_folders("work/new")
+  for name in ["source", "object"] {
+    write("work/new/{name}")
+    _ = tasks.sleep(1s)
+  }
+
+  expect tree.catch_up().events == [:appeared("new/source"), :appeared("new/object")]
+}
+
 test "a work folder that was replaced is noticed" {
   tree = started()
   expect not tree.is_gone()
