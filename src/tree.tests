@@ -92,6 +92,25 @@ test "the files that a new folder already has are in the order that they were wr
   expect tree.catch_up().events == [:appeared("new/source"), :appeared("new/object")]
 }
 
+type Depth = top | middle | bottom
+
+test "so are those of a whole tree, whatever their names" (files: List<(Depth, u8)>) {
+  var tree = started()
+  io.make_folders("work/new/middle/bottom")
+  paths = Set.of(files.map(((depth, name)) => match depth {
+    :top => "new/{name}"
+    :middle => "new/middle/{name}"
+    :bottom => "new/middle/bottom/{name}"
+  })).keys()
+
+  for path in paths {
+    io.Folder.open_to_edit("work").open_to_write(path).add("x")
+    _ = tasks.sleep(1s)
+  }
+
+  expect tree.catch_up().events == paths.map(path => Event.appeared(path))
+}
+
 test "a work folder that was replaced is noticed" {
   tree = started()
   expect not tree.is_gone()
