@@ -49,7 +49,8 @@ pub data News {
 type Listing { fence: Int, files: List<Text> = [] }
 
 // What was in a tree of folders when their watches began.
-type Survey { files: List<Text> = [], was_used: Bool = false }
+type Survey { files: List<Found> = [], was_used: Bool = false }
+type Found { path: Text, modified: system.FileTime }
 
 pub fn Tree.start(top: Path, fence_path: Path) -> Tree {
   watcher = match Watch.open() {
@@ -243,7 +244,9 @@ fn Tree.watch_for_swap(edit self, arrival: Move) {
 fn Tree.add_folder(edit self, path: Str, may_put_off: Bool = true) {
   survey = @watch_below(path, may_put_off)
   if survey.was_used { @news.blind_spots.push(:late_folder(path)) }
-  for file in survey.files { @news.events.push(:appeared(file)) }
+  for file in survey.files.sorted_by(each => each.modified) {
+    @news.events.push(:appeared(file.path))
+  }
 }
 
 fn Tree.watch_below(edit self, top: Str, may_put_off: Bool = false) -> Survey {
@@ -295,12 +298,14 @@ fn Tree.watch_one(edit self, path: Str, may_put_off: Bool, edit survey: Survey) 
   }
 
   entries = opened.list()
-  files = entries.filter(entry => entry.stat.kind is :file).map(entry => "{prefix}{entry.name}")
+  files = entries
+    .filter(entry => entry.stat.kind is :file)
+    .map(entry => Found { path: "{prefix}{entry.name}", modified: entry.stat.modified })
   subfolders = entries.filter(entry => entry.stat.kind is :folder).map(entry => entry.name)
 
   // A folder that was only renamed has events for its files, and the listing may be ahead of them.
   if known != prefix {
-    @unconfirmed[id].files = files
+    @unconfirmed[id].files = files.map(file => file.path)
     survey.files.append(files)
     if not files.is_empty() or may_have_lost_entry(opened, subfolders) { survey.was_used = true }
   }
