@@ -105,9 +105,15 @@ def what_a_paused_watcher_missed_is_listed():
     assert watcher.report.count("new/ was in use") == 2, watcher.report
 
 
+def inotify_limit(name):
+    return int(Path(f"/proc/sys/fs/inotify/{name}").read_text())
+
+
 def an_overflow_is_admitted_and_survived():
-    queue_size = int(Path("/proc/sys/fs/inotify/max_queued_events").read_text())
-    with watching("overflow") as watcher:
+    """Starting over mustn't overflow the queue again, even with more folders than that holds."""
+    queue_size = inotify_limit("max_queued_events")
+    folders = min(queue_size + 100, inotify_limit("max_user_watches") // 4, 20_000)
+    with watching("overflow", range(folders)) as watcher:
         with paused(watcher), open("a/p", "wb", 0) as p, open("a/q", "wb", 0) as q:
             for _ in range(queue_size):
                 p.write(b"x")
