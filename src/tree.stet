@@ -48,8 +48,8 @@ pub data News {
 // The fence's number when a watch began, and the files that its folder had.
 type Listing { fence: Int, files: List<Text> = [] }
 
-// What was in a tree of folders when their watches began.
-type Survey { files: List<Found> = [], was_used: Bool = false }
+// What was in the folders from `top` down when their watches began.
+type Survey { top: Text, files: List<Found> = [], was_used: Bool = false }
 type Found { path: Text, modified: system.FileTime }
 
 pub fn Tree.start(top: Path, fence_path: Path) -> Tree {
@@ -250,7 +250,7 @@ fn Tree.add_folder(edit self, path: Str, may_put_off: Bool = true) {
 }
 
 fn Tree.watch_below(edit self, top: Str, may_put_off: Bool = false) -> Survey {
-  var survey = Survey {}, waiting: List<Text> = [top]
+  var survey = Survey { top }, waiting: List<Text> = [top]
   while waiting.pop() is some(path) {
     subfolders = @watch_one(path, may_put_off, edit survey) catch e {
       @news.blind_spots.push(match e.reason {
@@ -292,7 +292,8 @@ fn Tree.watch_one(edit self, path: Str, may_put_off: Bool, edit survey: Survey) 
   }
 
   if known != prefix {
-    if was_watched { id = @renew_watch(id, place) }
+    // Each renewal queues an event, so renewing the whole tree could overflow the queue again.
+    if was_watched and not survey.top.is_empty() { id = @renew_watch(id, place) }
     @prefixes[id] = prefix
     @unconfirmed[id] = Listing { fence: @fence.number }
   }
