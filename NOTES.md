@@ -6,11 +6,25 @@
   that isn't there. A version in doubt keeps its place if the other build has a version more for it.
   So does an unseen version from a `touch -m` that opened the file. Either is listed as unseen, so the
   builds aren't said to agree.
-- **Should a plain `touch` before a file's first copy leave an unseen version?** It looks just like a
-  write through mmap, which would have replaced bytes that weren't captured, against rules 1 and 5.
-  Likewise a new hard link that's written at once looks like any new file. Each is taken for the
-  harmless case, since otherwise builds that agree would often get exit code 3. So here, exit code 0
-  can miss a difference in the earlier bytes.
+- **Should exit code 0 be given where a change can't be told from a harmless one?** In each case below
+  it can miss a difference, against rules 1 and 5. Each is taken for harmless, since otherwise builds
+  that agree would often get exit code 3.
+  - A file is written through mmap before its first copy. That looks like any close with no write.
+    Counting those as unseen would only narrow the gap, since Linux merges two closes in a row.
+  - A file is written through another hard link before its copy, or at any time through one outside
+    the work folder. Every file with several links would have to be unseen, and cargo makes many.
+  - A closed file is opened again, removed and then written, before its copy. Every file that's
+    removed before its copy would have to be unseen.
+  - A file comes and goes in a new folder before that is watched, and then a subfolder is made there,
+    as by `mkdir -p`. So too if it's all within one tick of the disk's clock. Every new folder would
+    have to be a blind spot.
+  - A file never has a name, as with O_TMPFILE. inotify doesn't report it here at all.
+- **Should likeness be used if both builds missed a candidate?** A strong one is, so that a busy
+  watcher still finds a real difference. But three or four files may not show all of their boilerplate,
+  and then strangers can be paired, and identical builds said to diverge. Otherwise every such file
+  would have no twin.
+- **Should the store be bounded?** Each version is a whole copy, with any holes filled in. A log that's
+  appended to 3,000 times in each build, to 350 KB, takes 1.1 GB and 20 s to report.
 
 ## Rules that must always hold
 1. A file that vanished before it could be captured is listed as unseen, and never counted as
@@ -43,32 +57,36 @@
   version is *in doubt*, and unseen.
 - A renamed file is reported under its last name, with all of its versions. Renaming a watched folder
   doesn't touch the files in it.
-- A pair's time is that of whichever of its files closed first.
+- A pair's time is that of whichever of its files closed first. Files that a folder had before it was
+  watched date from when the folder came, in the order of their modification times.
 - A path that both builds used is paired with itself, even if it's a process id that they happened to
-  share. Its versions pair in order. If their numbers differ, the last two pair, equal ones anchor the
-  rest, and any that are ambiguous have no twin.
+  share. Its versions pair in order, and files that were renamed to it come in the order that they got
+  it. If their numbers differ, the last two pair, equal ones anchor the rest, and any that are
+  ambiguous have no twin.
 - Versions in doubt are left out of that count, unless the numbers are only equal with them. If the
   numbers still differ, but the bytes were seen to change equally often, the changes that disagree are
   paired first.
 - A word in a path may be random if only one build used it, and it has a digit or at least six
   characters. Paths that differ only in such words are candidates, if one of those words has a digit
   or an inner capital.
-- A lone candidate in each build is a pair. Several are paired by equal contents, then by equal
-  contents apart from dates and paths, then by rare words, and last by order, which the report calls a
-  guess. Weak likeness and order aren't used if a candidate is unseen or may be in a blind spot.
+- A lone candidate in each build is a pair. Several are paired by equal contents in every version,
+  then in the last, then by equal contents apart from dates and paths, then by rare words, and last by
+  order, which the report calls a guess. Weak likeness and order aren't used if a candidate is unseen
+  or may be in a blind spot. Likeness is weak if neither file shares a word with another of its build.
 - Only LF ends a line. Lines that moved aren't a reordering if any also changed, even by a date, or if
   only one file ends in LF. They're unexplained.
 - A date is one of the common English and numeric layouts, a Unix time within two years of the watch,
   or the time in a gzip, zip or tar header. A tar header's checksum counts as part of its time.
-- A path is either work folder, a temporary name that was seen, or a name directly in /home, /tmp,
-  /var/tmp or /build. The rest of a longer path has to be equal. Offsets and checksums that a path or
-  a date changes are unexplained.
+- A path is either work folder, a temporary name that was seen and has a digit or an inner capital, or
+  a name directly in /home, /tmp, /var/tmp or /build. The rest of a longer path has to be equal. Offsets
+  and checksums that a path or a date changes are unexplained.
 - The store has to be new or empty, and outside the work folders, which have to be apart. Only its
   owner can read the copies. If it can't be written, the watch ends with exit code 2.
 - What a killed watcher had captured can still be reported, with a blind spot that says so.
 - A folder that can't be watched, dropped events and a removed work folder are blind spots. So is a
-  folder whose name has passed to another by the time it's looked at, and a rename that's undone at
-  once, since RENAME_EXCHANGE looks the same. A work folder that's made again isn't followed.
+  folder whose name has passed to another by the time it's looked at, and one that's moved in with any
+  sign of use. So is a rename that's undone before the watcher catches up, since RENAME_EXCHANGE looks
+  the same. A work folder that's made again isn't followed.
 - Rule 5 relies on asking the kernel whether a file still has a writer, which it only tells the owner
   or root. For another user's build, a copy may rarely catch a rewrite that has just begun.
 - That question takes a lease for some microseconds. A build step that opens the same file for writing
