@@ -56,7 +56,8 @@
   bytes that way, as by truncating it by name, makes a version. Until a copy shows which it was, the
   version is *in doubt*, and unseen.
 - A renamed file is reported under its last name, with all of its versions. Renaming a watched folder
-  doesn't touch the files in it.
+  doesn't touch the files in it. But a move into a folder that isn't watched yet counts as a move out,
+  so the captures keep their old names, and the files are found again under the new ones.
 - A pair's time is that of whichever of its files closed first. Files that a folder had before it was
   watched date from when the folder came, in the order of their modification times.
 - A path that both builds used is paired with itself, even if it's a process id that they happened to
