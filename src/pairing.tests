@@ -93,6 +93,17 @@ test "nor are they for having the same boilerplate" {
   expect paired(["t.1", "t.2={assembly("parser")}"], ["t.3={assembly("lexer")}", "t.4"]) == ""
 }
 
+const start = "text main start"
+const with_pic = "text lexer token scan shared"
+const without_pic = "text lexer token scan static"
+
+test "nor for being compiled from the same source" {
+  expect paired(
+    ["t.1={start}", "t.2={with_pic}", "t.3"],
+    ["t.4={start}", "t.5", "t.6={without_pic}"],
+  ) == "0-0 contents"
+}
+
 type Sort = assembly | script | empty
 type Missed = in_neither | in_a | in_b | in_both
 
