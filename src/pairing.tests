@@ -126,11 +126,77 @@ test "builds that wrote the same files never disagree, whichever were missed" (
 }
 
 fn expect_no_disagreement(a: [Text], b: [Text]) {
-  in_a = build_of(a.map(file => file[..]))
-  in_b = build_of(b.map(file => file[..]))
-  for pair in pairs_of(in_a, in_b) {
-    expect in_a.sightings[pair.a].digest() == in_b.sightings[pair.b].digest()
+  expect_all_pairs_match(build_of(a.map(file => file[..])), build_of(b.map(file => file[..])))
+}
+
+fn expect_all_pairs_match(a: Build, b: Build) {
+  for pair in pairs_of(a, b) {
+    expect a.sightings[pair.a].digest() == b.sightings[pair.b].digest()
   }
+}
+
+// What the watcher made of one file. A blind spot leaves no trace of one that's hidden.
+type Seen = captured | unseen | hidden
+
+// Adds a file whose path has one folder.
+fn Build.add(edit self, path: Str, contents: Str, seen: Seen = :captured) {
+  match seen {
+    :captured => @sightings.append(build_of(["{path}={contents}"]).sightings)
+    :unseen => @sightings.append(build_of([path]).sightings)
+    :hidden => @blind_spots.push(:late_folder(path.cut('/').0))
+  }
+}
+
+test "nor do they if a source is compiled in several ways" (sources: List<List<(Seen, Seen)>>) {
+  var a = build_of([]), b = build_of([])
+
+  // A lone candidate in each build would be a pair, whatever a blind spot hid.
+  a.add("d/t.a1", start)
+  b.add("d/t.b1", start)
+  for number, ways in sources {
+    for way, (in_a, in_b) in ways {
+      contents = "text unit{number} label{number} symbol{number} option{way}"
+      a.add("d/t.a{number}_{way}", contents, in_a)
+      b.add("d/t.b{number}_{way}", contents, in_b)
+    }
+  }
+
+  expect_all_pairs_match(a, b)
+}
+
+// Five files that take ever weaker evidence to pair: equal contents, equal apart from a date,
+// strong likeness, weak likeness and order. Then there's a sixth, unless it would be captured.
+fn Build.add_group(edit self, folder: Str, side: Side, sixth: Seen) {
+  own = side.name
+  files = [
+    "{start}",
+    "text built 2024-01-0{Int(side) + 1}",
+    "text lexer token scan own_{own}",
+    "text parser tree_{own} node_{own}",
+    "text last_{own}",
+  ]
+
+  for number, contents in files { @add("{folder}/t.{own}{number}", contents) }
+  if sixth is not :captured { @add("{folder}/t.{own}5", "", sixth) }
+}
+
+test "a group's own gaps decide how weak the evidence for its pairs may be" {
+  groups = [("d", each(Seen.all), each(Seen.all)), ("e", each(Seen.all), each(Seen.all))]
+  var a = build_of([]), b = build_of([]), expected = List<Text>()
+  for (folder, in_a, in_b) in groups {
+    a.add_group(folder, :a, in_a)
+    b.add_group(folder, :b, in_b)
+    pair_count = match (in_a, in_b) {
+      (:captured, :captured) => 5
+      (:captured, _) | (_, :captured) => 3
+      else => 2
+    }
+
+    expected.append(List.filled_by(pair_count, at => "{folder}/t.a{at} {folder}/t.b{at}"))
+  }
+
+  found = pairs_of(a, b).map(pair => "{a.sightings[pair.a].path} {b.sightings[pair.b].path}")
+  expect found.sorted() == expected
 }
 
 test "nor are those of files that a blind spot may have hidden" {
