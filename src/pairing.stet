@@ -20,6 +20,10 @@ type History {
 // The files of each build whose temporary names have one shape, as positions among the histories.
 type Group { a: List<Size> = [], b: List<Size> = [], looks_random: Bool = false }
 
+// A build has a gap in a group if one of its own files there is unseen, or may be in one of its own
+// blind spots.
+type Gaps { a: Bool, b: Bool }
+
 type Matcher { a: List<History>, b: List<History>, files: Pairs }
 
 pub fn clues_of(a: Build, b: Build) -> Clues {
@@ -49,9 +53,15 @@ pub fn pair_up<E>(a: Build, b: Build, profile_of: fn(Side, Capture) -> Profile f
   var matcher = Matcher { a: histories(a), b: histories(b), files: Pairs() }
   matcher.pair_by_path()
   words = shared_words(a, b)
-  blind_shapes = Set.of((a.blind_spots + b.blind_spots).map(spot => words.shape(spot.folder())))
+  a_blind = blind_shapes(a, words)
+  b_blind = blind_shapes(b, words)
   for shape, group in matcher.temporary_groups(words) {
-    matcher.pair_group(group, is_below_any(shape, blind_shapes), profile_of)
+    gaps = Gaps {
+      a: group.a.any(at => matcher.a[at].last is none) or is_below_any(shape, a_blind),
+      b: group.b.any(at => matcher.b[at].last is none) or is_below_any(shape, b_blind),
+    }
+
+    matcher.pair_group(group, gaps, profile_of)
   }
 
   var captures = Pairs()
@@ -72,6 +82,10 @@ pub fn pair_up<E>(a: Build, b: Build, profile_of: fn(Side, Capture) -> Profile f
 
 fn paths_of(one: Build) -> List<Text> { one.sightings.map(sighting => sighting.path) }
 fn shared_words(a: Build, b: Build) -> SharedWords { SharedWords(paths_of(a), paths_of(b)) }
+
+fn blind_shapes(one: Build, words: SharedWords) -> Set<Text> {
+  Set.of(one.blind_spots.map(spot => words.shape(spot.folder())))
+}
 
 // The work folder itself is "".
 fn is_below_any(path: Str, folders: Set<Text>) -> Bool {
@@ -124,7 +138,7 @@ fn Matcher.temporary_groups(self, words: SharedWords) -> Map<Text, Group> {
 fn Matcher.pair_group<E>(
   edit self,
   group: Group,
-  is_in_blind_spot: Bool,
+  gaps: Gaps,
   profile_of: fn(Side, Capture) -> Profile fails E,
 ) {
   if group.a is [a] and group.b is [b] { return @files.offer(Pair { a, b, basis: :name }) }
@@ -147,22 +161,58 @@ fn Matcher.pair_group<E>(
   // The files that are paired by now still show which words are common.
   a_profiles = a_captures.map(capture => profile_of(:a, capture))
   b_profiles = b_captures.map(capture => profile_of(:b, capture))
-  @pair_equal(
-    captured,
-    a_profiles.map(one => one.fingerprint),
-    b_profiles.map(one => one.fingerprint),
-  )
+  @pair_by_profiles(captured, gaps, a_profiles, b_profiles)
+}
 
-  // The twin of an unseen file is left over. Guessing would pair it with a stranger, and report a
-  // difference that isn't there.
-  may_guess = captured.a == group.a and captured.b == group.b and not is_in_blind_spot
-  for found in likeness.best_matches(a_profiles, b_profiles) {
-    if found.is_strong or may_guess {
-      @files.offer(Pair { a: captured.a[found.a], b: captured.b[found.b], basis: :contents })
+spec fn has_key<K: Exact + Equal>(file: Size, key: K, files: [Size], keys: [K]) -> Bool {
+  any at, each in files { each == file and keys.get(at) is some(own) and own == key }
+}
+
+// The pair is of two files of the group whose keys are equal.
+spec fn has_equal_keys<K: Exact + Equal>(
+  pair: Pair,
+  group: Group,
+  a_keys: [K],
+  b_keys: [K],
+) -> Bool {
+  any key in a_keys {
+    has_key(pair.a, key, group.a, a_keys) and has_key(pair.b, key, group.b, b_keys)
+  }
+}
+
+// There's a profile for each file of the group.
+fn Matcher.pair_by_profiles(
+  edit self,
+  group: Group,
+  gaps: Gaps,
+  a_profiles: [Profile],
+  b_profiles: [Profile],
+) {
+  // If both builds have a gap, only files that are equal apart from dates and paths are paired.
+  claim if gaps.a and gaps.b {
+    every pair in @files.all {
+      (old @files.all).has(pair)
+        or has_equal_keys(
+          pair,
+          group,
+          a_profiles.map(one => one.fingerprint),
+          b_profiles.map(one => one.fingerprint),
+        )
     }
   }
 
-  rest = @unpaired(captured)
+  @pair_equal(group, a_profiles.map(one => one.fingerprint), b_profiles.map(one => one.fingerprint))
+
+  // The twin of an unseen file is left over. Guessing would pair it with a stranger, and report a
+  // difference that isn't there.
+  may_guess = not gaps.a and not gaps.b
+  for found in likeness.best_matches(a_profiles, b_profiles) {
+    if found.is_strong or may_guess {
+      @files.offer(Pair { a: group.a[found.a], b: group.b[found.b], basis: :contents })
+    }
+  }
+
+  rest = @unpaired(group)
   if may_guess and rest.a.size == rest.b.size {
     for at, a in rest.a { @files.offer(Pair { a, b: rest.b[at], basis: :order }) }
   }
@@ -170,12 +220,28 @@ fn Matcher.pair_group<E>(
 
 // Pairs the files that have equal keys, in order. There's a key for each file of the group.
 fn Matcher.pair_equal<K: Key + Copy>(edit self, group: Group, a_keys: [K], b_keys: [K]) {
+  claim every pair in @files.all {
+    (old @files.all).has(pair) or has_equal_keys(pair, group, a_keys, b_keys)
+  }
+
   var waiting = Map<K, List<Size>>()
   for at, b in reverse group.b {
+    invariant every key, twins in waiting {
+      every twin in twins { has_key(twin, key, group.b, b_keys) }
+    }
+
     if not @files.has_b(b) { waiting.get_or_insert(b_keys[at], []).push(b) }
   }
 
   for at, a in group.a {
+    invariant every key, twins in waiting {
+      every twin in twins { has_key(twin, key, group.b, b_keys) }
+    }
+
+    invariant every pair in @files.all {
+      (old @files.all).has(pair) or has_equal_keys(pair, group, a_keys, b_keys)
+    }
+
     if @files.has_a(a) { continue }
     edit twins = waiting.get(a_keys[at]) else continue
     if twins.pop() is some(b) { @files.offer(Pair { a, b, basis: :contents }) }
