@@ -19,10 +19,6 @@
     as by `mkdir -p`. So too if it's all within one tick of the disk's clock. Every new folder would
     have to be a blind spot.
   - A file never has a name, as with O_TMPFILE. inotify doesn't report it here at all.
-- **Should likeness be used if both builds missed a candidate?** A strong one is, so that a busy
-  watcher still finds a real difference. But three or four files may not show all of their boilerplate,
-  and then strangers can be paired, and identical builds said to diverge. Otherwise every such file
-  would have no twin.
 - **Should the store be bounded?** Each version is a whole copy, with any holes filled in. A log that's
   appended to 3,000 times in each build, to 350 KB, takes 1.1 GB and 20 s to report.
 
@@ -39,6 +35,11 @@
 8. A folder is never listed or counted as a file.
 9. A change of time alone never hides a difference between two captured files.
 10. Bytes that weren't captured never count as matching.
+11. Where both builds have a gap in a group of several temporary files, none of them is paired just for
+    being alike. A build *has a gap* in a group of candidates if one of its own candidates there is
+    unseen, or may be in one of its own blind spots.
+12. Every capture that this leaves unpaired is listed as having no twin, and the builds are never then
+    said to agree.
 
 ## Other rules
 - A date or a path is a real difference. The report leads with the earliest pair whose bytes differ at
@@ -72,8 +73,12 @@
   or an inner capital.
 - A lone candidate in each build is a pair. Several are paired by equal contents in every version,
   then in the last, then by equal contents apart from dates and paths, then by rare words, and last by
-  order, which the report calls a guess. Weak likeness and order aren't used if a candidate is unseen
-  or may be in a blind spot. Likeness is weak if neither file shares a word with another of its build.
+  order, which the report calls a guess. Weak likeness and order aren't used if one build has a gap in
+  the group, and no likeness is if both have. Likeness is weak if neither file shares a word with
+  another of its build.
+- A candidate counts as unseen if its last version is, leaving out those in doubt, or if all of them are
+  in doubt. A blind spot that names no folder, as for dropped events, swapped names or a killed watcher,
+  is a gap in every group of its build.
 - Only LF ends a line. Lines that moved aren't a reordering if any also changed, even by a date, or if
   only one file ends in LF. They're unexplained.
 - A date is one of the common English and numeric layouts, a Unix time within two years of the watch,

@@ -203,8 +203,11 @@ fn Matcher.pair_by_profiles(
 
   @pair_equal(group, a_profiles.map(one => one.fingerprint), b_profiles.map(one => one.fingerprint))
 
-  // The twin of an unseen file is left over. Guessing would pair it with a stranger, and report a
-  // difference that isn't there.
+  // The twin of a missed file is left over, and pairing it with a stranger would report a
+  // difference that isn't there. If each build has one, they may be as alike as any twins, as when
+  // one source is compiled in two ways.
+  if gaps.a and gaps.b { return }
+
   may_guess = not gaps.a and not gaps.b
   for found in likeness.best_matches(a_profiles, b_profiles) {
     if found.is_strong or may_guess {
