@@ -199,7 +199,18 @@ test "a group's own gaps decide how weak the evidence for its pairs may be" {
   expect found.sorted() == expected
 }
 
-test "nor are those of files that a blind spot may have hidden" {
+test "boilerplate is no likeness if just one build has a gap" {
+  expect paired(["t.1", "t.2={assembly("parser")}"], ["t.3={assembly("lexer")}", "t.4="]) == ""
+}
+
+test "neither a change of time nor an earlier unseen version is a gap" {
+  expect paired(
+    ["t.1", "t.1={start}", "t.2={with_pic}", "?t.2"],
+    ["t.3", "t.3={start}", "t.4={without_pic}", "?t.4"],
+  ) == "1-1 contents, 2-2 contents"
+}
+
+test "nothing is guessed among files that a blind spot may have hidden" {
   a = build_of(["d.1/x=p", "d.2/x=q", "t.1=p", "t.2=q"])
   b = build_of(["d.3/x=r", "d.4/x=s", "t.3=r", "t.4=s"])
   expect pairs_of(a, b).size == 4
