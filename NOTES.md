@@ -1,39 +1,28 @@
 # Notes
 
 ## Open questions
-- **How far does "a change of time alone never hides a difference" reach?** Twice the events are
-  those of a real write, and are taken for one, since the other reading could report a difference
-  that isn't there. A version in doubt keeps its place if the other build has a version more for it.
-  So does an unseen version from a `touch -m` that opened the file. Either is listed as unseen, so the
-  builds aren't said to agree.
-- **Should exit code 0 be given where a change can't be told from a harmless one?** In each case below
-  it can miss a difference, against rules 1 and 5. Each is taken for harmless, since otherwise builds
-  that agree would often get exit code 3.
-  - A file is written through mmap before its first copy. That looks like any close with no write.
-    Counting those as unseen would only narrow the gap, since Linux merges two closes in a row.
-  - A file is written through another hard link before its copy, or at any time through one outside
-    the work folder. Every file with several links would have to be unseen, and cargo makes many.
-  - A closed file is opened again, removed and then written, before its copy. Every file that's
-    removed before its copy would have to be unseen.
-  - A file comes and goes in a new folder before that is watched, and then a subfolder is made there,
-    as by `mkdir -p`. So too if it's all within one tick of the disk's clock. Every new folder would
-    have to be a blind spot.
-  - A file never has a name, as with O_TMPFILE. inotify doesn't report it here at all.
-- **Should the store be bounded?** Each version is a whole copy, with any holes filled in. A log that's
-  appended to 3,000 times in each build, to 350 KB, takes 1.1 GB and 20 s to report.
+- **Should files that only end alike pair where both builds have a gap?** They do, since files that are
+  equal in their last version count as equal. So if each build missed the last version of a different
+  file, and the two that are left end alike, their earlier versions are compared. Identical builds can
+  then be said to diverge. Otherwise those files would have no twin.
 
 ## Rules that must always hold
 1. A file that vanished before it could be captured is listed as unseen, and never counted as
-   matching.
+   matching. The limit is a file that leaves no sign: one that never has a name, or that comes and goes
+   in a new folder that shows no use. Those aren't listed (see "Changes that look harmless" below).
 2. Each capture belongs to at most one pair, and a pair has one file from each build.
 3. A difference is called reordering only when both files hold exactly the same lines, equally often.
 4. The report leads with the earliest pair that disagrees.
 5. A capture holds what the file held when it closed or was changed by name, and never what was put
-   there later.
+   there later. The limit is a write that the watcher doesn't see before the copy: through mmap, through
+   another hard link, or after the file's removal (see "Changes that look harmless" below).
 6. A date or a path never hides another difference in the same file.
 7. The watcher changes nothing in the work folders.
 8. A folder is never listed or counted as a file.
-9. A change of time alone never hides a difference between two captured files.
+9. A change of time alone never hides a difference between two captured files. This reaches no further
+   than the watcher can tell: where a change of time can't be told from a write, it's taken for one, and
+   listed as unseen. So a version in doubt keeps its place if the other build has a version more for it,
+   and so does an unseen version from a `touch -m` that opened the file.
 10. Bytes that weren't captured never count as matching.
 11. Where both builds have a gap in a group of several temporary files, none of them is paired just for
     being alike. A build *has a gap* in a group of candidates if one of its own candidates there is
@@ -49,6 +38,10 @@
 - Only regular files that are written, linked or moved in during the watch are compared. Untouched
   sources, symbolic links, pipes, permissions and file times aren't. A source whose time is set may be
   captured.
+- **Changes that look harmless** leave exit code 0, though it can then miss a difference, since an exit
+  code 3 that came with most builds would tell a volunteer nothing. There are five, which README.md
+  lists: a write through mmap, through another hard link or after removal, use of a new folder that then
+  gets a subfolder, and a file with no name.
 - Each close after a write makes a version. A close with no write makes one only if the bytes differ
   from the last capture, as after a write through mmap. So an empty placeholder or a plain `touch`
   adds none. A file that's removed while still open is unseen, and so is one that's moved out of the
@@ -88,6 +81,8 @@
   and checksums that a path or a date changes are unexplained.
 - The store has to be new or empty, and outside the work folders, which have to be apart. Only its
   owner can read the copies. If it can't be written, the watch ends with exit code 2.
+- The store's size has no bound. Each version stays a whole, ordinary file that diff can read, with any
+  holes filled in.
 - What a killed watcher had captured can still be reported, with a blind spot that says so.
 - A folder that can't be watched, dropped events and a removed work folder are blind spots. So is a
   folder whose name has passed to another by the time it's looked at, and one that's moved in with any

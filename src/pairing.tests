@@ -264,7 +264,7 @@ test "however a file is touched between its versions, each one that differs meet
     }
   }
 
-  // This is the open question in NOTES.md: B's doubts can't be told from versions that A repeats.
+  // This is the limit of rule 9 in NOTES.md: B's doubts can't be told from versions that A repeats.
   if a.size == b.size and steps.has(:repeat_in_a) { return }
 
   in_a = build_of(a.map(file => file[..]))
