@@ -1,18 +1,16 @@
 # Notes
 
 ## Open questions
-- **Should files that only end alike pair where both builds have a gap?** They do, since files that are
-  equal in their last version count as equal. So if each build missed the last version of a different
-  file, and the two that are left end alike, their earlier versions are compared. Identical builds can
-  then be said to diverge. Otherwise those files would have no twin.
+None.
 
 ## Rules that must always hold
-1. A file that vanished before it could be captured is listed as unseen, and never counted as
-   matching. The limit is a file that leaves no sign: one that never has a name, or that comes and goes
-   in a new folder that shows no use. Those aren't listed (see "Changes that look harmless" below).
+1. A file that vanished before it could be captured is listed as unseen, even if it's set aside, and
+   never counted as matching. The limit is a file that leaves no sign: one that never has a name, or
+   that comes and goes in a new folder that shows no use. Those aren't listed (see "Changes that look
+   harmless" below).
 2. Each capture belongs to at most one pair, and a pair has one file from each build.
 3. A difference is called reordering only when both files hold exactly the same lines, equally often.
-4. The report leads with the earliest pair that disagrees.
+4. The report leads with the earliest pair that disagrees, of those that aren't set aside.
 5. A capture holds what the file held when it closed or was changed by name, and never what was put
    there later. The limit is a write that the watcher doesn't see before the copy: through mmap, through
    another hard link, or after the file's removal (see "Changes that look harmless" below).
@@ -27,12 +25,29 @@
 11. Where both builds have a gap in a group of several temporary files, none of them is paired just for
     being alike. A build *has a gap* in a group of candidates if one of its own candidates there is
     unseen, or may be in one of its own blind spots.
-12. Every capture that this leaves unpaired is listed as having no twin, and the builds are never then
-    said to agree.
+12. Every capture that this leaves unpaired, unless it's set aside, is listed as having no twin, and the
+    builds are never then said to agree.
+13. A disagreeing pair is set aside only if both of its files are left out, or every difference in it is
+    expected. Unexplained bytes are never expected.
+14. No option changes which files are paired.
+15. Nothing that's set aside is counted as matching, and all of it is counted in the `Set aside:`
+    paragraph.
 
 ## Other rules
-- A date or a path is a real difference. The report leads with the earliest pair whose bytes differ at
-  all. If all of that pair is explained, it goes on to the earliest with unexplained bytes.
+- A date or a path is a real difference, unless it's expected. The report leads with the earliest
+  remaining pair whose bytes differ at all. If all of that pair is explained, it goes on to the earliest
+  with unexplained bytes.
+- `--ignore`, `--only` and `--expect` set noise aside. They change only the report and the exit code,
+  and aren't saved. A pair whose files are both left out is set aside even if it matches.
+- A pattern is matched against the name that a file is reported under, which is its last, and before
+  any escapes are added for printing. The argument after an option is its value, even if it begins with
+  a dash. KIND ends at the first colon.
+- Each kind of difference in an expected pair has to be expected in both files, though not by the same
+  option.
+- A blind spot is set aside by the name that it's listed under. So `--ignore 'd/*'` doesn't set aside
+  one at d, and one that names no folder, or only the work folder, always stays.
+- The copies of a pair that's left out aren't read to sort its differences, so damage to them may go
+  unnoticed.
 - The volunteer starts the builds, once the watcher says that it's ready. The watcher runs no program,
   and stops at a signal.
 - Only regular files that are written, linked or moved in during the watch are compared. Untouched
@@ -68,7 +83,7 @@
   then in the last, then by equal contents apart from dates and paths, then by rare words, and last by
   order, which the report calls a guess. Weak likeness and order aren't used if one build has a gap in
   the group, and no likeness is if both have. Likeness is weak if neither file shares a word with
-  another of its build.
+  another of its build. Files that only end alike count as equal, even if both builds have a gap.
 - A candidate counts as unseen if its last version is, leaving out those in doubt, or if all of them are
   in doubt. A blind spot that names no folder, as for dropped events, swapped names or a killed watcher,
   is a gap in every group of its build.
