@@ -73,6 +73,11 @@ test "temporary files that end alike are told apart by their earlier versions" {
     == "0-1 contents, 1-0 contents, 2-3 contents, 3-2 contents"
 }
 
+test "files that only end alike pair even if both builds have a gap, as README.md warns" {
+  expect paired(["t.1=p", "t.1=end", "t.2=q", "t.2"], ["t.3=p", "t.3", "t.4=q", "t.4=end"])
+    == "0-2 contents, 1-3 contents"
+}
+
 test "a file that has its twin doesn't use up another's" {
   expect paired(["t.1=x 05:40:11", "t.2=x 05:40:12"], ["t.3=x 05:40:13", "t.4=x 05:40:11"])
     == "0-1 contents, 1-0 contents"
