@@ -1,5 +1,6 @@
 // What several modules' tests share.
 import ./build { Build, Capture, Fate, Origin, Sighting }
+import ./noise { Noise, Rule }
 import ./pieces { Clues }
 
 pub fn clues() -> Clues {
@@ -31,6 +32,19 @@ pub fn build_of(files: [Str], start: Int = 0) -> Build {
   }
 
   made
+}
+
+// Reads options such as "--ignore cache --only /app".
+pub fn noise_of(options: Str) -> Noise {
+  rules = options.words().list().chunks(2).map(option => {
+    match option {
+      ["--ignore", value] => Rule.ignore(value)
+      ["--only", value] => Rule.only(value)
+      else => panic("{option} is no option")
+    }
+  })
+
+  Noise { rules }
 }
 
 // Generated builds have few names and contents, so that they often meet.

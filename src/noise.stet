@@ -1,0 +1,49 @@
+// What a volunteer's options say doesn't matter.
+import ./build { BlindSpot, Build }
+import ./pattern { Pattern }
+
+pub type Effect = ignore | only
+
+// One option. `given` is how it was written, as in "--ignore cache/".
+pub data Rule { effect: Effect, pattern: Pattern, given: Text }
+
+// The rules are in the order that they were given.
+pub data Noise { rules: List<Rule> = [] }
+
+pub data BadOption { message: Text }
+
+pub fn Rule.ignore(value: Str) -> Rule { rule_of(:ignore, value, "--ignore {value}") }
+pub fn Rule.only(value: Str) -> Rule { rule_of(:only, value, "--only {value}") }
+
+fn rule_of(effect: Effect, text: Str, given: Str) -> Rule {
+  parsed = Pattern.parse(text)
+    else fail BadOption { message: "{given}: a name in a pattern can't be empty, . or .." }
+  Rule { effect, pattern: parsed, given }
+}
+
+pub fn Noise.leaves_out(self, path: Str) -> Bool {
+  @any_matches(:ignore, path) or (@has_only() and not @any_matches(:only, path))
+}
+
+// A blind spot only goes if every file that it may have hidden would be left out.
+pub fn Noise.sets_aside(self, spot: BlindSpot) -> Bool {
+  folder = spot.folder()
+  if folder.is_empty() { return false }
+  is_wanted = @rules.any(rule => rule.effect is :only and rule.pattern.could_match_below(folder))
+  @any_matches(:ignore, folder) or (@has_only() and not is_wanted)
+}
+
+// Returns the rules that match no file of either build, which may have been mistyped.
+pub fn Noise.idle_rules(self, a: Build, b: Build) -> List<Rule> {
+  @rules.filter(rule => not rule.matches_a_file(a) and not rule.matches_a_file(b))
+}
+
+pub fn Rule.matches_a_file(self, one: Build) -> Bool {
+  one.sightings.any(file => @pattern.matches(file.path))
+}
+
+fn Noise.has_only(self) -> Bool { @rules.any(rule => rule.effect is :only) }
+
+fn Noise.any_matches(self, effect: Effect, path: Str) -> Bool {
+  @rules.any(rule => rule.effect == effect and rule.pattern.matches(path))
+}
