@@ -1,9 +1,17 @@
-// Decides what matches, what disagrees first, and what can't be told.
-import ./build { Build, Sighting }
+// Decides what matches, what disagrees first, what can't be told, and what's set aside.
+import ./build { BlindSpot, Build, Sighting }
+import ./noise { Noise, Rule }
 import ./pairs { Pair, Pairs }
 
+// `remaining` has the items that aren't set aside.
+pub data Sifted<T> { all: List<T>, remaining: List<T> }
+
 // What one build has that wasn't compared with anything.
-pub data Leftovers { unseen: List<Sighting>, unpaired: List<Sighting> }
+pub data Leftovers {
+  unseen: Sifted<Sighting>,
+  unpaired: Sifted<Sighting>,
+  blind_spots: Sifted<BlindSpot>,
+}
 
 pub table Verdict | exit_code: u8 {
   agree           | 0
@@ -11,13 +19,24 @@ pub table Verdict | exit_code: u8 {
   inconclusive    | 3
 }
 
-// `disagreeing` has the earliest pair first.
+// `disagreeing` has the earliest pair first. `idle` has the rules that match no file.
 pub data Findings {
   verdict: Verdict,
   matching: List<Pair>,
   disagreeing: List<Pair>,
+  left_out: List<Pair>,
   a: Leftovers,
   b: Leftovers,
+  idle: List<Rule>,
+}
+
+// How much was set aside, in both builds together.
+pub data SetAside {
+  left_out: Int = 0,
+  expected: Int = 0,
+  unseen: Int = 0,
+  unpaired: Int = 0,
+  blind_spots: Int = 0,
 }
 
 pub spec fn is_alike(pair: Pair, a: Build, b: Build) -> Bool {
@@ -26,84 +45,123 @@ pub spec fn is_alike(pair: Pair, a: Build, b: Build) -> Bool {
     and x.digest == y.digest
 }
 
+spec fn are_both_left_out(pair: Pair, a: Build, b: Build, noise: Noise) -> Bool {
+  a.sightings.get(pair.a) is some(x)
+    and b.sightings.get(pair.b) is some(y)
+    and noise.leaves_out(x.path)
+    and noise.leaves_out(y.path)
+}
+
+// The pair disagrees, and isn't set aside.
+pub spec fn disagrees(pair: Pair, a: Build, b: Build, noise: Noise) -> Bool {
+  not is_alike(pair, a, b) and not are_both_left_out(pair, a, b, noise)
+}
+
 spec fn first_close(pair: Pair, a: Build, b: Build) -> Int {
   min(a.sightings.get(pair.a)?.time else 0, b.sightings.get(pair.b)?.time else 0)
 }
 
 // The pair disagrees, and none of the pairs that disagree is earlier.
-pub spec fn is_first_to_disagree(pair: Pair, a: Build, b: Build, pairs: [Pair]) -> Bool {
-  not is_alike(pair, a, b) and every other in pairs {
-    is_alike(other, a, b) or first_close(pair, a, b) <= first_close(other, a, b)
+pub spec fn is_first_to_disagree(
+  pair: Pair,
+  a: Build,
+  b: Build,
+  pairs: [Pair],
+  noise: Noise,
+) -> Bool {
+  disagrees(pair, a, b, noise) and every other in pairs {
+    not disagrees(other, a, b, noise) or first_close(pair, a, b) <= first_close(other, a, b)
   }
 }
 
-spec fn missed_nothing(one: Build) -> Bool {
-  one.blind_spots.is_empty() and every file in one.sightings { file.fate is :captured(_) }
+spec fn missed_nothing(one: Build, noise: Noise) -> Bool {
+  (every spot in one.blind_spots { noise.sets_aside(spot) })
+    and every file in one.sightings { file.fate is :captured(_) or noise.leaves_out(file.path) }
 }
 
-// What exit code 0 promises: there are pairs, they all match, and they leave nothing out.
-pub spec fn all_match(a: Build, b: Build, pairs: [Pair]) -> Bool {
-  pairs.size > 0
-    and (every pair in pairs { is_alike(pair, a, b) })
-    and missed_nothing(a)
-    and missed_nothing(b)
-    and (every at in 0..a.sightings.size { pairs.any(pair => pair.a == at) })
-    and (every at in 0..b.sightings.size { pairs.any(pair => pair.b == at) })
+// What exit code 0 promises of all that isn't set aside: there are pairs, they all match, and they
+// cover every file. Nor is any --only mistyped.
+pub spec fn all_match(a: Build, b: Build, pairs: [Pair], noise: Noise) -> Bool {
+  (any pair in pairs { not are_both_left_out(pair, a, b, noise) })
+    and (every pair in pairs { not disagrees(pair, a, b, noise) })
+    and missed_nothing(a, noise)
+    and missed_nothing(b, noise)
+    and (every at, file in a.sightings {
+      noise.leaves_out(file.path) or pairs.any(pair => pair.a == at)
+    })
+    and (every at, file in b.sightings {
+      noise.leaves_out(file.path) or pairs.any(pair => pair.b == at)
+    })
+    and (every rule in noise.rules {
+      rule.effect is not :only or rule.matches_a_file(a) or rule.matches_a_file(b)
+    })
 }
 
-pub fn judge(a: Build, b: Build, paired: Pairs) -> Findings {
+pub fn judge(a: Build, b: Build, paired: Pairs, noise: Noise) -> Findings {
   require paired.all.all(pair => pair.a < a.sightings.size and pair.b < b.sightings.size)
 
-  // Every unseen file is listed, and none is counted as matching.
+  // Every unseen file is listed, and none is counted as matching. Nor is a pair that's set aside.
   claim every file in a.sightings {
-    if file.fate is :unseen(_) { result.a.unseen.has(file) }
+    if file.fate is :unseen(_) { result.a.unseen.all.has(file) }
   }
 
   claim every file in b.sightings {
-    if file.fate is :unseen(_) { result.b.unseen.has(file) }
+    if file.fate is :unseen(_) { result.b.unseen.all.has(file) }
   }
 
-  claim every pair in result.matching { is_alike(pair, a, b) }
+  claim every pair in result.matching {
+    is_alike(pair, a, b) and not are_both_left_out(pair, a, b, noise)
+  }
 
-  // A capture that's in no pair is listed too.
+  // A capture that's in no pair is listed too, unless it's left out.
   claim every at, file in a.sightings {
     if file.fate is :captured(_) and not paired.all.any(pair => pair.a == at) {
-      result.a.unpaired.has(file)
+      result.a.unpaired.all.has(file)
+        and result.a.unpaired.remaining.has(file) != noise.leaves_out(file.path)
     }
   }
 
   claim every at, file in b.sightings {
     if file.fate is :captured(_) and not paired.all.any(pair => pair.b == at) {
-      result.b.unpaired.has(file)
+      result.b.unpaired.all.has(file)
+        and result.b.unpaired.remaining.has(file) != noise.leaves_out(file.path)
     }
   }
 
   // Each pair is counted once.
-  claim is_permutation(result.matching + result.disagreeing, paired.all)
+  claim is_permutation(result.matching + result.disagreeing + result.left_out, paired.all)
+  claim every pair in result.left_out { are_both_left_out(pair, a, b, noise) }
 
   // The first pair does disagree, and none that disagrees is earlier.
   claim every pair in result.disagreeing {
-    not is_alike(pair, a, b) and first_close(result.disagreeing[0], a, b) <= first_close(pair, a, b)
+    disagrees(pair, a, b, noise)
+      and first_close(result.disagreeing[0], a, b) <= first_close(pair, a, b)
   }
 
   claim if result.disagreeing.first() is some(first) {
-    paired.all.has(first) and is_first_to_disagree(first, a, b, paired.all)
+    paired.all.has(first) and is_first_to_disagree(first, a, b, paired.all, noise)
   }
 
   claim (result.verdict is :diverge) == (result.disagreeing.size > 0)
-  claim (result.verdict is :diverge) == any pair in paired.all { not is_alike(pair, a, b) }
+  claim (result.verdict is :diverge) == any pair in paired.all { disagrees(pair, a, b, noise) }
 
-  // The builds are said to agree exactly when every file was captured, and matches its twin.
-  claim (result.verdict is :agree) == all_match(a, b, paired.all)
+  // The builds are said to agree exactly when every file that remains was captured, and matches its
+  // twin.
+  claim (result.verdict is :agree) == all_match(a, b, paired.all, noise)
 
-  matching = paired.all.filter(pair => is_match(pair, a, b))
-  disagreeing =
-    paired.all.filter(pair => not is_match(pair, a, b)).sorted_by(pair => time_of(pair, a, b))
-  a_left = leftovers(a, at => paired.has_a(at))
-  b_left = leftovers(b, at => paired.has_b(at))
+  left_out = paired.all.filter(pair => is_left_out(pair, a, b, noise))
+  kept = paired.all.filter(pair => not is_left_out(pair, a, b, noise))
+  matching = kept.filter(pair => is_match(pair, a, b))
+  disagreeing = kept.filter(pair => not is_match(pair, a, b)).sorted_by(pair => time_of(pair, a, b))
+  a_left = leftovers(a, noise, at => paired.has_a(at))
+  b_left = leftovers(b, noise, at => paired.has_b(at))
+  idle = noise.idle_rules(a, b)
+  is_complete = a_left.is_all_set_aside()
+    and b_left.is_all_set_aside()
+    and not idle.any(rule => rule.effect is :only)
   verdict: Verdict = if not disagreeing.is_empty() {
     :diverge
-  } else if not matching.is_empty() and is_all_compared(a, a_left) and is_all_compared(b, b_left) {
+  } else if not kept.is_empty() and is_complete {
     :agree
   } else {
     :inconclusive
@@ -112,13 +170,23 @@ pub fn judge(a: Build, b: Build, paired: Pairs) -> Findings {
   // These steps spare the proof of the verdict a long search.
   prove every at in 0..a.sightings.size { paired.has_a(at) == paired.all.any(pair => pair.a == at) }
   prove every at in 0..b.sightings.size { paired.has_b(at) == paired.all.any(pair => pair.b == at) }
-  prove is_all_compared(a, a_left)
-    == (missed_nothing(a) and every at in 0..a.sightings.size { paired.has_a(at) })
-  prove is_all_compared(b, b_left)
-    == (missed_nothing(b) and every at in 0..b.sightings.size { paired.has_b(at) })
-  prove disagreeing.is_empty() == every pair in paired.all { is_alike(pair, a, b) }
-  prove if disagreeing.is_empty() { matching.size == paired.all.size }
-  Findings { verdict, matching, disagreeing, a: a_left, b: b_left }
+  prove a_left.is_all_set_aside()
+    == (missed_nothing(a, noise)
+      and every at, file in a.sightings { noise.leaves_out(file.path) or paired.has_a(at) })
+  prove b_left.is_all_set_aside()
+    == (missed_nothing(b, noise)
+      and every at, file in b.sightings { noise.leaves_out(file.path) or paired.has_b(at) })
+  prove disagreeing.is_empty() == every pair in paired.all { not disagrees(pair, a, b, noise) }
+  Findings { verdict, matching, disagreeing, left_out, a: a_left, b: b_left, idle }
+}
+
+pub fn Findings.set_aside(self) -> SetAside {
+  SetAside {
+    left_out: @left_out.size,
+    unseen: @a.unseen.set_aside_count() + @b.unseen.set_aside_count(),
+    unpaired: @a.unpaired.set_aside_count() + @b.unpaired.set_aside_count(),
+    blind_spots: @a.blind_spots.set_aside_count() + @b.blind_spots.set_aside_count(),
+  }
 }
 
 // A pair dates from its earlier file. So a step that comes before another in both builds does so
@@ -131,20 +199,42 @@ fn is_match(pair: Pair, a: Build, b: Build) -> Bool {
   a.sightings[pair.a].digest() is some(digest) and b.sightings[pair.b].digest() == digest
 }
 
-fn leftovers(one: Build, is_paired: fn(Size) -> Bool) -> Leftovers {
+fn is_left_out(pair: Pair, a: Build, b: Build, noise: Noise) -> Bool {
+  noise.leaves_out(a.sightings[pair.a].path) and noise.leaves_out(b.sightings[pair.b].path)
+}
+
+fn leftovers(one: Build, noise: Noise, is_paired: fn(Size) -> Bool) -> Leftovers {
   var unpaired = List<Sighting>()
   for at, file in one.sightings {
     // With this, the verdict's proof needn't search for it.
-    invariant unpaired.is_empty() == every earlier in 0..at {
-      one.sightings[earlier].fate is :unseen(_) or is_paired(earlier)
+    invariant unpaired.all(each => noise.leaves_out(each.path)) == every earlier in 0..at {
+      one.sightings[earlier].fate is :unseen(_)
+        or is_paired(earlier)
+        or noise.leaves_out(one.sightings[earlier].path)
     }
 
     if not file.is_unseen() and not is_paired(at) { unpaired.push(file) }
   }
 
-  Leftovers { unseen: one.sightings.filter(file => file.is_unseen()), unpaired }
+  Leftovers {
+    unseen: sifted(
+      one.sightings.filter(file => file.is_unseen()),
+      file => noise.leaves_out(file.path),
+    ),
+    unpaired: sifted(unpaired, file => noise.leaves_out(file.path)),
+    blind_spots: sifted(one.blind_spots, spot => noise.sets_aside(spot)),
+  }
 }
 
-fn is_all_compared(one: Build, left: Leftovers) -> Bool {
-  one.blind_spots.is_empty() and left.unseen.is_empty() and left.unpaired.is_empty()
+fn Leftovers.is_all_set_aside(self) -> Bool {
+  @blind_spots.remaining.is_empty()
+    and @unseen.remaining.is_empty()
+    and @unpaired.remaining.is_empty()
 }
+
+fn sifted<T: Copy>(take all: List<T>, is_set_aside: fn(T) -> Bool) -> Sifted<T> {
+  remaining = all.filter(item => not is_set_aside(item))
+  Sifted { all, remaining }
+}
+
+fn Sifted.set_aside_count(self) -> Int { @all.size - @remaining.size }

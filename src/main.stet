@@ -1,8 +1,9 @@
-// twins watch FOLDER_A FOLDER_B STORE
-// twins report STORE
+// twins watch FOLDER_A FOLDER_B STORE [OPTION]...
+// twins report STORE [OPTION]...
 import cli
 import io
 import system
+import ./noise { Noise, Rule }
 import ./report
 import ./session
 import ./store { Store }
@@ -10,16 +11,39 @@ import ./store { Store }
 // Finds where two builds of one package diverge.
 type Twins =
   // capture until Ctrl-C, then report
-  | watch(folder_a: cli.File, folder_b: cli.File, store: cli.File)
-  | report(store: cli.File)  // print the report of an earlier watch
+  | watch(folder_a: cli.File, folder_b: cli.File, store: cli.File, Options)
+  | report(store: cli.File, Options)  // print the report of an earlier watch
+
+data Options { given: List<Option> }
+
+type Option =
+  | ignore(cli.AnyText)  // leave out each file that matches
+  | only(cli.AnyText)    // leave out each file that matches no --only
 
 Twins is cli.Cli
+Options is cli.Cli
+Option is cli.Cli { ignore as "--ignore PATTERN", only as "--only PATTERN" }
 
 const trouble: u8 = 2
 
-fn print_report(saved: Store) -> u8 {
-  made =
-    report.compare(saved.load(:a), saved.load(:b), (side, capture) => saved.contents(side, capture))
+fn Options.noise(self) -> Noise {
+  rules = @given.map(option => {
+    match option {
+      :ignore(value) => Rule.ignore(value.text())
+      :only(value) => Rule.only(value.text())
+    }
+  })
+
+  Noise { rules }
+}
+
+fn print_report(saved: Store, noise: Noise) -> u8 {
+  made = report.compare(
+    saved.load(:a),
+    saved.load(:b),
+    noise,
+    (side, capture) => saved.contents(side, capture),
+  )
   io.with_stdout(add => add(made.text))
   made.verdict.exit_code
 }
@@ -27,7 +51,7 @@ fn print_report(saved: Store) -> u8 {
 fn run(command: Twins) -> u8 {
   // It prints the report and nothing else, and exits with the code that README.md gives.
   claim if succeeds {
-    any report.compare(_, _, _) returned made {
+    any report.compare(_, _, _, _) returned made {
       io.printed() == made.text and match made.verdict {
         :agree => result == 0
         :diverge => result == 1
@@ -37,12 +61,13 @@ fn run(command: Twins) -> u8 {
   }
 
   match command {
-    :watch(a, b, folder) => {
+    :watch(a, b, folder, options) => {
+      given = options.noise()  // A bad option is refused before there's a store.
       saved = Store { top: folder.path() }
       session.watch(a.path(), b.path(), saved)
-      print_report(saved)
+      print_report(saved, given)
     }
-    :report(folder) => print_report(Store { top: folder.path() })
+    :report(folder, options) => print_report(Store { top: folder.path() }, options.noise())
   }
 }
 
@@ -51,6 +76,7 @@ fn main() -> u8 {
   run(command) catch failure {
     message = match failure {
       io.Error(e) => e.unquoted()
+      noise.BadOption(e) => e.message
       store.Damaged(e) => e.message
       session.Refusal(e) => "{e.message}"
     }

@@ -4,7 +4,8 @@ import io
 import sha256
 import tasks
 import server/scenarios {
-  CommandResult, HostProcess, becomes_true, main_host, run_command, start_command, write_file,
+  CommandResult, HostProcess, becomes_true, main_host, read_file, run_command, start_command,
+  write_file,
 }
 import ./journal
 import ./samples
@@ -45,8 +46,8 @@ fn with_work_folders(scene: fn()) {
   scenarios.run(main, autostart: false, files: [("one/source", "1"), ("two/source", "2")], scene)
 }
 
-fn start_watching() -> HostProcess {
-  watcher = start_command("watch one two s")
+fn start_watching(options: Str = "") -> HostProcess {
+  watcher = start_command("watch one two s {options}")
   expect becomes_true(1m, () => watcher.stderr().contains("watching"))
   watcher
 }
@@ -78,6 +79,31 @@ test "two builds at once are watched until a signal" with scenarios {
     expect watcher.stdout().starts_with("The builds first diverge at ccA1b2C3.s ~ ccZ9y8X7.s\n")
     expect watcher.stdout().contains("Pairs: 1 matching, 2 disagreeing")
     expect run_command("report s") == CommandResult { exit_code: 1, stdout: watcher.stdout() }
+  })
+}
+
+test "both commands take options, which aren't saved" with scenarios {
+  with_work_folders(() => {
+    options = "--ignore cc*.s --ignore -x --only * --ignore out"
+    watcher = start_watching(options)
+    play_both_builds()
+    watcher.signal(:term)
+    expect watcher.wait_for_exit(1m) == 0
+    expect watcher.stdout().contains("left out 2")
+      and watcher.stdout().contains("-x matches no file")
+    expect run_command("report s {options}")
+      == CommandResult { exit_code: 0, stdout: watcher.stdout() }
+    plain = run_command("report s")
+    expect plain.exit_code == 1 and not plain.stdout.contains("Set aside")
+  })
+}
+
+test "a bad pattern is refused before the store is touched" with scenarios {
+  with_work_folders(() => {
+    command = each("watch one two s", "report s")
+    expect run_command("{command} --only app --ignore a//b")
+      == refusal("--ignore a//b: a name in a pattern can't be empty, . or ..")
+    expect read_file("s/a/journal") is none
   })
 }
 

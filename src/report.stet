@@ -3,27 +3,36 @@ import codec
 import system
 import ./build { BlindSpot, Build, Capture, Side, Sighting }
 import ./difference { Difference, Example }
-import ./findings { Findings, Verdict }
+import ./findings { Findings, SetAside, Verdict }
 import ./likeness { Profile }
+import ./noise { Noise }
 import ./pairing
 import ./pairs { Pair }
 
 pub data Report { verdict: Verdict, text: Text }
 
 // `differences` has an item for each disagreeing pair.
-type Comparison { a: read Build, b: read Build, found: Findings, differences: List<Difference> }
+type Comparison {
+  a: read Build,
+  b: read Build,
+  noise: read Noise,
+  found: Findings,
+  differences: List<Difference>,
+}
 
 const divergence = "The builds first diverge at"
 const agreement = "The builds agree: every file was captured, and matches its twin.\n"
+const partial_agreement = "The builds agree, apart from what was set aside.\n"
 
 // The report's verdict and its first lines are the right ones for these pairs.
-pub spec fn is_true_to(made: Report, a: Build, b: Build, pairs: [Pair]) -> Bool {
-  if any pair in pairs { not findings.is_alike(pair, a, b) } {
+pub spec fn is_true_to(made: Report, a: Build, b: Build, pairs: [Pair], noise: Noise) -> Bool {
+  if any pair in pairs { findings.disagrees(pair, a, b, noise) } {
     made.verdict is :diverge and any pair in pairs {
-      findings.is_first_to_disagree(pair, a, b, pairs) and leads_with(made.text, pair, a, b)
+      findings.is_first_to_disagree(pair, a, b, pairs, noise) and leads_with(made.text, pair, a, b)
     }
-  } else if findings.all_match(a, b, pairs) {
-    made.verdict is :agree and made.text.starts_with(agreement)
+  } else if findings.all_match(a, b, pairs, noise) {
+    made.verdict is :agree
+      and (made.text.starts_with(agreement) or made.text.starts_with(partial_agreement))
   } else {
     made.verdict is :inconclusive and made.text.starts_with("Inconclusive")
   }
@@ -35,21 +44,26 @@ spec fn leads_with(text: Str, pair: Pair, a: Build, b: Build) -> Bool {
     and text.starts_with(heading(divergence, in_a, in_b))
 }
 
-pub fn compare<E>(a: Build, b: Build, contents: fn(Side, Capture) -> List<u8> fails E) -> Report {
+pub fn compare<E>(
+  a: Build,
+  b: Build,
+  noise: Noise,
+  contents: fn(Side, Capture) -> List<u8> fails E,
+) -> Report {
   claim if succeeds {
-    any pairing.pair_up(_, _, _) returned paired { is_true_to(result, a, b, paired.all) }
+    any pairing.pair_up(_, _, _) returned paired { is_true_to(result, a, b, paired.all, noise) }
   }
 
   clues = pairing.clues_of(a, b)
   paired = pairing.pair_up(a, b, (side, capture) => Profile.of(contents(side, capture), clues))
-  found = findings.judge(a, b, paired)
+  found = findings.judge(a, b, paired, noise)
   differences = found.disagreeing.map(pair => {
     in_a = contents(:a, capture_of(a.sightings[pair.a]))
     in_b = contents(:b, capture_of(b.sightings[pair.b]))
     difference.explain(in_a, in_b, clues)
   })
 
-  Report { verdict: found.verdict, text: Comparison { a, b, found, differences }.text() }
+  Report { verdict: found.verdict, text: Comparison { a, b, noise, found, differences }.text() }
 }
 
 fn capture_of(file: Sighting) -> Capture {
@@ -60,7 +74,9 @@ fn capture_of(file: Sighting) -> Capture {
 fn Comparison.text(self) -> Text {
   claim match @found.verdict {
     :diverge => @found.disagreeing.first() is some(first) and leads_with(result, first, @a, @b)
-    :agree => result.starts_with(agreement)
+    :agree => result.starts_with(
+      if @found.set_aside() == SetAside {} { agreement } else { partial_agreement }
+    )
     :inconclusive => result.starts_with("Inconclusive")
   }
 
@@ -72,15 +88,19 @@ fn Comparison.body(self) -> Text {
     @earlier_misses(),
     @first_unexplained(),
     @totals(),
+    @set_aside(),
     section("Pairs that disagree, earliest first", @disagreement_rows()),
-    section("Unseen", both_sides(@found.a.unseen, @found.b.unseen, file_row)),
+    section(
+      "Unseen",
+      both_sides(@found.a.unseen.all, @found.b.unseen.all, (side, file) => @unseen_row(side, file)),
+    ),
     section(
       "Captured, but with no twin to compare",
-      both_sides(@found.a.unpaired, @found.b.unpaired, file_row),
+      both_sides(@found.a.unpaired.remaining, @found.b.unpaired.remaining, file_row),
     ),
     section(
       "Blind spots, where files may have come and gone unnoticed",
-      both_sides(@a.blind_spots, @b.blind_spots, blind_spot_row),
+      both_sides(@found.a.blind_spots.remaining, @found.b.blind_spots.remaining, blind_spot_row),
     ),
   ]
     .filter(paragraph => not paragraph.is_empty())
@@ -90,7 +110,8 @@ fn Comparison.body(self) -> Text {
 fn Comparison.lead(self) -> Text {
   match @found.verdict {
     :diverge => @details(divergence, 0)
-    :agree => agreement
+    :agree if @found.set_aside() == SetAside {} => agreement
+    :agree => partial_agreement
     :inconclusive if @found.matching.is_empty() => "Inconclusive: there was no pair to compare.\n"
     :inconclusive => "Inconclusive: no pair disagrees, but not everything could be compared.\n"
   }
@@ -99,7 +120,7 @@ fn Comparison.lead(self) -> Text {
 fn Comparison.earlier_misses(self) -> Text {
   first = @found.disagreeing.first() else return ""
   time = findings.time_of(first, @a, @b)
-  missed = @found.a.unseen + @found.a.unpaired + @found.b.unseen + @found.b.unpaired
+  missed = [@found.a, @found.b].flat_map(left => left.unseen.remaining + left.unpaired.remaining)
   count = missed.count(file => file.time < time)
   if count == 0 { return "" }
   "They may diverge sooner: {count.with_noun("earlier file", "earlier files")} couldn't be compared.\n"
@@ -133,11 +154,23 @@ fn heading(opening: Str, in_a: Sighting, in_b: Sighting) -> Text {
 fn Comparison.totals(self) -> Text {
   rows = [(Side.a, @a.origin, @found.a), (Side.b, @b.origin, @found.b)].map(
     ((side, origin, left)) => {
-      "{side.label}  {shown(origin.folders[0])}: {left.unseen.size} unseen, {left.unpaired.size} with no twin"
+      "{side.label}  {shown(origin.folders[0])}: {left.unseen.remaining.size} unseen, {left.unpaired.remaining.size} with no twin"
     }
   )
 
   section("Pairs: {@found.matching.size} matching, {@found.disagreeing.size} disagreeing", rows)
+}
+
+fn Comparison.set_aside(self) -> Text {
+  if @noise.rules.is_empty() { return "" }
+  SetAside { left_out, expected, unseen, unpaired, blind_spots } = @found.set_aside()
+  "Set aside: pairs left out {left_out}, pairs expected {expected}, "
+    + "unseen {unseen}, no twin {unpaired}, blind spots {blind_spots}\n"
+    + indented(@found.idle.map(rule => "{shown(rule.given)} matches no file"))
+}
+
+fn Comparison.unseen_row(self, side: Side, file: Sighting) -> Text {
+  file_row(side, file) + if @noise.leaves_out(file.path) { " (set aside)" } else { "" }
 }
 
 fn Comparison.disagreement_rows(self) -> List<Text> {

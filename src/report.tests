@@ -1,8 +1,8 @@
 import ./build { Origin }
-import ./samples { Contents, Name, build_of, generated_build }
+import ./samples { Contents, Name, build_of, generated_build, noise_of }
 
-fn report_on(a: Build, b: Build) -> Text {
-  compare(a, b, (_, capture) => capture.digest.bytes).text
+fn report_on(a: Build, b: Build, options: Str = "") -> Text {
+  compare(a, b, noise_of(options), (_, capture) => capture.digest.bytes).text
 }
 
 test "a whole report" {
@@ -46,6 +46,60 @@ test "a whole report" {
       B  obj/ was in use before it could be watched
 
     """
+}
+
+test "a whole report, with noise set aside" {
+  a = build_of(["t/gone", "t/log=1", "t/k=1", "t/same=1", "gone", "out=seed 1"])
+  b = build_of(["t/k=2", "t/same=1", "extra=1", "t/late", "t/later", "out=seed 2"], start: 5000)
+  spots = Build { ..b, blind_spots: [:late_folder("t/d"), :late_folder("obj")] }
+  expect report_on(a, spots, "--ignore cahce/ --ignore t --ignore /k") == """
+    The builds first diverge at out
+      A  0.005s  out: copied to a/5
+      B  0.010s  out: copied to b/5
+      paired by their names
+      unexplained bytes, first at
+        A  byte 5  "seed 1"
+        B  byte 5  "seed 2"
+
+    They may diverge sooner: 1 earlier file couldn't be compared.
+
+    Pairs: 0 matching, 1 disagreeing
+      A  /srv/one: 1 unseen, 0 with no twin
+      B  /srv/one: 0 unseen, 1 with no twin
+
+    Set aside: pairs left out 2, pairs expected 0, unseen 3, no twin 1, blind spots 1
+      --ignore cahce/ matches no file
+      --ignore /k matches no file
+
+    Pairs that disagree, earliest first
+      0.005s  out: unexplained bytes
+
+    Unseen
+      A  0.000s  t/gone: it vanished before it could be copied (set aside)
+      A  0.004s  gone: it vanished before it could be copied
+      B  0.008s  t/late: it vanished before it could be copied (set aside)
+      B  0.009s  t/later: it vanished before it could be copied (set aside)
+
+    Captured, but with no twin to compare
+      B  0.007s  extra: copied to b/2
+
+    Blind spots, where files may have come and gone unnoticed
+      B  obj/ was in use before it could be watched
+
+    """
+}
+
+test "agreement is only qualified if something was set aside" {
+  both = build_of(["app=1", "log=1"])
+  expect report_on(both, both, "--ignore x").starts_with("The builds agree: every file")
+  expect report_on(both, both, "--ignore log").starts_with("The builds agree, apart from")
+  expect report_on(both, both, "--only * --only x").starts_with("Inconclusive: no pair disagrees")
+  expect report_on(both, both, "--ignore *").starts_with("Inconclusive: there was no pair")
+}
+
+test "a pair stays unless both of its files are left out" {
+  text = report_on(build_of(["t.1=x"]), build_of(["t.2=y"]), each("--ignore t.1", "--only t.1"))
+  expect text.starts_with("The builds first diverge at t.1 ~ t.2") and text.contains("left out 0")
 }
 
 test "a file that's unseen in both builds isn't a match" {
