@@ -1,7 +1,11 @@
 // Decides what matches, what disagrees first, what can't be told, and what's set aside.
 import ./build { BlindSpot, Build, Sighting }
+import ./difference { Difference }
 import ./noise { Noise, Rule }
 import ./pairs { Pair, Pairs }
+
+// How each pair that's `differing` does so.
+pub type Differences = Map<Pair, Difference>
 
 // `remaining` has the items that aren't set aside.
 pub data Sifted<T> { all: List<T>, remaining: List<T> }
@@ -25,6 +29,7 @@ pub data Findings {
   matching: List<Pair>,
   disagreeing: List<Pair>,
   left_out: List<Pair>,
+  expected: List<Pair>,
   a: Leftovers,
   b: Leftovers,
   idle: List<Rule>,
@@ -52,9 +57,31 @@ spec fn are_both_left_out(pair: Pair, a: Build, b: Build, noise: Noise) -> Bool 
     and noise.leaves_out(y.path)
 }
 
+spec fn is_expected_in_both(
+  pair: Pair,
+  a: Build,
+  b: Build,
+  noise: Noise,
+  differences: Differences,
+) -> Bool {
+  a.sightings.get(pair.a) is some(x)
+    and b.sightings.get(pair.b) is some(y)
+    and differences.get(pair) is some(found)
+    and noise.expects(found, x.path)
+    and noise.expects(found, y.path)
+}
+
 // The pair disagrees, and isn't set aside.
-pub spec fn disagrees(pair: Pair, a: Build, b: Build, noise: Noise) -> Bool {
-  not is_alike(pair, a, b) and not are_both_left_out(pair, a, b, noise)
+pub spec fn disagrees(
+  pair: Pair,
+  a: Build,
+  b: Build,
+  noise: Noise,
+  differences: Differences,
+) -> Bool {
+  not is_alike(pair, a, b)
+    and not are_both_left_out(pair, a, b, noise)
+    and not is_expected_in_both(pair, a, b, noise, differences)
 }
 
 spec fn first_close(pair: Pair, a: Build, b: Build) -> Int {
@@ -68,9 +95,11 @@ pub spec fn is_first_to_disagree(
   b: Build,
   pairs: [Pair],
   noise: Noise,
+  differences: Differences,
 ) -> Bool {
-  disagrees(pair, a, b, noise) and every other in pairs {
-    not disagrees(other, a, b, noise) or first_close(pair, a, b) <= first_close(other, a, b)
+  disagrees(pair, a, b, noise, differences) and every other in pairs {
+    not disagrees(other, a, b, noise, differences)
+      or first_close(pair, a, b) <= first_close(other, a, b)
   }
 }
 
@@ -79,11 +108,17 @@ spec fn missed_nothing(one: Build, noise: Noise) -> Bool {
     and every file in one.sightings { file.fate is :captured(_) or noise.leaves_out(file.path) }
 }
 
-// What exit code 0 promises of all that isn't set aside: there are pairs, they all match, and they
-// cover every file. Nor is any --only mistyped.
-pub spec fn all_match(a: Build, b: Build, pairs: [Pair], noise: Noise) -> Bool {
+// What exit code 0 promises: some pair isn't left out, no pair disagrees, every file that isn't
+// left out is in a pair, no blind spot remains, and each --only matches a file.
+pub spec fn all_match(
+  a: Build,
+  b: Build,
+  pairs: [Pair],
+  noise: Noise,
+  differences: Differences,
+) -> Bool {
   (any pair in pairs { not are_both_left_out(pair, a, b, noise) })
-    and (every pair in pairs { not disagrees(pair, a, b, noise) })
+    and (every pair in pairs { not disagrees(pair, a, b, noise, differences) })
     and missed_nothing(a, noise)
     and missed_nothing(b, noise)
     and (every at, file in a.sightings {
@@ -97,7 +132,20 @@ pub spec fn all_match(a: Build, b: Build, pairs: [Pair], noise: Noise) -> Bool {
     })
 }
 
-pub fn judge(a: Build, b: Build, paired: Pairs, noise: Noise) -> Findings {
+// Returns the pairs that don't match and aren't left out, earliest first.
+pub fn differing(a: Build, b: Build, paired: Pairs, noise: Noise) -> List<Pair> {
+  paired.all
+    .filter(pair => not is_left_out(pair, a, b, noise) and not is_match(pair, a, b))
+    .sorted_by(pair => time_of(pair, a, b))
+}
+
+pub fn judge(
+  a: Build,
+  b: Build,
+  paired: Pairs,
+  noise: Noise,
+  differences: Differences,
+) -> Findings {
   require paired.all.all(pair => pair.a < a.sightings.size and pair.b < b.sightings.size)
 
   // Every unseen file is listed, and none is counted as matching. Nor is a pair that's set aside.
@@ -129,30 +177,42 @@ pub fn judge(a: Build, b: Build, paired: Pairs, noise: Noise) -> Findings {
   }
 
   // Each pair is counted once.
-  claim is_permutation(result.matching + result.disagreeing + result.left_out, paired.all)
+  claim is_permutation(
+    result.matching + result.disagreeing + result.left_out + result.expected,
+    paired.all,
+  )
+
+  // It's only set aside if both of its files are left out, or both expect its differences.
   claim every pair in result.left_out { are_both_left_out(pair, a, b, noise) }
+  claim every pair in result.expected {
+    is_expected_in_both(pair, a, b, noise, differences)
+      and not is_alike(pair, a, b)
+      and not are_both_left_out(pair, a, b, noise)
+  }
 
   // The first pair does disagree, and none that disagrees is earlier.
   claim every pair in result.disagreeing {
-    disagrees(pair, a, b, noise)
+    disagrees(pair, a, b, noise, differences)
       and first_close(result.disagreeing[0], a, b) <= first_close(pair, a, b)
   }
 
   claim if result.disagreeing.first() is some(first) {
-    paired.all.has(first) and is_first_to_disagree(first, a, b, paired.all, noise)
+    paired.all.has(first) and is_first_to_disagree(first, a, b, paired.all, noise, differences)
   }
 
   claim (result.verdict is :diverge) == (result.disagreeing.size > 0)
-  claim (result.verdict is :diverge) == any pair in paired.all { disagrees(pair, a, b, noise) }
+  claim (result.verdict is :diverge)
+    == any pair in paired.all { disagrees(pair, a, b, noise, differences) }
 
   // The builds are said to agree exactly when every file that remains was captured, and matches its
   // twin.
-  claim (result.verdict is :agree) == all_match(a, b, paired.all, noise)
+  claim (result.verdict is :agree) == all_match(a, b, paired.all, noise, differences)
 
   left_out = paired.all.filter(pair => is_left_out(pair, a, b, noise))
-  kept = paired.all.filter(pair => not is_left_out(pair, a, b, noise))
-  matching = kept.filter(pair => is_match(pair, a, b))
-  disagreeing = kept.filter(pair => not is_match(pair, a, b)).sorted_by(pair => time_of(pair, a, b))
+  matching = paired.all.filter(pair => not is_left_out(pair, a, b, noise) and is_match(pair, a, b))
+  unequal = differing(a, b, paired, noise)
+  expected = unequal.filter(pair => is_expected(pair, a, b, noise, differences[pair]))
+  disagreeing = unequal.filter(pair => not is_expected(pair, a, b, noise, differences[pair]))
   a_left = leftovers(a, noise, at => paired.has_a(at))
   b_left = leftovers(b, noise, at => paired.has_b(at))
   idle = noise.idle_rules(a, b)
@@ -161,7 +221,7 @@ pub fn judge(a: Build, b: Build, paired: Pairs, noise: Noise) -> Findings {
     and not idle.any(rule => rule.effect is :only)
   verdict: Verdict = if not disagreeing.is_empty() {
     :diverge
-  } else if not kept.is_empty() and is_complete {
+  } else if matching.size + expected.size > 0 and is_complete {
     :agree
   } else {
     :inconclusive
@@ -176,13 +236,15 @@ pub fn judge(a: Build, b: Build, paired: Pairs, noise: Noise) -> Findings {
   prove b_left.is_all_set_aside()
     == (missed_nothing(b, noise)
       and every at, file in b.sightings { noise.leaves_out(file.path) or paired.has_b(at) })
-  prove disagreeing.is_empty() == every pair in paired.all { not disagrees(pair, a, b, noise) }
-  Findings { verdict, matching, disagreeing, left_out, a: a_left, b: b_left, idle }
+  prove disagreeing.is_empty()
+    == every pair in paired.all { not disagrees(pair, a, b, noise, differences) }
+  Findings { verdict, matching, disagreeing, left_out, expected, a: a_left, b: b_left, idle }
 }
 
 pub fn Findings.set_aside(self) -> SetAside {
   SetAside {
     left_out: @left_out.size,
+    expected: @expected.size,
     unseen: @a.unseen.set_aside_count() + @b.unseen.set_aside_count(),
     unpaired: @a.unpaired.set_aside_count() + @b.unpaired.set_aside_count(),
     blind_spots: @a.blind_spots.set_aside_count() + @b.blind_spots.set_aside_count(),
@@ -201,6 +263,10 @@ fn is_match(pair: Pair, a: Build, b: Build) -> Bool {
 
 fn is_left_out(pair: Pair, a: Build, b: Build, noise: Noise) -> Bool {
   noise.leaves_out(a.sightings[pair.a].path) and noise.leaves_out(b.sightings[pair.b].path)
+}
+
+fn is_expected(pair: Pair, a: Build, b: Build, noise: Noise, found: Difference) -> Bool {
+  noise.expects(found, a.sightings[pair.a].path) and noise.expects(found, b.sightings[pair.b].path)
 }
 
 fn leftovers(one: Build, noise: Noise, is_paired: fn(Size) -> Bool) -> Leftovers {

@@ -3,7 +3,8 @@ import ./samples { build_of }
 fn judged(a: Build, b: Build, together: [(Size, Size)]) -> Findings {
   var paired = Pairs()
   for (i, j) in together { paired.offer(Pair { a: i, b: j, basis: :name }) }
-  judge(a, b, paired, Noise {})
+  differences = Map.of(paired.all, pair => (pair, Difference {}))
+  judge(a, b, paired, Noise {}, differences)
 }
 
 test "builds agree if all their files were captured, paired and equal" {

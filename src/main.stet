@@ -17,12 +17,16 @@ type Twins =
 data Options { given: List<Option> }
 
 type Option =
-  | ignore(cli.AnyText)  // leave out each file that matches
-  | only(cli.AnyText)    // leave out each file that matches no --only
+  | ignore(cli.AnyText)    // leave out each file that matches
+  | only(cli.AnyText)      // leave out each file that matches no --only
+  | expected(cli.AnyText)  // expect dates, paths or order to differ in files that match
 
 Twins is cli.Cli
 Options is cli.Cli
-Option is cli.Cli { ignore as "--ignore PATTERN", only as "--only PATTERN" }
+
+Option is cli.Cli {
+  ignore as "--ignore PATTERN", only as "--only PATTERN", expected as "--expect KIND:PATTERN"
+}
 
 const trouble: u8 = 2
 
@@ -31,6 +35,7 @@ fn Options.noise(self) -> Noise {
     match option {
       :ignore(value) => Rule.ignore(value.text())
       :only(value) => Rule.only(value.text())
+      :expected(value) => Rule.expected(value.text())
     }
   })
 

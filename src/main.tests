@@ -84,12 +84,12 @@ test "two builds at once are watched until a signal" with scenarios {
 
 test "both commands take options, which aren't saved" with scenarios {
   with_work_folders(() => {
-    options = "--ignore cc*.s --ignore -x --only * --ignore out"
+    options = "--expect dates:cc*.s --ignore -x --only * --ignore out"
     watcher = start_watching(options)
     play_both_builds()
     watcher.signal(:term)
     expect watcher.wait_for_exit(1m) == 0
-    expect watcher.stdout().contains("left out 2")
+    expect watcher.stdout().contains("left out 1, pairs expected 1")
       and watcher.stdout().contains("-x matches no file")
     expect run_command("report s {options}")
       == CommandResult { exit_code: 0, stdout: watcher.stdout() }
@@ -98,11 +98,16 @@ test "both commands take options, which aren't saved" with scenarios {
   })
 }
 
-test "a bad pattern is refused before the store is touched" with scenarios {
+test "a bad option is refused before the store is touched" with scenarios {
   with_work_folders(() => {
     command = each("watch one two s", "report s")
     expect run_command("{command} --only app --ignore a//b")
       == refusal("--ignore a//b: a name in a pattern can't be empty, . or ..")
+    for value in ["bytes:f", "dates", ":f", "Dates:f"] {
+      expect run_command("{command} --expect {value}")
+        == refusal("--expect {value}: it has to begin with dates:, paths: or order:")
+    }
+
     expect read_file("s/a/journal") is none
   })
 }

@@ -1,8 +1,12 @@
 // What a volunteer's options say doesn't matter.
 import ./build { BlindSpot, Build }
+import ./difference { Difference }
 import ./pattern { Pattern }
 
-pub type Effect = ignore | only
+// The kinds of difference that can be expected.
+pub type Kind = dates | paths | order
+
+pub type Effect = ignore | only | expected(Kind)
 
 // One option. `given` is how it was written, as in "--ignore cache/".
 pub data Rule { effect: Effect, pattern: Pattern, given: Text }
@@ -15,6 +19,14 @@ pub data BadOption { message: Text }
 pub fn Rule.ignore(value: Str) -> Rule { rule_of(:ignore, value, "--ignore {value}") }
 pub fn Rule.only(value: Str) -> Rule { rule_of(:only, value, "--only {value}") }
 
+pub fn Rule.expected(value: Str) -> Rule {
+  given = "--expect {value}"
+  (name, rest) = value.cut(':')
+  (some(kind), some(text)) = (Kind.from_name(name), rest)
+    else fail BadOption { message: "{given}: it has to begin with dates:, paths: or order:" }
+  rule_of(:expected(kind), text, given)
+}
+
 fn rule_of(effect: Effect, text: Str, given: Str) -> Rule {
   parsed = Pattern.parse(text)
     else fail BadOption { message: "{given}: a name in a pattern can't be empty, . or .." }
@@ -23,6 +35,16 @@ fn rule_of(effect: Effect, text: Str, given: Str) -> Rule {
 
 pub fn Noise.leaves_out(self, path: Str) -> Bool {
   @any_matches(:ignore, path) or (@has_only() and not @any_matches(:only, path))
+}
+
+// Says whether there's a difference, and each of its kinds is expected in this file.
+pub fn Noise.expects(self, found: Difference, path: Str) -> Bool {
+  Difference { dates, paths, reordering, unexplained } = found
+  found != Difference {}
+    and unexplained is none
+    and (dates is none or @any_matches(:expected(:dates), path))
+    and (paths is none or @any_matches(:expected(:paths), path))
+    and (reordering is none or @any_matches(:expected(:order), path))
 }
 
 // A blind spot only goes if every file that it may have hidden would be left out.

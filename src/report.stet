@@ -3,7 +3,7 @@ import codec
 import system
 import ./build { BlindSpot, Build, Capture, Side, Sighting }
 import ./difference { Difference, Example }
-import ./findings { Findings, SetAside, Verdict }
+import ./findings { Differences, Findings, SetAside, Verdict }
 import ./likeness { Profile }
 import ./noise { Noise }
 import ./pairing
@@ -11,13 +11,12 @@ import ./pairs { Pair }
 
 pub data Report { verdict: Verdict, text: Text }
 
-// `differences` has an item for each disagreeing pair.
 type Comparison {
   a: read Build,
   b: read Build,
   noise: read Noise,
   found: Findings,
-  differences: List<Difference>,
+  differences: Differences,
 }
 
 const divergence = "The builds first diverge at"
@@ -25,12 +24,20 @@ const agreement = "The builds agree: every file was captured, and matches its tw
 const partial_agreement = "The builds agree, apart from what was set aside.\n"
 
 // The report's verdict and its first lines are the right ones for these pairs.
-pub spec fn is_true_to(made: Report, a: Build, b: Build, pairs: [Pair], noise: Noise) -> Bool {
-  if any pair in pairs { findings.disagrees(pair, a, b, noise) } {
+pub spec fn is_true_to(
+  made: Report,
+  a: Build,
+  b: Build,
+  pairs: [Pair],
+  noise: Noise,
+  differences: Differences,
+) -> Bool {
+  if any pair in pairs { findings.disagrees(pair, a, b, noise, differences) } {
     made.verdict is :diverge and any pair in pairs {
-      findings.is_first_to_disagree(pair, a, b, pairs, noise) and leads_with(made.text, pair, a, b)
+      findings.is_first_to_disagree(pair, a, b, pairs, noise, differences)
+        and leads_with(made.text, pair, a, b)
     }
-  } else if findings.all_match(a, b, pairs, noise) {
+  } else if findings.all_match(a, b, pairs, noise, differences) {
     made.verdict is :agree
       and (made.text.starts_with(agreement) or made.text.starts_with(partial_agreement))
   } else {
@@ -51,18 +58,22 @@ pub fn compare<E>(
   contents: fn(Side, Capture) -> List<u8> fails E,
 ) -> Report {
   claim if succeeds {
-    any pairing.pair_up(_, _, _) returned paired { is_true_to(result, a, b, paired.all, noise) }
+    any pairing.pair_up(_, _, _) returned paired {
+      any findings.judge(_, _, _, _, differences) returned _ {
+        is_true_to(result, a, b, paired.all, noise, differences)
+      }
+    }
   }
 
   clues = pairing.clues_of(a, b)
   paired = pairing.pair_up(a, b, (side, capture) => Profile.of(contents(side, capture), clues))
-  found = findings.judge(a, b, paired, noise)
-  differences = found.disagreeing.map(pair => {
+  differences = Map.of(findings.differing(a, b, paired, noise), pair => {
     in_a = contents(:a, capture_of(a.sightings[pair.a]))
     in_b = contents(:b, capture_of(b.sightings[pair.b]))
-    difference.explain(in_a, in_b, clues)
+    (pair, difference.explain(in_a, in_b, clues))
   })
 
+  found = findings.judge(a, b, paired, noise, differences)
   Report { verdict: found.verdict, text: Comparison { a, b, noise, found, differences }.text() }
 }
 
@@ -112,7 +123,8 @@ fn Comparison.lead(self) -> Text {
     :diverge => @details(divergence, 0)
     :agree if @found.set_aside() == SetAside {} => agreement
     :agree => partial_agreement
-    :inconclusive if @found.matching.is_empty() => "Inconclusive: there was no pair to compare.\n"
+    :inconclusive if @found.matching.is_empty() and @found.expected.is_empty() =>
+      "Inconclusive: there was no pair to compare.\n"
     :inconclusive => "Inconclusive: no pair disagrees, but not everything could be compared.\n"
   }
 }
@@ -127,7 +139,7 @@ fn Comparison.earlier_misses(self) -> Text {
 }
 
 fn Comparison.first_unexplained(self) -> Text {
-  match @differences.find_where(each => each.unexplained is not none) {
+  match @found.disagreeing.find_where(pair => @differences[pair].unexplained is not none) {
     none | some(0) => ""
     some(rank) => @details("The first unexplained bytes are in", rank)
   }
@@ -136,7 +148,7 @@ fn Comparison.first_unexplained(self) -> Text {
 fn Comparison.details(self, opening: Str, rank: Size) -> Text {
   pair = @found.disagreeing[rank]
   var rows: List<Text> = ["paired by {pair.basis.text}"]
-  for (kind, example) in examples(@differences[rank]) {
+  for (kind, example) in examples(@differences[pair]) {
     rows.push("{kind}, first at")
     for (side, excerpt) in [(Side.a, example.a), (Side.b, example.b)] {
       rows.push("  {side.label}  byte {excerpt.at}  \"{codec.escape_bytes(excerpt.bytes)}\"")
@@ -174,9 +186,8 @@ fn Comparison.unseen_row(self, side: Side, file: Sighting) -> Text {
 }
 
 fn Comparison.disagreement_rows(self) -> List<Text> {
-  List.filled_by(@differences.size, rank => {
-    pair = @found.disagreeing[rank]
-    kinds = examples(@differences[rank]).map(((kind, _)) => kind).join(", ")
+  @found.disagreeing.map(pair => {
+    kinds = examples(@differences[pair]).map(((kind, _)) => kind).join(", ")
     name = title(@a.sightings[pair.a], @b.sightings[pair.b])
     "{seconds(findings.time_of(pair, @a, @b))}  {name}: {kinds}"
   })

@@ -102,6 +102,50 @@ test "a pair stays unless both of its files are left out" {
   expect text.starts_with("The builds first diverge at t.1 ~ t.2") and text.contains("left out 0")
 }
 
+test "a pair is expected if each of its kinds is expected in both files" {
+  a = build_of(["t.1=2024-01-02 in /home/ann"])
+  b = build_of(["t.2=2025-03-04 in /home/bob"])
+  for options in [
+    "--expect dates:t.* --expect paths:*",
+    "--expect paths:t.1 --expect paths:t.2 --expect dates:*",
+  ] {
+    text = report_on(a, b, options)
+    expect text.starts_with("The builds agree, apart")
+      and text.contains("0 matching, 0 disagreeing")
+    expect text.contains("pairs left out 0, pairs expected 1")
+  }
+
+  for options in [
+    "--expect dates:* --expect order:*",
+    "--expect paths:*",
+    "--expect dates:* --expect paths:t.1",
+    "--expect dates:t.2 --expect paths:t.2 --ignore t.1",
+  ] {
+    expect report_on(a, b, options).contains("t.1 ~ t.2: embedded dates, embedded paths\n")
+  }
+}
+
+test "unexplained bytes are never expected, whatever is beside them" {
+  (in_a, in_b) =
+    each(("1", "2"), ("2024-01-02 1", "2025-03-04 2"), ("x\n2024-01-02\n", "2025-03-04\nx\n"))
+  text = report_on(
+    build_of(["f={in_a}"]),
+    build_of(["f={in_b}"]),
+    "--expect dates:* --expect paths:* --expect order:*",
+  )
+  expect text.starts_with("The builds first diverge at f") and text.contains("pairs expected 0")
+}
+
+test "an expected pair is a pair to compare, unless it's left out" {
+  a = build_of(["f=x\ny\n", "gone"])
+  b = build_of(["f=y\nx\n"])
+  expect report_on(a, b, "--expect order:f").starts_with("Inconclusive: no pair disagrees")
+  text = report_on(a, b, "--expect order:f --ignore f --expect dates:a:b")
+  expect text.starts_with("Inconclusive: there was no pair")
+    and text.contains("left out 1, pairs expected 0")
+  expect text.contains("\n  --expect dates:a:b matches no file\n")
+}
+
 test "a file that's unseen in both builds isn't a match" {
   text = report_on(build_of(["x", "y=1"]), build_of(["x", "y=1"]))
   expect text.starts_with("Inconclusive") and text.contains("1 matching")

@@ -40,6 +40,7 @@ pub fn noise_of(options: Str) -> Noise {
     match option {
       ["--ignore", value] => Rule.ignore(value)
       ["--only", value] => Rule.only(value)
+      ["--expect", value] => Rule.expected(value)
       else => panic("{option} is no option")
     }
   })
