@@ -1,0 +1,164 @@
+#!/usr/bin/env python3
+"""Has the built program, $PROGRAM, set noise aside in reports of real watches."""
+import os
+import shlex
+import subprocess
+from pathlib import Path
+
+from harness import paused, wait_for_capture, watching
+
+AGREE = "The builds agree, apart from what was set aside."
+INCOMPLETE = "Inconclusive: no pair disagrees, but not everything could be compared."
+NO_PAIR = "Inconclusive: there was no pair to compare."
+TEMPORARY = "The builds first diverge at tmp/cc1A.s ~ tmp/cc2B.s"
+SET_ASIDE = "Set aside: pairs left out {}, pairs expected {}, unseen {}, no twin {}, blind spots {}"
+FOLDERS = ["cache", "tmp"]
+
+
+def capture(side, path, text):
+    Path(side, path).write_text(f"{text}\n")
+    wait_for_capture(side, f"{text}\n")
+
+
+def capture_both(path, in_a, in_b):
+    capture("a", path, in_a.format(os.path.abspath("a")))
+    capture("b", path, in_b.format(os.path.abspath("b")))
+
+
+def run(command):
+    words = [os.environ["PROGRAM"], *shlex.split(command)]
+    return subprocess.run(words, capture_output=True, text=True, timeout=60)
+
+
+def expect(name, options, code, lead, pairs, set_aside, idle=()):
+    """`pairs` has how many match and disagree, and `idle` the options that match no file."""
+    result = run(f"report {name}/store {options}")
+    report = result.stdout
+    assert (result.returncode, report.splitlines()[0], result.stderr) == (code, lead, ""), result
+    totals, _, rest = report.partition("\nPairs: ")[2].partition("\n\n")
+    assert totals.startswith("{} matching, {} disagreeing\n".format(*pairs)), report
+    if set_aside:
+        rows = [f"  {option} matches no file" for option in idle]
+        assert rest.partition("\n\n")[0].splitlines() == [SET_ASIDE.format(*set_aside), *rows], report
+    else:
+        assert "Set aside:" not in report, report
+    return report
+
+
+def watch_noisy_builds(name, options):
+    with watching(name, FOLDERS, options.split()) as watcher:
+        capture_both("cache/k", "at 2024-01-02", "at 2025-03-04")
+        capture_both("Makefile", "top = {}", "top = {}")
+        capture("a", "tmp/cc1A.s", "mov one")
+        capture("b", "tmp/cc2B.s", "mov two")
+        capture_both("app", "same", "same")
+        with paused(watcher):
+            Path("a/tmp/lock").write_text("held\n")
+            os.remove("a/tmp/lock")
+    return watcher
+
+
+def options_change_only_the_report(name):
+    options = "--ignore cache/ --expect paths:Makefile"
+    watcher = watch_noisy_builds(name, options)
+    report = expect(name, options, 1, TEMPORARY, (1, 1), (1, 1, 0, 0, 0))
+    assert (watcher.returncode, watcher.report) == (1, report), watcher.report
+    expect(name, "", 1, "The builds first diverge at cache/k", (1, 3), None)
+
+
+def only_leaves_out_the_rest(name):
+    report = expect(name, "--only /app", 0, AGREE, (1, 0), (3, 0, 1, 0, 0))
+    assert "/a: 0 unseen, 0 with no twin\n" in report, report
+    assert "  tmp/lock: it vanished before it could be copied (set aside)\n" in report, report
+    expect(name, "--only /app --only /ap", 3, INCOMPLETE, (1, 0), (3, 0, 1, 0, 0), ["--only /ap"])
+    expect(name, "--only /app --ignore app", 3, NO_PAIR, (0, 0), (4, 0, 1, 0, 0))
+
+
+def a_pair_needs_both_files_left_out(name):
+    also = "--ignore cache --ignore Makefile --ignore"
+    expect(name, f"{also} cc1A.s", 1, TEMPORARY, (1, 1), (2, 0, 0, 0, 0))
+    expect(name, f"{also} '/cc*.s'", 1, TEMPORARY, (1, 1), (2, 0, 0, 0, 0), ["--ignore /cc*.s"])
+    expect(name, f"{also} 'tmp/cc*.s'", 3, INCOMPLETE, (1, 0), (3, 0, 0, 0, 0))
+    expect(name, f"{also} 't*'", 0, AGREE, (1, 0), (3, 0, 1, 0, 0))
+
+
+def every_kind_has_to_be_expected():
+    for name in ["explained", "unexplained"]:
+        with watching(name, FOLDERS):
+            capture_both("f", "2024-01-02 in {}", "2025-03-04 in {}")
+            capture_both("g", "x\ny", "y\nx")
+            if name == "unexplained":
+                capture_both("h", "2024-01-02 one", "2025-03-04 two")
+    dates = "--expect 'dates:*'"
+    report = expect("explained", dates, 1, "The builds first diverge at f", (0, 2), (0, 0, 0, 0, 0))
+    assert "  f: embedded dates, embedded paths\n" in report, report
+    options = f"{dates} --expect paths:f --expect order:g"
+    expect("explained", options, 0, AGREE, (0, 0), (0, 2, 0, 0, 0))
+    expect("unexplained", options, 1, "The builds first diverge at h", (0, 1), (0, 2, 0, 0, 0))
+
+
+def a_renamed_file_goes_by_its_last_name():
+    with watching("renamed", FOLDERS):
+        capture_both("tmp/x", "one", "two")
+        for side in "ab":
+            os.rename(f"{side}/tmp/x", f"{side}/app")
+        capture_both("app", "same", "same")
+    lead = "The builds first diverge at app"
+    expect("renamed", "--ignore tmp", 1, lead, (1, 1), (0, 0, 0, 0, 0), ["--ignore tmp"])
+
+
+def a_blind_spot_stays_if_it_may_hide_a_file_that_matters():
+    with watching("blind", FOLDERS) as watcher:
+        with paused(watcher):
+            for side in "ab":
+                os.mkdir(f"{side}/d")
+                Path(side, "d/f").write_text("same\n")
+        capture_both("app", "same", "same")
+    for options in ["--ignore d", "--only /app"]:
+        assert "Blind spots" not in expect("blind", options, 0, AGREE, (1, 0), (1, 0, 0, 0, 2))
+    for options in ["--only app", "--ignore f"]:
+        report = expect("blind", options, 3, INCOMPLETE, (1, 0), (1, 0, 0, 0, 0))
+        assert all(f"  {side}  d/ was in use" in report for side in "AB"), report
+
+
+def watch_with_log(name, in_a, in_b, is_killed=False):
+    with watching(name, FOLDERS) as watcher:
+        capture("a", "tmp/run.log", "started")
+        capture_both("app", in_a, in_b)
+        if is_killed:
+            watcher.kill()
+            watcher.wait()
+
+
+def a_capture_with_no_twin_can_be_left_out():
+    watch_with_log("log", "same", "same")
+    assert "run.log" not in expect("log", "--ignore '*.log'", 0, AGREE, (1, 0), (0, 0, 0, 1, 0))
+
+    watch_with_log("killed", "same", "same", is_killed=True)
+    report = expect("killed", "--only /app", 3, INCOMPLETE, (1, 0), (0, 0, 0, 1, 0))
+    assert all(f"  {side}  the watcher didn't finish\n" in report for side in "AB"), report
+
+    watch_with_log("differs", "one", "two")
+    lead = "The builds first diverge at app"
+    assert "sooner" in expect("differs", "", 1, lead, (0, 1), None)
+    assert "sooner" not in expect("differs", "--ignore '*.log'", 1, lead, (0, 1), (0, 0, 0, 1, 0))
+
+
+def a_bad_option_is_refused(name):
+    patterns = ["--ignore ''", "--ignore /", "--ignore a//b", "--only ./app", "--only ../app"]
+    for option in [*patterns, "--expect bytes:f", "--expect dates", "--expect dates:"]:
+        for command in [f"report {name}/store", f"watch {name}/a {name}/b new"]:
+            result = run(f"{command} {option}")
+            assert (result.returncode, result.stdout) == (2, ""), result
+            assert result.stderr.startswith(f"twins: {option.split()[0]} "), result
+            assert not os.path.exists("new")
+
+
+options_change_only_the_report("noisy")
+only_leaves_out_the_rest("noisy")
+a_pair_needs_both_files_left_out("noisy")
+every_kind_has_to_be_expected()
+a_renamed_file_goes_by_its_last_name()
+a_blind_spot_stays_if_it_may_hide_a_file_that_matters()
+a_capture_with_no_twin_can_be_left_out()
+a_bad_option_is_refused("noisy")
