@@ -36,6 +36,12 @@ spec fn all_correspond(a: [u8], a_cut: [Piece], b: [u8], b_cut: [Piece]) -> Bool
   a_cut.size == b_cut.size and every i in 0..a_cut.size { correspond(a, a_cut[i], b, b_cut[i]) }
 }
 
+spec fn differ_in(kind: PieceKind, a: [u8], a_cut: [Piece], b: [u8], b_cut: [Piece]) -> Bool {
+  any i in 0..min(a_cut.size, b_cut.size) {
+    a_cut[i].kind == kind and a_cut[i].bytes_in(a) != b_cut[i].bytes_in(b)
+  }
+}
+
 pub fn explain(a: [u8], b: [u8], clues: Clues) -> Difference {
   // Files that differ get at least one kind of difference, and equal ones get none.
   claim has_a_kind(result) == (a != b)
@@ -45,6 +51,12 @@ pub fn explain(a: [u8], b: [u8], clues: Clues) -> Difference {
   // Dates and paths explain a difference exactly when all else is the same, in the same order.
   claim if result.reordering is none {
     (result.unexplained is none) == all_correspond(a, clues.cut(a), b, clues.cut(b))
+  }
+
+  // Then neither hides the other, so expecting one of them doesn't set aside a change in both.
+  claim if result.reordering is none and result.unexplained is none {
+    (result.dates is not none) == differ_in(:date, a, clues.cut(a), b, clues.cut(b))
+      and (result.paths is not none) == differ_in(:path, a, clues.cut(a), b, clues.cut(b))
   }
 
   if lines.is_reordering(a, b) { return Difference { reordering: first_mismatch(a, 0, b, 0) } }
@@ -70,6 +82,24 @@ pub fn explain(a: [u8], b: [u8], clues: Clues) -> Difference {
   prove if a_masked == b_masked { changed.is_empty() == (a == b) }
   prove if a_masked == b_masked {
     every both in changed { both.0.kind is :date | :path }
+  }
+
+  prove if a_masked == b_masked {
+    (difference.dates is not none) == differ_in(:date, a, a_pieces, b, b_pieces)
+      and (difference.paths is not none) == differ_in(:path, a, a_pieces, b, b_pieces)
+  } by {
+    prove every both in changed {
+      any i in 0..a_pieces.size {
+        both == (a_pieces[i], b_pieces[i]) and a_pieces[i].bytes_in(a) != b_pieces[i].bytes_in(b)
+      }
+    }
+
+    prove every i in 0..a_pieces.size {
+      a_pieces[i].bytes_in(a) == b_pieces[i].bytes_in(b) or changed.has((a_pieces[i], b_pieces[i]))
+    }
+
+    prove (difference.dates is not none) == changed.any(both => both.0.kind is :date)
+    prove (difference.paths is not none) == changed.any(both => both.0.kind is :path)
   }
 
   if a_masked != b_masked {

@@ -1,3 +1,4 @@
+import ./difference { Difference }
 import ./samples { build_of }
 
 fn judged(a: Build, b: Build, together: [(Size, Size)]) -> Findings {
@@ -27,6 +28,6 @@ test "the earliest disagreement comes first, whichever build was ahead" {
   a = build_of(["x=1", "y=1", "z=1"], start: 9000)
   b = build_of(["x=1", "z=2", "y=2"])
   found = judged(a, b, [(0, 0), (1, 2), (2, 1)])
-  expect found.verdict == :diverge and found.matching.size == 1
-  expect found.disagreeing.map(pair => a.sightings[pair.a].path) == ["z", "y"]
+  expect found.verdict == :diverge and found.pairs.matching.size == 1
+  expect found.pairs.disagreeing.map(pair => a.sightings[pair.a].path) == ["z", "y"]
 }

@@ -33,12 +33,28 @@ fn rule_of(effect: Effect, text: Str, given: Str) -> Rule {
   Rule { effect, pattern: parsed, given }
 }
 
+spec fn Noise.names(self, effect: Effect, path: Str) -> Bool {
+  any rule in @rules { rule.effect == effect and rule.pattern.matches(path) }
+}
+
 pub fn Noise.leaves_out(self, path: Str) -> Bool {
+  claim result
+    == (@names(:ignore, path)
+      or (any rule in @rules { rule.effect is :only }) and not @names(:only, path))
+  claim never panics
+  claim terminates
+
   @any_matches(:ignore, path) or (@has_only() and not @any_matches(:only, path))
 }
 
 // Says whether there's a difference, and each of its kinds is expected in this file.
 pub fn Noise.expects(self, found: Difference, path: Str) -> Bool {
+  // Unexplained bytes are never expected, and nor is a kind that no option expects in this file.
+  claim if found.unexplained is not none { not result }
+  claim if found.dates is not none and not @names(:expected(:dates), path) { not result }
+  claim if found.paths is not none and not @names(:expected(:paths), path) { not result }
+  claim if found.reordering is not none and not @names(:expected(:order), path) { not result }
+
   Difference { dates, paths, reordering, unexplained } = found
   found != Difference {}
     and unexplained is none
@@ -47,8 +63,13 @@ pub fn Noise.expects(self, found: Difference, path: Str) -> Bool {
     and (reordering is none or @any_matches(:expected(:order), path))
 }
 
-// A blind spot only goes if every file that it may have hidden would be left out.
+// It goes if its folder is ignored, or if there's an --only and none could match below that folder.
 pub fn Noise.sets_aside(self, spot: BlindSpot) -> Bool {
+  // One that may have hidden any file at all always stays.
+  claim if spot is not (:late_folder(_) | :unwatched_folder(_, _)) { not result }
+  claim never panics
+  claim terminates
+
   folder = spot.folder()
   if folder.is_empty() { return false }
   is_wanted = @rules.any(rule => rule.effect is :only and rule.pattern.could_match_below(folder))
@@ -68,4 +89,11 @@ fn Noise.has_only(self) -> Bool { @rules.any(rule => rule.effect is :only) }
 
 fn Noise.any_matches(self, effect: Effect, path: Str) -> Bool {
   @rules.any(rule => rule.effect == effect and rule.pattern.matches(path))
+}
+
+// Without options, nothing is set aside.
+pub proof fn none_by_default(path: Str, found: Difference, spot: BlindSpot) {
+  claim not Noise {}.leaves_out(path)
+  claim not Noise {}.expects(found, path)
+  claim not Noise {}.sets_aside(spot)
 }

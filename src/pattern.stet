@@ -3,7 +3,7 @@ import glob
 
 // `wildcards` has an item for each name, in glob's syntax. A pattern that isn't matched from the
 // top has just one.
-pub type Pattern { wildcards: List<Text>, is_from_top: Bool }
+pub type Pattern { wildcards: List<Text>, is_from_top: Bool } where wildcards.size > 0
 
 // Returns none if a name is empty, `.` or `..`.
 pub fn Pattern.parse(text: Str) -> Pattern? {
@@ -18,6 +18,9 @@ fn wildcard_of(name: Str) -> Text { name.replace(`\`, `\\`).replace("?", `\?`) }
 
 // Says whether it matches this path, or that of a folder above it.
 pub fn Pattern.matches(self, path: Str) -> Bool {
+  claim never panics
+  claim terminates
+
   if @is_from_top {
     @starts_like(path) and path.split('/').count() >= @wildcards.size
   } else {
@@ -27,6 +30,8 @@ pub fn Pattern.matches(self, path: Str) -> Bool {
 
 pub fn Pattern.could_match_below(self, folder: Str) -> Bool {
   require not folder.is_empty()
+  claim never panics
+  claim terminates
 
   not @is_from_top or @starts_like(folder)
 }

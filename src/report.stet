@@ -3,11 +3,12 @@ import codec
 import system
 import ./build { BlindSpot, Build, Capture, Side, Sighting }
 import ./difference { Difference, Example }
-import ./findings { Differences, Findings, SetAside, Verdict }
+import ./findings { Findings, SetAside, Verdict }
 import ./likeness { Profile }
 import ./noise { Noise }
 import ./pairing
-import ./pairs { Pair }
+import ./pairs { Pair, Pairs }
+import ./standings { Differences }
 
 pub data Report { verdict: Verdict, text: Text }
 
@@ -15,8 +16,8 @@ type Comparison {
   a: read Build,
   b: read Build,
   noise: read Noise,
-  found: Findings,
-  differences: Differences,
+  found: read Findings,
+  differences: read Differences,
 }
 
 const divergence = "The builds first diverge at"
@@ -32,14 +33,17 @@ pub spec fn is_true_to(
   noise: Noise,
   differences: Differences,
 ) -> Bool {
-  if any pair in pairs { findings.disagrees(pair, a, b, noise, differences) } {
+  opaque
+  if any pair in pairs { standings.disagrees(pair, a, b, noise, differences) } {
     made.verdict is :diverge and any pair in pairs {
-      findings.is_first_to_disagree(pair, a, b, pairs, noise, differences)
+      standings.is_first_to_disagree(pair, a, b, pairs, noise, differences)
         and leads_with(made.text, pair, a, b)
     }
   } else if findings.all_match(a, b, pairs, noise, differences) {
     made.verdict is :agree
-      and (made.text.starts_with(agreement) or made.text.starts_with(partial_agreement))
+      and made.text.starts_with(
+        if findings.agree_in_full(a, b, pairs, noise) { agreement } else { partial_agreement }
+      )
   } else {
     made.verdict is :inconclusive and made.text.starts_with("Inconclusive")
   }
@@ -59,22 +63,45 @@ pub fn compare<E>(
 ) -> Report {
   claim if succeeds {
     any pairing.pair_up(_, _, _) returned paired {
-      any findings.judge(_, _, _, _, differences) returned _ {
+      any report_of(_, _, _, _, differences) returned _ {
         is_true_to(result, a, b, paired.all, noise, differences)
       }
     }
   }
 
+  // The whole builds are paired, whatever is set aside.
+  claim before pairing.pair_up(first, second, _) { identical(first, a) and identical(second, b) }
+
   clues = pairing.clues_of(a, b)
   paired = pairing.pair_up(a, b, (side, capture) => Profile.of(contents(side, capture), clues))
-  differences = Map.of(findings.differing(a, b, paired, noise), pair => {
+  differences = Map.of(standings.differing(a, b, paired, noise), pair => {
     in_a = contents(:a, capture_of(a.sightings[pair.a]))
     in_b = contents(:b, capture_of(b.sightings[pair.b]))
     (pair, difference.explain(in_a, in_b, clues))
   })
 
+  report_of(a, b, paired, noise, differences)
+}
+
+fn report_of(a: Build, b: Build, paired: Pairs, noise: Noise, differences: Differences) -> Report {
+  require paired.all.all(pair => pair.a < a.sightings.size and pair.b < b.sightings.size)
+  claim is_true_to(result, a, b, paired.all, noise, differences)
+
   found = findings.judge(a, b, paired, noise, differences)
-  Report { verdict: found.verdict, text: Comparison { a, b, noise, found, differences }.text() }
+  text = Comparison { a, b, noise, found, differences }.text()
+  prove if found.verdict is :agree {
+    text.starts_with(
+      if findings.agree_in_full(a, b, paired.all, noise) { agreement } else { partial_agreement }
+    )
+  }
+
+  prove if found.pairs.disagreeing.first() is some(first) {
+    paired.all.has(first)
+      and standings.is_first_to_disagree(first, a, b, paired.all, noise, differences)
+      and leads_with(text, first, a, b)
+  }
+
+  Report { verdict: found.verdict, text }
 }
 
 fn capture_of(file: Sighting) -> Capture {
@@ -84,7 +111,8 @@ fn capture_of(file: Sighting) -> Capture {
 
 fn Comparison.text(self) -> Text {
   claim match @found.verdict {
-    :diverge => @found.disagreeing.first() is some(first) and leads_with(result, first, @a, @b)
+    :diverge =>
+      @found.pairs.disagreeing.first() is some(first) and leads_with(result, first, @a, @b)
     :agree => result.starts_with(
       if @found.set_aside() == SetAside {} { agreement } else { partial_agreement }
     )
@@ -123,15 +151,15 @@ fn Comparison.lead(self) -> Text {
     :diverge => @details(divergence, 0)
     :agree if @found.set_aside() == SetAside {} => agreement
     :agree => partial_agreement
-    :inconclusive if @found.matching.is_empty() and @found.expected.is_empty() =>
+    :inconclusive if not @found.pairs.has_agreement() =>
       "Inconclusive: there was no pair to compare.\n"
     :inconclusive => "Inconclusive: no pair disagrees, but not everything could be compared.\n"
   }
 }
 
 fn Comparison.earlier_misses(self) -> Text {
-  first = @found.disagreeing.first() else return ""
-  time = findings.time_of(first, @a, @b)
+  first = @found.pairs.disagreeing.first() else return ""
+  time = standings.time_of(first, @a, @b)
   missed = [@found.a, @found.b].flat_map(left => left.unseen.remaining + left.unpaired.remaining)
   count = missed.count(file => file.time < time)
   if count == 0 { return "" }
@@ -139,14 +167,14 @@ fn Comparison.earlier_misses(self) -> Text {
 }
 
 fn Comparison.first_unexplained(self) -> Text {
-  match @found.disagreeing.find_where(pair => @differences[pair].unexplained is not none) {
+  match @found.pairs.disagreeing.find_where(pair => @differences[pair].unexplained is not none) {
     none | some(0) => ""
     some(rank) => @details("The first unexplained bytes are in", rank)
   }
 }
 
 fn Comparison.details(self, opening: Str, rank: Size) -> Text {
-  pair = @found.disagreeing[rank]
+  pair = @found.pairs.disagreeing[rank]
   var rows: List<Text> = ["paired by {pair.basis.text}"]
   for (kind, example) in examples(@differences[pair]) {
     rows.push("{kind}, first at")
@@ -170,7 +198,10 @@ fn Comparison.totals(self) -> Text {
     }
   )
 
-  section("Pairs: {@found.matching.size} matching, {@found.disagreeing.size} disagreeing", rows)
+  section(
+    "Pairs: {@found.pairs.matching.size} matching, {@found.pairs.disagreeing.size} disagreeing",
+    rows,
+  )
 }
 
 fn Comparison.set_aside(self) -> Text {
@@ -186,10 +217,10 @@ fn Comparison.unseen_row(self, side: Side, file: Sighting) -> Text {
 }
 
 fn Comparison.disagreement_rows(self) -> List<Text> {
-  @found.disagreeing.map(pair => {
+  @found.pairs.disagreeing.map(pair => {
     kinds = examples(@differences[pair]).map(((kind, _)) => kind).join(", ")
     name = title(@a.sightings[pair.a], @b.sightings[pair.b])
-    "{seconds(findings.time_of(pair, @a, @b))}  {name}: {kinds}"
+    "{seconds(standings.time_of(pair, @a, @b))}  {name}: {kinds}"
   })
 }
 
