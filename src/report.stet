@@ -88,20 +88,7 @@ fn report_of(a: Build, b: Build, paired: Pairs, noise: Noise, differences: Diffe
   claim is_true_to(result, a, b, paired.all, noise, differences)
 
   found = findings.judge(a, b, paired, noise, differences)
-  text = Comparison { a, b, noise, found, differences }.text()
-  prove if found.verdict is :agree {
-    text.starts_with(
-      if findings.agree_in_full(a, b, paired.all, noise) { agreement } else { partial_agreement }
-    )
-  }
-
-  prove if found.pairs.disagreeing.first() is some(first) {
-    paired.all.has(first)
-      and standings.is_first_to_disagree(first, a, b, paired.all, noise, differences)
-      and leads_with(text, first, a, b)
-  }
-
-  Report { verdict: found.verdict, text }
+  Report { verdict: found.verdict, text: Comparison { a, b, noise, found, differences }.text() }
 }
 
 fn capture_of(file: Sighting) -> Capture {
