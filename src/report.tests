@@ -180,6 +180,124 @@ test "the report accounts for every file once, and names each one that's unseen"
   }
 }
 
+// Returns the numbers in the line that begins so.
+fn numbers_in(text: Str, start: Str) -> List<Int> {
+  line = text.lines().first_where(each => each.starts_with(start)) else return []
+  line.words().filter_map(word => word.trim_suffix(",").to_int())
+}
+
+test "leaving files out changes no pair, and each file is still counted once" (
+  a_files: List<(Name, Contents)>,
+  b_files: List<(Name, Contents)>,
+  ignored: List<Name>,
+) {
+  a = generated_build(a_files)
+  b = generated_build(b_files)
+  plain = report_on(a, b)
+  text = report_on(a, b, "--ignore x " + ignored.map(name => "--ignore {name.path}").join(" "))
+  wanted = rows_under(plain, "Pairs that disagree").filter(row => {
+    Name.all.any(name => not ignored.has(name) and row.contains(name.path))
+  })
+
+  expect rows_under(text, "Pairs that disagree") == wanted
+  [left_out, 0, unseen, twinless, 0] = numbers_in(text, "Set aside:") else panic("{text}")
+  expect numbers_in(text, "Pairs:").sum() + left_out == numbers_in(plain, "Pairs:").sum()
+  expect rows_under(text, "Captured, but").size + twinless
+    == rows_under(plain, "Captured, but").size
+  expect rows_under(text, "Unseen").map(row => copy row.trim_suffix(" (set aside)"))
+    == rows_under(plain, "Unseen")
+  expect rows_under(text, "Unseen").count(row => row.ends_with(" (set aside)")) == unseen
+}
+
+// What two builds did with one path. `needs` has the kinds that its pair differs in.
+table Story | in_a: Str               | in_b: Str               | needs: Str {
+  absent    | "none"                  | "none"                  | ""
+  same      | "=1"                    | "=1"                    | ""
+  dated     | "=2024-01-02"           | "=2025-03-04"           | "dates"
+  both      | "=2024-01-02 /home/ann" | "=2025-03-04 /home/bob" | "dates paths"
+  shuffled  | "=x\ny\n"               | "=y\nx\n"               | "order"
+  changed   | "=2024-01-02 one"       | "=2025-03-04 two"       | "dates bytes"
+  missed    | "none"                  | ""                      | ""
+  lone      | "=1"                    | "none"                  | ""
+}
+
+// `files` has the paths that a pattern matches. The last columns are for a blind spot at d.
+table Target | text: Str | files: Str        | matches_d: Bool | reaches_d: Bool {
+  anything   | "*"       | "app d/app d/log" | true            | true
+  any_app    | "app"     | "app d/app"       | false           | true
+  top_app    | "/app"    | "app"             | false           | false
+  folder     | "d/"      | "d/app d/log"     | true            | true
+  logs       | "*/log"   | "d/log"           | false           | true
+  typo       | "/ap"     | ""                | false           | false
+}
+
+table Use | prefix: Str {
+  ignore  | "--ignore "
+  only    | "--only "
+  dates   | "--expect dates:"
+  paths   | "--expect paths:"
+  order   | "--expect order:"
+}
+
+test "the counts and the exit code are a plain model's" (
+  stories: [Story; 3],
+  options: List<(Use, Target)>,
+  is_blind: Bool,
+) {
+  onlys = options.filter(option => option.0 == :only).map(option => option.1)
+  var a = List<Text>(), b = List<Text>(), present = List<Str>()
+  var matching = 0, disagreeing = 0, aside = SetAside {}, is_complete = true
+  for at, path in ["app", "d/app", "d/log"] {
+    story = stories[at]
+    if story == :absent { continue }
+    present.push(path)
+    if story.in_a != "none" { a.push("{path}{story.in_a}") }
+    if story.in_b != "none" { b.push("{path}{story.in_b}") }
+    uses = options.filter(option => option.1.files.words().has(path)).map(option => option.0.name)
+    is_left_out = uses.has("ignore") or (onlys.size > 0 and not uses.has("only"))
+    match story {
+      :missed if is_left_out => aside.unseen += 1
+      :lone if is_left_out => aside.unpaired += 1
+      :missed | :lone => is_complete = false
+      _ if is_left_out => aside.left_out += 1
+      :same => matching += 1
+      _ if story.needs.words().all(kind => uses.has(kind)) => aside.expected += 1
+      else => disagreeing += 1
+    }
+  }
+
+  is_d_noise = options.any(option => option.0 == :ignore and option.1.matches_d)
+    or (onlys.size > 0 and not onlys.any(target => target.reaches_d))
+  if is_blind and is_d_noise { aside.blind_spots += 1 }
+  if is_blind and not is_d_noise { is_complete = false }
+  if onlys.any(target => not target.files.words().any(path => present.has(path))) {
+    is_complete = false
+  }
+
+  var second = build_of(b.map(file => file[..]))
+  if is_blind { second.blind_spots.push(:late_folder("d")) }
+  given = noise_of(options.map(option => "{option.0.prefix}{option.1.text}").join(" "))
+  made =
+    compare(build_of(a.map(file => file[..])), second, given, (_, capture) => capture.digest.bytes)
+  counts: List<Int> = [
+    aside.left_out,
+    aside.expected,
+    aside.unseen,
+    aside.unpaired,
+    aside.blind_spots,
+  ]
+  expect numbers_in(made.text, "Pairs:") == [matching, disagreeing]
+  expect numbers_in(made.text, "Set aside:") == if options.is_empty() { [] } else { counts }
+  expect made.verdict.exit_code
+    == if disagreeing > 0 {
+      1
+    } else if is_complete and matching + aside.expected > 0 {
+      0
+    } else {
+      3
+    }
+}
+
 // Each build has one temporary file, and a log that gives its full path, followed by `rest`.
 fn is_put_down_to_paths(folders: ([u8], [u8]), names: ([u8], [u8]), rest: Str) -> Bool {
   clues = pairing.clues_of(build_in(folders.0, names.0), build_in(folders.1, names.1))

@@ -2,6 +2,7 @@
 """Gives the built program, $PROGRAM, many temporary files and a large one. SCALE multiplies both."""
 import os
 import random
+import subprocess
 import time
 from pathlib import Path
 
@@ -25,6 +26,15 @@ def shuffled_temporary_files_find_their_twins(count):
     assert all(f"cca{unit}.s ~ ccb{unit}.s: unexplained bytes" in rows for unit in range(count))
 
 
+def most_of_them_can_be_set_aside(count):
+    options = [f"--ignore=*.{unit}" for unit in range(100)] + ["--only=cc*7.s", "--expect=dates:*"]
+    command = [os.environ["PROGRAM"], "report", "many/store", *options]
+    report = subprocess.run(command, capture_output=True, text=True).stdout
+    assert f"0 matching, {count // 10} disagreeing" in report, report[:2000]
+    assert f"pairs left out {count - count // 10}, pairs expected 0" in report, report[:2000]
+    assert report.count(" matches no file\n") == 100, report[:2000]
+
+
 def journal(side):
     return Path(f"store/{side}/journal").read_text()
 
@@ -38,4 +48,5 @@ def a_date_is_found_in_a_large_file(megabytes):
 
 
 shuffled_temporary_files_find_their_twins(10_000 * scale)
+most_of_them_can_be_set_aside(10_000 * scale)
 a_date_is_found_in_a_large_file(30 * scale)
