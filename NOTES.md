@@ -1,7 +1,12 @@
 # Notes
 
 ## Open questions
-None.
+- **Should `--alias` help to pair temporary files?** Its ticket takes an alias for a work folder "wherever
+  the program goes by what a file holds", and pairing goes by that too. But rule 14 says that no option
+  changes which files are paired, and the ticket doesn't name that rule. So rule 14 is kept, and aliases
+  only sort the differences of a pair. The cost is that temporary files which differ only in an alias are
+  paired on weaker evidence, or not at all. If rule 14 is only meant for the options that set noise aside,
+  `report.compare` can give `Profile.of` the aliases too.
 
 ## Rules that must always hold
 1. A file that vanished before it could be captured is listed as unseen, even if it's set aside, and
@@ -14,7 +19,7 @@ None.
 5. A capture holds what the file held when it closed or was changed by name, and never what was put
    there later. The limit is a write that the watcher doesn't see before the copy: through mmap, through
    another hard link, or after the file's removal (see "Changes that look harmless" below).
-6. A date or a path never hides another difference in the same file.
+6. A date or a path, even an alias, never hides another difference in the same file.
 7. The watcher changes nothing in the work folders.
 8. A folder is never listed or counted as a file.
 9. A change of time alone never hides a difference between two captured files. This reaches no further
@@ -29,9 +34,10 @@ None.
     builds are never then said to agree.
 13. A disagreeing pair is set aside only if both of its files are left out, or every difference in it is
     expected. Unexplained bytes are never expected.
-14. No option changes which files are paired.
+14. No option changes which files are paired, not even `--alias`.
 15. Nothing that's set aside is counted as matching, and all of it is counted in the `Set aside:`
     paragraph.
+16. Files whose bytes differ never count as matching, whatever the aliases.
 
 ## Other rules
 - A date or a path is a real difference, unless it's expected. The report leads with the earliest
@@ -39,6 +45,9 @@ None.
   with unexplained bytes.
 - `--ignore`, `--only` and `--expect` set noise aside. They change only the report and the exit code,
   and aren't saved. A pair whose files are both left out is set aside even if it matches.
+- `--alias PATH` gives another name for either work folder. It isn't saved or opened, and sets nothing
+  aside, so it has no part in the `Set aside:` paragraph. PATH begins with `/`, one final `/` is dropped,
+  and no character is special. It needs a name, and none can be empty, `.` or `..`.
 - A pattern is matched against the name that a file is reported under, which is its last, and before
   any escapes are added for printing. The argument after an option is its value, even if it begins with
   a dash. KIND ends at the first colon.
@@ -91,9 +100,12 @@ None.
   only one file ends in LF. They're unexplained.
 - A date is one of the common English and numeric layouts, a Unix time within two years of the watch,
   or the time in a gzip, zip or tar header. A tar header's checksum counts as part of its time.
-- A path is either work folder, a temporary name that was seen and has a digit or an inner capital, or
-  a name directly in /home, /tmp, /var/tmp or /build. The rest of a longer path has to be equal. Offsets
-  and checksums that a path or a date changes are unexplained.
+- A path is either work folder, an alias, a temporary name that was seen and has a digit or an inner
+  capital, or a name directly in /home, /tmp, /var/tmp or /build. The rest of a longer path has to be
+  equal. Offsets and checksums that a path or a date changes are unexplained.
+- A work folder or an alias counts whatever comes before it, as /src does in -I/src and in lib/src, but
+  not where its last name runs on. Of several that fit at one place, the longest counts. It comes before
+  a name in /home and the like, so with `--alias /build`, the names in /build have to be equal.
 - The store has to be new or empty, and outside the work folders, which have to be apart. Only its
   owner can read the copies. If it can't be written, the watch ends with exit code 2.
 - The store's size has no bound. Each version stays a whole, ordinary file that diff can read, with any
