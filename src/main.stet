@@ -3,6 +3,7 @@
 import cli
 import io
 import system
+import ./alias { Alias }
 import ./noise { Noise, Rule }
 import ./report
 import ./session
@@ -14,7 +15,10 @@ type Twins =
   | watch(folder_a: cli.File, folder_b: cli.File, store: cli.File, Options)
   | report(store: cli.File, Options)  // print the report of an earlier watch
 
-data Options { given: List<Option> }
+data Options {
+  given: List<Option>,
+  aliases: List<cli.AnyText>,  // take PATH in a file for another name of a work folder
+}
 
 type Option =
   | ignore(cli.AnyText)    // leave out each file that matches
@@ -22,7 +26,7 @@ type Option =
   | expected(cli.AnyText)  // expect dates, paths or order to differ in files that match
 
 Twins is cli.Cli
-Options is cli.Cli
+Options is cli.Cli { aliases as "--alias PATH" }
 
 Option is cli.Cli {
   ignore as "--ignore PATTERN", only as "--only PATTERN", expected as "--expect KIND:PATTERN"
@@ -42,11 +46,14 @@ fn Options.noise(self) -> Noise {
   Noise { rules }
 }
 
-fn print_report(saved: Store, noise: Noise) -> u8 {
+fn Options.parsed_aliases(self) -> List<Alias> { @aliases.map(value => Alias.parse(value.text())) }
+
+fn print_report(saved: Store, noise: Noise, aliases: [Alias]) -> u8 {
   made = report.compare(
     saved.load(:a),
     saved.load(:b),
     noise,
+    aliases,
     (side, capture) => saved.contents(side, capture),
   )
   io.with_stdout(add => add(made.text))
@@ -56,7 +63,7 @@ fn print_report(saved: Store, noise: Noise) -> u8 {
 fn run(command: Twins) -> u8 {
   // It prints the report and nothing else, and exits with the code that README.md gives.
   claim if succeeds {
-    any report.compare(_, _, _, _) returned made {
+    any report.compare(_, _, _, _, _) returned made {
       io.printed() == made.text and match made.verdict {
         :agree => result == 0
         :diverge => result == 1
@@ -68,11 +75,13 @@ fn run(command: Twins) -> u8 {
   match command {
     :watch(a, b, folder, options) => {
       given = options.noise()  // A bad option is refused before there's a store.
+      aliases = options.parsed_aliases()
       saved = Store { top: folder.path() }
       session.watch(a.path(), b.path(), saved)
-      print_report(saved, given)
+      print_report(saved, given, aliases)
     }
-    :report(folder, options) => print_report(Store { top: folder.path() }, options.noise())
+    :report(folder, options) =>
+      print_report(Store { top: folder.path() }, options.noise(), options.parsed_aliases())
   }
 }
 

@@ -98,6 +98,20 @@ test "both commands take options, which aren't saved" with scenarios {
   })
 }
 
+test "both commands take aliases among the other options, and don't save them" with scenarios {
+  with_work_folders(() => {
+    options = "--alias /work --expect paths:f --alias /src/"
+    watcher = start_watching(options)
+    play_build("one", [("f", "cc /work/m.c")])
+    play_build("two", [("f", "cc /src/m.c")])
+    watcher.signal(:term)
+    expect watcher.wait_for_exit(1m) == 0 and watcher.stdout().contains("pairs expected 1")
+    expect run_command("report s {options}")
+      == CommandResult { exit_code: 0, stdout: watcher.stdout() }
+    expect run_command("report s").stdout.contains("f: unexplained bytes\n")
+  })
+}
+
 test "a bad option is refused before the store is touched" with scenarios {
   with_work_folders(() => {
     command = each("watch one two s", "report s")
@@ -106,6 +120,15 @@ test "a bad option is refused before the store is touched" with scenarios {
     for value in ["bytes:f", "dates", ":f", "Dates:f"] {
       expect run_command("{command} --expect {value}")
         == refusal("--expect {value}: it has to begin with dates:, paths: or order:")
+    }
+
+    for (value, reason) in [
+      ("-x", "it has to begin with /"),
+      ("/", "it has to have a name"),
+      ("/a/../b", "a name in it can't be empty, . or .."),
+    ] {
+      expect run_command("{command} --alias /work --alias {value}")
+        == refusal("--alias {value}: {reason}")
     }
 
     expect read_file("s/a/journal") is none

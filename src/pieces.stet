@@ -1,4 +1,5 @@
 // Cuts a file into its dates, its paths and the plain bytes between them.
+import ./alias { Alias }
 import ./dates
 import ./names { name_bytes }
 
@@ -18,6 +19,10 @@ pub data Clues {
   watched_at: Moment,
   work_folders: List<List<u8>> = [],
   temporary_names: Set<List<u8>> = Set(),
+}
+
+pub fn Clues.with_aliases(self, aliases: [Alias]) -> Clues {
+  Clues { ..self, work_folders: @work_folders + aliases.map(each => each.path) }
 }
 
 // A name directly in one of these depends on who builds, or is random.

@@ -1,7 +1,8 @@
 import ./samples
 
-fn marked(file: Str) -> Text {
+fn marked(file: Str, aliases: Str = "") -> Text {
   samples.clues()
+    .with_aliases(samples.aliases_of(aliases))
     .cut(file)
     .map(piece => {
       text = piece.of(file).utf8_lossy()
@@ -19,6 +20,20 @@ test "a work folder is set aside, and the rest of its path isn't" {
 test "so are homes, names in /tmp and the builds' temporary names" {
   expect marked("-L/home/ann/lib /tmp/x1.o") == "-L<path /home/ann>/lib <path /tmp/x1.o>"
   expect marked("as t/ccA1b2C3.s xccA1b2C3.s") == "as t/<path ccA1b2C3.s> xccA1b2C3.s"
+}
+
+test "an alias is a path wherever it stands, unless its last name runs on" {
+  expect marked("-I/work/a.c lib/work /work.", "/work")
+    == "-I<path /work>/a.c lib<path /work> <path /work>."
+  expect marked("/work2 /work.bak /wor", "/work") == "/work2 /work.bak /wor"
+  expect marked("/src/one /src/*", "/src/*") == "/src/one <path /src/*>"
+}
+
+test "the longest alias or work folder that fits counts" {
+  aliases = each("/srv /srv/one/sub", "/srv/one/sub /srv")
+  expect marked("/srv/x /srv/one/x /srv/one/sub/x /srv/one/subs", aliases)
+    == "<path /srv>/x <path /srv/one>/x <path /srv/one/sub>/x <path /srv/one>/subs"
+  expect marked("/build/x", "/build") == "<path /build>/x"
 }
 
 test "dates are found among other bytes" {

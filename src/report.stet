@@ -1,6 +1,7 @@
 // Compares two builds, and writes the report.
 import codec
 import system
+import ./alias { Alias }
 import ./build { BlindSpot, Build, Capture, Side, Sighting }
 import ./difference { Difference, Example }
 import ./findings { Findings, SetAside, Verdict }
@@ -59,6 +60,7 @@ pub fn compare<E>(
   a: Build,
   b: Build,
   noise: Noise,
+  aliases: [Alias],
   contents: fn(Side, Capture) -> List<u8> fails E,
 ) -> Report {
   claim if succeeds {
@@ -74,10 +76,13 @@ pub fn compare<E>(
 
   clues = pairing.clues_of(a, b)
   paired = pairing.pair_up(a, b, (side, capture) => Profile.of(contents(side, capture), clues))
+
+  // The aliases come in only now, since no option may change which files are paired.
+  aliased = clues.with_aliases(aliases)
   differences = Map.of(standings.differing(a, b, paired, noise), pair => {
     in_a = contents(:a, capture_of(a.sightings[pair.a]))
     in_b = contents(:b, capture_of(b.sightings[pair.b]))
-    (pair, difference.explain(in_a, in_b, clues))
+    (pair, difference.explain(in_a, in_b, aliased))
   })
 
   report_of(a, b, paired, noise, differences)

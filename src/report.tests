@@ -1,8 +1,8 @@
 import ./build { Origin }
-import ./samples { Contents, Name, build_of, generated_build, noise_of }
+import ./samples { Contents, Name, aliases_of, build_of, generated_build, noise_of }
 
-fn report_on(a: Build, b: Build, options: Str = "") -> Text {
-  compare(a, b, noise_of(options), (_, capture) => capture.digest.bytes).text
+fn report_on(a: Build, b: Build, options: Str = "", aliases: Str = "") -> Text {
+  compare(a, b, noise_of(options), aliases_of(aliases), (_, capture) => capture.digest.bytes).text
 }
 
 test "a whole report" {
@@ -146,6 +146,41 @@ test "an expected pair is a pair to compare, unless it's left out" {
   expect text.contains("\n  --expect dates:a:b matches no file\n")
 }
 
+test "a whole report, with aliases" {
+  a = build_of(["same=/work", "f=cc /work/m.c"])
+  b = build_of(["same=/work", "f=cc /usr/src/m.c"])
+  expect report_on(a, b, aliases: "/nowhere /usr/src /work") == """
+    The builds first diverge at f
+      A  0.001s  f: copied to a/1
+      B  0.001s  f: copied to b/1
+      paired by their names
+      embedded paths, first at
+        A  byte 3  "/work"
+        B  byte 3  "/usr/src"
+
+    Pairs: 1 matching, 1 disagreeing
+      A  /srv/one: 0 unseen, 0 with no twin
+      B  /srv/one: 0 unseen, 0 with no twin
+
+    Pairs that disagree, earliest first
+      0.001s  f: embedded paths
+
+    """
+}
+
+test "aliases don't pair temporary files, though they sort the differences of a pair" {
+  a = build_of(["t.1=x /work", "t.2=y /work"])
+  b = build_of(["t.3=y /src", "t.4=x /src"])
+  expect rows_under(report_on(a, b, aliases: "/work /src"), "Pairs that disagree") == [
+    "0.000s  t.1 ~ t.3: embedded paths, unexplained bytes",
+    "0.001s  t.2 ~ t.4: embedded paths, unexplained bytes",
+  ]
+
+  in_order = build_of(["t.3=x /src", "t.4=y /src"])
+  expect rows_under(report_on(a, in_order, aliases: "/work /src"), "Pairs that disagree")
+    == ["0.000s  t.1 ~ t.3: embedded paths", "0.001s  t.2 ~ t.4: embedded paths"]
+}
+
 test "a file that's unseen in both builds isn't a match" {
   text = report_on(build_of(["x", "y=1"]), build_of(["x", "y=1"]))
   expect text.starts_with("Inconclusive") and text.contains("1 matching")
@@ -277,8 +312,13 @@ test "the counts and the exit code are a plain model's" (
   var second = build_of(b.map(file => file[..]))
   if is_blind { second.blind_spots.push(:late_folder("d")) }
   given = noise_of(options.map(option => "{option.0.prefix}{option.1.text}").join(" "))
-  made =
-    compare(build_of(a.map(file => file[..])), second, given, (_, capture) => capture.digest.bytes)
+  made = compare(
+    build_of(a.map(file => file[..])),
+    second,
+    given,
+    [],
+    (_, capture) => capture.digest.bytes,
+  )
   counts: List<Int> = [
     aside.left_out,
     aside.expected,

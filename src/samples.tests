@@ -1,4 +1,5 @@
 // What several modules' tests share.
+import ./alias { Alias }
 import ./build { Build, Capture, Fate, Origin, Sighting }
 import ./noise { Noise, Rule }
 import ./pieces { Clues }
@@ -47,6 +48,9 @@ pub fn noise_of(options: Str) -> Noise {
 
   Noise { rules }
 }
+
+// Reads paths such as "/work /src".
+pub fn aliases_of(paths: Str) -> List<Alias> { paths.words().map(path => Alias.parse(path)) }
 
 // Generated builds have few names and contents, so that they often meet.
 pub table Name | path: Str {
