@@ -3,6 +3,7 @@ import contextlib
 import hashlib
 import os
 import re
+import shlex
 import signal
 import subprocess
 import time
@@ -46,6 +47,21 @@ def wait_for_journal(side, text):
 
 def wait_for_capture(side, text):
     wait_for_journal(side, hashlib.sha256(text.encode()).hexdigest())
+
+
+def capture(side, path, text):
+    Path(side, path).write_text(f"{text}\n")
+    wait_for_capture(side, f"{text}\n")
+
+
+def capture_both(path, in_a, in_b):
+    capture("a", path, in_a.format(os.path.abspath("a")))
+    capture("b", path, in_b.format(os.path.abspath("b")))
+
+
+def run(command):
+    words = [os.environ["PROGRAM"], *shlex.split(command)]
+    return subprocess.run(words, capture_output=True, text=True, timeout=60)
 
 
 def expect(watcher, code, matching=0, disagreeing=0, unseen=()):

@@ -1,11 +1,9 @@
 #!/usr/bin/env python3
 """Has the built program, $PROGRAM, set noise aside in reports of real watches."""
 import os
-import shlex
-import subprocess
 from pathlib import Path
 
-from harness import paused, wait_for_capture, watching
+from harness import capture, capture_both, paused, run, watching
 
 AGREE = "The builds agree, apart from what was set aside."
 INCOMPLETE = "Inconclusive: no pair disagrees, but not everything could be compared."
@@ -13,21 +11,6 @@ NO_PAIR = "Inconclusive: there was no pair to compare."
 TEMPORARY = "The builds first diverge at tmp/cc1A.s ~ tmp/cc2B.s"
 SET_ASIDE = "Set aside: pairs left out {}, pairs expected {}, unseen {}, no twin {}, blind spots {}"
 FOLDERS = ["cache", "tmp"]
-
-
-def capture(side, path, text):
-    Path(side, path).write_text(f"{text}\n")
-    wait_for_capture(side, f"{text}\n")
-
-
-def capture_both(path, in_a, in_b):
-    capture("a", path, in_a.format(os.path.abspath("a")))
-    capture("b", path, in_b.format(os.path.abspath("b")))
-
-
-def run(command):
-    words = [os.environ["PROGRAM"], *shlex.split(command)]
-    return subprocess.run(words, capture_output=True, text=True, timeout=60)
 
 
 def expect(name, options, code, lead, pairs, set_aside, idle=()):
