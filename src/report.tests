@@ -372,3 +372,71 @@ test "whatever byte a work folder or a temporary name has in it, it's a path" {
     expect is_put_down_to_paths((folders.0, folders.1), (names.0, names.1), rest)
   }
 }
+
+// Words for files in which aliases meet each other, longer paths, dates and other text.
+table Word | text: Str {
+  work     | "/work"
+  src      | "/src"
+  inner    | "/src/one"
+  home     | "/home"
+  folder   | "/srv/one"
+  rest     | "/m.c"
+  run_on   | "2"
+  dot      | "."
+  date     | " 2024-01-02 "
+  line_end | "\n"
+}
+
+fn text_of(words: [Word]) -> Text { words.map(word => word.text).join("") }
+
+fn aliases_among(words: [Word]) -> Text {
+  words.map(word => word.text).filter(text => text.starts_with("/")).join(" ")
+}
+
+test "an alias gives the report that a recorded name of a work folder would" (
+  words: List<(Word, Word)>,
+  chosen: List<Word>,
+) {
+  a = build_of(["f={text_of(words.map(both => both.0))}"])
+  b = build_of(["f={text_of(words.map(both => both.1))}"])
+  aliases = aliases_among(chosen)
+  folders = a.origin.folders + aliases.words().map(path => copy path)
+  recorded = Build { ..a, origin: Origin { ..a.origin, folders } }
+  options = each("", "--expect paths:f")
+  expect report_on(a, b, options, aliases) == report_on(recorded, b, options)
+}
+
+test "whatever the aliases, files that differ don't match, and a changed word isn't expected" (
+  before: List<Word>,
+  after: List<Word>,
+  chosen: List<Word>,
+) {
+  // A word that's part of a name directly in /home is a path, even without aliases.
+  start = text_of(before)
+  if start.cut_last('/') is (parent, some(name)) and parent.ends_with("/home") {
+    if not name.has(' ') and not name.has('\n') { return }
+  }
+
+  aliases = "/work /src {aliases_among(chosen)}"
+  a = build_of(["f=/work {start}x{text_of(after)}"])
+  for (word, pairs) in [("x", "0 disagreeing"), ("y", "1 disagreeing")] {
+    b = build_of(["f=/src {start}{word}{text_of(after)}"])
+    expect report_on(a, b, "--expect paths:f --expect dates:f", aliases)
+      .contains("Pairs: 0 matching, {pairs}")
+  }
+}
+
+test "aliases change no pair" (a_files: List<(Bool, Word)>, b_files: List<(Bool, Word)>) {
+  [a, b] = [("a", a_files[..]), ("b", b_files[..])].map(((side, files)) => {
+    written = List.filled_by(files.size, at => "t.{side}{at}={files[at].0} {files[at].1.text}")
+    build_of(written.map(file => file[..]))
+  }) else panic("there are two builds")
+
+  plain = report_on(a, b)
+  text = report_on(a, b, aliases: "/work /src /src/one /home")
+  expect rows_under(text, "Pairs that disagree").map(row => row.cut(':').0)
+    == rows_under(plain, "Pairs that disagree").map(row => row.cut(':').0)
+  for paragraph in ["Pairs:", "Captured, but"] {
+    expect rows_under(text, paragraph) == rows_under(plain, paragraph)
+  }
+}
