@@ -93,9 +93,24 @@ fn Clues.date_or_path(self, file: [u8], from: Size) -> Piece? {
   Piece { kind: :date, from, to: try dates.end_of_date(file, from, @watched_at) }
 }
 
+spec fn fits_at(folder: [u8], file: [u8], at: Size) -> Bool {
+  file[at..].starts_with(folder) and not continues_name(file, at + folder.size)
+}
+
 // Only the folder is set aside, and not the rest of the path. Otherwise a list of other files, or
 // of the same files in another order, would pass for a mere change of folder.
 fn Clues.folder_end(self, file: [u8], at: Size) -> Size? {
+  require at <= file.size
+
+  // If work folders or aliases fit here, the path ends where the longest of them does.
+  claim every folder in @work_folders {
+    if fits_at(folder, file, at) {
+      result is some(end)
+        and end >= at + folder.size
+        and any longest in @work_folders { fits_at(longest, file, at) and end == at + longest.size }
+    }
+  }
+
   work_folder_end = @work_folders
     .filter_map(folder => {
       end = at + folder.size

@@ -74,6 +74,12 @@ pub fn compare<E>(
   // The whole builds are paired, whatever is set aside.
   claim before pairing.pair_up(first, second, _) { identical(first, a) and identical(second, b) }
 
+  // Pairing knows nothing of the aliases, and each difference is sorted with all of them.
+  claim before Profile.of(_, used) { identical(used, pairing.clues_of(a, b)) }
+  claim before difference.explain(_, _, used) {
+    every each in aliases { used.work_folders.has(each.path) }
+  }
+
   clues = pairing.clues_of(a, b)
   paired = pairing.pair_up(a, b, (side, capture) => Profile.of(contents(side, capture), clues))
 
