@@ -35,6 +35,16 @@ def most_of_them_can_be_set_aside(count):
     assert report.count(" matches no file\n") == 100, report[:2000]
 
 
+def many_aliases_are_found_on_every_line(lines):
+    with watching("paths"):
+        for side in "ab":
+            Path(f"{side}/log").write_text("".join(f"cc /{side}/{at % 100}/m.c\n" for at in range(lines)))
+    options = [f"--alias=/{side}/{number}" for side in "ab" for number in range(100)]
+    command = [os.environ["PROGRAM"], "report", "paths/store", *options]
+    report = subprocess.run(command, capture_output=True, text=True).stdout
+    assert "log: embedded paths\n" in report, report
+
+
 def journal(side):
     return Path(f"store/{side}/journal").read_text()
 
@@ -49,4 +59,5 @@ def a_date_is_found_in_a_large_file(megabytes):
 
 shuffled_temporary_files_find_their_twins(10_000 * scale)
 most_of_them_can_be_set_aside(10_000 * scale)
+many_aliases_are_found_on_every_line(100_000 * scale)
 a_date_is_found_in_a_large_file(30 * scale)
