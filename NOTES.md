@@ -1,12 +1,7 @@
 # Notes
 
 ## Open questions
-- **Should `--alias` help to pair temporary files?** Its ticket takes an alias for a work folder "wherever
-  the program goes by what a file holds", and pairing goes by that too. But rule 14 says that no option
-  changes which files are paired, and the ticket doesn't name that rule. So rule 14 is kept, and aliases
-  only sort the differences of a pair. The cost is that temporary files which differ only in an alias are
-  paired on weaker evidence, or not at all. If rule 14 is only meant for the options that set noise aside,
-  `report.compare` can give `Profile.of` the aliases too.
+None.
 
 ## Rules that must always hold
 1. A file that vanished before it could be captured is listed as unseen, even if it's set aside, and
