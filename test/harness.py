@@ -15,7 +15,7 @@ def watching(name, folders=(), options=()):
     """Watches a new a/ and b/, each with these folders. Afterward the watcher has its `report`."""
     for side in "ab":
         for folder in ("", *folders):
-            os.makedirs(f"{name}/{side}/{folder}")
+            os.makedirs(f"{name}/{side}/{folder}", exist_ok=True)
     os.chdir(name)
     command = [os.environ["PROGRAM"], "watch", "a", "b", "store", *options]
     watcher = subprocess.Popen(command, stdout=subprocess.PIPE, stderr=subprocess.PIPE, text=True)
