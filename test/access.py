@@ -1,19 +1,20 @@
 #!/usr/bin/env python3
 """Checks that the built program, $PROGRAM, leaves access times alone, on the real kernel."""
 import os
+import random
 import shutil
 import subprocess
 import sys
 from pathlib import Path
 
-from harness import watching
+from harness import paused, wait_for_capture, watching
 
 PINNED = 1_600_000_000
 
 
 def pin(*paths):
     for path in paths:
-        os.utime(path, (PINNED, PINNED))
+        os.utime(path, (PINNED, PINNED), follow_symlinks=False)
 
 
 def a_reproducible_zip_stays_so():
@@ -29,6 +30,51 @@ def a_reproducible_zip_stays_so():
     assert all(os.stat(f"zip/{side}/src").st_atime == PINNED for side in "ab")
 
 
+STEPS = [
+    "echo {n} > {x}",
+    "echo {n} >> {x}",
+    "head -c 600000 /dev/zero > {x}",
+    "touch -c -m {x}",
+    "mkdir -p {x}/d && echo {n} > {x}/d/f",
+    "mkdir {x} && rmdir {x} && ln -s old {x}",
+    "mkdir -p ../out{n}/d && echo {n} > ../out{n}/d/f && mv -T ../out{n} {x}",
+    "mkfifo {x}",
+    "ln {x} {y}",
+    "mv -T {x} {y}",
+    "rm -r {x}",
+]
+
+
+def all_paths():
+    found = subprocess.run(["find", "a"], capture_output=True, text=True, check=True)
+    return found.stdout.splitlines()
+
+
+def snapshot(paths):
+    stats = {path: os.lstat(path) for path in paths}
+    return {p: (s.st_mode, s.st_size, s.st_atime_ns, s.st_mtime_ns, s.st_ctime_ns) for p, s in stats.items()}
+
+
+def nothing_changes_whatever_a_build_did(seed):
+    """Each round's access times are old, so that any read by the watcher would move them."""
+    draw = random.Random(seed)
+    with watching(f"drawn{seed}", ["old"]) as watcher:
+        for turn in range(10):
+            with paused(watcher):
+                for number in range(turn * 6, turn * 6 + 6):
+                    x, y = draw.sample(["p", "q", "r", "old/p", "old/q"], 2)
+                    step = draw.choice(STEPS).format(n=number, x=x, y=y)
+                    if os.path.isfile(f"a/{x}") or not os.path.lexists(f"a/{x}") or ">" not in step:
+                        subprocess.run(step, shell=True, cwd="a", stderr=subprocess.DEVNULL)
+                Path(f"a/done{turn}").write_text(f"done {turn}")
+                paths = all_paths()
+                pin(*paths)
+                before = snapshot(paths)
+            wait_for_capture("a", f"done {turn}")
+            after = snapshot(paths)
+            assert after == before, (seed, [path for path in paths if after[path] != before[path]])
+
+
 Path("probe").write_text("x")
 pin("probe")
 Path("probe").read_text()
@@ -37,3 +83,5 @@ if os.stat("probe").st_atime == PINNED or not shutil.which("zip"):
     sys.exit()
 
 a_reproducible_zip_stays_so()
+for seed in range(10):
+    nothing_changes_whatever_a_build_did(seed)

@@ -167,7 +167,7 @@ def swapped_names_are_a_blind_spot():
 
 
 def snapshot():
-    """Has all that a write would change in the work folders. Reading may change an access time."""
+    """Has all that a write would change in the work folders. access.py has the access times."""
     stats = {path: path.lstat() for side in "ab" for path in (Path(side), *Path(side).rglob("*"))}
     return {path: (s.st_mode, s.st_size, s.st_mtime_ns, s.st_ctime_ns) for path, s in stats.items()}
 
