@@ -1,7 +1,11 @@
 # Notes
 
 ## Open questions
-None.
+- **Should an empty file that vanishes count as unseen?** `zip z.zip` makes an empty z.zip, removes it
+  within microseconds, and then writes the real one. The ticket on access times wants exit code 0 for such
+  a build. But SPEC.md and rule 1 list every file that vanished, and the ticket doesn't name that rule. So
+  it's kept: the zips match, the empty file is unseen, and the exit code is 3. For 0, rule 1 would have to
+  let off a file that was never seen to be written.
 
 ## Rules that must always hold
 1. A file that vanished before it could be captured is listed as unseen, even if it's set aside, and
@@ -15,7 +19,8 @@ None.
    there later. The limit is a write that the watcher doesn't see before the copy: through mmap, through
    another hard link, or after the file's removal (see "Changes that look harmless" below).
 6. A date or a path, even an alias, never hides another difference in the same file.
-7. The watcher changes nothing in the work folders.
+7. The watcher changes nothing in the work folders, not even a time, and has no right to write there. The
+   limit is the access times that README.md gives under "Access times".
 8. A folder is never listed or counted as a file.
 9. A change of time alone never hides a difference between two captured files. This reaches no further
    than the watcher can tell: where a change of time can't be told from a write, it's taken for one, and

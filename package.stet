@@ -2,8 +2,10 @@ stet 55 sha384:26ddffcae810c9e652173bd82c143449b901fbec22662ef3d37be99e9c436ea6b
 
 // All that this program may access. If its code needs more, stet check says what to add.
 limits src/main.stet
-  may read $1, $2
+  may read args
   may edit $3
   // Stet's own reads move access times, so only src/source may make them in a work folder.
-  only src/source, src/store may use Fs.read
-  only src/source, src/store, src/session, src/recorder may use Fs.list
+  only src/quiet, src/source, src/store may use Fs.read
+  only src/quiet, src/source, src/store, src/session, src/recorder may use Fs.list
+
+foreign src/quiet sandboxed

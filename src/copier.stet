@@ -8,6 +8,7 @@ import io
 import sha256
 import ./build { Capture }
 import ./ledger { FileId, Ledger }
+import ./source { Source, SourceFile }
 
 // These keep each call of `work` short, so that one large file doesn't make it miss small ones.
 const opens_per_turn = 256
@@ -31,7 +32,12 @@ pub type Copier {
   lookups: Int = 0,
 }
 
-type Held { file: io.File, copy_number: Size, is_queued: Bool = false, progress: Progress? = none }
+type Held {
+  file: SourceFile,
+  copy_number: Size,
+  is_queued: Bool = false,
+  progress: Progress? = none,
+}
 
 // With `expects_writer`, nothing is read until the file has no writer.
 type Progress { revision: Int, expects_writer: Bool, size: Size = 0, hash: sha256.Sha256 }
@@ -83,7 +89,7 @@ pub fn Copier.ask_all_again(edit self) {
   while @asked.pop_front() is some(id) { @to_ask.push_back(id) }
 }
 
-pub fn Copier.work(edit self, source: io.Folder, edit book: Ledger) {
+pub fn Copier.work(edit self, source: Source, edit book: Ledger) {
   retries = replace(edit @postponed, [])
 
   // This comes before the opens, so that it only meets handles that have been confirmed.
@@ -154,7 +160,7 @@ fn was_taken_over(path: Str, new_names: Set<Text>) -> Bool {
     or (path.cut_last('/') is (parent, some(_)) and was_taken_over(parent, new_names))
 }
 
-fn Copier.open(edit self, id: FileId, source: io.Folder, book: Ledger) {
+fn Copier.open(edit self, id: FileId, source: Source, book: Ledger) {
   if @held.has(id) or book.need(id) is :nothing { return }
   path = book.path(id) else return
   file = source.open(path) catch e {
@@ -179,10 +185,10 @@ fn Copier.open(edit self, id: FileId, source: io.Folder, book: Ledger) {
 
 // A name leads to its new file a moment before the event for that is queued. The folder stays
 // locked in between, and looking up a name that the kernel hasn't cached waits for that lock.
-fn Copier.wait_for_folder(edit self, source: io.Folder, path: Str) {
+fn Copier.wait_for_folder(edit self, source: Source, path: Str) {
   @lookups += 1
   prefix = if path.find_last('/') is some(slash) { path[..slash + 1] } else { "" }
-  _ = source.exists("{prefix}.twins-{@lookups}") catch _ {}  // Only the wait matters.
+  _ = source.folder.exists("{prefix}.twins-{@lookups}") catch _ {}  // Only the wait matters.
 }
 
 fn Copier.schedule(edit self, id: FileId, book: Ledger) {
@@ -198,7 +204,7 @@ fn Copier.schedule(edit self, id: FileId, book: Ledger) {
 
 // Asks the kernel whether a file has a writer. A close is queued before its writer lets go, so
 // after a no, the next events have it or it never comes. Returns false if there was no need to ask.
-fn Copier.ask(edit self, id: FileId, source: io.Folder, edit book: Ledger) -> Bool {
+fn Copier.ask(edit self, id: FileId, source: Source, edit book: Ledger) -> Bool {
   :handle = book.need(id) else return false
   held = @held.get(id) else return false
   path = book.path(id) else panic("only a file that has a name waits for its close")
@@ -214,7 +220,7 @@ fn Copier.ask(edit self, id: FileId, source: io.Folder, edit book: Ledger) -> Bo
 }
 
 // Copies one slice of a file.
-fn Copier.advance(edit self, id: FileId, source: io.Folder, edit book: Ledger) {
+fn Copier.advance(edit self, id: FileId, source: Source, edit book: Ledger) {
   edit held = @held.get(id) else return
   if not replace(edit held.is_queued, false) { return }
   edit progress = held.progress else return
@@ -227,8 +233,7 @@ fn Copier.advance(edit self, id: FileId, source: io.Folder, edit book: Ledger) {
   }
 
   progress.expects_writer = false
-  var slice = List<u8>()
-  held.file.read_with(progress.size, slice_bytes, bytes => slice.extend(bytes)) catch e {
+  slice = held.file.read(progress.size, slice_bytes) catch e {
     // A file that has just been cut short is busy, and its event follows.
     if e.reason is not :busy { book.mark_unreadable(id) }
     return
@@ -255,12 +260,12 @@ fn Copier.advance(edit self, id: FileId, source: io.Folder, edit book: Ledger) {
 
 // A write can be read before it's reported. But if nobody has the file open for writing after the
 // read, every write's event is queued. Where the kernel won't say, the events have to do.
-fn has_writer(source: io.Folder, path: Text?) -> Bool {
+fn has_writer(source: Source, path: Text?) -> Bool {
   path is some(name) and is_open_for_writing(source, name) == true
 }
 
-fn is_open_for_writing(source: io.Folder, path: Str) -> Bool? {
-  source.is_open_for_writing(path) catch _ { none }
+fn is_open_for_writing(source: Source, path: Str) -> Bool? {
+  source.folder.is_open_for_writing(path) catch _ { none }
 }
 
 // Lets go of a file whose copy wasn't accepted.

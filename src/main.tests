@@ -8,7 +8,10 @@ import server/scenarios {
   write_file,
 }
 import ./journal
+import ./quiet { Quiet }
 import ./samples
+
+with Quiet = samples.NoQuiet {}
 
 fn save_build(folder: Str, contents: Str) {
   made = samples.build_of(["x={codec.hex(sha256.sha256(contents))}"])

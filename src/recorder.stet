@@ -6,12 +6,13 @@ import ./build { Origin }
 import ./copier { Copier }
 import ./journal { Entry }
 import ./ledger { Ledger }
+import ./source { Source }
 import ./store
 import ./tree { Tree }
 
 // `started` is the same for both builds, so that their times can be compared. `max_held` is how
 // many of the build's files may be open at once.
-pub data Plan { work: Path, saved_in: Path, origin: Origin, started: MonotonicTime, max_held: Size }
+pub data Plan { saved_in: Path, origin: Origin, started: MonotonicTime, max_held: Size }
 
 pub type Recorder { plan: Plan, watched: Tree, book: Ledger, copies: Copier, log: io.File }
 
@@ -22,11 +23,11 @@ const slowest_retry = 1s
 fn Plan.fence(self) -> Path { "{@saved_in}/fence" }
 
 // Nothing that happens after this returns is missed, though it's only handled by `run`.
-pub fn Recorder.start(plan: Plan) -> Recorder {
+pub fn Recorder.start(take source: Source, plan: Plan) -> Recorder {
   folder = io.Folder.open_or_create(plan.saved_in)
   log = folder.create_new(store.journal_name, replacing: none)
   log.add(journal.encode([:began(plan.origin)]))
-  watched = Tree.start(plan.work, plan.fence())
+  watched = Tree.start(source, plan.fence())
   Recorder { plan, watched, book: Ledger(), copies: Copier(folder, plan.max_held), log }
 }
 
@@ -65,7 +66,7 @@ fn Recorder.catch_up(edit self, takes_new_work: Bool) {
 }
 
 fn Recorder.work(edit self) {
-  @copies.work(@watched.folder, edit @book)
+  @copies.work(@watched.source, edit @book)
   @save(@book.take_unsaved().map(((number, sighting)) => Entry.sighting(number, sighting)))
 }
 

@@ -7,14 +7,16 @@ import unix { FakeWatch }
 import ./build { Build, Side }
 import ./likeness { Profile }
 import ./pairing
+import ./quiet { Quiet }
+import ./samples
 
 with Fs, Disk, Disks, FileInfo, FileControl = FakeDisk.new(), Watch = FakeWatch.new()
+with Quiet = samples.NoQuiet {}
 
 fn started(max_held: Size = 100) -> Recorder {
   io.make_folders("work")
   origin = Origin { folders: ["/work"], watched_at: Clock.now() }
-  Recorder.start(Plan {
-    work: "work",
+  Recorder.start(Source.at("work"), Plan {
     saved_in: "store/a",
     origin,
     started: Clock.monotonic(),

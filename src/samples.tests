@@ -1,8 +1,10 @@
 // What several modules' tests share.
+import grants
 import ./alias { Alias }
 import ./build { Build, Capture, Fate, Origin, Sighting }
 import ./noise { Noise, Rule }
 import ./pieces { Clues }
+import ./quiet { Handle, Quiet, Refusal }
 
 pub fn clues() -> Clues {
   Clues {
@@ -71,4 +73,15 @@ pub table Contents | suffix: Str {
 pub fn generated_build(files: [(Name, Contents)]) -> Build {
   written = files.map(((name, contents)) => "{name.path}{contents.suffix}")
   build_of(written.map(file => file[..]))
+}
+
+// C can't see a fake disk, so this has it read in the ordinary way. The scripts in test/ try the C.
+pub data NoQuiet {}
+
+pub NoQuiet is Quiet {
+  fn open_top(self, _grant: grants.Readable, _path: [u8]) -> Handle { fail Refusal.not_allowed }
+  fn list(self, _top: Handle, _path: [u8]) -> List<List<u8>> { fail Refusal.other }
+  fn open(self, _top: Handle, _path: [u8]) -> Handle { fail Refusal.other }
+  fn size(self, _file: Handle) -> Size { fail Refusal.other }
+  fn read(self, _file: Handle, _at: Size, _max_bytes: Size) -> List<u8> { fail Refusal.other }
 }

@@ -5,6 +5,7 @@ import tasks
 import unix
 import ./build { Origin, Side }
 import ./recorder { Plan, Recorder }
+import ./source { Source }
 import ./store { Store }
 
 pub table Refusal      | message: Str {
@@ -20,13 +21,7 @@ pub fn watch(a: Path, b: Path, saved: Store) {
 
   started = Clock.monotonic()
   plans = [(Side.a, a), (Side.b, b)].map(((side, work)) => {
-    Plan {
-      work,
-      saved_in: saved.folder(side),
-      origin: origin_of(work),
-      started,
-      max_held: max_held(),
-    }
+    Plan { saved_in: saved.folder(side), origin: origin_of(work), started, max_held: max_held() }
   })
 
   // It's private because a copy doesn't keep its file's permissions.
@@ -34,7 +29,7 @@ pub fn watch(a: Path, b: Path, saved: Store) {
   if not io.list_names(saved.top).is_empty() { fail Refusal.store_in_use }
   for plan in plans { io.make_private_folders(plan.saved_in) }
 
-  var recorders = plans.map(plan => Recorder.start(plan))
+  var recorders = [Recorder.start(Source.at(a), plans[0]), Recorder.start(Source.at(b), plans[1])]
   var failure: io.Error? = none
   _ = sockets.until_signal([:int, :term, :hup], forever, () => {
     Log.line("twins: watching. Start both builds, and press Ctrl-C when they're done.")

@@ -9,10 +9,10 @@ import system
 import unix
 import ./build { BlindSpot }
 import ./ledger { Event, Move }
+import ./source { Source }
 
 pub type Tree {
-  top: Path,
-  pub readonly folder: io.Folder,
+  pub readonly source: Source,
   watcher: unix.Watcher,
   fence: Fence,
   // For each watch, what comes before a name in its folder: nothing, or a path and a slash.
@@ -52,17 +52,17 @@ type Listing { fence: Int, files: List<Text> = [] }
 type Survey { top: Text, files: List<Found> = [], was_used: Bool = false }
 type Found { path: Text, modified: system.FileTime }
 
-pub fn Tree.start(top: Path, fence_path: Path) -> Tree {
+pub fn Tree.start(take source: Source, fence_path: Path) -> Tree {
   watcher = match Watch.open() {
     :ok(opened) => opened
-    :failed(reason) => fail io.error(top, reason)
+    :failed(reason) => fail io.error(source.top, reason)
   }
 
   fence_folder = io.Folder.open_or_create(fence_path)
   fence_folder.save("0", "", durable: false)
   fence = Fence { folder: fence_folder, watch: add_watch(watcher, fence_path) }
-  _ = add_watch(watcher, top)  // Unlike a folder below it, this one has to be watched.
-  var tree = Tree { top, folder: io.Folder.open_to_read(top), watcher, fence }
+  _ = add_watch(watcher, source.top)  // Unlike a folder below it, this one has to be watched.
+  var tree = Tree { source, watcher, fence }
   _ = tree.watch_below("")
   tree.unconfirmed.clear()
   tree
@@ -80,8 +80,8 @@ pub fn Tree.wait(edit self) -> Bool {
   match Watch.read(@watcher) {
     :ok(changes) => @unhandled.append(changes)
     :timed_out | :canceled => return false
-    :failed(reason) => fail io.error(@top, reason)
-    :malformed => fail io.error(@top, :other)
+    :failed(reason) => fail io.error(@source.top, reason)
+    :malformed => fail io.error(@source.top, :other)
   }
 
   true
@@ -122,7 +122,7 @@ fn Tree.read_to_fence(edit self) {
   @fence.advance()
   var is_behind = true
   while is_behind {
-    if @unhandled.is_empty() and not @wait() { fail io.error(@top, :canceled) }
+    if @unhandled.is_empty() and not @wait() { fail io.error(@source.top, :canceled) }
     for change in replace(edit @unhandled, []) {
       if change.id == @fence.watch { @recent = RecentMoves {} }
       if change.kind is :events_lost {
@@ -141,7 +141,9 @@ fn Tree.read_to_fence(edit self) {
 
 // The kernel doesn't report the removal of a folder that's open, so this has to be asked.
 pub fn Tree.is_gone(self) -> Bool {
-  not (io.stat(@top) is some(now) and @folder.stat() is some(held) and now.is_same_file(held))
+  not (io.stat(@source.top) is some(now)
+    and @source.folder.stat() is some(held)
+    and now.is_same_file(held))
 }
 
 fn Fence.advance(edit self) {
@@ -271,13 +273,14 @@ fn Tree.watch_below(edit self, top: Str, may_put_off: Bool = false) -> Survey {
 // Watches a folder before listing it, so that nothing arrives in between. Returns its subfolders.
 fn Tree.watch_one(edit self, path: Str, may_put_off: Bool, edit survey: Survey) -> List<Text> {
   prefix = if path.is_empty() { "" } else { "{path}/" }
-  place = @top.inside(path) else @top
+  place = @source.top.inside(path) else @source.top
+
+  // A watch follows links, which moves their access times. So this fails at one before and after.
+  _ = @open_folder(path)
   var id = add_watch(@watcher, place)
   was_watched = id <= @last_watch
   @last_watch = max(@last_watch, id)
-
-  // A watch follows links, so this has to fail at one.
-  opened = if path.is_empty() { io.Folder.open_to_read(@top) } else { @folder.subfolder(path) }
+  opened = @open_folder(path)
 
   // If it's watched under another name, it has taken this one from a folder that was missed.
   known = copy @prefixes.get(id)
@@ -298,7 +301,8 @@ fn Tree.watch_one(edit self, path: Str, may_put_off: Bool, edit survey: Survey) 
     @unconfirmed[id] = Listing { fence: @fence.number }
   }
 
-  entries = opened.list()
+  entries =
+    @source.list_names(path).filter_map(name => io.Entry { name, stat: try opened.stat(name) })
   files = entries
     .filter(entry => entry.stat.kind is :file)
     .map(entry => Found { path: "{prefix}{entry.name}", modified: entry.stat.modified })
@@ -312,6 +316,10 @@ fn Tree.watch_one(edit self, path: Str, may_put_off: Bool, edit survey: Survey) 
   }
 
   subfolders.map(name => "{prefix}{name}")
+}
+
+fn Tree.open_folder(self, path: Str) -> io.Folder {
+  if path.is_empty() { io.Folder.open_to_read(@source.top) } else { @source.folder.subfolder(path) }
 }
 
 // Gives a folder's watch a new id, since its unread events may be from when it had another name.

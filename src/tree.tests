@@ -2,12 +2,15 @@ import file_details
 import system { Disks, FakeDisk }
 import tasks
 import unix { FakeWatch }
+import ./quiet { Quiet }
+import ./samples
 
 with Fs, Disk, Disks, FileInfo, FileControl = FakeDisk.new(), Watch = FakeWatch.new()
+with Quiet = samples.NoQuiet {}
 
 fn started() -> Tree {
   io.make_folders("work/old")
-  Tree.start("work", "fence")
+  Tree.start(Source.at("work"), "fence")
 }
 
 fn write(path: Path) { io.open_to_write(path).add("x") }

@@ -7,7 +7,7 @@ import subprocess
 import sys
 from pathlib import Path
 
-from harness import paused, wait_for_capture, watching
+from harness import expect, paused, wait_for_capture, watching
 
 PINNED = 1_600_000_000
 
@@ -17,17 +17,41 @@ def pin(*paths):
         os.utime(path, (PINNED, PINNED), follow_symlinks=False)
 
 
-def a_reproducible_zip_stays_so():
+def zip_in_both(name, command):
     for side in "ab":
-        os.makedirs(f"zip/{side}/src")
-        pin(f"zip/{side}/src")
-    build = f"echo hello > m.txt; touch -d @{PINNED} m.txt; sleep 1; zip -q z.zip m.txt"
-    with watching("zip") as watcher:
+        os.makedirs(f"{name}/{side}/src")
+        pin(f"{name}/{side}/src")
+    with watching(name) as watcher:
         for side in "ab":
-            subprocess.run(build, shell=True, cwd=side, check=True)
-    assert Path("zip/a/z.zip").read_bytes() == Path("zip/b/z.zip").read_bytes()
-    assert watcher.returncode == 0 and "Pairs: 2 matching" in watcher.report, watcher.report
-    assert all(os.stat(f"zip/{side}/src").st_atime == PINNED for side in "ab")
+            pinning = f"echo hello > m.txt; touch -d @{PINNED} m.txt; sleep 1"
+            subprocess.run(pinning, shell=True, cwd=side, check=True)
+            with paused(watcher):
+                subprocess.run(command, shell=True, cwd=side, check=True)
+    assert Path(f"{name}/a/z.zip").read_bytes() == Path(f"{name}/b/z.zip").read_bytes()
+    assert all(os.stat(f"{name}/{side}/src").st_atime == PINNED for side in "ab")
+    return watcher
+
+
+def a_reproducible_zip_stays_so():
+    expect(zip_in_both("redirected", "zip -q - m.txt > z.zip"), 0, matching=2)
+
+    # Given a name, zip first makes an empty file there and removes it at once, which is unseen.
+    watcher = zip_in_both("named", "zip -q z.zip m.txt")
+    expect(watcher, 3, matching=2, unseen=[("A", "z.zip"), ("B", "z.zip")])
+
+
+def a_work_folder_may_have_any_name():
+    folders = [b"odd\xff", b"linked"]
+    os.mkdir(folders[0])
+    os.mkdir("real")
+    os.symlink("real", folders[1])
+    pin(folders[0], "real")
+    command = [os.environ["PROGRAM"], "watch", *folders, "store"]
+    with subprocess.Popen(command, stdout=subprocess.DEVNULL, stderr=subprocess.PIPE) as watcher:
+        started = watcher.stderr.readline()
+        watcher.terminate()
+    assert b"watching" in started and watcher.returncode == 3, started
+    assert all(os.stat(folder).st_atime == PINNED for folder in folders)
 
 
 STEPS = [
@@ -83,5 +107,6 @@ if os.stat("probe").st_atime == PINNED or not shutil.which("zip"):
     sys.exit()
 
 a_reproducible_zip_stays_so()
+a_work_folder_may_have_any_name()
 for seed in range(10):
     nothing_changes_whatever_a_build_did(seed)

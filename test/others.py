@@ -46,6 +46,23 @@ def files_are_captured_and_compared():
     expect(watcher, 1, matching=1, disagreeing=1)
 
 
+def so_are_those_in_another_users_folder():
+    with watching("their_folder") as watcher:
+        with paused(watcher):
+            for side in "ab":
+                os.mkdir(f"{side}/d")
+                Path(f"{side}/d/f").write_text(side)
+                os.chown(f"{side}/d", OWNER, OWNER)
+    expect(watcher, 1, disagreeing=1)
+
+
+def root_still_reads_their_private_files():
+    with watching("root") as watcher:
+        for side in "ab":
+            create(watcher, f"{side}/f", side, 0o600).close()
+    expect(watcher, 1, disagreeing=1)
+
+
 def a_time_is_unseen_and_hides_no_difference():
     """With a lease the watcher would see that nothing changed, so this shows that it gets none."""
     with watching("time") as watcher:
@@ -92,12 +109,14 @@ def a_private_folder_is_a_blind_spot():
 try:
     Path("probe").touch()
     os.chown("probe", OWNER, OWNER)
+    root_still_reads_their_private_files()
     give_up_rights_of_programs_started_from_here()
 except OSError as error:
     Path(os.environ["SKIP_FILE"]).write_text(f"this needs root: {error}")
     sys.exit()
 
 files_are_captured_and_compared()
+so_are_those_in_another_users_folder()
 a_time_is_unseen_and_hides_no_difference()
 a_truncation_by_name_never_counts_as_matching()
 a_file_that_is_still_open_is_unseen()
