@@ -1,6 +1,7 @@
 """Starts and stops the built program, $PROGRAM, for the scripts beside this one."""
 import contextlib
 import hashlib
+import json
 import os
 import re
 import shlex
@@ -47,6 +48,21 @@ def wait_for_journal(side, text):
 
 def wait_for_capture(side, text):
     wait_for_journal(side, hashlib.sha256(text.encode()).hexdigest())
+
+
+def wait_for_captures(side, count):
+    deadline = time.monotonic() + 60
+    while True:
+        lines = Path(f"store/{side}/journal").read_text().split("\n")[:-1]
+        latest = dict(json.loads(line)["sighting"] for line in lines if line.startswith('{"sighting"'))
+        if sum("captured" in each["fate"] for each in latest.values() if each) >= count:
+            return
+        assert time.monotonic() < deadline, f"there weren't {count} captures"
+        time.sleep(0.01)
+
+
+def shell(side, command):
+    subprocess.run(command, shell=True, cwd=side, check=True)
 
 
 def capture(side, path, text):

@@ -1,0 +1,53 @@
+#!/usr/bin/env python3
+"""Writes through hard links under the built program, $PROGRAM, on the real kernel."""
+from harness import expect, shell, wait_for_captures, watching
+
+ONLY_APP = ["--only", "/app"]
+
+
+def link_in_both():
+    for side in "ab":
+        shell(side, "echo x > app")
+        wait_for_captures(side, 1)
+        shell(side, "ln app tmp/st")
+        wait_for_captures(side, 2)
+
+
+def append_through_links(name, in_a, in_b):
+    with watching(name, ["tmp"], ONLY_APP) as watcher:
+        link_in_both()
+        shell("a", f"echo {in_a} >> tmp/st")
+        shell("b", f"echo {in_b} >> tmp/st")
+    return watcher
+
+
+def a_write_through_a_link_is_a_version():
+    watcher = append_through_links("differs", "a", "b")
+    expect(watcher, 1, matching=1, disagreeing=1)
+    assert watcher.report.startswith("The builds first diverge at app\n"), watcher.report
+    assert "unexplained bytes, first at\n    A  byte 2 " in watcher.report, watcher.report
+    expect(append_through_links("agrees", "a", "a"), 0, matching=2)
+
+
+def making_and_removing_a_link_is_not():
+    with watching("removed", ["tmp"], ONLY_APP) as watcher:
+        link_in_both()
+        for side in "ab":
+            shell(side, "rm tmp/st")
+    expect(watcher, 0, matching=1)
+
+
+def a_link_is_told_from_a_copy():
+    with watching("copy") as watcher:
+        for side, command in (("a", "ln"), ("b", "cp")):
+            for count, step in enumerate(["echo x > app", f"{command} app st"], 1):
+                shell(side, step)
+                wait_for_captures(side, count)
+            shell(side, "echo y >> st")
+    assert watcher.returncode == 1 and "2 matching, 1 disagreeing" in watcher.report, watcher.report
+    assert watcher.report.startswith("The builds first diverge at app\n"), watcher.report
+
+
+a_write_through_a_link_is_a_version()
+making_and_removing_a_link_is_not()
+a_link_is_told_from_a_copy()
