@@ -37,11 +37,13 @@ fn write_at(path: Path, contents: Str) {
 }
 
 // Linux reports this as a write with no close, which the fake disk doesn't.
-fn set_time(name: Str) {
+fn set_time(name: Str) { report(:written, name) }
+
+fn report(kind: unix.ChangeKind, name: Str) {
   is_folder = Fs.is_folder("work/{name}")
   added = Watch.add.calls.last_where(call => "{call.args.path.display()}" == "work")
   some(:ok(work)) = added?.result else panic("the work folder is watched")
-  Watch.emit(work, :written, is_folder, 0, name)
+  Watch.emit(work, kind, is_folder, 0, name)
 }
 
 // Changes a file without opening it, as truncate(2) does. That's reported just as a time is.
@@ -832,4 +834,116 @@ test "what a name ends up holding is compared with what it does in the other bui
   for (name, contents) in left { write(name.name, contents) }
   expect compared_digests(a, recording.into_build()).sorted()
     == left.map(((_, contents)) => (digest_of(contents), digest_of(contents))).sorted()
+}
+
+// Here any two of the names p, q and r may be one file. Each write has bytes of its own.
+type LinkName = p | q | r
+
+type LinkAct =
+  | write(LinkName)
+  | link(LinkName, LinkName)
+  | remove(LinkName)
+  | rename(LinkName, LinkName)
+  | write_through_brief_link(LinkName)
+
+type LinkStep = act(LinkAct) | turn | keep_up | overtaken_turn(List<LinkAct>)
+
+// `held` has all that each name that still exists has held, and `gone` has the same for the others.
+type LinkTruth {
+  held: Map<LinkName, List<Text>> = Map(),
+  gone: List<(LinkName, List<Text>)> = [],
+  writes: Size = 0,
+}
+
+fn LinkName.path(self) -> Path { "work/{@name}" }
+
+fn LinkTruth.perform(edit self, act: LinkAct) {
+  match act {
+    :write(name) => {
+      _ = @held.get_or_insert(name, [])
+      @write(name.name)
+    }
+    :link(from, to) => if @held.has(from) and not @held.has(to) {
+      file_details.make_hard_link(from.path(), to.path())
+      @held[to] = [io.read_text(to.path())]
+    }
+    :remove(name) => if @held.swap_remove(name) is some(versions) {
+      io.remove(name.path())
+      @gone.push((name, versions))
+    }
+    :rename(from, to) => if not @held.has(to) and @held.swap_remove(from) is some(versions) {
+      io.rename(from.path(), to.path())
+      @held[to] = versions
+    }
+    :write_through_brief_link(name) => if @held.has(name) {
+      file_details.make_hard_link(name.path(), "work/brief")
+      @write("brief")
+      io.remove("work/brief")
+    }
+  }
+}
+
+// Linux reports a write under the name that it came through, and the fake disk under the first.
+fn write_through(name: Str, contents: Str) {
+  file = io.stat("work/{name}") else return write(name, contents)
+  first = ["p", "q", "r", "brief"].first_where(other => {
+    Fs.files.has("work/{other}") and io.stat("work/{other}")?.inode == file.inode
+  }) else panic("the fake keeps a file under one of its names")
+
+  Fs.files["work/{first}"] = copy contents.bytes
+  report(:written, name)
+  report(:closed_after_write, name)
+}
+
+// The fake disk's clock stands still, so each write has a size of its own too.
+fn LinkTruth.write(edit self, through: Str) {
+  @writes += 1
+  contents = "#".repeat(@writes)
+  write_through(through, contents)
+  for name in @held.keys() {
+    if io.read_text(name.path()) == contents { @held[name].push(contents) }
+  }
+}
+
+fn check_link_steps(steps: [LinkStep]) -> List<Text> {
+  var recording = started(), truth = LinkTruth {}
+  for step in steps {
+    match step {
+      :act(act) => truth.perform(act)
+      :turn => recording.turn(true)
+      :keep_up => recording.keep_up()
+      :overtaken_turn(acts) =>
+        recording.overtaken_turn(() => for act in acts { truth.perform(act) })
+    }
+  }
+
+  seen = recording.outcome()
+  named_at = store.Store { top: "store" }.load(:a).sightings.map(file => file.named_at)
+  in_order = List.filled_by(seen.size, at => at).sorted_by(at => named_at[at]).map(at => seen[at])
+  for name, _ in truth.held {
+    expect in_order.last_where(file => file.starts_with(name.name))
+      == "{name}={io.read_text(name.path())}"
+  }
+
+  seen
+}
+
+test "each name's last capture is what it ends up holding, however writes through links race" (
+  steps: List<LinkStep>,
+) {
+  _ = check_link_steps(steps)
+}
+
+test "a watcher that keeps up has one capture for all that each name held, and no other" (
+  acts: List<LinkAct>,
+) {
+  var recording = started(), truth = LinkTruth {}
+  for act in acts {
+    truth.perform(act)
+    for _ in 0..3 { recording.keep_up() }
+  }
+
+  all = truth.gone + truth.held.map((name, versions) => (name, versions))
+  expect recording.outcome().filter(file => file != "brief vanished").sorted()
+    == all.flat_map(((name, versions)) => versions.map(contents => "{name}={contents}")).sorted()
 }
