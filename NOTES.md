@@ -17,7 +17,7 @@
 4. The report leads with the earliest pair that disagrees, of those that aren't set aside.
 5. A capture holds what the file held when it closed or was changed by name, and never what was put
    there later. The limit is a write that the watcher doesn't see before the copy: through mmap, through
-   another hard link, or after the file's removal (see "Changes that look harmless" below).
+   a hard link that it can't trace, or after the file's removal (see "Changes that look harmless" below).
 6. A date or a path, even an alias, never hides another difference in the same file.
 7. The watcher changes nothing in the work folders, not even a time, and has no right to write there. The
    limit is the access times that README.md gives under "Access times".
@@ -38,6 +38,9 @@
 15. Nothing that's set aside is counted as matching, and all of it is counted in the `Set aside:`
     paragraph.
 16. Files whose bytes differ never count as matching, whatever the aliases.
+17. A write that the watcher hears of never leaves a captured name of that file matching on its old bytes
+    alone. The limit is a link that's gone before it can be looked at, if the captured name goes too or
+    shows no change (see README.md). That link is still listed as unseen.
 
 ## Other rules
 - A date or a path is a real difference, unless it's expected. The report leads with the earliest
@@ -64,12 +67,16 @@
   captured.
 - **Changes that look harmless** leave exit code 0, though it can then miss a difference, since an exit
   code 3 that came with most builds would tell a volunteer nothing. There are five, which README.md
-  lists: a write through mmap, through another hard link or after removal, use of a new folder that then
+  lists: a write through mmap, through a hard link that can't be traced or after removal, use of a new folder that then
   gets a subfolder, and a file with no name.
 - Each close after a write makes a version. A close with no write makes one only if the bytes differ
   from the last capture, as after a write through mmap. So an empty placeholder or a plain `touch`
   adds none. A file that's removed while still open is unseen, and so is one that's moved out of the
   watched folders before its copy is done.
+- A write or a close through one name counts for each other name that the file has then, if the watcher
+  has opened it by that name. Making or removing a link adds no version to the others.
+- After a blind spot, or a write to a name that couldn't be opened, each captured file whose size or
+  times have changed is treated as if its time had been set. All the writes that this finds are one version.
 - Setting a captured file's time without opening it adds no version and nothing unseen. Changing its
   bytes that way, as by truncating it by name, makes a version. Until a copy shows which it was, the
   version is *in doubt*, and unseen.

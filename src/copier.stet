@@ -2,17 +2,20 @@
 //
 // A file is opened as soon as it appears, so that it can still be read after it's removed. But the
 // build may have moved on by the time of any open or read, so nothing that `work` does counts until
-// the caller has caught up with the events and called `confirm`.
+// the caller has caught up with the events, with `confirm_opens` before them and `confirm` after.
 import codec
 import io
 import sha256
 import ./build { Capture }
 import ./ledger { FileId, Ledger }
+import ./links { Links }
+import ./quiet { Inode }
 import ./source { Source, SourceFile }
 
 // These keep each call of `work` short, so that one large file doesn't make it miss small ones.
 const opens_per_turn = 256
 const questions_per_turn = 16
+const checks_per_turn = 16
 const slices_per_turn = 16
 const slice_bytes = 256 * 1024
 
@@ -47,12 +50,16 @@ fn Progress.new(revision: Int, expects_writer: Bool) -> Progress {
 }
 
 type Unconfirmed {
-  opened: List<(FileId, Text)> = [],
+  opened: List<(FileId, Text, Inode)> = [],
   irregular: List<(FileId, Text)> = [],
   // Each has the path and the revision that the kernel was asked about.
   unreadable: List<(FileId, Text, Int)> = [],
   writerless: List<(FileId, Text, Int)> = [],
-  copied: List<FileId> = [],
+  suspected: List<(FileId, Text)> = [],
+  // Each has the revision that was copied.
+  copied: List<(FileId, Int)> = [],
+  // These copies have waited a turn, for a name that may be a link to them to be traced.
+  delayed: List<(FileId, Int)> = [],
 }
 
 pub fn Copier.new(take copies: io.Folder, max_held: Size) -> Copier { Copier { copies, max_held } }
@@ -89,7 +96,7 @@ pub fn Copier.ask_all_again(edit self) {
   while @asked.pop_front() is some(id) { @to_ask.push_back(id) }
 }
 
-pub fn Copier.work(edit self, source: Source, edit book: Ledger) {
+pub fn Copier.work(edit self, source: Source, edit links: Links, edit book: Ledger) {
   retries = replace(edit @postponed, [])
 
   // This comes before the opens, so that it only meets handles that have been confirmed.
@@ -104,23 +111,34 @@ pub fn Copier.work(edit self, source: Source, edit book: Ledger) {
   }
 
   for _ in 0..min(@ready.size, slices_per_turn) {
-    @advance(@ready.pop_front() else break, source, edit book)
+    @advance(@ready.pop_front() else break, source, edit links, edit book)
   }
 
-  for id in retries { @advance(id, source, edit book) }
+  for id in retries { @advance(id, source, edit links, edit book) }
+  for (id, path) in links.take_to_check(checks_per_turn, book) {
+    if links.may_have_changed(id, source.stamp(path) catch _ { none }, book) {
+      @wait_for_folder(source, path)
+      @unconfirmed.suspected.push((id, path))
+    }
+  }
 }
 
-// `new_names` are the paths that got a new holder since the last turn, and `book` has had all the
-// events since then.
-pub fn Copier.confirm(edit self, new_names: Set<Text>, edit book: Ledger) {
-  pending = replace(edit @unconfirmed, Unconfirmed {})
-  for (id, path) in pending.opened {
+// `new_names` are the paths that got a new holder since the last turn. `book` has had none of the
+// events since then, so that a write among them reaches the names that have just been opened.
+pub fn Copier.confirm_opens(edit self, new_names: Set<Text>, edit links: Links, edit book: Ledger) {
+  for (id, path, inode) in replace(edit @unconfirmed.opened, []) {
     if was_taken_over(path, new_names) {
       @release(id)
       @attend(id, book)
+    } else {
+      links.trace(id, inode, edit book)
     }
   }
+}
 
+// By now `book` has had all of those events.
+pub fn Copier.confirm(edit self, new_names: Set<Text>, edit links: Links, edit book: Ledger) {
+  pending = replace(edit @unconfirmed, Unconfirmed {})
   for (id, path) in pending.irregular {
     if kept_name(id, path, book, new_names) { book.mark_irregular(id) } else { @attend(id, book) }
   }
@@ -141,12 +159,36 @@ pub fn Copier.confirm(edit self, new_names: Set<Text>, edit book: Ledger) {
     }
   }
 
-  for id in pending.copied {
-    held = @held.get(id) else continue
-    progress = held.progress else panic("a file that was copied has its progress")
-    capture = Capture { number: held.copy_number, digest: codec.hex(progress.hash.digest()) }
-    if book.accept(id, progress.revision, capture) { _ = @held.swap_remove(id) }
+  for (id, path) in pending.suspected {
+    if kept_name(id, path, book, new_names) {
+      links.mark_changed(id, edit book)
+    } else {
+      links.check_again(id)
+    }
   }
+
+  for (id, revision) in pending.delayed { @offer(id, revision, edit book) }
+  for (id, revision) in pending.copied {
+    if links.has_untraced() and @has_other_names(id) {
+      @unconfirmed.delayed.push((id, revision))
+    } else {
+      @offer(id, revision, edit book)
+    }
+  }
+}
+
+fn Copier.has_other_names(self, id: FileId) -> Bool {
+  held = @held.get(id) else return false
+  (held.file.stamp().links > 1) catch _ { true }  // Waiting is the safe side.
+}
+
+// Offers the ledger a copy that was finished at `revision`, unless another has been begun since.
+fn Copier.offer(edit self, id: FileId, revision: Int, edit book: Ledger) {
+  held = @held.get(id) else return
+  progress = held.progress else return
+  if progress.revision != revision or held.is_queued { return }
+  capture = Capture { number: held.copy_number, digest: codec.hex(progress.hash.digest()) }
+  if book.accept(id, revision, capture) { _ = @held.swap_remove(id) }
 }
 
 // Returns true if what was learned by looking up `path` in the last turn is true of this file.
@@ -163,7 +205,7 @@ fn was_taken_over(path: Str, new_names: Set<Text>) -> Bool {
 fn Copier.open(edit self, id: FileId, source: Source, book: Ledger) {
   if @held.has(id) or book.need(id) is :nothing { return }
   path = book.path(id) else return
-  file = source.open(path) catch e {
+  (inode, file) = open_with_inode(source, path) catch e {
     match e.reason {
       :missing | :not_folder | :is_folder => {}  // An event will say where it went.
       :link | :not_file => {
@@ -179,8 +221,13 @@ fn Copier.open(edit self, id: FileId, source: Source, book: Ledger) {
   @wait_for_folder(source, path)
   @held[id] = Held { file, copy_number: @next_number }
   @next_number += 1
-  @unconfirmed.opened.push((id, path))
+  @unconfirmed.opened.push((id, path, inode))
   @schedule(id, book)
+}
+
+fn open_with_inode(source: Source, path: Str) -> (Inode, SourceFile) {
+  file = source.open(path)
+  (file.stamp().inode, file)
 }
 
 // A name leads to its new file a moment before the event for that is queued. The folder stays
@@ -208,7 +255,7 @@ fn Copier.ask(edit self, id: FileId, source: Source, edit book: Ledger) -> Bool 
   :handle = book.need(id) else return false
   held = @held.get(id) else return false
   path = book.path(id) else panic("only a file that has a name waits for its close")
-  is_filled = (held.file.size() > 0) catch _ { false }  // Without a size, it stays in doubt.
+  is_filled = (held.file.stamp().size > 0) catch _ { false }  // Without a size, it stays in doubt.
   if is_filled { book.mark_filled(id) }
   if is_open_for_writing(source, path) == false {
     @wait_for_folder(source, path)
@@ -220,7 +267,7 @@ fn Copier.ask(edit self, id: FileId, source: Source, edit book: Ledger) -> Bool 
 }
 
 // Copies one slice of a file.
-fn Copier.advance(edit self, id: FileId, source: Source, edit book: Ledger) {
+fn Copier.advance(edit self, id: FileId, source: Source, edit links: Links, edit book: Ledger) {
   edit held = @held.get(id) else return
   if not replace(edit held.is_queued, false) { return }
   edit progress = held.progress else return
@@ -233,7 +280,10 @@ fn Copier.advance(edit self, id: FileId, source: Source, edit book: Ledger) {
   }
 
   progress.expects_writer = false
-  slice = held.file.read(progress.size, slice_bytes) catch e {
+  slice = {
+    if progress.size == 0 { links.begin_copy(id, held.file.stamp(), book) }
+    held.file.read(progress.size, slice_bytes)
+  } catch e {
     // A file that has just been cut short is busy, and its event follows.
     if e.reason is not :busy { book.mark_unreadable(id) }
     return
@@ -254,7 +304,7 @@ fn Copier.advance(edit self, id: FileId, source: Source, edit book: Ledger) {
     held.is_queued = true
     @postponed.push(id)
   } else {
-    @unconfirmed.copied.push(id)
+    @unconfirmed.copied.push((id, progress.revision))
   }
 }
 

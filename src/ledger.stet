@@ -22,6 +22,9 @@ pub data Move { path: Text, id: Int, is_folder: Bool = false }
 
 pub type FileId = Size
 
+// A write or a close, and when it was heard of.
+pub data Change { is_close: Bool, time: Int }
+
 type Phase =
   | appeared  // It may be open, or be complete with no close to come, as a hard link is.
   | writing   // A write has been reported, and no close since.
@@ -51,6 +54,8 @@ table miss_of(phase: Phase, has_name: Bool) -> Miss? {
 type File {
   path: Text?,
   named_at: Int,
+  appeared_at: Int,
+  lost_name_at: Int = 0,
   versions: List<Size> = [],
   phase: Phase = :settled,
   // It isn't tried again until its next event. It keeps its phase, so a close still ends a version.
@@ -79,7 +84,7 @@ pub type Ledger {
   // The files between the halves of each move, with their paths below what's moving.
   moving: Map<Int, List<(Text, FileId)>> = Map(),
   touched: Set<FileId> = Set(),
-  time: Int = 0,
+  pub readonly time: Int = 0,
   // For each sighting, its file and its position among that file's versions.
   places: ProofOnly<List<(FileId, Size)>> = proof_only([]),
 }
@@ -93,6 +98,7 @@ pub type Ledger {
   // out here says what it does instead.
   claim every method except [
     apply,
+    pass_on,
     close,
     mark_filled,
     fill_placeholder,
@@ -119,7 +125,21 @@ pub type Ledger {
 
 pub fn Ledger.new() -> Ledger { Ledger {} }
 pub fn Ledger.path(self, id: FileId) -> Text? { @files[id].path }
+pub fn Ledger.named_at(self, id: FileId) -> Int { @files[id].named_at }
 pub fn Ledger.revision(self, id: FileId) -> Int { @files[id].revision }
+
+pub fn Ledger.regular_file(self, path: Str) -> FileId? {
+  id = try @named.get(path)
+  if @files[id].phase is :irregular { none } else { id }
+}
+
+pub fn Ledger.had_name_at(self, id: FileId, time: Int) -> Bool {
+  @files[id].appeared_at <= time and (@files[id].path is not none or time < @files[id].lost_name_at)
+}
+
+pub fn Ledger.was_gone_before(self, id: FileId, other: FileId) -> Bool {
+  @files[id].path is none and @files[id].lost_name_at < @files[other].appeared_at
+}
 
 pub fn Ledger.need(self, id: FileId) -> Need {
   // No copy is wanted of a file that's being written, or that has been moved out of sight.
@@ -173,6 +193,26 @@ pub fn Ledger.apply(edit self, event: Event, now: Int) {
     :moved_here(move) => @move_here(move)
     :events_lost => @lose_track()
   }
+}
+
+// Gives a file a change that came through another of its names. It may have lost its own since.
+pub fn Ledger.pass_on(edit self, id: FileId, change: Change) {
+  require id < @files.size
+  claim keeps_fates(old @sightings.all, @sightings.all)
+    or (change.is_close
+      and reopens_placeholder((old @files)[id], old @sightings.all, @sightings.all))
+
+  // It does all that a write or a close through its own name would.
+  claim awaits_fresh_copy(id, old @files, @files, @sightings.all)
+  claim if change.is_close {
+    ends_version_if_due(id, old @files, @files, @sightings.all)
+  } else {
+    begins_version_if_due(id, old @files, @files, old @sightings.all.size)
+  }
+
+  now = replace(edit @time, change.time)
+  if change.is_close { @close(id) } else { @write(id) }
+  @time = now
 }
 
 // Takes a copy that was begun at `revision`, unless the file may have changed since then, or the
@@ -304,7 +344,7 @@ fn Ledger.file_at(edit self, path: Str, may_be_touch: Bool = false) -> FileId {
 
   if @named.get(path) is some(known) { return known }
   id = @files.size
-  @files.push(File { path, named_at: @time })
+  @files.push(File { path, named_at: @time, appeared_at: @time })
   @named[path] = id
   @add_version(id, may_be_touch)
   @enter(id, :appeared)
@@ -312,7 +352,7 @@ fn Ledger.file_at(edit self, path: Str, may_be_touch: Bool = false) -> FileId {
 }
 
 fn Ledger.add_version(edit self, id: FileId, may_be_touch: Bool) {
-  path = @path(id) else panic("events only reach a file by its name")
+  path = @path(id) else @sightings.at(@files[id].latest()).path
   @places = proof_only(@places + [(id, @files[id].versions.size)])
   number = @sightings.add(Sighting {
     path,
@@ -436,6 +476,7 @@ fn Ledger.detach(edit self, path: Str) -> FileId? {
 
   id = try @named.swap_remove(path)
   @files[id].path = none
+  @files[id].lost_name_at = @time
   if @files[id].phase is :appeared { @files[id].revision += 1 }  // It may still have been open.
   @refresh(id)
   id

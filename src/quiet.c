@@ -114,9 +114,16 @@ static StetOutcome quiet_open(Handle *top, Bytes path, StetOutcome ok(Handle *re
   return fd < 0 ? refuse(-fd) : ok(handle_of(fd));
 }
 
-static StetOutcome quiet_size(Handle *file, StetOutcome ok(int64_t result)) {
+static StetOutcome quiet_stamp(Handle *file, StetOutcome ok(Stamp result)) {
   struct stat status;
-  return fstat(file->fd, &status) ? refuse(errno) : ok(status.st_size);
+  if (fstat(file->fd, &status)) return refuse(errno);
+  return ok((Stamp){
+    .inode = {.device = status.st_dev, .number = status.st_ino},
+    .links = status.st_nlink,
+    .size = status.st_size,
+    .modified = {.seconds = status.st_mtim.tv_sec, .nanos = status.st_mtim.tv_nsec},
+    .changed = {.seconds = status.st_ctim.tv_sec, .nanos = status.st_ctim.tv_nsec},
+  });
 }
 
 static StetOutcome quiet_read(Handle *file, int64_t at, int64_t max_bytes, StetOutcome ok(Bytes result)) {

@@ -17,11 +17,17 @@ pub type Refusal =
   | too_many
   | other
 
+pub data Inode { device: Int, number: Int }
+pub data Time { seconds: Int, nanos: Int }
+
+// What tells whether a file has changed. `changed` can't be set back, but a new link sets it too.
+pub data Stamp { inode: Inode, links: Int, size: Int, modified: Time, changed: Time }
+
 pub port Quiet {
   // `path` is the granted folder's, since a grant can't spell a name that isn't UTF-8.
   open_top(grant: grants.Readable, path: [u8]) readonly -> Handle fails Refusal
   list(top: Handle, path: [u8]) readonly -> List<List<u8>> fails Refusal
   open(top: Handle, path: [u8]) readonly -> Handle fails Refusal
-  size(file: Handle) readonly -> Size fails Refusal
+  stamp(file: Handle) readonly -> Stamp fails Refusal
   read(file: Handle, at: Size, max_bytes: Size) readonly -> List<u8> fails Refusal
 }

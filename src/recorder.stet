@@ -6,6 +6,7 @@ import ./build { Origin }
 import ./copier { Copier }
 import ./journal { Entry }
 import ./ledger { Ledger }
+import ./links { Links }
 import ./source { Source }
 import ./store
 import ./tree { Tree }
@@ -14,11 +15,21 @@ import ./tree { Tree }
 // many of the build's files may be open at once.
 pub data Plan { saved_in: Path, origin: Origin, started: MonotonicTime, max_held: Size }
 
-pub type Recorder { plan: Plan, watched: Tree, book: Ledger, copies: Copier, log: io.File }
+pub type Recorder {
+  plan: Plan,
+  watched: Tree,
+  book: Ledger,
+  links: Links,
+  copies: Copier,
+  log: io.File,
+}
 
 // A writer lets go of a file a little after its close is reported, and no event says when.
 const first_retry = 1ms
 const slowest_retry = 1s
+
+// A search of all the files rests between its turns, so that it leaves the processor to the builds.
+const search_pause = 1ms
 
 fn Plan.fence(self) -> Path { "{@saved_in}/fence" }
 
@@ -28,7 +39,14 @@ pub fn Recorder.start(take source: Source, plan: Plan) -> Recorder {
   log = folder.create_new(store.journal_name, replacing: none)
   log.add(journal.encode([:began(plan.origin)]))
   watched = Tree.start(source, plan.fence())
-  Recorder { plan, watched, book: Ledger(), copies: Copier(folder, plan.max_held), log }
+  Recorder {
+    plan,
+    watched,
+    book: Ledger(),
+    links: Links(),
+    copies: Copier(folder, plan.max_held),
+    log,
+  }
 }
 
 // Records until the task is canceled. Only the waits are cut short by that, and never a copy.
@@ -36,7 +54,14 @@ pub fn Recorder.run(edit self) {
   var retry = first_retry
   while tasks.yield_now() {
     if not @copies.is_busy() {
-      limit = if @copies.has_postponed() { retry } else { forever }
+      limit = if @links.has_search_to_do() {
+        search_pause
+      } else if @copies.has_postponed() {
+        retry
+      } else {
+        forever
+      }
+
       has_news = tasks.limit_waits(limit, () => @watched.wait())
       retry = if has_news { first_retry } else { min(retry * 2, slowest_retry) }
     }
@@ -49,24 +74,36 @@ pub fn Recorder.run(edit self) {
 
 fn Recorder.turn(edit self, takes_new_work: Bool) {
   @catch_up(takes_new_work)
-  if takes_new_work { @copies.ask_one_again(@book) }
+  if takes_new_work {
+    @copies.ask_one_again(@book)
+    @links.search_if_due()
+  }
+
   @work()
 }
 
 fn Recorder.catch_up(edit self, takes_new_work: Bool) {
   news = @watched.catch_up()
   now = (Clock.monotonic() - @plan.started).micros()
-  for event in news.events { @book.apply(event, now) }
-  @copies.confirm(news.new_names, edit @book)
+  @copies.confirm_opens(news.new_names, edit @links, edit @book)
+  for event in news.events {
+    @book.apply(event, now)
+    @links.follow(event, edit @book)
+  }
+
+  @copies.confirm(news.new_names, edit @links, edit @book)
+  if not news.blind_spots.is_empty() { @links.suspect_all() }
+  behind = @links.take_behind()  // What happened to these isn't new.
   for id in @book.take_touched() {
-    if takes_new_work or @book.need(id) is :nothing { @copies.attend(id, @book) }
+    @links.attend(id, @book)
+    if takes_new_work or behind.has(id) or @book.need(id) is :nothing { @copies.attend(id, @book) }
   }
 
   @save(news.blind_spots.map(spot => Entry.blind_spot(spot)))
 }
 
 fn Recorder.work(edit self) {
-  @copies.work(@watched.source, edit @book)
+  @copies.work(@watched.source, edit @links, edit @book)
   @save(@book.take_unsaved().map(((number, sighting)) => Entry.sighting(number, sighting)))
 }
 
@@ -76,6 +113,8 @@ fn Recorder.finish(edit self) {
   @turn(takes_new_work: true)
   @drain()
   @copies.ask_all_again()
+  if @links.has_untraced() { @links.suspect_all() }
+  @links.search_if_due()
   @drain()  // Whatever was postponed gets one more try.
   if @watched.is_gone() { @save([:blind_spot(:work_folder_gone)]) }
   @save([:finished])
@@ -84,7 +123,7 @@ fn Recorder.finish(edit self) {
 
 fn Recorder.drain(edit self) {
   @turn(takes_new_work: false)
-  while @copies.is_busy() { @turn(takes_new_work: false) }
+  while @copies.is_busy() or @links.is_searching() { @turn(takes_new_work: false) }
 }
 
 fn Recorder.save(self, entries: [Entry]) {

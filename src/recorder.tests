@@ -947,3 +947,26 @@ test "a watcher that keeps up has one capture for all that each name held, and n
   expect recording.outcome().filter(file => file != "brief vanished").sorted()
     == all.flat_map(((name, versions)) => versions.map(contents => "{name}={contents}")).sorted()
 }
+
+test "a write through a link is unseen under a name that's gone before it's copied" {
+  var steps: List<LinkStep> = [:act(:write(:p)), :keep_up, :act(:link(:p, :q))]
+  if each(true, false) { steps.push(:keep_up) }
+  seen = check_link_steps(steps + [:act(:write(:q)), :act(:remove(:p))])
+  expect seen.filter(file => file.starts_with("p")) == ["p=#", "p vanished"]
+}
+
+test "each of several writes through a new link is a version" {
+  seen = check_link_steps([
+    :act(:write(:p)),
+    :keep_up,
+    :act(:link(:p, :q)),
+    :act(:write(:q)),
+    :act(:write(:q)),
+  ])
+  expect seen.filter(file => file.starts_with("p")) == ["p=#", "p overwritten", "p=###"]
+}
+
+test "a write through a link that overtakes a copy isn't taken for the earlier version" {
+  expect check_link_steps([:act(:write(:p)), :overtaken_turn([:link(:p, :q), :write(:q)])])
+    == ["p overwritten", "q=##", "p=##"]
+}

@@ -4,7 +4,7 @@ import ./alias { Alias }
 import ./build { Build, Capture, Fate, Origin, Sighting }
 import ./noise { Noise, Rule }
 import ./pieces { Clues }
-import ./quiet { Handle, Quiet, Refusal }
+import ./quiet { Handle, Quiet, Refusal, Stamp }
 
 pub fn clues() -> Clues {
   Clues {
@@ -82,6 +82,6 @@ pub NoQuiet is Quiet {
   fn open_top(self, _grant: grants.Readable, _path: [u8]) -> Handle { fail Refusal.not_allowed }
   fn list(self, _top: Handle, _path: [u8]) -> List<List<u8>> { fail Refusal.other }
   fn open(self, _top: Handle, _path: [u8]) -> Handle { fail Refusal.other }
-  fn size(self, _file: Handle) -> Size { fail Refusal.other }
+  fn stamp(self, _file: Handle) -> Stamp { fail Refusal.other }
   fn read(self, _file: Handle, _at: Size, _max_bytes: Size) -> List<u8> { fail Refusal.other }
 }

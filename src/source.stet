@@ -1,9 +1,11 @@
 // A work folder, which is read without moving its access times, since a build may record those.
 // Where `quiet` isn't allowed to, as for another user's file, it's read in the ordinary way.
+import file_details
 import grants
 import io
 import system
-import ./quiet { Handle, Quiet, Refusal }
+import unix
+import ./quiet { Handle, Inode, Quiet, Refusal, Stamp, Time }
 
 // `folder` is for whatever needs no read or listing.
 pub type Source { pub readonly top: Path, pub readonly folder: io.Folder, handle: Handle? }
@@ -64,10 +66,25 @@ pub fn Source.open(self, path: Str) -> SourceFile {
   SourceFile { opened: :plainly(@folder.open(path)), name: path }
 }
 
-pub fn SourceFile.size(self) -> Size {
+// Describes a link itself. Returns none if there's nothing at `path`.
+pub fn Source.stamp(self, path: Str) -> Stamp? {
+  stamp_of(try file_details.metadata_in(@folder, path))
+}
+
+fn stamp_of(file: unix.Metadata) -> Stamp {
+  Stamp {
+    inode: Inode { device: file.device, number: file.inode },
+    links: file.links,
+    size: file.size,
+    modified: Time { seconds: file.modified.seconds, nanos: file.modified.subsecond_nanos },
+    changed: Time { seconds: file.changed.seconds, nanos: file.changed.subsecond_nanos },
+  }
+}
+
+pub fn SourceFile.stamp(self) -> Stamp {
   match @opened {
-    :quietly(file) => Quiet.size(file) catch refusal { fail error_at(@name, refusal) }
-    :plainly(file) => file.size()
+    :quietly(file) => Quiet.stamp(file) catch refusal { fail error_at(@name, refusal) }
+    :plainly(file) => stamp_of(file_details.metadata_of(file))
   }
 }
 

@@ -1,6 +1,6 @@
 #!/usr/bin/env python3
 """Writes through hard links under the built program, $PROGRAM, on the real kernel."""
-from harness import expect, shell, wait_for_captures, watching
+from harness import expect, paused, shell, wait_for_captures, watching
 
 ONLY_APP = ["--only", "/app"]
 
@@ -48,6 +48,35 @@ def a_link_is_told_from_a_copy():
     assert watcher.report.startswith("The builds first diverge at app\n"), watcher.report
 
 
+def a_write_counts_though_the_watcher_never_saw_the_link(name, steps):
+    with watching(name, ["tmp"], ONLY_APP) as watcher:
+        for side in "ab":
+            shell(side, "echo x > app")
+            wait_for_captures(side, 1)
+        with paused(watcher):
+            for side in "ab":
+                shell(side, steps.format(side))
+    assert watcher.returncode == 1 and "1 matching, 1 disagreeing" in watcher.report, watcher.report
+
+
+def a_later_file_with_the_same_inode_is_no_link():
+    with watching("reused") as watcher:
+        for number in range(20):
+            for side in "ab":
+                shell(side, f"rm -f {number - 1}; echo {number} > {number}")
+                wait_for_captures(side, number + 1)
+    expect(watcher, 0, matching=20)
+
+
 a_write_through_a_link_is_a_version()
 making_and_removing_a_link_is_not()
 a_link_is_told_from_a_copy()
+a_later_file_with_the_same_inode_is_no_link()
+for number, steps in enumerate([
+    "ln app st; echo {} >> st",
+    "ln app st; echo {} >> st; rm st",
+    "ln app st; echo {} >> st; mv st ../outside",
+    "ln app st; touch -r app ../time; echo {} > st; touch -r ../time st; rm st",
+    "mkdir new; ln app new/st; echo {} >> new/st",
+]):
+    a_write_counts_though_the_watcher_never_saw_the_link(f"unseen{number}", steps)
