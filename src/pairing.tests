@@ -289,3 +289,24 @@ test "a path that both builds used is only paired with itself" (
     expect (in_a == in_b) == is_shared
   }
 }
+
+test "files that are named by UUIDs are paired, though the UUIDs share parts" {
+  last = each("two", "too")
+  a = build_of([
+    "1111aaaa-2222-4abc-8def-111111111111.tmp=one",
+    "2222bbbb-3333-4def-9abc-222222222222.tmp=two",
+  ])
+  b = build_of([
+    "3333cccc-3333-4123-8123-333333333333.tmp=one",
+    "4444dddd-2222-4abc-face-444444444444.tmp={last}",
+  ])
+
+  expect compared(a, b) == ["one one", "two {last}"]
+}
+
+// Each pair's contents, as "A's B's".
+fn compared(a: Build, b: Build) -> List<Text> {
+  pairs_of(a, b)
+    .map(pair => "{a.sightings[pair.a].digest() else "?"} {b.sightings[pair.b].digest() else "?"}")
+    .sorted()
+}

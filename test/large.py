@@ -4,9 +4,10 @@ import os
 import random
 import subprocess
 import time
+import uuid
 from pathlib import Path
 
-from harness import watching
+from harness import expect, watching
 
 scale = int(os.environ.get("SCALE", 1))
 
@@ -24,6 +25,14 @@ def shuffled_temporary_files_find_their_twins(count):
     assert f"0 matching, {count} disagreeing" in watcher.report, watcher.report[:2000]
     rows = {line.split("s  ")[-1] for line in watcher.report.splitlines()}
     assert all(f"cca{unit}.s ~ ccb{unit}.s: unexplained bytes" in rows for unit in range(count))
+
+
+def so_do_files_that_are_named_by_uuids(count):
+    with watching("uuids") as watcher:
+        for side in "ab":
+            for unit in range(count):
+                Path(f"{side}/{uuid.uuid4()}.tmp").write_text(f"unit {unit}\n")
+    expect(watcher, 0, matching=count)
 
 
 def most_of_them_can_be_set_aside(count):
@@ -58,6 +67,7 @@ def a_date_is_found_in_a_large_file(megabytes):
 
 
 shuffled_temporary_files_find_their_twins(10_000 * scale)
+so_do_files_that_are_named_by_uuids(100 * scale)
 most_of_them_can_be_set_aside(10_000 * scale)
 many_aliases_are_found_on_every_line(100_000 * scale)
 a_date_is_found_in_a_large_file(30 * scale)
