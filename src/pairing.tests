@@ -1,3 +1,4 @@
+import arrays
 import ./samples { Contents, Name, build_of, generated_build }
 
 fn pairs_of(a: Build, b: Build) -> List<Pair> {
@@ -309,4 +310,46 @@ fn compared(a: Build, b: Build) -> List<Text> {
   pairs_of(a, b)
     .map(pair => "{a.sightings[pair.a].digest() else "?"} {b.sightings[pair.b].digest() else "?"}")
     .sorted()
+}
+
+// Drawn UUIDs have few parts to choose from, so that they often share some.
+table Part | digits: Str {
+  numeric  | "1234"
+  letters  | "face"
+  capitals | "FACE"
+  mixed    | "4aBc"
+}
+
+table Setting | before: Str | after: Str {
+  alone       | ""          | ".tmp"
+  folder      | "d/"        | "/out.o"
+  in_word     | "cache"     | "_done"
+  in_dashes   | "run-1-"    | "-2"
+}
+
+// No two numbers below 256 give the same name.
+fn uuid_name(setting: Setting, parts: [Part; 4], number: Int) -> Text {
+  [first, second, third, fourth] = arrays.map(parts, part => part.digits)
+  last = number.to_radix(2, 12).replace("0", "a").replace("1", "b")
+  "{setting.before}{first}{first}-{second}-{third}-{fourth}-{last}{setting.after}"
+}
+
+type Units = List<(Setting, [Part; 4], [Part; 4])> where it.size <= 100
+
+test "builds that only differ in their UUIDs are paired whole, whatever parts those share" (
+  units: Units,
+) {
+  var a = build_of([]), b = build_of([])
+  for number, (setting, in_a, _) in units { a.add(uuid_name(setting, in_a, number), "{number}") }
+  for number, (setting, _, in_b) in reverse units {
+    b.add(uuid_name(setting, in_b, 100 + number), "{number}")
+  }
+
+  expect compared(a, b) == List.filled_by(units.size, number => "{number} {number}").sorted()
+}
+
+test "a UUID that both builds used is only paired with itself" {
+  [one, two, three] = arrays.map([1, 2, 3], number => uuid_name(:alone, [:mixed; 4], number))
+  expect compared(build_of(["{one}=p", "{two}=q"]), build_of(["{one}=q", "{three}=p"]))
+    == ["p q", "q p"]
 }
