@@ -94,7 +94,8 @@
   paired first.
 - A word in a path may be random if only one build used it, and it has a digit or at least six
   characters. Paths that differ only in such words are candidates, if one of those words has a digit
-  or an inner capital.
+  or an inner capital, or is a UUID. A UUID is 8-4-4-4-12 hexadecimal digits in either case, and is one
+  word, even if it touches another.
 - A lone candidate in each build is a pair. Several are paired by equal contents in every version,
   then in the last, then by equal contents apart from dates and paths, then by rare words, and last by
   order, which the report calls a guess. Weak likeness and order aren't used if one build has a gap in
@@ -107,8 +108,8 @@
   only one file ends in LF. They're unexplained.
 - A date is one of the common English and numeric layouts, a Unix time within two years of the watch,
   or the time in a gzip, zip or tar header. A tar header's checksum counts as part of its time.
-- A path is either work folder, an alias, a temporary name that was seen and has a digit or an inner
-  capital, or a name directly in /home, /tmp, /var/tmp or /build. The rest of a longer path has to be
+- A path is either work folder, an alias, a temporary name that was seen and has a digit, an inner
+  capital or a UUID, or a name directly in /home, /tmp, /var/tmp or /build. The rest of a longer path has to be
   equal. Offsets and checksums that a path or a date changes are unexplained.
 - A work folder or an alias counts whatever comes before it, as /src does in -I/src and in lib/src, but
   not where its last name runs on. Of several that fit at one place, the longest counts. It comes before
