@@ -76,3 +76,9 @@ test "finds just the differences that were planted" (parts: List<Part>) {
     expect (found.paths is not none) == parts.has(:path)
   }
 }
+
+test "a changed address is no date" {
+  expect kinds("0x20000104 counter", "0x20000108 counter") == "unexplained"
+  expect kinds("mac 00:11:22:33:44:55", "mac 00:11:23:33:44:55") == "unexplained"
+  expect kinds("built 20240101 at 11:22:33", "built 20250101 at 11:23:33") == "dates"
+}
