@@ -44,3 +44,54 @@ test "the pieces are the whole file" (before: List<u8>, after: List<u8>) {
   file = concat([before, each("", "/srv/one", " 2027-01-08 "), after])
   expect samples.clues().cut(file).flat_map(piece => piece.of(file)) == file
 }
+
+// Digits that would be a date, a part of one or none, if they stood alone.
+table Digits | text: Str {
+  day        | "20240101"
+  moment     | "20240101112233"
+  unix_time  | "1799386811"
+  zeros      | "00"
+  letter     | "a"
+  month      | "Feb"
+}
+
+table Octet | text: Str {
+  low       | "00"
+  hour      | "11"
+  minute    | "59"
+  letters   | "aB"
+  mixed     | "e1"
+}
+
+type Address = number(Digits, List<Digits>) | hardware([Octet; 6])
+
+fn Address.text(self) -> Text {
+  match self {
+    :number(first, rest) => "0x{first.text}{rest.map(part => part.text).join("")}"
+    :hardware(octets) => octets.map(octet => octet.text).join(":")
+  }
+}
+
+// What may come before an address. Some would run on into it.
+table Lead      | text: Str     | marked: Str {
+  nothing       | ""            | ""
+  word          | "mac"         | "mac"
+  day           | "2027-01-08 " | "<date 2027-01-08> "
+  day_and_t     | "2027-01-08T" | "<date 2027-01-08>T"
+  time_and_dot  | "05:40:11."   | "<date 05:40:11>."
+  time_and_sign | "05:40:11 +"  | "<date 05:40:11> +"
+}
+
+test "no part of an address is a date, and the dates around it still are" (
+  lead: Lead,
+  address: Address,
+) {
+  expect marked("{lead.text}{address.text()} 8 2027, 20270108")
+    == "{lead.marked}{address.text()} 8 2027, <date 20270108>"
+}
+
+test "a date after what only resembles an address is found" {
+  expect marked("1920x20240101 0xg20240101") == "1920x<date 20240101> 0xg<date 20240101>"
+  expect marked("aa:bb:11:22:33") == "aa:bb:<date 11:22:33>"
+  expect marked("2027:aa:bb:11:22:33") == "2027:aa:bb:<date 11:22:33>"
+}
