@@ -108,6 +108,8 @@
   only one file ends in LF. They're unexplained.
 - A date is one of the common English and numeric layouts, a Unix time within two years of the watch,
   or the time in a gzip, zip or tar header. A tar header's checksum counts as part of its time.
+- No part of an address is a date. That's `0x` or `0X` and the hexadecimal digits after it, or six
+  hexadecimal pairs joined by colons. Neither counts if it touches another decimal digit, as in 1920x1080.
 - A path is either work folder, an alias, a temporary name that was seen and has a digit, an inner
   capital or a UUID, or a name directly in /home, /tmp, /var/tmp or /build. The rest of a longer path has to be
   equal. Offsets and checksums that a path or a date changes are unexplained.

@@ -43,6 +43,9 @@ const zip_entry_header: [u8; 4] = ['P', 'K', 3, 4]
 const zip_index_header: [u8; 4] = ['P', 'K', 1, 2]
 
 const digits = ascii_set("0123456789")
+const hex_digits = ascii_set("0123456789abcdefABCDEF")
+
+const hardware_address_size = 6 * 2 + 5
 
 // A count since 1970 looks like any other number, so it has to be near the time of the watch. This
 // leaves room for the usual test of setting one build's clock a year or so ahead.
@@ -57,6 +60,33 @@ pub fn end_of_date(bytes: [u8], at: Size, watched_at: Moment) -> Size? {
   }
 
   unix_time_end(bytes, at, watched_at)
+}
+
+// Returns the end of the number that begins with 0x at `at`, if there's one. No part of it is a
+// date, so a search for dates has to skip it.
+pub fn end_of_hex_number(bytes: [u8], at: Size) -> Size? {
+  ['0', 'x' | 'X', ..] = bytes[at..] else return none
+  if is_digit_at(bytes, at - 1) { none } else { bytes.skip(at + 2, hex_digits) }
+}
+
+// Whether the digit at `at` is in one of six hexadecimal pairs that are joined by colons.
+fn is_in_hardware_address(bytes: [u8], at: Size) -> Bool {
+  for start in at - hardware_address_size + 1..=at {
+    if is_hardware_address_at(bytes, start) { return true }
+  }
+
+  false
+}
+
+fn is_hardware_address_at(bytes: [u8], at: Int) -> Bool {
+  if bytes.get(at + 2) != ':' { return false }
+  address = bytes.slice(at, at + hardware_address_size) else return false
+  for offset, byte in address {
+    fits = if offset % 3 == 2 { byte == ':' } else { hex_digits.has(byte) }
+    if not fits { return false }
+  }
+
+  not is_digit_at(bytes, at - 1) and not is_digit_at(bytes, at + address.size)
 }
 
 // Returns the size of the time field that an archive has at `at`, if it has one there.
@@ -122,7 +152,7 @@ fn field_end(bytes: [u8], at: Size, field: u8) -> Size? {
 
 fn number_end(bytes: [u8], at: Size, width: u8, low: u64, high: u64) -> Size? {
   number = try (try bytes.slice(at, at + width)).to_u64()
-  if low <= number <= high { at + width } else { none }
+  if low <= number <= high and not is_in_hardware_address(bytes, at) { at + width } else { none }
 }
 
 // A name may be whole, or cut to three letters.
@@ -133,11 +163,12 @@ fn name_end(bytes: [u8], at: Size, names: [Text]) -> Size? {
 }
 
 fn fraction_end(bytes: [u8], at: Size) -> Size? {
-  if bytes.get(at) == '.' and is_digit_at(bytes, at + 1) {
-    bytes.skip(at + 1, digits)
-  } else {
-    none
+  if bytes.get(at) != '.' or not is_digit_at(bytes, at + 1) { return none }
+  if is_in_hardware_address(bytes, at + 1) or end_of_hex_number(bytes, at + 1) is not none {
+    return none
   }
+
+  bytes.skip(at + 1, digits)
 }
 
 fn zone_end(bytes: [u8], at: Size) -> Size? {

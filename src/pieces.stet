@@ -71,7 +71,7 @@ pub fn Clues.cut(self, file: [u8]) -> List<Piece> {
       at = found.to
       from = at
     } else {
-      at += 1
+      at = dates.end_of_hex_number(file, at) else (at + 1)
       if at == file.size or (file[at - 1] == '\n' and file[at] != '\n') {
         pieces.push(Piece { kind: :plain, from, to: at })
         from = at

@@ -77,6 +77,7 @@ table Lead      | text: Str     | marked: Str {
   nothing       | ""            | ""
   word          | "mac"         | "mac"
   day           | "2027-01-08 " | "<date 2027-01-08> "
+  label         | "mac: "       | "mac: "
   day_and_t     | "2027-01-08T" | "<date 2027-01-08>T"
   time_and_dot  | "05:40:11."   | "<date 05:40:11>."
   time_and_sign | "05:40:11 +"  | "<date 05:40:11> +"
@@ -86,8 +87,10 @@ test "no part of an address is a date, and the dates around it still are" (
   lead: Lead,
   address: Address,
 ) {
-  expect marked("{lead.text}{address.text()} 8 2027, 20270108")
-    == "{lead.marked}{address.text()} 8 2027, <date 20270108>"
+  for rest in [" 8 2027", " Jan 2027"] {
+    expect marked("{lead.text}{address.text()}{rest}, 20270108")
+      == "{lead.marked}{address.text()}{rest}, <date 20270108>"
+  }
 }
 
 test "a date after what only resembles an address is found" {
