@@ -20,6 +20,7 @@ def watching(name, folders=(), options=()):
     os.chdir(name)
     command = [os.environ["PROGRAM"], "watch", "a", "b", "store", *options]
     watcher = subprocess.Popen(command, stdout=subprocess.PIPE, stderr=subprocess.PIPE, text=True)
+    watcher.store = os.path.abspath("store")
     try:
         assert "watching" in watcher.stderr.readline()
         yield watcher

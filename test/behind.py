@@ -1,0 +1,102 @@
+#!/usr/bin/env python3
+"""Has the built program, $PROGRAM, fall behind in one of two builds, on the real kernel."""
+import ctypes
+import os
+import re
+
+from harness import paused, shell, wait_for_captures, wait_for_journal, watching
+
+
+def play(side, steps):
+    """Each step is a command, and how many captures the build has after it."""
+    for command, captures in steps:
+        shell(side, command)
+        wait_for_captures(side, captures)
+
+
+def expect(watcher, code, matching, twinless, lead=None):
+    """`lead` has the path of the one pair that disagrees, and what its two copies hold."""
+    report = watcher.report
+    assert watcher.returncode == code, report
+    assert f"Pairs: {matching} matching, {1 if lead else 0} disagreeing\n" in report, report
+    assert tuple(map(int, re.findall(r"(\d+) with no twin\n", report))) == twinless, report
+    if lead:
+        copies = re.findall(r"copied to (\S+)", report)[:2]
+        assert report.startswith(f"The builds first diverge at {lead[0]}\n"), report
+        assert [open(f"{watcher.store}/{copy}").read().strip() for copy in copies] == lead[1:], report
+
+
+def move_into_new_folder(name, in_b):
+    with watching(name) as watcher:
+        for side, text in (("a", "two"), ("b", in_b)):
+            play(side, [("echo one > f", 1), ("rm f", 1), (f"echo {text} > f", 2)])
+        shell("a", "mkdir d")
+        play("a", [("echo x > ready", 3)])  # After this, the folder is watched.
+        play("b", [("echo x > ready", 3)])
+        shell("a", "mv f d/")
+        with paused(watcher):
+            shell("b", "mkdir d; mv f d/")
+    return watcher
+
+
+def a_move_into_a_new_folder_makes_up_no_difference():
+    expect(move_into_new_folder("moved", "two"), 3, 3, (0, 1))
+    expect(move_into_new_folder("changed", "three"), 1, 2, (0, 1), ["d/f", "two", "three"])
+
+
+def swap_and_remove(side):
+    at_cwd, rename_exchange = -100, 2
+    names = (at_cwd, f"{side}/f".encode(), at_cwd, f"{side}/g".encode())
+    assert ctypes.CDLL(None).renameat2(*names, rename_exchange) == 0
+    os.remove(f"{side}/g")
+
+
+def nor_does_a_swap():
+    with watching("swapped") as watcher:
+        play("a", [("echo a > f", 1), ("echo z > g", 2)])
+        swap_and_remove("a")
+        with paused(watcher):
+            shell("b", "echo a > f; echo z > g")
+            swap_and_remove("b")
+    expect(watcher, 3, 1, (2, 0))
+
+
+def a_last_version_disagrees_if_nothing_was_hidden():
+    with watching("ends") as watcher:
+        play("a", [("echo one > f", 1)])
+        play("b", [("echo one > f", 1), ("echo two > f", 2)])
+    expect(watcher, 1, 0, (0, 1), ["f", "one", "two"])
+
+
+def so_it_does_in_a_folder_that_was_watched_late():
+    with watching("late") as watcher:
+        with paused(watcher):
+            for side in "ab":
+                shell(side, "mkdir d; echo one > d/f")
+        wait_for_captures("b", 1)
+        play("b", [("echo two > d/f", 2)])
+        wait_for_journal("a", "late_folder")
+    expect(watcher, 1, 0, (0, 1), ["d/f", "one", "two"])
+
+
+def a_truncation_is_not_compared_with_what_was_appended_to_it():
+    with watching("truncated") as watcher:
+        for side in "ab":
+            play(side, [("printf abcd > f", 1)])
+        os.truncate("a/f", 3)
+        wait_for_captures("a", 2)
+        with paused(watcher):
+            shell("a", "printf X >> f")
+            os.truncate("a/f", 1)
+            os.truncate("b/f", 3)
+            shell("b", "printf X >> f")
+        wait_for_captures("b", 2)
+        os.truncate("b/f", 1)
+    expect(watcher, 3, 2, (1, 1))
+
+
+a_move_into_a_new_folder_makes_up_no_difference()
+nor_does_a_swap()
+a_last_version_disagrees_if_nothing_was_hidden()
+so_it_does_in_a_folder_that_was_watched_late()
+a_truncation_is_not_compared_with_what_was_appended_to_it()
