@@ -970,3 +970,67 @@ test "a write through a link that overtakes a copy isn't taken for the earlier v
   expect check_link_steps([:act(:write(:p)), :overtaken_turn([:link(:p, :q), :write(:q)])])
     == ["p overwritten", "q=##", "p=##"]
 }
+
+// Both builds take the same steps. d is a folder, which is made when it's first needed.
+type TwinAct =
+  | write(Name)
+  | remove(Name)
+  | rename(Name)
+  | move_in(Name)
+  | write_inside
+  | remove_folder
+  | swap
+  | truncate_and_append(Name)
+
+// What the watcher does after a step in the build where it's slow.
+type Lag = keeps_up | sleeps | loses_events
+type TwinSteps = List<(TwinAct, Lag)> where it.size <= 10
+
+// `pause` comes between the parts of a step.
+fn TwinAct.perform(self, number: Int, pause: fn() fails io.Error) {
+  match self {
+    :write(name) => write(name.name, "written {number}")
+    :remove(name) => io.remove("work/{name.name}")
+    :rename(name) => if exists(name) { io.rename("work/{name.name}", "work/{name.other().name}") }
+    :move_in(name) => if exists(name) {
+      io.make_folders("work/d")
+      pause()
+      io.rename("work/{name.name}", "work/d/f")
+    }
+    :write_inside => {
+      io.make_folders("work/d")
+      pause()
+      write("d/f", "written {number}")
+    }
+    :remove_folder => io.remove_tree("work/d")
+    :swap => if exists(:x) and exists(:y) { _ = io.Folder.open_to_edit("work").swap("x", "y") }
+    :truncate_and_append(name) => if exists(name) {
+      change_by_name(name.name, "cut {number}")
+      pause()
+      write(name.name, "cut {number} and more")
+    }
+  }
+}
+
+fn twin_build(steps: [(TwinAct, Lag)], is_slow: Bool) -> Build {
+  var recording = started()
+  for number, (act, lag) in steps {
+    is_behind = is_slow and lag is not :keeps_up
+    act.perform(number, () => if not is_behind { recording.keep_up() })
+    if not is_behind {
+      recording.keep_up()
+    } else if lag is :loses_events {
+      recording.lose_events()
+    }
+  }
+
+  recording.into_build()
+}
+
+test "identical builds never disagree, however far the watcher falls behind in one" (
+  steps: TwinSteps,
+) {
+  a = twin_build(steps, is_slow: false)
+  b = twin_build(steps, is_slow: true)
+  for (x, y) in compared_digests(a, b) + compared_digests(b, a) { expect x == y }
+}
