@@ -41,6 +41,9 @@
 17. A write that the watcher hears of never leaves a captured name of that file matching on its old bytes
     alone. The limit is a link that's gone before it can be looked at, if the captured name goes too or
     shows no change (see README.md). That link is still listed as unseen.
+18. Where a move or a blind spot may have hidden a file's latest version or name, its capture isn't paired
+    with different bytes while its equal is left with no twin.
+19. Where nothing was hidden, a file that ends up different in the two builds disagrees.
 
 ## Other rules
 - A date or a path is a real difference, unless it's expected. The report leads with the earliest
@@ -92,6 +95,13 @@
 - Versions in doubt are left out of that count, unless the numbers are only equal with them. If the
   numbers still differ, but the bytes were seen to change equally often, the changes that disagree are
   paired first.
+- Something of a file *may be hidden* if it was moved to where it isn't watched, if its name may have
+  been swapped, or if it was in a folder before that became a blind spot. After dropped events, a removed
+  work folder or a killed watcher, that goes for every file of the build.
+- A pair of such a file that disagrees is given up, if the other build has an equal for either capture,
+  under any name, that has no twin. Under a blind spot, an equal in another such pair counts too. So does
+  one that has matched, if the capture was moved out before that, or its build had dropped events.
+- The file's equal versions are then paired, unless it has as many in each build. The rest have no twin.
 - A word in a path may be random if only one build used it, and it has a digit or at least six
   characters. Paths that differ only in such words are candidates, if one of those words has a digit
   or an inner capital, or is a UUID. A UUID is 8-4-4-4-12 hexadecimal digits in either case, and is one

@@ -27,13 +27,15 @@ pub type Fate = captured(Capture) | unseen(Miss)
 // One version of one file. `path` is the last name that the file had, below the work folder. `time`
 // is when this version closed, in microseconds since the watch of both builds began.
 // `may_be_touch` is set if it isn't known to be a version at all, since setting the file's time
-// would have looked the same. `named_at` is when the file got its path.
+// would have looked the same. `named_at` is when the file got its path. `is_moved_out` is set if it
+// then went where it wasn't watched.
 pub data Sighting is Json {
   path: Text,
   time: Int,
   fate: Fate,
   may_be_touch: Bool = false,
   named_at: Int = 0,
+  is_moved_out: Bool = false,
 }
 
 pub fn Sighting.digest(self) -> Str? {
@@ -68,4 +70,10 @@ pub fn BlindSpot.folder(self) -> Str {
 pub data Origin is Json { folders: List<Text>, watched_at: Moment }
   where folders.size > 0 and folders.all(folder => folder.starts_with("/"))
 
-pub data Build { origin: Origin, sightings: List<Sighting> = [], blind_spots: List<BlindSpot> = [] }
+// For each blind spot's folder, `named_before` has the latest `named_at` from before the spot.
+pub data Build {
+  origin: Origin,
+  sightings: List<Sighting> = [],
+  blind_spots: List<BlindSpot> = [],
+  named_before: Map<Text, Int> = Map(),
+}

@@ -4,7 +4,8 @@ import json { Json }
 import ./build { BlindSpot, Build, Origin, Sighting }
 
 // Sightings are numbered from 0, and a later entry for one replaces the earlier. One that turned
-// out to be no regular file is replaced by none.
+// out to be no regular file is replaced by none. A blind spot comes before the sightings of the
+// files that were found with it.
 pub type Entry = began(Origin) | sighting(Size, Sighting?) | blind_spot(BlindSpot) | finished
 
 pub Entry is Json { is_saved = true }
@@ -19,7 +20,10 @@ pub fn decode(journal: [u8]) -> Build {
   [some(:began(origin)), ..] = entries else fail BadLine { number: 1 }
 
   var sightings = List<Sighting?>(), blind_spots = List<BlindSpot>(), is_finished = false
+  var named_before = Map<Text, Int>(), last_named = -1
   for index, entry in entries[1..] {
+    if entry is some(:sighting(_, some(file))) { last_named = max(last_named, file.named_at) }
+    if entry is some(:blind_spot(spot)) { named_before[spot.folder()] = last_named }
     match entry {
       some(:sighting(id, sighting)) if id < sightings.size => sightings[id] = sighting
       some(:sighting(id, sighting)) if id == sightings.size => sightings.push(sighting)
@@ -34,5 +38,6 @@ pub fn decode(journal: [u8]) -> Build {
     origin,
     sightings: sightings.filter_map(each => each),
     blind_spots: Set.of(blind_spots).keys(),
+    named_before,
   }
 }

@@ -40,3 +40,21 @@ test "a damaged line is refused, and not skipped" {
   expect decode(sample().replace("[1,", "[7,")) fails BadLine { number: 3 }
   expect decode(sample().replace("vanished", "?")) fails BadLine { number: 2 }
 }
+
+test "a journal from before is_moved_out was saved still opens" {
+  older = sample().replace(`,"is_moved_out":false`, "")
+  expect not older.contains("is_moved_out") and decode(older) == decode(sample())
+}
+
+test "a blind spot is dated by the files that were named before it" {
+  made = build_of(["d/x"])
+  journal = encode([
+    :began(made.origin),
+    :blind_spot(:late_folder("e")),
+    :sighting(0, Sighting { ..made.sightings[0], named_at: 5 }),
+    :blind_spot(:late_folder("d")),
+    :sighting(1, Sighting { ..made.sightings[0], named_at: 9 }),
+  ])
+
+  expect decode(journal).named_before == Map.of_pairs([("e", -1), ("d", 5)])
+}

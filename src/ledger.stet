@@ -455,6 +455,7 @@ fn Ledger.move_away(edit self, move: Move) {
   for path in paths {
     if @detach(path) is some(id) {
       @files[id].is_away = true
+      for number in @files[id].versions { @sightings.set_moved_out(number) }
       @moving.get_or_insert(move.id, []).push((path[move.path.size..], id))
     }
   }

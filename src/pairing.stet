@@ -2,8 +2,9 @@
 import system
 import ./build { Build, Capture, Side }
 import ./likeness { Profile }
+import ./mispairs
 import ./names { SharedWords }
-import ./pairs { Pair, Pairs }
+import ./pairs { Basis, Pair, Pairs }
 import ./pieces { Clues }
 import ./versions
 
@@ -23,6 +24,9 @@ type Group { a: List<Size> = [], b: List<Size> = [], looks_random: Bool = false 
 // A build has a gap in a group if one of its own files there is unseen, or may be in one of its own
 // blind spots.
 type Gaps { a: Bool, b: Bool }
+
+// The versions of two files that are paired, as positions in each build's list.
+type Twins { a: List<Size>, b: List<Size>, basis: Basis }
 
 type Matcher { a: List<History>, b: List<History>, files: Pairs }
 
@@ -64,20 +68,59 @@ pub fn pair_up<E>(a: Build, b: Build, profile_of: fn(Side, Capture) -> Profile f
     matcher.pair_group(group, gaps, profile_of)
   }
 
+  var lined_up = Pairs()
+  twins = matcher.files.all.map(file => {
+    Twins { a: matcher.a[file.a].sightings, b: matcher.b[file.b].sightings, basis: file.basis }
+  })
+
+  for file in twins { file.line_up(a, b, edit lined_up) }
+
+  given_up = mispairs.among(lined_up.all, a, b)
   var captures = Pairs()
-  for file in matcher.files.all {
-    in_a = matcher.a[file.a].sightings
-    in_b = matcher.b[file.b].sightings
-    a_versions = in_a.map(at => a.sightings[at])
-    b_versions = in_b.map(at => b.sightings[at])
-    for (i, j) in versions.propose(a_versions, b_versions) {
-      if not a_versions[i].is_unseen() and not b_versions[j].is_unseen() {
-        captures.offer(Pair { a: in_a[i], b: in_b[j], basis: file.basis })
-      }
+  for pair in lined_up.all {
+    if not given_up.has(pair) { offer_captures(pair, a, b, edit captures) }
+  }
+
+  // With as many versions in each build, this could make two that came in another order agree.
+  for file in twins.filter(each => each.a.size != each.b.size) {
+    if file.a.any(at => lined_up.has_a(at) and not captures.has_a(at)) {
+      file.pair_equal_leftovers(a, b, edit captures)
     }
   }
 
   captures
+}
+
+fn offer_captures(pair: Pair, a: Build, b: Build, edit captures: Pairs) {
+  if not a.sightings[pair.a].is_unseen() and not b.sightings[pair.b].is_unseen() {
+    captures.offer(pair)
+  }
+}
+
+fn Twins.line_up(self, a: Build, b: Build, edit captures: Pairs) {
+  for (i, j) in versions.propose(@a.map(at => a.sightings[at]), @b.map(at => b.sightings[at])) {
+    offer_captures(Pair { a: @a[i], b: @b[j], basis: @basis }, a, b, edit captures)
+  }
+}
+
+fn Twins.pair_equal_leftovers(self, a: Build, b: Build, edit captures: Pairs) {
+  var waiting = Map<Text, List<Size>>()
+  for at in reverse @b {
+    if not captures.has_b(at) and b.sightings[at].digest() is some(digest) {
+      waiting.get_or_insert(digest, []).push(at)
+    }
+  }
+
+  for at in @a {
+    if captures.has_a(at) { continue }
+    edit equals = waiting.get(a.sightings[at].digest() else continue) else continue
+    offer_captures(
+      Pair { a: at, b: equals.pop() else continue, basis: @basis },
+      a,
+      b,
+      edit captures,
+    )
+  }
 }
 
 fn paths_of(one: Build) -> List<Text> { one.sightings.map(sighting => sighting.path) }

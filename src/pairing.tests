@@ -1,4 +1,5 @@
 import arrays
+import ./build { BlindSpot, Sighting }
 import ./samples { Contents, Name, build_of, generated_build }
 
 fn pairs_of(a: Build, b: Build) -> List<Pair> {
@@ -352,4 +353,68 @@ test "a UUID that both builds used is only paired with itself" {
   [one, two, three] = arrays.map([1, 2, 3], number => uuid_name(:alone, [:mixed; 4], number))
   expect compared(build_of(["{one}=p", "{two}=q"]), build_of(["{one}=q", "{three}=p"]))
     == ["p q", "q p"]
+}
+
+// A file whose contents end in * was then moved to where it wasn't watched.
+fn blind_build(files: [Str], spots: [BlindSpot] = []) -> Build {
+  var made = build_of(files.map(file => file.trim_suffix("*")))
+  for at, file in files { made.sightings[at].is_moved_out = file.ends_with("*") }
+  Build { ..made, blind_spots: copy spots }
+}
+
+test "a capture that was moved out doesn't take another's twin" {
+  a = build_of(["f=one", "d/f=two"])
+  expect compared(a, blind_build(["f=one", "f=two*", "d/f=two"])) == ["one one", "two two"]
+  expect compared(a, blind_build(["f=one", "f=three*", "d/f=three"])) == ["one one", "two three"]
+  expect compared(a, blind_build(["f", "f=two*", "d/f=two"])) == ["two two"]
+}
+
+test "a last version that a blind spot may have hidden has no twin" {
+  spot = each(BlindSpot.events_lost, :cut_short, :work_folder_gone, :late_folder("d"))
+  expect compared(blind_build(["d/f=one"], [spot]), build_of(["d/f=one", "d/f=two"])) == ["one one"]
+  expect compared(blind_build(["d/f=one"], [spot]), build_of(["d/f=two"])) == ["one two"]
+}
+
+test "nor does a file that may have swapped names, even if it's renamed afterward" {
+  name = each("f", "h")
+  spots = [BlindSpot.swapped_names("f", "g")]
+  expect compared(blind_build(["{name}=a", "g=z"], spots), blind_build(["{name}=z", "g"], spots))
+    .is_empty()
+}
+
+test "a file that ends up different disagrees, whatever was hidden of others" {
+  spot = each(BlindSpot.late_folder("d"), :swapped_names("x", "y"), :late_folder("e"))
+  a = Build {
+    ..blind_build(["e/f=one", "g=two*"], [spot]),
+    named_before: Map.of_pairs([("e", -1)]),
+  }
+
+  expect compared(a, build_of(["e/f=one", "e/f=two"])) == ["one two"]
+}
+
+test "giving up a pair never makes builds that differ agree" (
+  a: List<(Name, Bool, Bool)>,
+  b: List<(Name, Bool, Bool)>,
+) {
+  [in_a, in_b] = arrays.map([a, b], files => {
+    written =
+      files.map(((name, bit, is_moved)) => { "{name.path}={bit}{if is_moved { "*" } else { "" }}" })
+    blind_build(written.map(file => file[..]))
+  })
+
+  expect all_match(in_a, in_b) == all_match(without_moves(in_a), without_moves(in_b))
+}
+
+test "nor versions that came in another order" {
+  expect not all_match(blind_build(["f=1*", "f=2*", "g=1"]), blind_build(["f=2*", "f=1*", "g=1"]))
+}
+
+fn without_moves(one: Build) -> Build {
+  Build { ..one, sightings: one.sightings.map(file => Sighting { ..file, is_moved_out: false }) }
+}
+
+fn all_match(a: Build, b: Build) -> Bool {
+  found = pairs_of(a, b)
+  found.size == a.sightings.size == b.sightings.size
+    and found.all(pair => a.sightings[pair.a].digest() == b.sightings[pair.b].digest())
 }

@@ -1030,6 +1030,35 @@ fn twin_build(steps: [(TwinAct, Lag)], is_slow: Bool) -> Build {
 test "identical builds never disagree, however far the watcher falls behind in one" (
   steps: TwinSteps,
 ) {
+  check_twin_steps(steps)
+}
+
+test "nor do they if dropped events hide a rename" {
+  check_twin_steps(
+    each(
+      [
+        (:write(:y), :keeps_up),
+        (:rename(:y), :loses_events),
+        (:move_in(:x), :keeps_up),
+        (:write(:y), :loses_events),
+      ],
+      [
+        (:write(:y), :keeps_up),
+        (:rename(:y), :loses_events),
+        (:write(:y), :keeps_up),
+        (:rename(:x), :loses_events),
+      ],
+      [
+        (:write(:x), :keeps_up),
+        (:rename(:x), :loses_events),
+        (:rename(:y), :keeps_up),
+        (:write(:x), :loses_events),
+      ],
+    )
+  )
+}
+
+fn check_twin_steps(steps: [(TwinAct, Lag)]) {
   a = twin_build(steps, is_slow: false)
   b = twin_build(steps, is_slow: true)
   for (x, y) in compared_digests(a, b) + compared_digests(b, a) { expect x == y }

@@ -44,8 +44,14 @@ pub fn Sightings.set_path(edit self, number: Size, path: Str, named_at: Int) {
   if edit @all[number] is some(sighting) {
     sighting.path = path
     sighting.named_at = named_at
+    sighting.is_moved_out = false
   }
 
+  @unsaved.add(number)
+}
+
+pub fn Sightings.set_moved_out(edit self, number: Size) {
+  if edit @all[number] is some(sighting) { sighting.is_moved_out = true }
   @unsaved.add(number)
 }
 

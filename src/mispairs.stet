@@ -1,0 +1,116 @@
+// Finds the pairs that may only disagree because the watcher lost sight of a file in one build.
+import ./build { Build, Side, Sighting }
+import ./pairs { Pair }
+
+// What may be hidden in one build. `late` has each blind spot's folder, with its `named_before`.
+type Cover { is_whole: Bool = false, late: Map<Text, Int> = Map(), swapped: Set<Text> = Set() }
+
+fn Cover.of(one: Build) -> Cover {
+  var cover = Cover {}
+  for spot in one.blind_spots {
+    match spot {
+      :events_lost | :work_folder_gone | :cut_short => cover.is_whole = true
+      :swapped_names(first, second) => cover.swapped.extend([first, second])
+      :late_folder(path) | :unwatched_folder(path, _) =>
+        cover.late[path] = one.named_before.get(path) else Int.max_value()
+    }
+  }
+
+  cover
+}
+
+// Whether a blind spot may hide a later version or name of the file. One that came to a folder
+// after its blind spot has been watched ever since.
+fn Cover.has(self, file: Sighting) -> Bool {
+  @is_whole
+    or @has_swapped(file)
+    or is_or_is_below(file.path, path => @late.get(path) is some(time) and file.named_at <= time)
+}
+
+fn Cover.has_swapped(self, file: Sighting) -> Bool {
+  is_or_is_below(file.path, path => @swapped.has(path))
+}
+
+// The work folder itself is "".
+fn is_or_is_below(path: Str, is_wanted: fn(Str) -> Bool) -> Bool {
+  var rest = path
+  while not is_wanted(rest) {
+    if rest.is_empty() { return false }
+    rest = rest[..rest.find_last('/') else 0]
+  }
+
+  true
+}
+
+// A pair is given up if something of either file may be hidden, and the other build has an equal
+// for one of them that has no twin. That leaves two more with no twin, which may undo other pairs.
+pub fn among(pairs: [Pair], a: Build, b: Build) -> Set<Pair> {
+  a_cover = Cover.of(a)
+  b_cover = Cover.of(b)
+  var given_up = Set.of(matched_elsewhere(pairs, :a, a, b) + matched_elsewhere(pairs, :b, b, a))
+  kept = pairs.filter(pair => not given_up.has(pair))
+  var twinless =
+    unpaired(:a, a, kept.map(pair => pair.a)) + unpaired(:b, b, kept.map(pair => pair.b))
+
+  // The pairs that disagree, by the build and digest of an equal, and whether anything's hidden.
+  var by_equal = Map<(Side, Text?, Bool), List<Pair>>()
+  for pair in kept {
+    x = a.sightings[pair.a]
+    y = b.sightings[pair.b]
+    if x.digest() == y.digest() { continue }
+    is_covered = a_cover.has(x) or b_cover.has(y)
+    is_hidden = is_covered or x.is_moved_out or y.is_moved_out
+    by_equal.get_or_insert((:b, copy x.digest(), is_hidden), []).push(pair)
+    by_equal.get_or_insert((:a, copy y.digest(), is_hidden), []).push(pair)
+
+    // Files that trade names in a blind spot take each other's twins, so neither has a true one.
+    if is_covered { twinless += [(Side.a, pair.a), (Side.b, pair.b)] }
+  }
+
+  while twinless.pop() is some((side, at)) {
+    file = if side is :a { a.sightings[at] } else { b.sightings[at] }
+    var undone = by_equal.swap_remove((side, copy file.digest(), true)) else []
+
+    // A file that's renamed after a swap shows no sign of it, but the one that it left behind does.
+    if (if side is :a { a_cover.has_swapped(file) } else { b_cover.has_swapped(file) }) {
+      undone += by_equal.swap_remove((side, copy file.digest(), false)) else []
+    }
+
+    for pair in undone {
+      if given_up.has(pair) { continue }
+      given_up.add(pair)
+      twinless += [(Side.a, pair.a), (Side.b, pair.b)]
+    }
+  }
+
+  given_up
+}
+
+fn unpaired(side: Side, one: Build, paired: [Size]) -> List<(Side, Size)> {
+  taken = Set.of(paired)
+  List.filled_by(one.sightings.size, at => (side, Size(at))).filter(((_, at)) => not taken.has(at))
+}
+
+// The pairs that disagree, with a capture that may be a second one of a version that has matched. A
+// file is captured again if it turns up in a new folder, or after dropped events.
+fn matched_elsewhere(pairs: [Pair], side: Side, one: Build, other: Build) -> List<Pair> {
+  var last_match = Map<Text?, Int>(), unequal = List<(Pair, Sighting)>()
+  for pair in pairs {
+    (own, twin) = if side is :a { (pair.a, pair.b) } else { (pair.b, pair.a) }
+    file = one.sightings[own]
+    if file.digest() == other.sightings[twin].digest() {
+      edit last = last_match.get_or_insert(copy file.digest(), file.time)
+      last = max(last, file.time)
+    } else {
+      unequal.push((pair, file))
+    }
+  }
+
+  has_lost_events = one.blind_spots.has(:events_lost)
+  unequal
+    .filter(((_, file)) => {
+      last_match.get(copy file.digest()) is some(time)
+        and (has_lost_events or (file.is_moved_out and time > file.time))
+    })
+    .map(((pair, _)) => pair)
+}
