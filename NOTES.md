@@ -97,11 +97,15 @@
   paired first.
 - Something of a file *may be hidden* if it was moved to where it isn't watched, if its name may have
   been swapped, or if it was in a folder before that became a blind spot. After dropped events, a removed
-  work folder or a killed watcher, that goes for every file of the build.
+  work folder or a killed watcher, that goes for every file of the build. It also goes for the other
+  versions under its path, except the last.
 - A pair of such a file that disagrees is given up, if the other build has an equal for either capture,
   under any name, that has no twin. Under a blind spot, an equal in another such pair counts too. So does
   one that has matched, if the capture was moved out before that, or its build had dropped events.
-- The file's equal versions are then paired, unless it has as many in each build. The rest have no twin.
+- If a change by name, such as a truncation, would be paired with other bytes that were written and
+  closed, the file is lined up without its changes by name. One that it ends up with stays.
+- After either, the file's equal versions are paired, and the rest have no twin. If it has as many in each
+  build, equal ones have to be in the same place.
 - A word in a path may be random if only one build used it, and it has a digit or at least six
   characters. Paths that differ only in such words are candidates, if one of those words has a digit
   or an inner capital, or is a UUID. A UUID is 8-4-4-4-12 hexadecimal digits in either case, and is one

@@ -28,7 +28,8 @@ pub type Fate = captured(Capture) | unseen(Miss)
 // is when this version closed, in microseconds since the watch of both builds began.
 // `may_be_touch` is set if it isn't known to be a version at all, since setting the file's time
 // would have looked the same. `named_at` is when the file got its path. `is_moved_out` is set if it
-// then went where it wasn't watched.
+// then went where it wasn't watched. `is_by_name` is set if the bytes
+// were seen to change with no close, as in a truncation by name.
 pub data Sighting is Json {
   path: Text,
   time: Int,
@@ -36,6 +37,7 @@ pub data Sighting is Json {
   may_be_touch: Bool = false,
   named_at: Int = 0,
   is_moved_out: Bool = false,
+  is_by_name: Bool = false,
 }
 
 pub fn Sighting.digest(self) -> Str? {

@@ -41,8 +41,8 @@ test "a damaged line is refused, and not skipped" {
   expect decode(sample().replace("vanished", "?")) fails BadLine { number: 2 }
 }
 
-test "a journal from before is_moved_out was saved still opens" {
-  older = sample().replace(`,"is_moved_out":false`, "")
+test "a journal from before is_moved_out and is_by_name were saved still opens" {
+  older = sample().replace(`,"is_moved_out":false,"is_by_name":false`, "")
   expect not older.contains("is_moved_out") and decode(older) == decode(sample())
 }
 

@@ -249,6 +249,7 @@ pub fn Ledger.accept(edit self, id: FileId, revision: Int, capture: Capture) -> 
 
   if revision != @revision(id) or @need(id) is not :copy_now | :copy_soon { return false }
   edit file = @files[id]
+  was_closed = file.is_complete
   if not capture.is_empty() or (file.versions.size > 1 and not file.has_placeholder) {
     file.is_complete = true
   }
@@ -268,7 +269,11 @@ pub fn Ledger.accept(edit self, id: FileId, revision: Int, capture: Capture) -> 
 
     // If the earlier one was missed, it may have held these very bytes.
     @sightings.set_may_be_touch(@files[id].latest(), false)
-    if @sightings.at(earlier).is_unseen() { @sightings.set_may_be_touch(earlier, true) }
+    if @sightings.at(earlier).is_unseen() {
+      @sightings.set_may_be_touch(earlier, true)
+    } else if not was_closed {
+      @sightings.set_by_name(@files[id].latest())
+    }
   }
 
   @enter(id, :settled)

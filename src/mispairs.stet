@@ -42,11 +42,35 @@ fn is_or_is_below(path: Str, is_wanted: fn(Str) -> Bool) -> Bool {
   true
 }
 
+// The positions of the versions that were moved out or are covered. Such a version may put the
+// others of its path out of place, so those count too, except the last.
+fn unsure(one: Build, cover: Cover) -> Set<Size> {
+  var found = Set<Size>(), paths = Set<Text>(), last = Map<Text, Size>()
+  for at, file in one.sightings {
+    if file.is_moved_out or cover.has(file) {
+      found.add(at)
+      paths.add(file.path)
+    }
+
+    is_earlier =
+      last.get(file.path) is some(other) and file.named_at < one.sightings[other].named_at
+    if not is_earlier and not file.is_in_doubt() { last[file.path] = at }
+  }
+
+  for at, file in one.sightings {
+    if paths.has(file.path) and last.get(file.path) != at { found.add(at) }
+  }
+
+  found
+}
+
 // A pair is given up if something of either file may be hidden, and the other build has an equal
 // for one of them that has no twin. That leaves two more with no twin, which may undo other pairs.
 pub fn among(pairs: [Pair], a: Build, b: Build) -> Set<Pair> {
   a_cover = Cover.of(a)
   b_cover = Cover.of(b)
+  a_unsure = unsure(a, a_cover)
+  b_unsure = unsure(b, b_cover)
   var given_up = Set.of(matched_elsewhere(pairs, :a, a, b) + matched_elsewhere(pairs, :b, b, a))
   kept = pairs.filter(pair => not given_up.has(pair))
   var twinless =
@@ -58,13 +82,12 @@ pub fn among(pairs: [Pair], a: Build, b: Build) -> Set<Pair> {
     x = a.sightings[pair.a]
     y = b.sightings[pair.b]
     if x.digest() == y.digest() { continue }
-    is_covered = a_cover.has(x) or b_cover.has(y)
-    is_hidden = is_covered or x.is_moved_out or y.is_moved_out
+    is_hidden = a_unsure.has(pair.a) or b_unsure.has(pair.b)
     by_equal.get_or_insert((:b, copy x.digest(), is_hidden), []).push(pair)
     by_equal.get_or_insert((:a, copy y.digest(), is_hidden), []).push(pair)
 
     // Files that trade names in a blind spot take each other's twins, so neither has a true one.
-    if is_covered { twinless += [(Side.a, pair.a), (Side.b, pair.b)] }
+    if a_cover.has(x) or b_cover.has(y) { twinless += [(Side.a, pair.a), (Side.b, pair.b)] }
   }
 
   while twinless.pop() is some((side, at)) {

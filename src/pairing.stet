@@ -1,6 +1,6 @@
 // Pairs the captures of two builds: first the files, and then the versions of each.
 import system
-import ./build { Build, Capture, Side }
+import ./build { Build, Capture, Side, Sighting }
 import ./likeness { Profile }
 import ./mispairs
 import ./names { SharedWords }
@@ -81,8 +81,7 @@ pub fn pair_up<E>(a: Build, b: Build, profile_of: fn(Side, Capture) -> Profile f
     if not given_up.has(pair) { offer_captures(pair, a, b, edit captures) }
   }
 
-  // With as many versions in each build, this could make two that came in another order agree.
-  for file in twins.filter(each => each.a.size != each.b.size) {
+  for file in twins {
     if file.a.any(at => lined_up.has_a(at) and not captures.has_a(at)) {
       file.pair_equal_leftovers(a, b, edit captures)
     }
@@ -98,28 +97,49 @@ fn offer_captures(pair: Pair, a: Build, b: Build, edit captures: Pairs) {
 }
 
 fn Twins.line_up(self, a: Build, b: Build, edit captures: Pairs) {
-  for (i, j) in versions.propose(@a.map(at => a.sightings[at]), @b.map(at => b.sightings[at])) {
+  in_a = @a.map(at => a.sightings[at])
+  in_b = @b.map(at => b.sightings[at])
+  proposed = versions.propose(in_a, in_b)
+  if proposed.any(
+    ((i, j)) => versions.may_be_merged(in_a, i, in_b[j]) or versions.may_be_merged(in_b, j, in_a[i])
+  ) {
+    Twins { a: lasting(@a, in_a), b: lasting(@b, in_b), basis: @basis }.line_up(a, b, edit captures)
+    return @pair_equal_leftovers(a, b, edit captures)
+  }
+
+  for (i, j) in proposed {
     offer_captures(Pair { a: @a[i], b: @b[j], basis: @basis }, a, b, edit captures)
   }
 }
 
-fn Twins.pair_equal_leftovers(self, a: Build, b: Build, edit captures: Pairs) {
-  var waiting = Map<Text, List<Size>>()
-  for at in reverse @b {
-    if not captures.has_b(at) and b.sightings[at].digest() is some(digest) {
-      waiting.get_or_insert(digest, []).push(at)
-    }
+// Leaves out the changes by name that a later version followed.
+fn lasting(positions: [Size], file: [Sighting]) -> List<Size> {
+  var kept = List<Size>()
+  for at, position in positions {
+    if not versions.is_passing_change(file, at) { kept.push(position) }
   }
 
-  for at in @a {
+  kept
+}
+
+// With as many versions in each build, only those in the same place are paired. Otherwise builds
+// that made them in another order would agree.
+fn Twins.pair_equal_leftovers(self, a: Build, b: Build, edit captures: Pairs) {
+  goes_by_place = @a.size == @b.size
+  var waiting = Map<(Text, Size), List<Size>>()
+  for place, at in reverse @b {
+    digest = b.sightings[at].digest() else continue
+    if captures.has_b(at) { continue }
+    waiting.get_or_insert((digest, if goes_by_place { place } else { 0 }), []).push(at)
+  }
+
+  for place, at in @a {
+    digest = a.sightings[at].digest() else continue
     if captures.has_a(at) { continue }
-    edit equals = waiting.get(a.sightings[at].digest() else continue) else continue
-    offer_captures(
-      Pair { a: at, b: equals.pop() else continue, basis: @basis },
-      a,
-      b,
-      edit captures,
-    )
+    edit equals = waiting.get((digest, if goes_by_place { place } else { 0 })) else continue
+    if equals.pop() is some(twin) {
+      offer_captures(Pair { a: at, b: twin, basis: @basis }, a, b, edit captures)
+    }
   }
 }
 

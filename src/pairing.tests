@@ -1,5 +1,5 @@
 import arrays
-import ./build { BlindSpot, Sighting }
+import ./build { BlindSpot }
 import ./samples { Contents, Name, build_of, generated_build }
 
 fn pairs_of(a: Build, b: Build) -> List<Pair> {
@@ -417,4 +417,35 @@ fn all_match(a: Build, b: Build) -> Bool {
   found = pairs_of(a, b)
   found.size == a.sightings.size == b.sightings.size
     and found.all(pair => a.sightings[pair.a].digest() == b.sightings[pair.b].digest())
+}
+
+// A version whose contents begin with ~ was made by name.
+fn truncated_build(contents: Str) -> Build {
+  all = contents.words().list()
+  written = all.map(version => "f={version.trim_prefix("~")}")
+  var made = build_of(written.map(file => file[..]))
+  for at, version in all { made.sightings[at].is_by_name = version.starts_with("~") }
+  made
+}
+
+fn compared_versions(a: Str, b: Str) -> List<Text> {
+  compared(truncated_build(a), truncated_build(b))
+}
+
+test "a truncation that may have been merged with a write shifts no other version" {
+  expect compared_versions("1 3 4 ~5 6", "1 ~2 3 4 6") == ["1 1", "3 3", "4 4", "6 6"]
+  expect compared_versions("1 ~2 ~3 5", "1 ~2 4 5") == ["1 1", "2 2", "5 5"]
+}
+
+test "truncations still disagree with each other, and with what a file ends up holding" {
+  expect compared_versions("1 ~2 4", "1 ~3 4") == ["1 1", "2 3", "4 4"]
+  expect compared_versions("1 ~2", "1 3") == ["1 1", "2 3"]
+}
+
+test "nor does a truncation make versions that came in another order agree" {
+  expect not all_match(truncated_build("1 ~2 3 4"), truncated_build("1 3 ~2 4"))
+}
+
+test "a last truncation that was missed is taken for a change of time, as README.md warns" {
+  expect compared(truncated_build("1 ~2 ~3"), build_of(["f=1", "?f"])) == ["3 1"]
 }

@@ -1058,6 +1058,16 @@ test "nor do they if dropped events hide a rename" {
   )
 }
 
+test "nor if a move and a truncation make up for each other in the count of versions" {
+  check_twin_steps([
+    (:write(:x), :keeps_up),
+    (:move_in(:x), :sleeps),
+    (:write(:x), :keeps_up),
+    (:write(:x), each(Lag.keeps_up, :sleeps)),
+    (:truncate_and_append(:x), each(Lag.keeps_up, :sleeps)),
+  ])
+}
+
 fn check_twin_steps(steps: [(TwinAct, Lag)]) {
   a = twin_build(steps, is_slow: false)
   b = twin_build(steps, is_slow: true)

@@ -55,6 +55,11 @@ pub fn Sightings.set_moved_out(edit self, number: Size) {
   @unsaved.add(number)
 }
 
+pub fn Sightings.set_by_name(edit self, number: Size) {
+  if edit @all[number] is some(sighting) { sighting.is_by_name = true }
+  @unsaved.add(number)
+}
+
 pub fn Sightings.set_time(edit self, number: Size, time: Int) {
   if edit @all[number] is some(sighting) { sighting.time = time }
   @unsaved.add(number)
