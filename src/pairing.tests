@@ -1,4 +1,3 @@
-import arrays
 import ./build { BlindSpot }
 import ./samples { Contents, Name, build_of, generated_build }
 
@@ -330,9 +329,10 @@ table Setting | before: Str | after: Str {
 
 // No two numbers below 256 give the same name.
 fn uuid_name(setting: Setting, parts: [Part; 4], number: Int) -> Text {
-  [first, second, third, fourth] = arrays.map(parts, part => part.digits)
+  first = parts[0]
+  middle = parts[1..].map(part => part.digits).join("-")
   last = number.to_radix(2, 12).replace("0", "a").replace("1", "b")
-  "{setting.before}{first}{first}-{second}-{third}-{fourth}-{last}{setting.after}"
+  "{setting.before}{first.digits.repeat(2)}-{middle}-{last}{setting.after}"
 }
 
 type Units = List<(Setting, [Part; 4], [Part; 4])> where it.size <= 100
@@ -350,9 +350,11 @@ test "builds that only differ in their UUIDs are paired whole, whatever parts th
 }
 
 test "a UUID that both builds used is only paired with itself" {
-  [one, two, three] = arrays.map([1, 2, 3], number => uuid_name(:alone, [:mixed; 4], number))
-  expect compared(build_of(["{one}=p", "{two}=q"]), build_of(["{one}=q", "{three}=p"]))
-    == ["p q", "q p"]
+  names = [1, 2, 3].map(number => uuid_name(:alone, [:mixed; 4], number))
+  expect compared(
+    build_of(["{names[0]}=p", "{names[1]}=q"]),
+    build_of(["{names[0]}=q", "{names[2]}=p"]),
+  ) == ["p q", "q p"]
 }
 
 // A file whose contents end in * was then moved to where it wasn't watched.
@@ -396,17 +398,21 @@ test "giving up a pair never makes builds that differ agree" (
   a: List<(Name, Bool, Bool)>,
   b: List<(Name, Bool, Bool)>,
 ) {
-  [in_a, in_b] = arrays.map([a, b], files => {
-    written =
-      files.map(((name, bit, is_moved)) => { "{name.path}={bit}{if is_moved { "*" } else { "" }}" })
-    blind_build(written.map(file => file[..]))
-  })
-
+  in_a = drawn_build(a)
+  in_b = drawn_build(b)
   expect all_match(in_a, in_b) == all_match(without_moves(in_a), without_moves(in_b))
 }
 
 test "nor versions that came in another order" {
   expect not all_match(blind_build(["f=1*", "f=2*", "g=1"]), blind_build(["f=2*", "f=1*", "g=1"]))
+}
+
+// Each file has one of two contents, and may be moved out.
+fn drawn_build(files: [(Name, Bool, Bool)]) -> Build {
+  written =
+    files.map(((name, bit, is_moved)) => { "{name.path}={bit}{if is_moved { "*" } else { "" }}" })
+
+  blind_build(written.map(file => file[..]))
 }
 
 fn without_moves(one: Build) -> Build {
