@@ -17,7 +17,7 @@
 4. The report leads with the earliest pair that disagrees, of those that aren't set aside.
 5. A capture holds what the file held when it closed or was changed by name, and never what was put
    there later. The limit is a write that the watcher doesn't see before the copy: through mmap, through
-   a hard link that it can't trace, or after the file's removal (see "Changes that look harmless" below).
+   another hard link, or after the file's removal (see "Changes that look harmless" below).
 6. A date or a path, even an alias, never hides another difference in the same file.
 7. The watcher changes nothing in the work folders, not even a time, and has no right to write there. The
    limit is the access times that README.md gives under "Access times".
@@ -70,7 +70,7 @@
   captured.
 - **Changes that look harmless** leave exit code 0, though it can then miss a difference, since an exit
   code 3 that came with most builds would tell a volunteer nothing. There are five, which README.md
-  lists: a write through mmap, through a hard link that can't be traced or after removal, use of a new folder that then
+  lists: a write through mmap, through another hard link or after removal, use of a new folder that then
   gets a subfolder, and a file with no name.
 - Each close after a write makes a version. A close with no write makes one only if the bytes differ
   from the last capture, as after a write through mmap. So an empty placeholder or a plain `touch`
@@ -125,8 +125,8 @@
 - No part of an address is a date. That's `0x` or `0X` and the hexadecimal digits after it, or six
   hexadecimal pairs joined by colons. Neither counts if it touches another decimal digit, as in 1920x1080.
 - A path is either work folder, an alias, a temporary name that was seen and has a digit, an inner
-  capital or a UUID, or a name directly in /home, /tmp, /var/tmp or /build. The rest of a longer path has to be
-  equal. Offsets and checksums that a path or a date changes are unexplained.
+  capital or a UUID, or a name directly in /home, /tmp, /var/tmp or /build. The rest of a longer path has
+  to be equal. Offsets and checksums that a path or a date changes are unexplained.
 - A work folder or an alias counts whatever comes before it, as /src does in -I/src and in lib/src, but
   not where its last name runs on. Of several that fit at one place, the longest counts. It comes before
   a name in /home and the like, so with `--alias /build`, the names in /build have to be equal.

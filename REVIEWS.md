@@ -1,5 +1,7 @@
 # Reviews
 
+Bugs 1, 2, 3, 9, 10 and 11 have been fixed since these were written. The others are still open.
+
 ## 2027-01-08, of 9828397
 Tried on the real kernel, with the built program: gcc (plain, `-g` and `-flto`, under `make -j4`), Go
 and Cargo builds; tar, gzip, zip, jar and ar files; text that resembles dates, paths and aliases; odd

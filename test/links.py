@@ -63,7 +63,7 @@ def a_later_file_with_the_same_inode_is_no_link():
     with watching("reused") as watcher:
         for number in range(20):
             for side in "ab":
-                shell(side, f"rm -f {number - 1}; echo {number} > {number}")
+                shell(side, f"rm -f f{number - 1}; echo {number} > f{number}")
                 wait_for_captures(side, number + 1)
     expect(watcher, 0, matching=20)
 
