@@ -128,6 +128,7 @@ pub fn Copier.work(edit self, source: Source, edit links: Links, edit book: Ledg
 pub fn Copier.confirm_opens(edit self, new_names: Set<Text>, edit links: Links, edit book: Ledger) {
   for (id, path, inode) in replace(edit @unconfirmed.opened, []) {
     if was_taken_over(path, new_names) {
+      links.abandon_copy(id)
       @release(id)
       @attend(id, book)
     } else {

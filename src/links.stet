@@ -78,6 +78,9 @@ pub fn Links.begin_copy(edit self, id: FileId, stamp: Stamp, book: Ledger) {
   @copied[id] = Copied { stamp, named_at: book.named_at(id) }
 }
 
+// The copy may have been of another file.
+pub fn Links.abandon_copy(edit self, id: FileId) { _ = @copied.swap_remove(id) }
+
 // One search ends before the next begins, so that each reaches every file.
 pub fn Links.search_if_due(edit self) {
   if not @is_searching() and replace(edit @is_search_due, false) { @to_check = @copied.keys() }

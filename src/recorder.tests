@@ -443,6 +443,13 @@ test "a file isn't given up because its successor can't be read" {
   ]) == ["x/f=0", "y/f unreadable"]
 }
 
+test "a file isn't said to have changed because its successor was opened for it" {
+  expect check_nested_steps([
+    :overtaken_turn([:write_unreadable(:y)]),
+    :overtaken_turn([:write(:x), :swap_folders]),
+  ]) == ["x/f unreadable", "y/f=1"]
+}
+
 // Here the folders x and y come and go. A write is to the name f, and makes its folder if need be.
 type TreeAct = write(Name) | remove_file(Name) | rename(Name) | remove(Name) | move_in(Name)
 type TreeStep = act(TreeAct) | keep_up | overtaken_turn(List<TreeAct>)
