@@ -4,10 +4,9 @@ import os
 import random
 import shutil
 import subprocess
-import sys
 from pathlib import Path
 
-from harness import expect, paused, wait_for_capture, watching
+from harness import expect, paths_in, paused, shell, skip, snapshot, wait_for_capture, watching
 
 PINNED = 1_600_000_000
 
@@ -23,10 +22,9 @@ def zip_in_both(name, command):
         pin(f"{name}/{side}/src")
     with watching(name) as watcher:
         for side in "ab":
-            pinning = f"echo hello > m.txt; touch -d @{PINNED} m.txt; sleep 1"
-            subprocess.run(pinning, shell=True, cwd=side, check=True)
+            shell(side, f"echo hello > m.txt; touch -d @{PINNED} m.txt; sleep 1")
             with paused(watcher):
-                subprocess.run(command, shell=True, cwd=side, check=True)
+                shell(side, command)
     assert Path(f"{name}/a/z.zip").read_bytes() == Path(f"{name}/b/z.zip").read_bytes()
     assert all(os.stat(f"{name}/{side}/src").st_atime == PINNED for side in "ab")
     return watcher
@@ -69,16 +67,6 @@ STEPS = [
 ]
 
 
-def all_paths():
-    found = subprocess.run(["find", "a"], capture_output=True, text=True, check=True)
-    return found.stdout.splitlines()
-
-
-def snapshot(paths):
-    stats = {path: os.lstat(path) for path in paths}
-    return {p: (s.st_mode, s.st_size, s.st_atime_ns, s.st_mtime_ns, s.st_ctime_ns) for p, s in stats.items()}
-
-
 def nothing_changes_whatever_a_build_did(seed):
     """Each round's access times are old, so that any read by the watcher would move them."""
     draw = random.Random(seed)
@@ -91,11 +79,11 @@ def nothing_changes_whatever_a_build_did(seed):
                     if os.path.isfile(f"a/{x}") or not os.path.lexists(f"a/{x}") or ">" not in step:
                         subprocess.run(step, shell=True, cwd="a", stderr=subprocess.DEVNULL)
                 Path(f"a/done{turn}").write_text(f"done {turn}")
-                paths = all_paths()
+                paths = paths_in("a")
                 pin(*paths)
-                before = snapshot(paths)
+                before = snapshot(paths, with_access_times=True)
             wait_for_capture("a", f"done {turn}")
-            after = snapshot(paths)
+            after = snapshot(paths, with_access_times=True)
             assert after == before, (seed, [path for path in paths if after[path] != before[path]])
 
 
@@ -103,8 +91,7 @@ Path("probe").write_text("x")
 pin("probe")
 Path("probe").read_text()
 if os.stat("probe").st_atime == PINNED or not shutil.which("zip"):
-    Path(os.environ["SKIP_FILE"]).write_text("this needs zip, and a disk that keeps access times")
-    sys.exit()
+    skip("this needs zip, and a disk that keeps access times")
 
 a_reproducible_zip_stays_so()
 a_work_folder_may_have_any_name()

@@ -5,7 +5,7 @@ import os
 import re
 import shlex
 
-from harness import capture_both, run, watching
+from harness import capture_both, twins, watching
 
 PATHS = "embedded paths"
 UNEXPLAINED = "unexplained bytes"
@@ -20,7 +20,7 @@ def watch(name, files, options=""):
 
 def expect(name, options, **kinds):
     """`kinds` has the kinds of difference in each file that disagrees, earliest first."""
-    result = run(f"report {name}/store {options}")
+    result = twins(f"report {name}/store {options}")
     assert (result.returncode, result.stderr) == (1 if kinds else 0, ""), result
     assert re.findall(r"^  \S+s  (\w+): (.*)", result.stdout, re.M) == list(kinds.items()), result
     assert ("Set aside:" in result.stdout) == ("--expect" in options), result
@@ -82,7 +82,7 @@ def an_alias_need_not_be_utf8():
 def a_bad_alias_is_refused(name):
     for alias in ["''", "/", "src", "/a//b", "/a/../b", "/a/."]:
         for command in [f"report {name}/store", f"watch {name}/a {name}/b new"]:
-            result = run(f"{command} --alias {alias}")
+            result = twins(f"{command} --alias {alias}")
             assert (result.returncode, result.stdout) == (2, ""), result
             assert result.stderr.startswith("twins: --alias "), result
             assert not os.path.exists("new")

@@ -1,10 +1,9 @@
 #!/usr/bin/env python3
 """Has the built program, $PROGRAM, fall behind in one of two builds, on the real kernel."""
-import ctypes
 import os
 import re
 
-from harness import paused, shell, wait_for_captures, wait_for_journal, watching
+from harness import paused, shell, swap_names, wait_for_captures, wait_for_journal, watching
 
 
 def play(side, steps):
@@ -45,9 +44,7 @@ def a_move_into_a_new_folder_makes_up_no_difference():
 
 
 def swap_and_remove(side):
-    at_cwd, rename_exchange = -100, 2
-    names = (at_cwd, f"{side}/f".encode(), at_cwd, f"{side}/g".encode())
-    assert ctypes.CDLL(None).renameat2(*names, rename_exchange) == 0
+    swap_names(f"{side}/f", f"{side}/g")
     os.remove(f"{side}/g")
 
 
@@ -71,8 +68,7 @@ def a_last_version_disagrees_if_nothing_was_hidden():
 def so_it_does_in_a_folder_that_was_watched_late():
     with watching("late") as watcher:
         with paused(watcher):
-            for side in "ab":
-                shell(side, "mkdir d; echo one > d/f")
+            shell("ab", "mkdir d; echo one > d/f")
         wait_for_captures("b", 1)
         play("b", [("echo two > d/f", 2)])
         wait_for_journal("a", "late_folder")

@@ -2,31 +2,13 @@
 """Has the built program, $PROGRAM, miss temporary files in one build or in both."""
 import os
 import re
-from pathlib import Path
 
-from harness import paused, wait_for_capture, watching
+from harness import capture, paused, watching, write, write_and_remove
 
 M = "text main start"
 P = "text lexer token scan shared"
 Q = "text lexer token scan static"
 OTHER = "text parser tree"
-
-
-def write(files):
-    for path, line in files.items():
-        Path(path).write_text(f"{line}\n")
-
-
-def capture(files):
-    write(files)
-    for path, line in files.items():
-        wait_for_capture(path[0], f"{line}\n")
-
-
-def write_and_remove(files):
-    write(files)
-    for path in files:
-        os.remove(path)
 
 
 def watch(name, captured, missed):

@@ -2,12 +2,12 @@
 """Gives the built program, $PROGRAM, many temporary files and a large one. SCALE multiplies both."""
 import os
 import random
-import subprocess
+import shlex
 import time
 import uuid
 from pathlib import Path
 
-from harness import expect, watching
+from harness import expect, journal, twins, watching
 
 scale = int(os.environ.get("SCALE", 1))
 
@@ -37,8 +37,7 @@ def so_do_files_that_are_named_by_uuids(count):
 
 def most_of_them_can_be_set_aside(count):
     options = [f"--ignore=*.{unit}" for unit in range(100)] + ["--only=cc*7.s", "--expect=dates:*"]
-    command = [os.environ["PROGRAM"], "report", "many/store", *options]
-    report = subprocess.run(command, capture_output=True, text=True).stdout
+    report = twins(f"report many/store {shlex.join(options)}").stdout
     assert f"0 matching, {count // 10} disagreeing" in report, report[:2000]
     assert f"pairs left out {count - count // 10}, pairs expected 0" in report, report[:2000]
     assert report.count(" matches no file\n") == 100, report[:2000]
@@ -49,13 +48,8 @@ def many_aliases_are_found_on_every_line(lines):
         for side in "ab":
             Path(f"{side}/log").write_text("".join(f"cc /{side}/{at % 100}/m.c\n" for at in range(lines)))
     options = [f"--alias=/{side}/{number}" for side in "ab" for number in range(100)]
-    command = [os.environ["PROGRAM"], "report", "paths/store", *options]
-    report = subprocess.run(command, capture_output=True, text=True).stdout
+    report = twins(f"report paths/store {shlex.join(options)}").stdout
     assert "log: embedded paths\n" in report, report
-
-
-def journal(side):
-    return Path(f"store/{side}/journal").read_text()
 
 
 def a_date_is_found_in_a_large_file(megabytes):

@@ -32,8 +32,7 @@ def a_write_through_a_link_is_a_version():
 def making_and_removing_a_link_is_not():
     with watching("removed", ["tmp"], ONLY_APP) as watcher:
         link_in_both()
-        for side in "ab":
-            shell(side, "rm tmp/st")
+        shell("ab", "rm tmp/st")
     expect(watcher, 0, matching=1)
 
 

@@ -3,7 +3,7 @@
 import os
 from pathlib import Path
 
-from harness import capture, capture_both, paused, run, watching
+from harness import capture, capture_both, paused, twins, watching, write_and_remove
 
 AGREE = "The builds agree, apart from what was set aside."
 INCOMPLETE = "Inconclusive: no pair disagrees, but not everything could be compared."
@@ -15,7 +15,7 @@ FOLDERS = ["cache", "tmp"]
 
 def expect(name, options, code, lead, pairs, set_aside, idle=()):
     """`pairs` has how many match and disagree, and `idle` the options that match no file."""
-    result = run(f"report {name}/store {options}")
+    result = twins(f"report {name}/store {options}")
     report = result.stdout
     assert (result.returncode, report.splitlines()[0], result.stderr) == (code, lead, ""), result
     totals, _, rest = report.partition("\nPairs: ")[2].partition("\n\n")
@@ -32,12 +32,11 @@ def watch_noisy_builds(name, options):
     with watching(name, FOLDERS, options.split()) as watcher:
         capture_both("cache/k", "at 2024-01-02", "at 2025-03-04")
         capture_both("Makefile", "top = {}", "top = {}")
-        capture("a", "tmp/cc1A.s", "mov one")
-        capture("b", "tmp/cc2B.s", "mov two")
+        capture({"a/tmp/cc1A.s": "mov one"})
+        capture({"b/tmp/cc2B.s": "mov two"})
         capture_both("app", "same", "same")
         with paused(watcher):
-            Path("a/tmp/lock").write_text("held\n")
-            os.remove("a/tmp/lock")
+            write_and_remove({"a/tmp/lock": "held"})
     return watcher
 
 
@@ -106,7 +105,7 @@ def a_blind_spot_stays_if_it_may_hide_a_file_that_matters():
 
 def watch_with_log(name, in_a, in_b, is_killed=False):
     with watching(name, FOLDERS) as watcher:
-        capture("a", "tmp/run.log", "started")
+        capture({"a/tmp/run.log": "started"})
         capture_both("app", in_a, in_b)
         if is_killed:
             watcher.kill()
@@ -141,7 +140,7 @@ def a_bad_option_is_refused(name):
     patterns = ["--ignore ''", "--ignore /", "--ignore a//b", "--only ./app", "--only ../app"]
     for option in [*patterns, "--expect bytes:f", "--expect dates", "--expect dates:"]:
         for command in [f"report {name}/store", f"watch {name}/a {name}/b new"]:
-            result = run(f"{command} {option}")
+            result = twins(f"{command} {option}")
             assert (result.returncode, result.stdout) == (2, ""), result
             assert result.stderr.startswith(f"twins: {option.split()[0]} "), result
             assert not os.path.exists("new")

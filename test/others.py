@@ -6,10 +6,9 @@ capabilities that let root read or lease them, so the kernel answers it as it wo
 """
 import ctypes
 import os
-import sys
 from pathlib import Path
 
-from harness import expect, paused, wait_for_capture, wait_for_journal, watching
+from harness import expect, paused, shell, skip, wait_for_capture, wait_for_journal, watching
 
 PR_CAPBSET_DROP = 24
 CAP_DAC_OVERRIDE, CAP_DAC_READ_SEARCH, CAP_LEASE = 1, 2, 28
@@ -33,7 +32,7 @@ def create(watcher, path, text, mode=0o644):
     return file
 
 
-def write(watcher, name, in_a, in_b):
+def capture_theirs(watcher, name, in_a, in_b):
     for side, text in zip("ab", (in_a, in_b)):
         create(watcher, f"{side}/{name}", text).close()
         wait_for_capture(side, text)
@@ -41,8 +40,8 @@ def write(watcher, name, in_a, in_b):
 
 def files_are_captured_and_compared():
     with watching("compared") as watcher:
-        write(watcher, "same", "x", "x")
-        write(watcher, "differs", "a", "b")
+        capture_theirs(watcher, "same", "x", "x")
+        capture_theirs(watcher, "differs", "a", "b")
     expect(watcher, 1, matching=1, disagreeing=1)
 
 
@@ -66,14 +65,14 @@ def root_still_reads_their_private_files():
 def a_time_is_unseen_and_hides_no_difference():
     """With a lease the watcher would see that nothing changed, so this shows that it gets none."""
     with watching("time") as watcher:
-        write(watcher, "f", "a", "b")
-        os.system("touch -c -m a/f")
+        capture_theirs(watcher, "f", "a", "b")
+        shell("a", "touch -c -m f")
     expect(watcher, 1, disagreeing=1, unseen=[("A", "f")])
 
 
 def a_truncation_by_name_never_counts_as_matching():
     with watching("truncated") as watcher:
-        write(watcher, "f", "xxxx", "xxxx")
+        capture_theirs(watcher, "f", "xxxx", "xxxx")
         os.truncate("a/f", 2)
     expect(watcher, 3, matching=1, unseen=[("A", "f")])
 
@@ -98,7 +97,7 @@ def a_private_version_stays_unseen_when_the_next_is_not():
 
 def a_private_folder_is_a_blind_spot():
     with watching("folder") as watcher:
-        write(watcher, "f", "x", "x")
+        capture_theirs(watcher, "f", "x", "x")
         with paused(watcher):
             os.mkdir("a/d", 0o700)
             os.chown("a/d", OWNER, OWNER)
@@ -112,8 +111,7 @@ try:
     root_still_reads_their_private_files()
     give_up_rights_of_programs_started_from_here()
 except OSError as error:
-    Path(os.environ["SKIP_FILE"]).write_text(f"this needs root: {error}")
-    sys.exit()
+    skip(f"this needs root: {error}")
 
 files_are_captured_and_compared()
 so_are_those_in_another_users_folder()

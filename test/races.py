@@ -1,26 +1,17 @@
 #!/usr/bin/env python3
 """Races the built program, $PROGRAM, on the real kernel. It runs in an empty folder."""
-import ctypes
-import json
 import os
 import random
 import shutil
-import subprocess
 import time
 from pathlib import Path
 
-from harness import paused, wait_for_capture, watching
+from harness import fates, paths_in, paused, snapshot, swap_names, twins, wait_for_capture, wait_for_journal, watching
 
 
 def versions(name):
     """Returns the contents of each version that was sighted in a/, or None if it's unseen."""
-    sightings = {}
-    for line in Path(f"{name}/store/a/journal").read_text().splitlines():
-        entry = json.loads(line)
-        if "sighting" in entry:
-            number, sighting = entry["sighting"]
-            sightings[number] = sighting
-    captures = [sighting["fate"].get("captured") for sighting in sightings.values() if sighting]
+    captures = [fate.get("captured") for fate in fates("a", f"{name}/store")]
     return [each and Path(f"{name}/store/a/{each['number']}").read_text() for each in captures]
 
 
@@ -118,10 +109,7 @@ def an_overflow_is_admitted_and_survived():
             for _ in range(queue_size):
                 p.write(b"x")
                 q.write(b"x")
-        deadline = time.monotonic() + 60
-        while "events_lost" not in Path("store/a/journal").read_text():
-            assert time.monotonic() < deadline
-            time.sleep(0.01)
+        wait_for_journal("a", "events_lost")
         for side in "ab":
             Path(f"{side}/later").write_text("same")
     assert watcher.returncode == 3 and "1 matching" in watcher.report, watcher.report
@@ -153,42 +141,34 @@ def a_removed_work_folder_is_a_blind_spot():
 
 
 def swapped_names_are_a_blind_spot():
-    at_cwd, rename_exchange = -100, 2
     with watching("swapped") as watcher:
         for side in "ab":
             Path(f"{side}/y").write_text("same")
             wait_for_capture(side, "same")
             with paused(watcher):
                 Path(f"{side}/x").write_text(side)
-                names = (at_cwd, f"{side}/x".encode(), at_cwd, f"{side}/y".encode())
-                assert ctypes.CDLL(None).renameat2(*names, rename_exchange) == 0
+                swap_names(f"{side}/x", f"{side}/y")
     assert watcher.returncode == 3, watcher.report
     assert watcher.report.count("x and y may have swapped names") == 2, watcher.report
 
 
-def snapshot():
-    """Has all that a write would change in the work folders. access.py has the access times."""
-    stats = {path: path.lstat() for side in "ab" for path in (Path(side), *Path(side).rglob("*"))}
-    return {path: (s.st_mode, s.st_size, s.st_mtime_ns, s.st_ctime_ns) for path, s in stats.items()}
-
-
 def the_work_folders_are_left_alone_and_the_copies_are_private():
+    """access.py checks the access times."""
     with watching("alone", ["d"]) as watcher:
         with paused(watcher):
             for side in "ab":
                 Path(f"{side}/d/x").write_text(side)
                 os.symlink("d", f"{side}/link")
-            before = snapshot()
+            before = snapshot(paths_in("ab"))
             time.sleep(0.05)  # A change in the same tick of the clock would leave the same times.
     os.chdir("alone")
-    assert watcher.returncode == 1 and snapshot() == before
+    assert watcher.returncode == 1 and snapshot(paths_in("ab")) == before
     assert all(os.stat(path).st_mode & 0o077 == 0 for path in ("store", "store/a", "store/b"))
 
     os.symlink("a/d", "inside")
-    command = [os.environ["PROGRAM"], "watch", "a", "b", "inside/store"]
-    refused = subprocess.run(command, capture_output=True, text=True, timeout=60)
+    refused = twins("watch a b inside/store")
     assert refused.returncode == 2 and "outside both" in refused.stderr, refused
-    assert snapshot() == before
+    assert snapshot(paths_in("ab")) == before
     os.chdir("..")
 
 

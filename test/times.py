@@ -2,50 +2,36 @@
 """Sets modification times under the built program, $PROGRAM. Linux reports that as a write."""
 import mmap
 import os
-import subprocess
-from pathlib import Path
 
-from harness import expect, paused, wait_for_capture, watching
-
-
-def run(command, sides="ab"):
-    for side in sides:
-        subprocess.run(command, shell=True, cwd=side, check=True)
-
-
-def write(name, in_a, in_b):
-    """Writes a new file in both builds, and waits for its captures."""
-    for side, text in zip("ab", (in_a, in_b)):
-        Path(f"{side}/{name}").write_text(text)
-        wait_for_capture(side, text)
+from harness import capture_both, expect, paused, shell, wait_for_capture, watching
 
 
 def a_touched_folder_is_no_file():
     with watching("folder", ["d"]) as watcher:
-        write("f", "x", "x")
-        run("touch -m d")
+        capture_both("f", "x", "x")
+        shell("ab", "touch -m d")
     expect(watcher, 0, matching=1)
 
 
 def an_unpacked_archive_has_only_its_files():
-    run("mkdir -p s/a s/b && echo 1 > s/a/x && echo 2 > s/b/y && tar cf s.tar s", sides=".")
+    shell(".", "mkdir -p s/a s/b && echo 1 > s/a/x && echo 2 > s/b/y && tar cf s.tar s")
     with watching("archive", ["s/a", "s/b"]) as watcher:
-        run("tar xf ../../s.tar")
+        shell("ab", "tar xf ../../s.tar")
     expect(watcher, 0, matching=2)
 
 
 def a_file_may_take_a_touched_folders_name():
     with watching("successor", ["d"]) as watcher:
-        run("touch -m d && rmdir d")
-        write("d", "x", "x")
+        shell("ab", "touch -m d && rmdir d")
+        capture_both("d", "x", "x")
     expect(watcher, 0, matching=1)
 
 
 def a_touched_folder_still_shows_what_vanished_in_it():
     with watching("vanished", ["d"]) as watcher:
-        write("f", "x", "x")
+        capture_both("f", "x", "x")
         with paused(watcher):
-            run("echo y > d/gone && rm d/gone && touch -m d")
+            shell("ab", "echo y > d/gone && rm d/gone && touch -m d")
     expect(watcher, 3, matching=1, unseen=[("A", "d/gone"), ("B", "d/gone")])
 
 
@@ -56,22 +42,22 @@ def expect_lead(watcher, name):
 
 def a_time_hides_no_difference():
     with watching("differs") as watcher:
-        write("f", "a", "b")
-        run("touch -c -m f", sides="a")
+        capture_both("f", "a", "b")
+        shell("a", "touch -c -m f")
     expect(watcher, 1, disagreeing=1)
     expect_lead(watcher, "f")
 
 
 def a_time_adds_no_version():
     with watching("agrees") as watcher:
-        write("f", "x", "x")
-        run("touch -c -m f", sides="a")
+        capture_both("f", "x", "x")
+        shell("a", "touch -c -m f")
     expect(watcher, 0, matching=1)
 
 
 def truncating_by_name_adds_a_version():
     with watching("truncated") as watcher:
-        write("f", "xxxx", "xxxx")
+        capture_both("f", "xxxx", "xxxx")
         for side, size in zip("ab", (2, 3)):
             os.truncate(f"{side}/f", size)
             wait_for_capture(side, "x" * size)
@@ -82,30 +68,30 @@ def truncating_by_name_adds_a_version():
 def a_write_through_a_mapping_hides_no_earlier_difference():
     """Linux reports only its close, just as for a plain touch."""
     with watching("mapped") as watcher:
-        write("f", "a", "b")
+        capture_both("f", "a", "b")
         for side in "ab":
             with open(f"{side}/f", "r+b") as file, mmap.mmap(file.fileno(), 0) as mapping:
-                mapping[:] = b"z"
+                mapping[:] = b"z\n"
     expect(watcher, 1, matching=1, disagreeing=1)
     expect_lead(watcher, "f")
 
 
 def a_touched_file_that_stays_open_is_unseen():
     with watching("open") as watcher:
-        write("f", "x", "x")
+        capture_both("f", "x", "x")
         files = [open(f"{side}/g", "wb", 0) for side in "ab"]
         for file in files:
             file.write(b"y")
-        run("touch -c -m g")
+        shell("ab", "touch -c -m g")
     expect(watcher, 3, matching=1, unseen=[("A", "g"), ("B", "g")])
 
 
 def a_touched_file_that_is_gone_is_unseen_and_hides_no_difference():
     with watching("gone") as watcher:
-        write("f", "a", "b")
-        write("g", "c", "d")
+        capture_both("f", "a", "b")
+        capture_both("g", "c", "d")
         with paused(watcher):
-            run("touch -c -m f && touch g && rm f g", sides="a")
+            shell("a", "touch -c -m f && touch g && rm f g")
     expect(watcher, 1, disagreeing=2, unseen=[("A", "f"), ("A", "g")])
     expect_lead(watcher, "f")
 
