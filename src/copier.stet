@@ -7,6 +7,7 @@ import codec
 import io
 import sha256
 import ./build { Capture }
+import ./folders
 import ./ledger { FileId, Ledger }
 import ./links { Links }
 import ./quiet { Inode }
@@ -199,8 +200,7 @@ fn kept_name(id: FileId, path: Str, book: Ledger, new_names: Set<Text>) -> Bool 
 
 // If the path or a folder above it has just got a new holder, an open may have reached either one.
 fn was_taken_over(path: Str, new_names: Set<Text>) -> Bool {
-  new_names.has(path)
-    or (path.cut_last('/') is (parent, some(_)) and was_taken_over(parent, new_names))
+  folders.any_at_or_above(path, name => new_names.has(name))
 }
 
 fn Copier.open(edit self, id: FileId, source: Source, book: Ledger) {

@@ -1,5 +1,6 @@
 // Finds the pairs that may only disagree because the watcher lost sight of a file in one build.
 import ./build { Build, Side, Sighting }
+import ./folders
 import ./pairs { Pair }
 
 // What may be hidden in one build. `late` has each blind spot's folder, with its `named_before`.
@@ -24,22 +25,14 @@ fn Cover.of(one: Build) -> Cover {
 fn Cover.has(self, file: Sighting) -> Bool {
   @is_whole
     or @has_swapped(file)
-    or is_or_is_below(file.path, path => @late.get(path) is some(time) and file.named_at <= time)
+    or folders.any_at_or_above(
+      file.path,
+      path => @late.get(path) is some(time) and file.named_at <= time,
+    )
 }
 
 fn Cover.has_swapped(self, file: Sighting) -> Bool {
-  is_or_is_below(file.path, path => @swapped.has(path))
-}
-
-// The work folder itself is "".
-fn is_or_is_below(path: Str, is_wanted: fn(Str) -> Bool) -> Bool {
-  var rest = path
-  while not is_wanted(rest) {
-    if rest.is_empty() { return false }
-    rest = rest[..rest.find_last('/') else 0]
-  }
-
-  true
+  folders.any_at_or_above(file.path, path => @swapped.has(path))
 }
 
 // The positions of the versions that were moved out or are covered. Such a version may put the

@@ -1,6 +1,7 @@
 // Pairs the captures of two builds: first the files, and then the versions of each.
 import system
 import ./build { Build, Capture, Side, Sighting }
+import ./folders
 import ./likeness { Profile }
 import ./mispairs
 import ./names { SharedWords }
@@ -150,10 +151,8 @@ fn blind_shapes(one: Build, words: SharedWords) -> Set<Text> {
   Set.of(one.blind_spots.map(spot => words.shape(spot.folder())))
 }
 
-// The work folder itself is "".
-fn is_below_any(path: Str, folders: Set<Text>) -> Bool {
-  (parent, some(_)) = path.cut_last('/') else return folders.has("")
-  folders.has(parent) or is_below_any(parent, folders)
+fn is_below_any(shape: Str, blind: Set<Text>) -> Bool {
+  folders.any_at_or_above(folders.parent(shape), folder => blind.has(folder))
 }
 
 fn histories(one: Build) -> List<History> {
