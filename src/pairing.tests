@@ -1,5 +1,5 @@
 import ./build { BlindSpot }
-import ./samples { Contents, Name, build_of, generated_build }
+import ./samples { Contents, Name, build_of, build_of_texts, generated_build }
 
 fn pairs_of(a: Build, b: Build) -> List<Pair> {
   pair_up(a, b, (_, capture) => Profile.of(capture.digest, clues_of(a, b))).all
@@ -10,6 +10,27 @@ fn paired(a: [Str], b: [Str]) -> Text {
     .map(pair => "{pair.a}-{pair.b} {pair.basis}")
     .sorted()
     .join(", ")
+}
+
+// Each pair's contents, as "A's B's".
+fn compared(a: Build, b: Build) -> List<Text> {
+  pairs_of(a, b)
+    .map(pair => "{a.sightings[pair.a].digest() else "?"} {b.sightings[pair.b].digest() else "?"}")
+    .sorted()
+}
+
+fn expect_no_disagreement(in_a: [Text], in_b: [Text]) {
+  a = build_of_texts(in_a)
+  b = build_of_texts(in_b)
+  for pair in pairs_of(a, b) {
+    expect a.sightings[pair.a].digest() == b.sightings[pair.b].digest()
+  }
+}
+
+fn all_match(a: Build, b: Build) -> Bool {
+  found = pairs_of(a, b)
+  found.size == a.sightings.size == b.sightings.size
+    and found.all(pair => a.sightings[pair.a].digest() == b.sightings[pair.b].digest())
 }
 
 test "files of one path are paired version by version" {
@@ -131,67 +152,55 @@ test "builds that wrote the same files never disagree, whichever were missed" (
   expect_no_disagreement(a, b)
 }
 
-fn expect_no_disagreement(a: [Text], b: [Text]) {
-  expect_all_pairs_match(build_of(a.map(file => file[..])), build_of(b.map(file => file[..])))
-}
-
-fn expect_all_pairs_match(a: Build, b: Build) {
-  for pair in pairs_of(a, b) {
-    expect a.sightings[pair.a].digest() == b.sightings[pair.b].digest()
-  }
-}
-
 // What the watcher made of one file. A blind spot leaves no trace of one that's hidden.
 type Seen = captured | unseen | hidden
 
-// Adds a file whose path has one folder.
-fn Build.add(edit self, path: Str, contents: Str, seen: Seen = :captured) {
-  match seen {
-    :captured => @sightings.append(build_of(["{path}={contents}"]).sightings)
-    :unseen => @sightings.append(build_of([path]).sightings)
-    :hidden => @blind_spots.push(:late_folder(path.cut('/').0))
+// Writes the file as `build_of` takes it.
+fn Seen.file(self, path: Str, contents: Str) -> Text {
+  match self {
+    :captured => "{path}={contents}"
+    :unseen => path
+    :hidden => "!{path}"
   }
 }
 
 test "nor do they if a source is compiled in several ways" (sources: List<List<(Seen, Seen)>>) {
-  var a = build_of([]), b = build_of([])
-
   // A lone candidate in each build would be a pair, whatever a blind spot hid.
-  a.add("d/t.a1", start)
-  b.add("d/t.b1", start)
+  var a: List<Text> = ["d/t.a1={start}"], b: List<Text> = ["d/t.b1={start}"]
   for number, ways in sources {
     for way, (in_a, in_b) in ways {
       contents = "text unit{number} label{number} symbol{number} option{way}"
-      a.add("d/t.a{number}_{way}", contents, in_a)
-      b.add("d/t.b{number}_{way}", contents, in_b)
+      a.push(in_a.file("d/t.a{number}_{way}", contents))
+      b.push(in_b.file("d/t.b{number}_{way}", contents))
     }
   }
 
-  expect_all_pairs_match(a, b)
+  expect_no_disagreement(a, b)
 }
 
 // Five files that take ever weaker evidence to pair: equal contents, equal apart from a date,
 // strong likeness, weak likeness and order. Then there's a sixth, unless it would be captured.
-fn Build.add_group(edit self, folder: Str, side: Side, sixth: Seen) {
+fn group_files(folder: Str, side: Side, sixth: Seen) -> List<Text> {
   own = side.name
-  files = [
-    "{start}",
-    "text built 2024-01-0{Int(side) + 1}",
-    "text lexer token scan own_{own}",
-    "text parser tree_{own} node_{own}",
-    "text last_{own}",
+  stem = "{folder}/t.{own}"
+  var files: List<Text> = [
+    "{stem}0={start}",
+    "{stem}1=text built 2024-01-0{Int(side) + 1}",
+    "{stem}2=text lexer token scan own_{own}",
+    "{stem}3=text parser tree_{own} node_{own}",
+    "{stem}4=text last_{own}",
   ]
 
-  for number, contents in files { @add("{folder}/t.{own}{number}", contents) }
-  if sixth is not :captured { @add("{folder}/t.{own}5", "", sixth) }
+  if sixth is not :captured { files.push(sixth.file("{stem}5", "")) }
+  files
 }
 
 test "a group's own gaps decide how weak the evidence for its pairs may be" {
   groups = [("d", each(Seen.all), each(Seen.all)), ("e", each(Seen.all), each(Seen.all))]
-  var a = build_of([]), b = build_of([]), expected = List<Text>()
+  var a_files = List<Text>(), b_files = List<Text>(), expected = List<Text>()
   for (folder, in_a, in_b) in groups {
-    a.add_group(folder, :a, in_a)
-    b.add_group(folder, :b, in_b)
+    a_files.append(group_files(folder, :a, in_a))
+    b_files.append(group_files(folder, :b, in_b))
     pair_count = match (in_a, in_b) {
       (:captured, :captured) => 5
       (:captured, _) | (_, :captured) => 3
@@ -201,6 +210,8 @@ test "a group's own gaps decide how weak the evidence for its pairs may be" {
     expected.append(List.filled_by(pair_count, at => "{folder}/t.a{at} {folder}/t.b{at}"))
   }
 
+  a = build_of_texts(a_files)
+  b = build_of_texts(b_files)
   found = pairs_of(a, b).map(pair => "{a.sightings[pair.a].path} {b.sightings[pair.b].path}")
   expect found.sorted() == expected
 }
@@ -236,7 +247,7 @@ test "each capture is in at most one pair" (a: List<(Name, Contents)>, b: List<(
 test "a build that's renamed and reversed is paired whole" (files: List<u8>) {
   a = List.filled_by(files.size, at => "t.a{at}={files[at]}")
   b = List.filled_by(files.size, at => "t.b{at}={files[at]}").reversed()
-  found = pairs_of(build_of(a.map(file => file[..])), build_of(b.map(file => file[..])))
+  found = pairs_of(build_of_texts(a), build_of_texts(b))
   expect found.size == files.size
   for pair in found { expect files[pair.a] == files.reversed()[pair.b] }
 }
@@ -246,8 +257,7 @@ test "so is one whose files have several versions" (files: List<List<Bool>>) {
   for at, written in files { a.append(written.map(contents => "t.a{at}={contents}")) }
   for at, written in reverse files { b.append(written.map(contents => "t.b{at}={contents}")) }
   expect_no_disagreement(a, b)
-  expect pairs_of(build_of(a.map(file => file[..])), build_of(b.map(file => file[..]))).size
-    == a.size
+  expect pairs_of(build_of_texts(a), build_of_texts(b)).size == a.size
 }
 
 type Version = same | differs | repeat_in_a | doubt_in_a | doubt_in_b
@@ -273,8 +283,8 @@ test "however a file is touched between its versions, each one that differs meet
   // This is the limit of rule 9 in NOTES.md: B's doubts can't be told from versions that A repeats.
   if a.size == b.size and steps.has(:repeat_in_a) { return }
 
-  in_a = build_of(a.map(file => file[..]))
-  in_b = build_of(b.map(file => file[..]))
+  in_a = build_of_texts(a)
+  in_b = build_of_texts(b)
   compared = pairs_of(in_a, in_b)
     .map(pair => (in_a.sightings[pair.a].digest(), in_b.sightings[pair.b].digest()))
   for (x, y) in expected { expect compared.any(both => both.0 == x and both.1 == y) }
@@ -305,13 +315,6 @@ test "files that are named by UUIDs are paired, though the UUIDs share parts" {
   expect compared(a, b) == ["one one", "two {last}"]
 }
 
-// Each pair's contents, as "A's B's".
-fn compared(a: Build, b: Build) -> List<Text> {
-  pairs_of(a, b)
-    .map(pair => "{a.sightings[pair.a].digest() else "?"} {b.sightings[pair.b].digest() else "?"}")
-    .sorted()
-}
-
 // Drawn UUIDs have few parts to choose from, so that they often share some.
 table Part | digits: Str {
   numeric  | "1234"
@@ -340,13 +343,14 @@ type Units = List<(Setting, [Part; 4], [Part; 4])> where it.size <= 100
 test "builds that only differ in their UUIDs are paired whole, whatever parts those share" (
   units: Units,
 ) {
-  var a = build_of([]), b = build_of([])
-  for number, (setting, in_a, _) in units { a.add(uuid_name(setting, in_a, number), "{number}") }
+  var a = List<Text>(), b = List<Text>()
+  for number, (setting, in_a, _) in units { a.push("{uuid_name(setting, in_a, number)}={number}") }
   for number, (setting, _, in_b) in reverse units {
-    b.add(uuid_name(setting, in_b, 100 + number), "{number}")
+    b.push("{uuid_name(setting, in_b, 100 + number)}={number}")
   }
 
-  expect compared(a, b) == List.filled_by(units.size, number => "{number} {number}").sorted()
+  expect compared(build_of_texts(a), build_of_texts(b))
+    == List.filled_by(units.size, number => "{number} {number}").sorted()
 }
 
 test "a UUID that both builds used is only paired with itself" {
@@ -357,37 +361,33 @@ test "a UUID that both builds used is only paired with itself" {
   ) == ["p q", "q p"]
 }
 
-// A file whose contents end in * was then moved to where it wasn't watched.
-fn blind_build(files: [Str], spots: [BlindSpot] = []) -> Build {
-  var made = build_of(files.map(file => file.trim_suffix("*")))
-  for at, file in files { made.sightings[at].is_moved_out = file.ends_with("*") }
-  Build { ..made, blind_spots: copy spots }
-}
-
 test "a capture that was moved out doesn't take another's twin" {
   a = build_of(["f=one", "d/f=two"])
-  expect compared(a, blind_build(["f=one", "f=two*", "d/f=two"])) == ["one one", "two two"]
-  expect compared(a, blind_build(["f=one", "f=three*", "d/f=three"])) == ["one one", "two three"]
-  expect compared(a, blind_build(["f", "f=two*", "d/f=two"])) == ["two two"]
+  expect compared(a, build_of(["f=one", ">f=two", "d/f=two"])) == ["one one", "two two"]
+  expect compared(a, build_of(["f=one", ">f=three", "d/f=three"])) == ["one one", "two three"]
+  expect compared(a, build_of(["f", ">f=two", "d/f=two"])) == ["two two"]
 }
 
 test "a last version that a blind spot may have hidden has no twin" {
   spot = each(BlindSpot.events_lost, :cut_short, :work_folder_gone, :late_folder("d"))
-  expect compared(blind_build(["d/f=one"], [spot]), build_of(["d/f=one", "d/f=two"])) == ["one one"]
-  expect compared(blind_build(["d/f=one"], [spot]), build_of(["d/f=two"])) == ["one two"]
+  expect compared(build_of(["d/f=one"], spots: [spot]), build_of(["d/f=one", "d/f=two"]))
+    == ["one one"]
+  expect compared(build_of(["d/f=one"], spots: [spot]), build_of(["d/f=two"])) == ["one two"]
 }
 
 test "nor does a file that may have swapped names, even if it's renamed afterward" {
   name = each("f", "h")
   spots = [BlindSpot.swapped_names("f", "g")]
-  expect compared(blind_build(["{name}=a", "g=z"], spots), blind_build(["{name}=z", "g"], spots))
-    .is_empty()
+  expect compared(
+    build_of(["{name}=a", "g=z"], spots: spots),
+    build_of(["{name}=z", "g"], spots: spots),
+  ).is_empty()
 }
 
 test "a file that ends up different disagrees, whatever was hidden of others" {
   spot = each(BlindSpot.late_folder("d"), :swapped_names("x", "y"), :late_folder("e"))
   a = Build {
-    ..blind_build(["e/f=one", "g=two*"], [spot]),
+    ..build_of(["e/f=one", ">g=two"], spots: [spot]),
     named_before: Map.of_pairs([("e", -1)]),
   }
 
@@ -404,54 +404,43 @@ test "giving up a pair never makes builds that differ agree" (
 }
 
 test "nor versions that came in another order" {
-  expect not all_match(blind_build(["f=1*", "f=2*", "g=1"]), blind_build(["f=2*", "f=1*", "g=1"]))
+  expect not all_match(build_of([">f=1", ">f=2", "g=1"]), build_of([">f=2", ">f=1", "g=1"]))
 }
 
 // Each file has one of two contents, and may be moved out.
 fn drawn_build(files: [(Name, Bool, Bool)]) -> Build {
-  written =
-    files.map(((name, bit, is_moved)) => { "{name.path}={bit}{if is_moved { "*" } else { "" }}" })
-
-  blind_build(written.map(file => file[..]))
+  build_of_texts(files.map(((name, bit, is_moved)) => {
+    mark = if is_moved { ">" } else { "" }
+    "{mark}{name.path}={bit}"
+  }))
 }
 
 fn without_moves(one: Build) -> Build {
   Build { ..one, sightings: one.sightings.map(file => Sighting { ..file, is_moved_out: false }) }
 }
 
-fn all_match(a: Build, b: Build) -> Bool {
-  found = pairs_of(a, b)
-  found.size == a.sightings.size == b.sightings.size
-    and found.all(pair => a.sightings[pair.a].digest() == b.sightings[pair.b].digest())
-}
-
-// A version whose contents begin with ~ was made by name.
-fn truncated_build(contents: Str) -> Build {
-  all = contents.words().list()
-  written = all.map(version => "f={version.trim_prefix("~")}")
-  var made = build_of(written.map(file => file[..]))
-  for at, version in all { made.sightings[at].is_by_name = version.starts_with("~") }
-  made
-}
-
-fn compared_versions(a: Str, b: Str) -> List<Text> {
-  compared(truncated_build(a), truncated_build(b))
-}
-
 test "a truncation that may have been merged with a write shifts no other version" {
-  expect compared_versions("1 3 4 ~5 6", "1 ~2 3 4 6") == ["1 1", "3 3", "4 4", "6 6"]
-  expect compared_versions("1 ~2 ~3 5", "1 ~2 4 5") == ["1 1", "2 2", "5 5"]
+  expect compared(
+    build_of(["f=1", "f=3", "f=4", "~f=5", "f=6"]),
+    build_of(["f=1", "~f=2", "f=3", "f=4", "f=6"]),
+  ) == ["1 1", "3 3", "4 4", "6 6"]
+  expect compared(build_of(["f=1", "~f=2", "~f=3", "f=5"]), build_of(["f=1", "~f=2", "f=4", "f=5"]))
+    == ["1 1", "2 2", "5 5"]
 }
 
 test "truncations still disagree with each other, and with what a file ends up holding" {
-  expect compared_versions("1 ~2 4", "1 ~3 4") == ["1 1", "2 3", "4 4"]
-  expect compared_versions("1 ~2", "1 3") == ["1 1", "2 3"]
+  expect compared(build_of(["f=1", "~f=2", "f=4"]), build_of(["f=1", "~f=3", "f=4"]))
+    == ["1 1", "2 3", "4 4"]
+  expect compared(build_of(["f=1", "~f=2"]), build_of(["f=1", "f=3"])) == ["1 1", "2 3"]
 }
 
 test "nor does a truncation make versions that came in another order agree" {
-  expect not all_match(truncated_build("1 ~2 3 4"), truncated_build("1 3 ~2 4"))
+  expect not all_match(
+    build_of(["f=1", "~f=2", "f=3", "f=4"]),
+    build_of(["f=1", "f=3", "~f=2", "f=4"]),
+  )
 }
 
 test "a last truncation that was missed is taken for a change of time, as README.md warns" {
-  expect compared(truncated_build("1 ~2 ~3"), build_of(["f=1", "?f"])) == ["3 1"]
+  expect compared(build_of(["f=1", "~f=2", "~f=3"]), build_of(["f=1", "?f"])) == ["3 1"]
 }

@@ -1,5 +1,5 @@
 import ./build { Origin }
-import ./samples { Contents, Name, aliases_of, build_of, generated_build, noise_of }
+import ./samples { Contents, Name, aliases_of, build_of, build_of_texts, generated_build, noise_of }
 
 fn report_on(a: Build, b: Build, options: Str = "", aliases: Str = "") -> Text {
   compare(a, b, noise_of(options), aliases_of(aliases), (_, capture) => capture.digest.bytes).text
@@ -309,16 +309,10 @@ test "the counts and the exit code are a plain model's" (
     is_complete = false
   }
 
-  var second = build_of(b.map(file => file[..]))
+  var second = build_of_texts(b)
   if is_blind { second.blind_spots.push(:late_folder("d")) }
   given = noise_of(options.map(option => "{option.0.prefix}{option.1.text}").join(" "))
-  made = compare(
-    build_of(a.map(file => file[..])),
-    second,
-    given,
-    [],
-    (_, capture) => capture.digest.bytes,
-  )
+  made = compare(build_of_texts(a), second, given, [], (_, capture) => capture.digest.bytes)
   counts: List<Int> = [
     aside.left_out,
     aside.expected,
@@ -429,7 +423,7 @@ test "whatever the aliases, files that differ don't match, and a changed word is
 test "aliases change no pair" (a_files: List<(Bool, Word)>, b_files: List<(Bool, Word)>) {
   [a, b] = [("a", a_files[..]), ("b", b_files[..])].map(((side, files)) => {
     written = List.filled_by(files.size, at => "t.{side}{at}={files[at].0} {files[at].1.text}")
-    build_of(written.map(file => file[..]))
+    build_of_texts(written)
   }) else panic("there are two builds")
 
   plain = report_on(a, b)

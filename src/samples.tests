@@ -1,7 +1,8 @@
 // What several modules' tests share.
 import grants
 import ./alias { Alias }
-import ./build { Build, Capture, Fate, Origin, Sighting }
+import ./build { BlindSpot, Build, Capture, Fate, Origin, Sighting }
+import ./folders
 import ./noise { Noise, Rule }
 import ./pieces { Clues }
 import ./quiet { Handle, Quiet, Refusal, Stamp }
@@ -14,12 +15,24 @@ pub fn clues() -> Clues {
   }
 }
 
+const marks = ascii_set("?>~!")
+
 // Each file is "path=contents", or just a path if it's unseen. A capture's digest is its contents.
-// A "?" before the path says that it may be just a touch.
-pub fn build_of(files: [Str], start: Int = 0) -> Build {
+// One mark may come before the path:
+//   ?  It may be just a touch.
+//   >  It was then moved to where it wasn't watched.
+//   ~  It was changed by name, as by a truncation.
+//   !  It came and went before its folder was watched, which left only a blind spot.
+pub fn build_of(files: [Str], start: Int = 0, spots: [BlindSpot] = []) -> Build {
   var made = Build { origin: Origin { folders: ["/srv/one"], watched_at: clues().watched_at } }
+  var all_spots = copy spots
   for number, file in files {
-    (path, contents) = file.trim_prefix("?").cut('=')
+    (path, contents) = file.trim_start_chars(marks).cut('=')
+    if file.starts_with("!") {
+      all_spots.push(:late_folder(folders.parent(path)))
+      continue
+    }
+
     fate: Fate = if contents is some(digest) {
       :captured(Capture { number, digest })
     } else {
@@ -31,10 +44,18 @@ pub fn build_of(files: [Str], start: Int = 0) -> Build {
       time: start + number * 1000,
       fate,
       may_be_touch: file.starts_with("?"),
+      is_moved_out: file.starts_with(">"),
+      is_by_name: file.starts_with("~"),
     })
   }
 
+  made.blind_spots.extend(all_spots)
   made
+}
+
+// The same, for files that a test has worked out.
+pub fn build_of_texts(files: [Text], spots: [BlindSpot] = []) -> Build {
+  build_of(files.map(file => file[..]), spots: spots)
 }
 
 // Reads options such as "--ignore cache --only /app".
@@ -71,8 +92,7 @@ pub table Contents | suffix: Str {
 }
 
 pub fn generated_build(files: [(Name, Contents)]) -> Build {
-  written = files.map(((name, contents)) => "{name.path}{contents.suffix}")
-  build_of(written.map(file => file[..]))
+  build_of_texts(files.map(((name, contents)) => "{name.path}{contents.suffix}"))
 }
 
 // C can't see a fake disk, so this has it read in the ordinary way. The scripts in test/ try the C.
