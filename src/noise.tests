@@ -36,7 +36,7 @@ test "a blind spot is set aside if it's ignored, or no --only could match below 
   }
 }
 
-test "one that names no folder always stays" {
+test "a blind spot that names no folder always stays" {
   spot = each(
     BlindSpot.events_lost,
     :work_folder_gone,

@@ -116,7 +116,7 @@ test "the twins of two different unseen files aren't paired with each other" {
 
 fn assembly(unit: Str) -> Text { ".file {unit}.c .text .globl .cfi_startproc pushq movq popq" }
 
-test "nor are they for having the same boilerplate" {
+test "the twins of unseen files aren't paired for having the same boilerplate" {
   expect paired(["t.1", "t.2={assembly("parser")}"], ["t.3={assembly("lexer")}", "t.4"]) == ""
 }
 
@@ -124,7 +124,7 @@ const start = "text main start"
 const with_pic = "text lexer token scan shared"
 const without_pic = "text lexer token scan static"
 
-test "nor for being compiled from the same source" {
+test "the twins of unseen files aren't paired for being compiled from the same source" {
   expect paired(
     ["t.1={start}", "t.2={with_pic}", "t.3"],
     ["t.4={start}", "t.5", "t.6={without_pic}"],
@@ -164,7 +164,9 @@ fn Seen.file(self, path: Str, contents: Str) -> Text {
   }
 }
 
-test "nor do they if a source is compiled in several ways" (sources: List<List<(Seen, Seen)>>) {
+test "identical builds that compile a source in several ways never disagree" (
+  sources: List<List<(Seen, Seen)>>,
+) {
   // A lone candidate in each build would be a pair, whatever a blind spot hid.
   var a: List<Text> = ["d/t.a1={start}"], b: List<Text> = ["d/t.b1={start}"]
   for number, ways in sources {
@@ -252,7 +254,9 @@ test "a build that's renamed and reversed is paired whole" (files: List<u8>) {
   for pair in found { expect files[pair.a] == files.reversed()[pair.b] }
 }
 
-test "so is one whose files have several versions" (files: List<List<Bool>>) {
+test "a renamed and reversed build is paired whole, with several versions of each file" (
+  files: List<List<Bool>>,
+) {
   var a = List<Text>(), b = List<Text>()
   for at, written in files { a.append(written.map(contents => "t.a{at}={contents}")) }
   for at, written in reverse files { b.append(written.map(contents => "t.b{at}={contents}")) }
@@ -375,7 +379,7 @@ test "a last version that a blind spot may have hidden has no twin" {
   expect compared(build_of(["d/f=one"], spots: [spot]), build_of(["d/f=two"])) == ["one two"]
 }
 
-test "nor does a file that may have swapped names, even if it's renamed afterward" {
+test "a file that may have swapped names has no twin, even if it's renamed afterward" {
   name = each("f", "h")
   spots = [BlindSpot.swapped_names("f", "g")]
   expect compared(
@@ -403,7 +407,7 @@ test "giving up a pair never makes builds that differ agree" (
   expect all_match(in_a, in_b) == all_match(without_moves(in_a), without_moves(in_b))
 }
 
-test "nor versions that came in another order" {
+test "giving up a pair doesn't make versions that came in another order agree" {
   expect not all_match(build_of([">f=1", ">f=2", "g=1"]), build_of([">f=2", ">f=1", "g=1"]))
 }
 
@@ -434,7 +438,7 @@ test "truncations still disagree with each other, and with what a file ends up h
   expect compared(build_of(["f=1", "~f=2"]), build_of(["f=1", "f=3"])) == ["1 1", "2 3"]
 }
 
-test "nor does a truncation make versions that came in another order agree" {
+test "a truncation doesn't make versions that came in another order agree" {
   expect not all_match(
     build_of(["f=1", "~f=2", "f=3", "f=4"]),
     build_of(["f=1", "f=3", "~f=2", "f=4"]),

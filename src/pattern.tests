@@ -8,7 +8,7 @@ test "a pattern with no slash is matched against each whole name" {
   expect not matches("cache", "caches") and not matches("cache", "my-cache/k")
 }
 
-test "one with a slash is matched from the top" {
+test "a pattern with a slash is matched from the top" {
   text = each("tmp/cc*.s", "/tmp/cc*.s", "/tmp/cc*.s/", "*/*.s")
   for path in ["tmp/cc1A.s", "tmp/cc.s", "tmp/cc.s/x"] { expect matches(text, path) }
   for path in ["tmp", "cc1A.s", "x/tmp/cc1A.s", "tmp/cc/x.s"] { expect not matches(text, path) }

@@ -17,7 +17,7 @@ test "a work folder is set aside, and the rest of its path isn't" {
   expect marked("/srv/onerous /srv/one.bak") == "/srv/onerous /srv/one.bak"
 }
 
-test "so are homes, names in /tmp and the builds' temporary names" {
+test "homes, names in /tmp and the builds' temporary names are paths" {
   expect marked("-L/home/ann/lib /tmp/x1.o") == "-L<path /home/ann>/lib <path /tmp/x1.o>"
   expect marked("as t/ccA1b2C3.s xccA1b2C3.s") == "as t/<path ccA1b2C3.s> xccA1b2C3.s"
 }

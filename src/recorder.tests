@@ -1040,7 +1040,7 @@ test "identical builds never disagree, however far the watcher falls behind in o
   check_twin_steps(steps)
 }
 
-test "nor do they if dropped events hide a rename" {
+test "identical builds don't disagree if dropped events hide a rename" {
   check_twin_steps(
     each(
       [
@@ -1065,7 +1065,7 @@ test "nor do they if dropped events hide a rename" {
   )
 }
 
-test "nor if a move and a truncation make up for each other in the count of versions" {
+test "identical builds don't disagree if a move and a truncation cancel out in the count" {
   check_twin_steps([
     (:write(:x), :keeps_up),
     (:move_in(:x), :sleeps),

@@ -352,7 +352,7 @@ test "a temporary name is a path, even with a plus in it or at the end of a sent
   expect is_put_down_to_paths(("/srv/one", "/srv/two"), (a, b), rest)
 }
 
-test "so is a work folder whose name isn't UTF-8" {
+test "a work folder whose name isn't UTF-8 is a path" {
   folders = (concat(["/srv/caf", [0xe9], "/one"]), concat(["/srv/caf", [0xe9], "/two"]))
   expect is_put_down_to_paths((folders.0, folders.1), ("x", "x"), "\n")
 }

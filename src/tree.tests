@@ -63,7 +63,7 @@ test "a folder that was used before it was watched is a blind spot" {
   }
 }
 
-test "so is one that was moved in, and used before it was watched" {
+test "a folder that was moved in, and used before it was watched, is a blind spot" {
   var tree = started()
   io.make_folders("outside")
   io.rename("outside", "work/new")
@@ -97,7 +97,9 @@ test "the files that a new folder already has are in the order that they were wr
 
 type Depth = top | middle | bottom
 
-test "so are those of a whole tree, whatever their names" (files: List<(Depth, u8)>) {
+test "a new tree's files are in the order that they were written, whatever their names" (
+  files: List<(Depth, u8)>,
+) {
   var tree = started()
   io.make_folders("work/new/middle/bottom")
   paths = Set.of(files.map(((depth, name)) => match depth {
