@@ -1,5 +1,11 @@
 # Notes
 
+## Open questions
+- **Should every swap of two names be a blind spot?** The kernel reports RENAME_EXCHANGE as two renames.
+  If the watcher catches up between them, as it did in 29 of 150 tries, it lists no blind spot, and takes
+  the names to be as they were. Listing it always would also list each real rename that's undone, or need
+  another way to tell them apart. Either changes answers, so it's left as it is.
+
 ## Rules that must always hold
 1. Only files that were captured with the same bytes count as matching, whatever the aliases. A file that
    vanished before it could be captured is listed as unseen, even if it's empty or set aside. The limit is

@@ -51,8 +51,9 @@ def swap_and_remove(side):
 def nor_does_a_swap():
     with watching("swapped") as watcher:
         play("a", [("echo a > f", 1), ("echo z > g", 2)])
-        swap_and_remove("a")
+        # A watcher that's running may catch up halfway through a swap, and take it for two renames.
         with paused(watcher):
+            swap_and_remove("a")
             shell("b", "echo a > f; echo z > g")
             swap_and_remove("b")
     expect(watcher, 3, 1, (2, 0))
