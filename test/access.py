@@ -6,7 +6,8 @@ import shutil
 import subprocess
 from pathlib import Path
 
-from harness import expect, paths_in, paused, shell, skip, snapshot, wait_for_capture, watching
+from harness import paths_in, paused, shell, skip, snapshot, wait_for_capture, watching
+from reports import expect
 
 PINNED = 1_600_000_000
 
@@ -35,7 +36,7 @@ def a_reproducible_zip_stays_so():
 
     # Given a name, zip first makes an empty file there and removes it at once, which is unseen.
     watcher = zip_in_both("named", "zip -q z.zip m.txt")
-    expect(watcher, 3, matching=2, unseen=[("A", "z.zip"), ("B", "z.zip")])
+    expect(watcher, 3, matching=2, unseen=["a/z.zip", "b/z.zip"])
 
 
 def a_work_folder_may_have_any_name():

@@ -1,9 +1,9 @@
 #!/usr/bin/env python3
 """Has the built program, $PROGRAM, fall behind in one of two builds, on the real kernel."""
 import os
-import re
 
 from harness import paused, shell, swap_names, wait_for_captures, wait_for_journal, watching
+from reports import expect, expect_lead
 
 
 def play(side, steps):
@@ -11,18 +11,6 @@ def play(side, steps):
     for command, captures in steps:
         shell(side, command)
         wait_for_captures(side, captures)
-
-
-def expect(watcher, code, matching, twinless, lead=None):
-    """`lead` has the path of the one pair that disagrees, and what its two copies hold."""
-    report = watcher.report
-    assert watcher.returncode == code, report
-    assert f"Pairs: {matching} matching, {1 if lead else 0} disagreeing\n" in report, report
-    assert tuple(map(int, re.findall(r"(\d+) with no twin\n", report))) == twinless, report
-    if lead:
-        copies = re.findall(r"copied to (\S+)", report)[:2]
-        assert report.startswith(f"The builds first diverge at {lead[0]}\n"), report
-        assert [open(f"{watcher.store}/{copy}").read().strip() for copy in copies] == lead[1:], report
 
 
 def move_into_new_folder(name, in_b):
@@ -39,8 +27,10 @@ def move_into_new_folder(name, in_b):
 
 
 def a_move_into_a_new_folder_makes_up_no_difference():
-    expect(move_into_new_folder("moved", "two"), 3, 3, (0, 1))
-    expect(move_into_new_folder("changed", "three"), 1, 2, (0, 1), ["d/f", "two", "three"])
+    expect(move_into_new_folder("moved", "two"), 3, matching=3, twinless=["b/f"], blind=["b/d/"])
+    watcher = move_into_new_folder("changed", "three")
+    expect(watcher, 1, matching=2, disagreeing=1, twinless=["b/f"], blind=["b/d/"])
+    expect_lead(watcher, "d/f", holding=["two", "three"])
 
 
 def swap_and_remove(side):
@@ -56,14 +46,15 @@ def nor_does_a_swap():
             swap_and_remove("a")
             shell("b", "echo a > f; echo z > g")
             swap_and_remove("b")
-    expect(watcher, 3, 1, (2, 0))
+    expect(watcher, 3, matching=1, unseen=["b/g"], twinless=["a/f", "a/g"], blind=["a/f", "b/f"])
 
 
 def a_last_version_disagrees_if_nothing_was_hidden():
     with watching("ends") as watcher:
         play("a", [("echo one > f", 1)])
         play("b", [("echo one > f", 1), ("echo two > f", 2)])
-    expect(watcher, 1, 0, (0, 1), ["f", "one", "two"])
+    expect(watcher, 1, disagreeing=1, twinless=["b/f"])
+    expect_lead(watcher, "f", holding=["one", "two"])
 
 
 def so_it_does_in_a_folder_that_was_watched_late():
@@ -73,7 +64,8 @@ def so_it_does_in_a_folder_that_was_watched_late():
         wait_for_captures("b", 1)
         play("b", [("echo two > d/f", 2)])
         wait_for_journal("a", "late_folder")
-    expect(watcher, 1, 0, (0, 1), ["d/f", "one", "two"])
+    expect(watcher, 1, disagreeing=1, twinless=["b/d/f"], blind=["a/d/", "b/d/"])
+    expect_lead(watcher, "d/f", holding=["one", "two"])
 
 
 def a_truncation_is_not_compared_with_what_was_appended_to_it():
@@ -89,7 +81,7 @@ def a_truncation_is_not_compared_with_what_was_appended_to_it():
             shell("b", "printf X >> f")
         wait_for_captures("b", 2)
         os.truncate("b/f", 1)
-    expect(watcher, 3, 2, (1, 1))
+    expect(watcher, 3, matching=2, unseen=["a/f"], twinless=["a/f", "b/f"])
 
 
 a_move_into_a_new_folder_makes_up_no_difference()

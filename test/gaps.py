@@ -1,9 +1,9 @@
 #!/usr/bin/env python3
 """Has the built program, $PROGRAM, miss temporary files in one build or in both."""
 import os
-import re
 
 from harness import capture, paused, watching, write, write_and_remove
+from reports import expect, expect_lead
 
 M = "text main start"
 P = "text lexer token scan shared"
@@ -29,31 +29,10 @@ def watch_new_folders(name, kept, missed={}):
     return watcher
 
 
-def listed(report, title):
-    """Returns the files or folders in a section, each with its build's folder in front."""
-    section = report.partition(f"\n{title}")[2].partition("\n\n")[0]
-    rows = re.findall(r"^  ([AB])  (?:\S+s  )?([^: ]+)", section, re.M)
-    return [f"{side.lower()}/{path}" for side, path in rows]
-
-
-def expect(watcher, matching, lead=None, unseen=(), twinless=(), blind=()):
-    """`lead` has the names of the one pair that disagrees, and its kind of difference."""
-    report = watcher.report
-    assert watcher.returncode == (1 if lead else 3), report
-    assert f"Pairs: {matching} matching, {1 if lead else 0} disagreeing\n" in report, report
-    assert listed(report, "Unseen") == list(unseen), report
-    assert listed(report, "Captured, but with no twin") == list(twinless), report
-    assert listed(report, "Blind spots") == list(blind), report
-    if lead:
-        names, kind = lead
-        assert report.startswith(f"The builds first diverge at {names}\n"), report
-        assert f"s  {names}: {kind}\n" in report, report
-
-
 def the_twins_of_missed_files_are_not_paired():
     captured = {"a/t1.s": M, "a/t2.s": P, "b/t4.s": M, "b/t6.s": Q}
     watcher = watch("strangers", captured, {"a/t3.s": Q, "b/t5.s": P})
-    expect(watcher, 1, unseen=["a/t3.s", "b/t5.s"], twinless=["a/t2.s", "b/t6.s"])
+    expect(watcher, 3, matching=1, unseen=["a/t3.s", "b/t5.s"], twinless=["a/t2.s", "b/t6.s"])
 
 
 def nor_are_they_in_a_large_group():
@@ -61,32 +40,33 @@ def nor_are_they_in_a_large_group():
     for unit in range(20):
         captured[f"a/t{1 + unit}.s"] = captured[f"b/t{23 + unit}.s"] = f"text unit{unit}"
     watcher = watch("large_group", captured, {"a/t22.s": Q, "b/t43.s": P})
-    expect(watcher, 20, unseen=["a/t22.s", "b/t43.s"], twinless=["a/t21.s", "b/t44.s"])
+    expect(watcher, 3, matching=20, unseen=["a/t22.s", "b/t43.s"], twinless=["a/t21.s", "b/t44.s"])
 
 
 def nor_if_blind_spots_hid_them():
     kept = {"a/d/t1.s": M, "a/d/t2.s": P, "b/d/t4.s": M, "b/d/t6.s": Q}
     watcher = watch_new_folders("hidden", kept, {"a/d/t3.s": Q, "b/d/t5.s": P})
-    expect(watcher, 1, twinless=["a/d/t2.s", "b/d/t6.s"], blind=["a/d/", "b/d/"])
+    expect(watcher, 3, matching=1, twinless=["a/d/t2.s", "b/d/t6.s"], blind=["a/d/", "b/d/"])
 
 
 def a_real_difference_may_then_go_unpaired():
     captured = {"a/t1.s": M, "a/t2.s": P, "b/t4.s": M, "b/t5.s": Q}
     watcher = watch("real", captured, {"a/t3.s": OTHER, "b/t6.s": OTHER})
-    expect(watcher, 1, unseen=["a/t3.s", "b/t6.s"], twinless=["a/t2.s", "b/t5.s"])
+    expect(watcher, 3, matching=1, unseen=["a/t3.s", "b/t6.s"], twinless=["a/t2.s", "b/t5.s"])
 
 
 def it_is_found_if_only_one_build_missed_a_file():
     captured = {"a/t1.s": M, "a/t2.s": P, "b/t4.s": M, "b/t5.s": Q, "b/t6.s": OTHER}
     watcher = watch("one_gap", captured, {"a/t3.s": OTHER})
-    lead = ("t2.s ~ t5.s", "unexplained bytes")
-    expect(watcher, 1, lead, unseen=["a/t3.s"], twinless=["b/t6.s"])
+    expect(watcher, 1, matching=1, disagreeing=1, unseen=["a/t3.s"], twinless=["b/t6.s"])
+    expect_lead(watcher, "t2.s ~ t5.s")
 
 
 def a_date_is_found_even_if_both_did():
     dated = {"a/t2.s": "text built 2024-01-02", "b/t5.s": "text built 2025-03-04"}
     watcher = watch("dates", {"a/t1.s": M, "b/t4.s": M, **dated}, {"a/t3.s": OTHER, "b/t6.s": OTHER})
-    expect(watcher, 1, ("t2.s ~ t5.s", "embedded dates"), unseen=["a/t3.s", "b/t6.s"])
+    expect(watcher, 1, matching=1, disagreeing=1, unseen=["a/t3.s", "b/t6.s"])
+    expect_lead(watcher, "t2.s ~ t5.s", "embedded dates")
 
 
 def a_blind_spot_is_only_its_own_builds_gap():
@@ -97,12 +77,14 @@ def a_blind_spot_is_only_its_own_builds_gap():
             write({"a/d/t1.s": M, "a/d/t2.s": P})
         capture({"a/ready": "", "b/ready": ""})  # After this, both folders are watched.
         capture({"b/d/t3.s": M, "b/d/t4.s": Q})
-    expect(watcher, 2, ("d/t2.s ~ d/t4.s", "unexplained bytes"), blind=["a/d/"])
+    expect(watcher, 1, matching=2, disagreeing=1, blind=["a/d/"])
+    expect_lead(watcher, "d/t2.s ~ d/t4.s")
 
 
 def lone_candidates_are_paired_even_in_blind_spots():
     watcher = watch_new_folders("lone", {"a/d/t1.s": P, "b/d/t2.s": Q})
-    expect(watcher, 0, ("d/t1.s ~ d/t2.s", "unexplained bytes"), blind=["a/d/", "b/d/"])
+    expect(watcher, 1, disagreeing=1, blind=["a/d/", "b/d/"])
+    expect_lead(watcher, "d/t1.s ~ d/t2.s")
 
 
 the_twins_of_missed_files_are_not_paired()

@@ -7,7 +7,6 @@ import ctypes
 import hashlib
 import json
 import os
-import re
 import shlex
 import signal
 import subprocess
@@ -49,6 +48,23 @@ def twins(arguments):
     """Runs the program to its end."""
     command = [os.environ["PROGRAM"], *shlex.split(arguments)]
     return subprocess.run(command, capture_output=True, text=True, timeout=60)
+
+
+def reported(name, options=""):
+    """Reports again on the watch with this name. The result has a `report`, as a watcher does."""
+    result = twins(f"report {name}/store {options}")
+    assert result.stderr == "", result
+    result.report, result.store = result.stdout, f"{name}/store"
+    return result
+
+
+def expect_refusal(name, option):
+    """Checks that both commands refuse the option, on the folders of the watch with this name."""
+    for command in [f"report {name}/store", f"watch {name}/a {name}/b new"]:
+        result = twins(f"{command} {option}")
+        assert (result.returncode, result.stdout) == (2, ""), result
+        assert result.stderr.startswith(f"twins: {option.split()[0]} "), result
+        assert not os.path.exists("new")
 
 
 def skip(reason):
@@ -138,13 +154,3 @@ def snapshot(paths, with_access_times=False):
         fields.append("st_atime_ns")
     stats = {path: os.lstat(path) for path in paths}
     return {path: [getattr(stat, field) for field in fields] for path, stat in stats.items()}
-
-
-def expect(watcher, code, matching=0, disagreeing=0, unseen=()):
-    """`unseen` has the build and the path of each unseen file. No capture may lack a twin."""
-    report = watcher.report
-    assert watcher.returncode == code, report
-    assert f"Pairs: {matching} matching, {disagreeing} disagreeing\n" in report, report
-    assert re.findall(r"^  ([AB])  \S+s  (.*): (?!copied to)", report, re.M) == list(unseen), report
-    counts = [str(sum(side == build for side, _ in unseen)) for build in "AB"]
-    assert re.findall(r": (\d+) unseen, 0 with no twin\n", report) == counts, report

@@ -7,7 +7,8 @@ import time
 import uuid
 from pathlib import Path
 
-from harness import expect, journal, twins, watching
+from harness import journal, reported, watching
+from reports import expect
 
 scale = int(os.environ.get("SCALE", 1))
 
@@ -37,7 +38,7 @@ def so_do_files_that_are_named_by_uuids(count):
 
 def most_of_them_can_be_set_aside(count):
     options = [f"--ignore=*.{unit}" for unit in range(100)] + ["--only=cc*7.s", "--expect=dates:*"]
-    report = twins(f"report many/store {shlex.join(options)}").stdout
+    report = reported("many", shlex.join(options)).report
     assert f"0 matching, {count // 10} disagreeing" in report, report[:2000]
     assert f"pairs left out {count - count // 10}, pairs expected 0" in report, report[:2000]
     assert report.count(" matches no file\n") == 100, report[:2000]
@@ -48,7 +49,7 @@ def many_aliases_are_found_on_every_line(lines):
         for side in "ab":
             Path(f"{side}/log").write_text("".join(f"cc /{side}/{at % 100}/m.c\n" for at in range(lines)))
     options = [f"--alias=/{side}/{number}" for side in "ab" for number in range(100)]
-    report = twins(f"report paths/store {shlex.join(options)}").stdout
+    report = reported("paths", shlex.join(options)).report
     assert "log: embedded paths\n" in report, report
 
 

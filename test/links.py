@@ -1,6 +1,7 @@
 #!/usr/bin/env python3
 """Writes through hard links under the built program, $PROGRAM, on the real kernel."""
-from harness import expect, paused, shell, wait_for_captures, watching
+from harness import paused, shell, wait_for_captures, watching
+from reports import expect, expect_lead, expect_pairs
 
 ONLY_APP = ["--only", "/app"]
 
@@ -24,7 +25,7 @@ def append_through_links(name, in_a, in_b):
 def a_write_through_a_link_is_a_version():
     watcher = append_through_links("differs", "a", "b")
     expect(watcher, 1, matching=1, disagreeing=1)
-    assert watcher.report.startswith("The builds first diverge at app\n"), watcher.report
+    expect_lead(watcher, "app")
     assert "unexplained bytes, first at\n    A  byte 2 " in watcher.report, watcher.report
     expect(append_through_links("agrees", "a", "a"), 0, matching=2)
 
@@ -43,8 +44,8 @@ def a_link_is_told_from_a_copy():
                 shell(side, step)
                 wait_for_captures(side, count)
             shell(side, "echo y >> st")
-    assert watcher.returncode == 1 and "2 matching, 1 disagreeing" in watcher.report, watcher.report
-    assert watcher.report.startswith("The builds first diverge at app\n"), watcher.report
+    expect_pairs(watcher, 1, matching=2, disagreeing=1)
+    expect_lead(watcher, "app")
 
 
 def a_write_counts_though_the_watcher_never_saw_the_link(name, steps):
@@ -55,7 +56,7 @@ def a_write_counts_though_the_watcher_never_saw_the_link(name, steps):
         with paused(watcher):
             for side in "ab":
                 shell(side, steps.format(side))
-    assert watcher.returncode == 1 and "1 matching, 1 disagreeing" in watcher.report, watcher.report
+    expect_pairs(watcher, 1, matching=1, disagreeing=1)
 
 
 def a_later_file_with_the_same_inode_is_no_link():

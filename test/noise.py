@@ -3,29 +3,23 @@
 import os
 from pathlib import Path
 
-from harness import capture, capture_both, paused, twins, watching, write_and_remove
+from harness import capture, capture_both, expect_refusal, paused, reported, watching, write_and_remove
+from reports import expect_pairs, expect_set_aside
 
 AGREE = "The builds agree, apart from what was set aside."
 INCOMPLETE = "Inconclusive: no pair disagrees, but not everything could be compared."
 NO_PAIR = "Inconclusive: there was no pair to compare."
 TEMPORARY = "The builds first diverge at tmp/cc1A.s ~ tmp/cc2B.s"
-SET_ASIDE = "Set aside: pairs left out {}, pairs expected {}, unseen {}, no twin {}, blind spots {}"
 FOLDERS = ["cache", "tmp"]
 
 
-def expect(name, options, code, lead, pairs, set_aside, idle=()):
-    """`pairs` has how many match and disagree, and `idle` the options that match no file."""
-    result = twins(f"report {name}/store {options}")
-    report = result.stdout
-    assert (result.returncode, report.splitlines()[0], result.stderr) == (code, lead, ""), result
-    totals, _, rest = report.partition("\nPairs: ")[2].partition("\n\n")
-    assert totals.startswith("{} matching, {} disagreeing\n".format(*pairs)), report
-    if set_aside:
-        rows = [f"  {option} matches no file" for option in idle]
-        assert rest.partition("\n\n")[0].splitlines() == [SET_ASIDE.format(*set_aside), *rows], report
-    else:
-        assert "Set aside:" not in report, report
-    return report
+def try_options(name, options, code, lead, pairs, set_aside, idle=()):
+    """`lead` is the report's first line, and `pairs` has how many match and disagree."""
+    result = reported(name, options)
+    assert result.report.splitlines()[0] == lead, result
+    expect_pairs(result, code, *pairs)
+    expect_set_aside(result, set_aside, idle)
+    return result.report
 
 
 def watch_noisy_builds(name, options):
@@ -43,25 +37,25 @@ def watch_noisy_builds(name, options):
 def options_change_only_the_report(name):
     options = "--ignore cache/ --expect paths:Makefile"
     watcher = watch_noisy_builds(name, options)
-    report = expect(name, options, 1, TEMPORARY, (1, 1), (1, 1, 0, 0, 0))
+    report = try_options(name, options, 1, TEMPORARY, (1, 1), (1, 1, 0, 0, 0))
     assert (watcher.returncode, watcher.report) == (1, report), watcher.report
-    expect(name, "", 1, "The builds first diverge at cache/k", (1, 3), None)
+    try_options(name, "", 1, "The builds first diverge at cache/k", (1, 3), None)
 
 
 def only_leaves_out_the_rest(name):
-    report = expect(name, "--only /app", 0, AGREE, (1, 0), (3, 0, 1, 0, 0))
+    report = try_options(name, "--only /app", 0, AGREE, (1, 0), (3, 0, 1, 0, 0))
     assert "/a: 0 unseen, 0 with no twin\n" in report, report
     assert "  tmp/lock: it vanished before it could be copied (set aside)\n" in report, report
-    expect(name, "--only /app --only /ap", 3, INCOMPLETE, (1, 0), (3, 0, 1, 0, 0), ["--only /ap"])
-    expect(name, "--only /app --ignore app", 3, NO_PAIR, (0, 0), (4, 0, 1, 0, 0))
+    try_options(name, "--only /app --only /ap", 3, INCOMPLETE, (1, 0), (3, 0, 1, 0, 0), ["--only /ap"])
+    try_options(name, "--only /app --ignore app", 3, NO_PAIR, (0, 0), (4, 0, 1, 0, 0))
 
 
 def a_pair_needs_both_files_left_out(name):
     also = "--ignore cache --ignore Makefile --ignore"
-    expect(name, f"{also} cc1A.s", 1, TEMPORARY, (1, 1), (2, 0, 0, 0, 0))
-    expect(name, f"{also} '/cc*.s'", 1, TEMPORARY, (1, 1), (2, 0, 0, 0, 0), ["--ignore /cc*.s"])
-    expect(name, f"{also} 'tmp/cc*.s'", 3, INCOMPLETE, (1, 0), (3, 0, 0, 0, 0))
-    expect(name, f"{also} 't*'", 0, AGREE, (1, 0), (3, 0, 1, 0, 0))
+    try_options(name, f"{also} cc1A.s", 1, TEMPORARY, (1, 1), (2, 0, 0, 0, 0))
+    try_options(name, f"{also} '/cc*.s'", 1, TEMPORARY, (1, 1), (2, 0, 0, 0, 0), ["--ignore /cc*.s"])
+    try_options(name, f"{also} 'tmp/cc*.s'", 3, INCOMPLETE, (1, 0), (3, 0, 0, 0, 0))
+    try_options(name, f"{also} 't*'", 0, AGREE, (1, 0), (3, 0, 1, 0, 0))
 
 
 def every_kind_has_to_be_expected():
@@ -72,11 +66,11 @@ def every_kind_has_to_be_expected():
             if name == "unexplained":
                 capture_both("h", "2024-01-02 one", "2025-03-04 two")
     dates = "--expect 'dates:*'"
-    report = expect("explained", dates, 1, "The builds first diverge at f", (0, 2), (0, 0, 0, 0, 0))
+    report = try_options("explained", dates, 1, "The builds first diverge at f", (0, 2), (0, 0, 0, 0, 0))
     assert "  f: embedded dates, embedded paths\n" in report, report
     options = f"{dates} --expect paths:f --expect order:g"
-    expect("explained", options, 0, AGREE, (0, 0), (0, 2, 0, 0, 0))
-    expect("unexplained", options, 1, "The builds first diverge at h", (0, 1), (0, 2, 0, 0, 0))
+    try_options("explained", options, 0, AGREE, (0, 0), (0, 2, 0, 0, 0))
+    try_options("unexplained", options, 1, "The builds first diverge at h", (0, 1), (0, 2, 0, 0, 0))
 
 
 def a_renamed_file_goes_by_its_last_name():
@@ -86,7 +80,7 @@ def a_renamed_file_goes_by_its_last_name():
             os.rename(f"{side}/tmp/x", f"{side}/app")
         capture_both("app", "same", "same")
     lead = "The builds first diverge at app"
-    expect("renamed", "--ignore tmp", 1, lead, (1, 1), (0, 0, 0, 0, 0), ["--ignore tmp"])
+    try_options("renamed", "--ignore tmp", 1, lead, (1, 1), (0, 0, 0, 0, 0), ["--ignore tmp"])
 
 
 def a_blind_spot_stays_if_it_may_hide_a_file_that_matters():
@@ -97,9 +91,9 @@ def a_blind_spot_stays_if_it_may_hide_a_file_that_matters():
                 Path(side, "d/f").write_text("same\n")
         capture_both("app", "same", "same")
     for options in ["--ignore d", "--only /app"]:
-        assert "Blind spots" not in expect("blind", options, 0, AGREE, (1, 0), (1, 0, 0, 0, 2))
+        assert "Blind spots" not in try_options("blind", options, 0, AGREE, (1, 0), (1, 0, 0, 0, 2))
     for options in ["--only app", "--ignore f"]:
-        report = expect("blind", options, 3, INCOMPLETE, (1, 0), (1, 0, 0, 0, 0))
+        report = try_options("blind", options, 3, INCOMPLETE, (1, 0), (1, 0, 0, 0, 0))
         assert all(f"  {side}  d/ was in use" in report for side in "AB"), report
 
 
@@ -114,16 +108,16 @@ def watch_with_log(name, in_a, in_b, is_killed=False):
 
 def a_capture_with_no_twin_can_be_left_out():
     watch_with_log("log", "same", "same")
-    assert "run.log" not in expect("log", "--ignore '*.log'", 0, AGREE, (1, 0), (0, 0, 0, 1, 0))
+    assert "run.log" not in try_options("log", "--ignore '*.log'", 0, AGREE, (1, 0), (0, 0, 0, 1, 0))
 
     watch_with_log("killed", "same", "same", is_killed=True)
-    report = expect("killed", "--only /app", 3, INCOMPLETE, (1, 0), (0, 0, 0, 1, 0))
+    report = try_options("killed", "--only /app", 3, INCOMPLETE, (1, 0), (0, 0, 0, 1, 0))
     assert all(f"  {side}  the watcher didn't finish\n" in report for side in "AB"), report
 
     watch_with_log("differs", "one", "two")
     lead = "The builds first diverge at app"
-    assert "sooner" in expect("differs", "", 1, lead, (0, 1), None)
-    assert "sooner" not in expect("differs", "--ignore '*.log'", 1, lead, (0, 1), (0, 0, 0, 1, 0))
+    assert "sooner" in try_options("differs", "", 1, lead, (0, 1), None)
+    assert "sooner" not in try_options("differs", "--ignore '*.log'", 1, lead, (0, 1), (0, 0, 0, 1, 0))
 
 
 def an_address_is_no_date():
@@ -132,18 +126,14 @@ def an_address_is_no_date():
         capture_both("g", "mac 00:11:22:33:44:55", "mac 00:11:23:33:44:55")
         capture_both("h", "built 20240101 at 11:22:33", "built 20250101 at 11:23:33")
     lead = "The builds first diverge at f"
-    report = expect("addresses", "--expect 'dates:*'", 1, lead, (0, 2), (0, 1, 0, 0, 0))
+    report = try_options("addresses", "--expect 'dates:*'", 1, lead, (0, 2), (0, 1, 0, 0, 0))
     assert "s  f: unexplained bytes\n" in report and "s  g: unexplained bytes\n" in report, report
 
 
 def a_bad_option_is_refused(name):
     patterns = ["--ignore ''", "--ignore /", "--ignore a//b", "--only ./app", "--only ../app"]
     for option in [*patterns, "--expect bytes:f", "--expect dates", "--expect dates:"]:
-        for command in [f"report {name}/store", f"watch {name}/a {name}/b new"]:
-            result = twins(f"{command} {option}")
-            assert (result.returncode, result.stdout) == (2, ""), result
-            assert result.stderr.startswith(f"twins: {option.split()[0]} "), result
-            assert not os.path.exists("new")
+        expect_refusal(name, option)
 
 
 options_change_only_the_report("noisy")

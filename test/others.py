@@ -8,7 +8,8 @@ import ctypes
 import os
 from pathlib import Path
 
-from harness import expect, paused, shell, skip, wait_for_capture, wait_for_journal, watching
+from harness import paused, shell, skip, wait_for_capture, wait_for_journal, watching
+from reports import expect
 
 PR_CAPBSET_DROP = 24
 CAP_DAC_OVERRIDE, CAP_DAC_READ_SEARCH, CAP_LEASE = 1, 2, 28
@@ -52,7 +53,7 @@ def so_are_those_in_another_users_folder():
                 os.mkdir(f"{side}/d")
                 Path(f"{side}/d/f").write_text(side)
                 os.chown(f"{side}/d", OWNER, OWNER)
-    expect(watcher, 1, disagreeing=1)
+    expect(watcher, 1, disagreeing=1, blind=["a/d/", "b/d/"])
 
 
 def root_still_reads_their_private_files():
@@ -67,21 +68,21 @@ def a_time_is_unseen_and_hides_no_difference():
     with watching("time") as watcher:
         capture_theirs(watcher, "f", "a", "b")
         shell("a", "touch -c -m f")
-    expect(watcher, 1, disagreeing=1, unseen=[("A", "f")])
+    expect(watcher, 1, disagreeing=1, unseen=["a/f"])
 
 
 def a_truncation_by_name_never_counts_as_matching():
     with watching("truncated") as watcher:
         capture_theirs(watcher, "f", "xxxx", "xxxx")
         os.truncate("a/f", 2)
-    expect(watcher, 3, matching=1, unseen=[("A", "f")])
+    expect(watcher, 3, matching=1, unseen=["a/f"])
 
 
 def a_file_that_is_still_open_is_unseen():
     with watching("open") as watcher:
         file = create(watcher, "a/f", "half")
     file.close()
-    expect(watcher, 3, unseen=[("A", "f")])
+    expect(watcher, 3, unseen=["a/f"])
 
 
 def a_private_version_stays_unseen_when_the_next_is_not():
@@ -92,7 +93,7 @@ def a_private_version_stays_unseen_when_the_next_is_not():
             with paused(watcher):
                 os.chmod(f"{side}/f", 0o644)
                 Path(f"{side}/f").write_text("same")
-    expect(watcher, 3, matching=1, unseen=[("A", "f"), ("B", "f")])
+    expect(watcher, 3, matching=1, unseen=["a/f", "b/f"])
 
 
 def a_private_folder_is_a_blind_spot():
@@ -101,7 +102,7 @@ def a_private_folder_is_a_blind_spot():
         with paused(watcher):
             os.mkdir("a/d", 0o700)
             os.chown("a/d", OWNER, OWNER)
-    expect(watcher, 3, matching=1)
+    expect(watcher, 3, matching=1, blind=["a/d/"])
     assert "A  d/ couldn't be watched" in watcher.report, watcher.report
 
 

@@ -3,7 +3,8 @@
 import mmap
 import os
 
-from harness import capture_both, expect, paused, shell, wait_for_capture, watching
+from harness import capture_both, paused, shell, wait_for_capture, watching
+from reports import expect, expect_lead
 
 
 def a_touched_folder_is_no_file():
@@ -32,12 +33,7 @@ def a_touched_folder_still_shows_what_vanished_in_it():
         capture_both("f", "x", "x")
         with paused(watcher):
             shell("ab", "echo y > d/gone && rm d/gone && touch -m d")
-    expect(watcher, 3, matching=1, unseen=[("A", "d/gone"), ("B", "d/gone")])
-
-
-def expect_lead(watcher, name):
-    assert watcher.report.startswith(f"The builds first diverge at {name}\n"), watcher.report
-    assert f"s  {name}: unexplained bytes\n" in watcher.report, watcher.report
+    expect(watcher, 3, matching=1, unseen=["a/d/gone", "b/d/gone"])
 
 
 def a_time_hides_no_difference():
@@ -83,7 +79,7 @@ def a_touched_file_that_stays_open_is_unseen():
         for file in files:
             file.write(b"y")
         shell("ab", "touch -c -m g")
-    expect(watcher, 3, matching=1, unseen=[("A", "g"), ("B", "g")])
+    expect(watcher, 3, matching=1, unseen=["a/g", "b/g"])
 
 
 def a_touched_file_that_is_gone_is_unseen_and_hides_no_difference():
@@ -92,7 +88,7 @@ def a_touched_file_that_is_gone_is_unseen_and_hides_no_difference():
         capture_both("g", "c", "d")
         with paused(watcher):
             shell("a", "touch -c -m f && touch g && rm f g")
-    expect(watcher, 1, disagreeing=2, unseen=[("A", "f"), ("A", "g")])
+    expect(watcher, 1, disagreeing=2, unseen=["a/f", "a/g"])
     expect_lead(watcher, "f")
 
 
