@@ -38,7 +38,7 @@ def swap_and_remove(side):
     os.remove(f"{side}/g")
 
 
-def nor_does_a_swap():
+def a_swap_makes_up_no_difference():
     with watching("swapped") as watcher:
         play("a", [("echo a > f", 1), ("echo z > g", 2)])
         # A watcher that's running may catch up halfway through a swap, and take it for two renames.
@@ -57,7 +57,7 @@ def a_last_version_disagrees_if_nothing_was_hidden():
     expect_lead(watcher, "f", holding=["one", "two"])
 
 
-def so_it_does_in_a_folder_that_was_watched_late():
+def a_last_version_disagrees_in_a_folder_that_was_watched_late():
     with watching("late") as watcher:
         with paused(watcher):
             shell("ab", "mkdir d; echo one > d/f")
@@ -85,7 +85,7 @@ def a_truncation_is_not_compared_with_what_was_appended_to_it():
 
 
 a_move_into_a_new_folder_makes_up_no_difference()
-nor_does_a_swap()
+a_swap_makes_up_no_difference()
 a_last_version_disagrees_if_nothing_was_hidden()
-so_it_does_in_a_folder_that_was_watched_late()
+a_last_version_disagrees_in_a_folder_that_was_watched_late()
 a_truncation_is_not_compared_with_what_was_appended_to_it()

@@ -35,7 +35,7 @@ def the_twins_of_missed_files_are_not_paired():
     expect(watcher, 3, matching=1, unseen=["a/t3.s", "b/t5.s"], twinless=["a/t2.s", "b/t6.s"])
 
 
-def nor_are_they_in_a_large_group():
+def the_twins_of_missed_files_are_not_paired_in_a_large_group():
     captured = {"a/t21.s": P, "b/t44.s": Q}
     for unit in range(20):
         captured[f"a/t{1 + unit}.s"] = captured[f"b/t{23 + unit}.s"] = f"text unit{unit}"
@@ -43,26 +43,26 @@ def nor_are_they_in_a_large_group():
     expect(watcher, 3, matching=20, unseen=["a/t22.s", "b/t43.s"], twinless=["a/t21.s", "b/t44.s"])
 
 
-def nor_if_blind_spots_hid_them():
+def the_twins_of_files_in_blind_spots_are_not_paired():
     kept = {"a/d/t1.s": M, "a/d/t2.s": P, "b/d/t4.s": M, "b/d/t6.s": Q}
     watcher = watch_new_folders("hidden", kept, {"a/d/t3.s": Q, "b/d/t5.s": P})
     expect(watcher, 3, matching=1, twinless=["a/d/t2.s", "b/d/t6.s"], blind=["a/d/", "b/d/"])
 
 
-def a_real_difference_may_then_go_unpaired():
+def a_real_difference_may_go_unpaired_if_both_builds_missed_a_file():
     captured = {"a/t1.s": M, "a/t2.s": P, "b/t4.s": M, "b/t5.s": Q}
     watcher = watch("real", captured, {"a/t3.s": OTHER, "b/t6.s": OTHER})
     expect(watcher, 3, matching=1, unseen=["a/t3.s", "b/t6.s"], twinless=["a/t2.s", "b/t5.s"])
 
 
-def it_is_found_if_only_one_build_missed_a_file():
+def a_real_difference_is_found_if_only_one_build_missed_a_file():
     captured = {"a/t1.s": M, "a/t2.s": P, "b/t4.s": M, "b/t5.s": Q, "b/t6.s": OTHER}
     watcher = watch("one_gap", captured, {"a/t3.s": OTHER})
     expect(watcher, 1, matching=1, disagreeing=1, unseen=["a/t3.s"], twinless=["b/t6.s"])
     expect_lead(watcher, "t2.s ~ t5.s")
 
 
-def a_date_is_found_even_if_both_did():
+def a_date_is_found_even_if_both_builds_missed_a_file():
     dated = {"a/t2.s": "text built 2024-01-02", "b/t5.s": "text built 2025-03-04"}
     watcher = watch("dates", {"a/t1.s": M, "b/t4.s": M, **dated}, {"a/t3.s": OTHER, "b/t6.s": OTHER})
     expect(watcher, 1, matching=1, disagreeing=1, unseen=["a/t3.s", "b/t6.s"])
@@ -88,10 +88,10 @@ def lone_candidates_are_paired_even_in_blind_spots():
 
 
 the_twins_of_missed_files_are_not_paired()
-nor_are_they_in_a_large_group()
-nor_if_blind_spots_hid_them()
-a_real_difference_may_then_go_unpaired()
-it_is_found_if_only_one_build_missed_a_file()
-a_date_is_found_even_if_both_did()
+the_twins_of_missed_files_are_not_paired_in_a_large_group()
+the_twins_of_files_in_blind_spots_are_not_paired()
+a_real_difference_may_go_unpaired_if_both_builds_missed_a_file()
+a_real_difference_is_found_if_only_one_build_missed_a_file()
+a_date_is_found_even_if_both_builds_missed_a_file()
 a_blind_spot_is_only_its_own_builds_gap()
 lone_candidates_are_paired_even_in_blind_spots()

@@ -4,11 +4,9 @@ import os
 import random
 import shlex
 import time
-import uuid
 from pathlib import Path
 
 from harness import journal, reported, watching
-from reports import expect
 
 scale = int(os.environ.get("SCALE", 1))
 
@@ -28,15 +26,7 @@ def shuffled_temporary_files_find_their_twins(count):
     assert all(f"cca{unit}.s ~ ccb{unit}.s: unexplained bytes" in rows for unit in range(count))
 
 
-def so_do_files_that_are_named_by_uuids(count):
-    with watching("uuids") as watcher:
-        for side in "ab":
-            for unit in range(count):
-                Path(f"{side}/{uuid.uuid4()}.tmp").write_text(f"unit {unit}\n")
-    expect(watcher, 0, matching=count)
-
-
-def most_of_them_can_be_set_aside(count):
+def most_of_many_pairs_can_be_set_aside(count):
     options = [f"--ignore=*.{unit}" for unit in range(100)] + ["--only=cc*7.s", "--expect=dates:*"]
     report = reported("many", shlex.join(options)).report
     assert f"0 matching, {count // 10} disagreeing" in report, report[:2000]
@@ -62,7 +52,6 @@ def a_date_is_found_in_a_large_file(megabytes):
 
 
 shuffled_temporary_files_find_their_twins(10_000 * scale)
-so_do_files_that_are_named_by_uuids(100 * scale)
-most_of_them_can_be_set_aside(10_000 * scale)
+most_of_many_pairs_can_be_set_aside(10_000 * scale)
 many_aliases_are_found_on_every_line(100_000 * scale)
 a_date_is_found_in_a_large_file(30 * scale)

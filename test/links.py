@@ -30,7 +30,7 @@ def a_write_through_a_link_is_a_version():
     expect(append_through_links("agrees", "a", "a"), 0, matching=2)
 
 
-def making_and_removing_a_link_is_not():
+def making_and_removing_a_link_adds_no_version():
     with watching("removed", ["tmp"], ONLY_APP) as watcher:
         link_in_both()
         shell("ab", "rm tmp/st")
@@ -69,7 +69,7 @@ def a_later_file_with_the_same_inode_is_no_link():
 
 
 a_write_through_a_link_is_a_version()
-making_and_removing_a_link_is_not()
+making_and_removing_a_link_adds_no_version()
 a_link_is_told_from_a_copy()
 a_later_file_with_the_same_inode_is_no_link()
 for number, steps in enumerate([

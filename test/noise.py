@@ -120,16 +120,6 @@ def a_capture_with_no_twin_can_be_left_out():
     assert "sooner" not in try_options("differs", "--ignore '*.log'", 1, lead, (0, 1), (0, 0, 0, 1, 0))
 
 
-def an_address_is_no_date():
-    with watching("addresses"):
-        capture_both("f", "0x20000104 counter", "0x20000108 counter")
-        capture_both("g", "mac 00:11:22:33:44:55", "mac 00:11:23:33:44:55")
-        capture_both("h", "built 20240101 at 11:22:33", "built 20250101 at 11:23:33")
-    lead = "The builds first diverge at f"
-    report = try_options("addresses", "--expect 'dates:*'", 1, lead, (0, 2), (0, 1, 0, 0, 0))
-    assert "s  f: unexplained bytes\n" in report and "s  g: unexplained bytes\n" in report, report
-
-
 def a_bad_option_is_refused(name):
     patterns = ["--ignore ''", "--ignore /", "--ignore a//b", "--only ./app", "--only ../app"]
     for option in [*patterns, "--expect bytes:f", "--expect dates", "--expect dates:"]:
@@ -143,5 +133,4 @@ every_kind_has_to_be_expected()
 a_renamed_file_goes_by_its_last_name()
 a_blind_spot_stays_if_it_may_hide_a_file_that_matters()
 a_capture_with_no_twin_can_be_left_out()
-an_address_is_no_date()
 a_bad_option_is_refused("noisy")

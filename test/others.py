@@ -46,7 +46,7 @@ def files_are_captured_and_compared():
     expect(watcher, 1, matching=1, disagreeing=1)
 
 
-def so_are_those_in_another_users_folder():
+def files_in_another_users_folder_are_compared():
     with watching("their_folder") as watcher:
         with paused(watcher):
             for side in "ab":
@@ -115,7 +115,7 @@ except OSError as error:
     skip(f"this needs root: {error}")
 
 files_are_captured_and_compared()
-so_are_those_in_another_users_folder()
+files_in_another_users_folder_are_compared()
 a_time_is_unseen_and_hides_no_difference()
 a_truncation_by_name_never_counts_as_matching()
 a_file_that_is_still_open_is_unseen()
