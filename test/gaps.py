@@ -2,8 +2,8 @@
 """Has the built program, $PROGRAM, miss temporary files in one build or in both."""
 import os
 
-from harness import capture, paused, watching, write, write_and_remove
-from reports import expect, expect_lead
+from harness import capture, paused, shell, watching, write, write_and_remove
+from reports import disagreements, expect, expect_lead
 
 M = "text main start"
 P = "text lexer token scan shared"
@@ -87,6 +87,17 @@ def lone_candidates_are_paired_even_in_blind_spots():
     expect_lead(watcher, "d/t1.s ~ d/t2.s")
 
 
+def a_blind_spot_is_no_gap_in_a_folder_whose_name_begins_alike():
+    with watching("alike", ["dd"]) as watcher:
+        with paused(watcher):
+            shell("ab", "mkdir d; echo x > d/f")
+        capture({"a/dd/t1.s": "p", "a/dd/t2.s": "q", "b/dd/t3.s": "r", "b/dd/t4.s": "s"})
+    expect(watcher, 1, matching=1, disagreeing=2, blind=["a/d/", "b/d/"])
+    expect_lead(watcher, "dd/t1.s ~ dd/t3.s")
+    assert disagreements(watcher)[1] == ("dd/t2.s ~ dd/t4.s", "unexplained bytes"), watcher.report
+    assert "so this is a guess" in watcher.report, watcher.report
+
+
 the_twins_of_missed_files_are_not_paired()
 the_twins_of_missed_files_are_not_paired_in_a_large_group()
 the_twins_of_files_in_blind_spots_are_not_paired()
@@ -95,3 +106,4 @@ a_real_difference_is_found_if_only_one_build_missed_a_file()
 a_date_is_found_even_if_both_builds_missed_a_file()
 a_blind_spot_is_only_its_own_builds_gap()
 lone_candidates_are_paired_even_in_blind_spots()
+a_blind_spot_is_no_gap_in_a_folder_whose_name_begins_alike()

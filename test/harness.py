@@ -16,13 +16,13 @@ from pathlib import Path
 
 
 @contextlib.contextmanager
-def watching(name, folders=(), options=()):
+def watching(name, folders=(), options=(), given_as=("a", "b")):
     """Watches a new a/ and b/, each with these folders. Afterward the watcher has its `report`."""
     for side in "ab":
         for folder in ("", *folders):
             os.makedirs(f"{name}/{side}/{folder}", exist_ok=True)
     os.chdir(name)
-    command = [os.environ["PROGRAM"], "watch", "a", "b", "store", *options]
+    command = [os.environ["PROGRAM"], "watch", *given_as, "store", *options]
     watcher = subprocess.Popen(command, stdout=subprocess.PIPE, stderr=subprocess.PIPE, text=True)
     watcher.store = os.path.abspath("store")
     try:

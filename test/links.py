@@ -1,7 +1,7 @@
 #!/usr/bin/env python3
 """Writes through hard links under the built program, $PROGRAM, on the real kernel."""
-from harness import paused, shell, wait_for_captures, watching
-from reports import expect, expect_lead, expect_pairs
+from harness import capture_both, paused, shell, wait_for_captures, watching
+from reports import expect, expect_lead, expect_pairs, listed
 
 ONLY_APP = ["--only", "/app"]
 
@@ -68,10 +68,21 @@ def a_later_file_with_the_same_inode_is_no_link():
     expect(watcher, 0, matching=20)
 
 
+def the_search_for_a_link_adds_no_version_for_a_change_of_mode():
+    with watching("mode", options=ONLY_APP) as watcher:
+        capture_both("app", "x", "x")
+        shell("a", "chmod 755 app")
+        with paused(watcher):
+            shell("a", "echo y > lock; rm lock")
+    expect_pairs(watcher, 0, matching=1, disagreeing=0)
+    assert listed(watcher.report, "Unseen") == ["a/lock"], watcher.report
+
+
 a_write_through_a_link_is_a_version()
 making_and_removing_a_link_adds_no_version()
 a_link_is_told_from_a_copy()
 a_later_file_with_the_same_inode_is_no_link()
+the_search_for_a_link_adds_no_version_for_a_change_of_mode()
 for number, steps in enumerate([
     "ln app st; echo {} >> st",
     "ln app st; echo {} >> st; rm st",
