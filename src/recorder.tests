@@ -61,6 +61,8 @@ fn write_through_mapping(name: Str, contents: Str) {
   touch(name)
 }
 
+fn saved_build() -> Build { store.Store { top: "store" }.load(:a) }
+
 // Ends the watch, and returns "path=contents" for each capture, or the path and why it's unseen.
 fn Recorder.outcome(edit self) -> List<Text> {
   @finish()
@@ -81,6 +83,20 @@ fn Recorder.overtaken_turn<E>(edit self, meanwhile: fn() fails E | io.Error) {
   @catch_up(takes_new_work: true)
   meanwhile()
   @work()
+}
+
+// One step of a race: an act of the build's, or some of the recorder's work.
+type Step<A> = act(A) | turn | keep_up | overtaken_turn(List<A>)
+
+fn Recorder.race<A>(edit self, steps: [Step<A>], perform: fn(A) fails io.Error) {
+  for step in steps {
+    match step {
+      :act(act) => perform(act)
+      :turn => @turn(takes_new_work: true)
+      :keep_up => @keep_up()
+      :overtaken_turn(acts) => @overtaken_turn(() => for act in acts { perform(act) })
+    }
+  }
 }
 
 test "a file that was noticed while open is captured after its removal" {
@@ -168,7 +184,6 @@ test "files wait their turn if few may be open at once" {
 
 type Name = x | y
 type Act = write(Name) | remove(Name) | rename(Name)
-type Step = act(Act) | turn | overtaken_turn(List<Act>)
 
 fn Name.other(self) -> Name {
   if self is :x { :y } else { :x }
@@ -204,17 +219,9 @@ fn Truth.perform(edit self, act: Act) {
   }
 }
 
-fn check_steps(steps: [Step]) -> List<Text> {
+fn check_steps(steps: [Step<Act>]) -> List<Text> {
   var recording = started(), truth = Truth {}
-  for step in steps {
-    match step {
-      :act(act) => truth.perform(act)
-      :turn => recording.turn(true)
-      :overtaken_turn(acts) =>
-        recording.overtaken_turn(() => for act in acts { truth.perform(act) })
-    }
-  }
-
+  recording.race(steps, act => truth.perform(act))
   seen = recording.outcome()
   expect seen.size == truth.paths.size
   for version, name in truth.paths {
@@ -228,7 +235,7 @@ fn check_steps(steps: [Step]) -> List<Text> {
 }
 
 test "each version is captured as it was or is unseen, however the build races" (
-  steps: List<Step>,
+  steps: List<Step<Act>>,
 ) {
   _ = check_steps(steps)
 }
@@ -346,8 +353,6 @@ type NestedAct =
   | link_over(Name)
   | swap_folders
 
-type NestedStep = act(NestedAct) | turn | overtaken_turn(List<NestedAct>)
-
 type NestedTruth { versions: Truth = Truth {}, unreadable: Set<Size> = Set(), links: Size = 0 }
 
 fn NestedTruth.perform(edit self, act: NestedAct) {
@@ -386,18 +391,10 @@ fn NestedTruth.perform(edit self, act: NestedAct) {
   }
 }
 
-fn check_nested_steps(steps: [NestedStep]) -> List<Text> {
+fn check_nested_steps(steps: [Step<NestedAct>]) -> List<Text> {
   for folder in Name.all { io.make_folders("work/{folder.name}") }
   var recording = started(), truth = NestedTruth {}
-  for step in steps {
-    match step {
-      :act(act) => truth.perform(act)
-      :turn => recording.turn(true)
-      :overtaken_turn(acts) =>
-        recording.overtaken_turn(() => for act in acts { truth.perform(act) })
-    }
-  }
-
+  recording.race(steps, act => truth.perform(act))
   seen = recording.outcome()
   var rest = copy seen
   for version, folder in truth.versions.paths {
@@ -420,7 +417,7 @@ fn check_nested_steps(steps: [NestedStep]) -> List<Text> {
 }
 
 test "each version is captured or unseen, however folders, links and permissions race" (
-  steps: List<NestedStep>,
+  steps: List<Step<NestedAct>>,
 ) {
   _ = check_nested_steps(steps)
 }
@@ -452,7 +449,6 @@ test "a file isn't said to have changed because its successor was opened for it"
 
 // Here the folders x and y come and go. A write is to the name f, and makes its folder if need be.
 type TreeAct = write(Name) | remove_file(Name) | rename(Name) | remove(Name) | move_in(Name)
-type TreeStep = act(TreeAct) | keep_up | overtaken_turn(List<TreeAct>)
 
 fn Truth.change_tree(edit self, act: TreeAct) {
   match act {
@@ -484,18 +480,10 @@ fn Truth.change_tree(edit self, act: TreeAct) {
   }
 }
 
-fn check_tree_steps(steps: [TreeStep]) {
+fn check_tree_steps(steps: [Step<TreeAct>]) {
   for folder in Name.all { io.make_folders("work/{folder.name}") }
   var recording = started(), truth = Truth {}
-  for step in steps {
-    match step {
-      :act(act) => truth.change_tree(act)
-      :keep_up => recording.keep_up()
-      :overtaken_turn(acts) =>
-        recording.overtaken_turn(() => for act in acts { truth.change_tree(act) })
-    }
-  }
-
+  recording.race(steps, act => truth.change_tree(act))
   seen = recording.outcome()
   versions = List.filled_by(truth.paths.size, at => "{truth.paths[at]}/f={at}")
   for file in seen.filter(each => each.contains("=")) {
@@ -503,12 +491,11 @@ fn check_tree_steps(steps: [TreeStep]) {
   }
 
   for _, live in truth.live { expect seen.has(versions[live[live.size - 1]]) }
-  expect seen.size == versions.size
-    or not store.Store { top: "store" }.load(:a).blind_spots.is_empty()
+  expect seen.size == versions.size or not saved_build().blind_spots.is_empty()
 }
 
 test "no file is mistaken, or lost without a word, however folders come and go" (
-  steps: List<TreeStep>,
+  steps: List<Step<TreeAct>>,
 ) {
   check_tree_steps(steps)
 }
@@ -672,7 +659,7 @@ test "a version dates from its change of bytes, and not from a change of time" {
   write("z", "1")
   set_time("x")
   recording.finish()
-  seen = store.Store { top: "store" }.load(:a).sightings
+  seen = saved_build().sightings
   expect seen.sorted_by(file => file.time).map(file => file.path) == ["x", "y", "y", "z"]
 }
 
@@ -683,7 +670,7 @@ test "a version dates from its close, and not from its first write" {
   write("quick", "1")
   file.close()
   recording.finish()
-  seen = store.Store { top: "store" }.load(:a).sightings
+  seen = saved_build().sightings
   expect seen.sorted_by(each => each.time).map(each => each.path) == ["quick", "slow"]
 }
 
@@ -693,7 +680,7 @@ test "dropped events and a work folder that's moved away are blind spots" {
   recording.keep_up()
   io.rename("work", "elsewhere")
   recording.finish()
-  expect store.Store { top: "store" }.load(:a).blind_spots == [:events_lost, :work_folder_gone]
+  expect saved_build().blind_spots == [:events_lost, :work_folder_gone]
 }
 
 test "many files may be open, or have their times set, at once" {
@@ -778,8 +765,7 @@ test "changes of time neither hide a difference nor make one up, however they ra
 ) {
   a = recorded(rounds, :a)
   b = recorded(rounds, :b)
-  paired = pairing.pair_up(a, b, (_, _) => Profile.of("", pairing.clues_of(a, b)))
-  compared = paired.all.map(pair => (a.sightings[pair.a].digest(), b.sightings[pair.b].digest()))
+  compared = compared_digests(a, b)
   var expected = 0
   for number, round in rounds {
     in_a = digest_of(if round.differs { "{number}a" } else { "{number}" })
@@ -798,7 +784,7 @@ test "changes of time neither hide a difference nor make one up, however they ra
 // Ends the watch, and clears the disk for the other build.
 fn Recorder.into_build(edit self) -> Build {
   @finish()
-  seen = store.Store { top: "store" }.load(:a)
+  seen = saved_build()
   for folder in ["work", "store"] { io.remove_tree("./{folder}") }
   seen
 }
@@ -852,8 +838,6 @@ type LinkAct =
   | remove(LinkName)
   | rename(LinkName, LinkName)
   | write_through_brief_link(LinkName)
-
-type LinkStep = act(LinkAct) | turn | keep_up | overtaken_turn(List<LinkAct>)
 
 // `held` has all that each name that still exists has held, and `gone` has the same for the others.
 type LinkTruth {
@@ -912,20 +896,11 @@ fn LinkTruth.write(edit self, through: Str) {
   }
 }
 
-fn check_link_steps(steps: [LinkStep]) -> List<Text> {
+fn check_link_steps(steps: [Step<LinkAct>]) -> List<Text> {
   var recording = started(), truth = LinkTruth {}
-  for step in steps {
-    match step {
-      :act(act) => truth.perform(act)
-      :turn => recording.turn(true)
-      :keep_up => recording.keep_up()
-      :overtaken_turn(acts) =>
-        recording.overtaken_turn(() => for act in acts { truth.perform(act) })
-    }
-  }
-
+  recording.race(steps, act => truth.perform(act))
   seen = recording.outcome()
-  named_at = store.Store { top: "store" }.load(:a).sightings.map(file => file.named_at)
+  named_at = saved_build().sightings.map(file => file.named_at)
   in_order = List.filled_by(seen.size, at => at).sorted_by(at => named_at[at]).map(at => seen[at])
   for name, _ in truth.held {
     expect in_order.last_where(file => file.starts_with(name.name))
@@ -936,7 +911,7 @@ fn check_link_steps(steps: [LinkStep]) -> List<Text> {
 }
 
 test "each name's last capture is what it ends up holding, however writes through links race" (
-  steps: List<LinkStep>,
+  steps: List<Step<LinkAct>>,
 ) {
   _ = check_link_steps(steps)
 }
@@ -956,7 +931,7 @@ test "a watcher that keeps up has one capture for all that each name held, and n
 }
 
 test "a write through a link is unseen under a name that's gone before it's copied" {
-  var steps: List<LinkStep> = [:act(:write(:p)), :keep_up, :act(:link(:p, :q))]
+  var steps: List<Step<LinkAct>> = [:act(:write(:p)), :keep_up, :act(:link(:p, :q))]
   if each(true, false) { steps.push(:keep_up) }
   seen = check_link_steps(steps + [:act(:write(:q)), :act(:remove(:p))])
   expect seen.filter(file => file.starts_with("p")) == ["p=#", "p vanished"]
