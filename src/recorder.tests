@@ -1,10 +1,15 @@
-// These tests play a build by hand on a fake disk, between the recorder's steps.
+// These tests play a build by hand on a fake disk, between the recorder's steps. Other test files
+// drive the recorder with the `pub` helpers here.
 import codec
 import file_details
 import sha256
 import system { Disks, FakeDisk }
 import unix { FakeWatch }
 import ./build { Build, Side }
+import ./fake_build {
+  Act, Name, Truth, change_by_name, exists, report, set_time, touch, write, write_at,
+  write_through_mapping,
+}
 import ./likeness { Profile }
 import ./pairing
 import ./quiet { Quiet }
@@ -13,59 +18,28 @@ import ./samples
 with Fs, Disk, Disks, FileInfo, FileControl = FakeDisk.new(), Watch = FakeWatch.new()
 with Quiet = samples.NoQuiet {}
 
-fn started(max_held: Size = 100) -> Recorder {
+// A recorder that only takes a step when a test says so.
+pub type Recording { recorder: Recorder }
+
+pub fn started(max_held: Size = 100) -> Recording {
   io.make_folders("work")
   origin = Origin { folders: ["/work"], watched_at: Clock.now() }
-  Recorder.start(Source.at("work"), Plan {
-    saved_in: "store/a",
-    origin,
-    started: Clock.monotonic(),
-    max_held,
-  })
+  plan = Plan { saved_in: "store/a", origin, started: Clock.monotonic(), max_held }
+  Recording { recorder: Recorder.start(Source.at("work"), plan) }
 }
 
-fn write(name: Str, contents: Str) {
-  work: Path = "work"
-  write_at(work.inside(name) else panic("it's below the work folder"), contents)
+pub fn started_with_capture(contents: Str) -> Recording {
+  var recording = started()
+  write("x", contents)
+  recording.keep_up()
+  recording
 }
 
-fn write_at(path: Path, contents: Str) {
-  file = io.open_to_write(path, durable: false)
-  if file.size() > 0 { file.resize(0) }
-  file.write_at(0, contents)
-  file.close()  // The fake would report a drop late, after what `set_time` reports.
-}
-
-// Linux reports this as a write with no close, which the fake disk doesn't.
-fn set_time(name: Str) { report(:written, name) }
-
-fn report(kind: unix.ChangeKind, name: Str) {
-  is_folder = Fs.is_folder("work/{name}")
-  added = Watch.add.calls.last_where(call => "{call.args.path.display()}" == "work")
-  some(:ok(work)) = added?.result else panic("the work folder is watched")
-  Watch.emit(work, kind, is_folder, 0, name)
-}
-
-// Changes a file without opening it, as truncate(2) does. That's reported just as a time is.
-fn change_by_name(name: Str, contents: Str) {
-  Fs.files["work/{name}"] = copy contents.bytes
-  set_time(name)
-}
-
-// A plain `touch`, which is reported as a close with no write.
-fn touch(name: Str) { io.open_to_write("work/{name}", durable: false).close() }
-
-// Of a write through mmap, only the close is reported.
-fn write_through_mapping(name: Str, contents: Str) {
-  Fs.files["work/{name}"] = copy contents.bytes
-  touch(name)
-}
-
-fn saved_build() -> Build { store.Store { top: "store" }.load(:a) }
+pub fn saved_build() -> Build { store.Store { top: "store" }.load(:a) }
 
 // Ends the watch, and returns "path=contents" for each capture, or the path and why it's unseen.
-fn Recorder.outcome(edit self) -> List<Text> {
-  @finish()
+pub fn Recording.outcome(edit self) -> List<Text> {
+  @recorder.finish()
   saved = store.Store { top: "store" }
   saved.load(:a).sightings.map(file => match file.fate {
     :captured(capture) => "{file.path}={saved.contents(:a, capture).utf8_lossy()}"
@@ -73,26 +47,42 @@ fn Recorder.outcome(edit self) -> List<Text> {
   })
 }
 
-fn Recorder.keep_up(edit self) {
-  for _ in 0..2 { @turn(takes_new_work: true) }
-  while @copies.is_busy() { @turn(takes_new_work: true) }
+pub fn Recording.take_turn(edit self) { @recorder.turn(takes_new_work: true) }
+
+pub fn Recording.keep_up(edit self) {
+  for _ in 0..2 { @take_turn() }
+  while @recorder.copies.is_busy() { @take_turn() }
 }
 
 // Takes a turn in which the build acts after the events are read, and before they're acted on.
-fn Recorder.overtaken_turn<E>(edit self, meanwhile: fn() fails E | io.Error) {
-  @catch_up(takes_new_work: true)
+pub fn Recording.overtaken_turn<E>(edit self, meanwhile: fn() fails E | io.Error) {
+  @recorder.catch_up(takes_new_work: true)
   meanwhile()
-  @work()
+  @recorder.work()
+}
+
+// The kernel drops all the events that haven't been read.
+pub fn Recording.lose_events(edit self) {
+  _ = @recorder.watched.catch_up()
+  Watch.emit(-1, :events_lost, false, 0, "")
+}
+
+// Ends the watch, and clears the disk for the other build.
+pub fn Recording.into_build(edit self) -> Build {
+  @recorder.finish()
+  seen = saved_build()
+  for folder in ["work", "store"] { io.remove_tree("./{folder}") }
+  seen
 }
 
 // One step of a race: an act of the build's, or some of the recorder's work.
-type Step<A> = act(A) | turn | keep_up | overtaken_turn(List<A>)
+pub type Step<A> = act(A) | turn | keep_up | overtaken_turn(List<A>)
 
-fn Recorder.race<A>(edit self, steps: [Step<A>], perform: fn(A) fails io.Error) {
+pub fn Recording.race<A>(edit self, steps: [Step<A>], perform: fn(A) fails io.Error) {
   for step in steps {
     match step {
       :act(act) => perform(act)
-      :turn => @turn(takes_new_work: true)
+      :turn => @take_turn()
       :keep_up => @keep_up()
       :overtaken_turn(acts) => @overtaken_turn(() => for act in acts { perform(act) })
     }
@@ -102,7 +92,7 @@ fn Recorder.race<A>(edit self, steps: [Step<A>], perform: fn(A) fails io.Error) 
 test "a file that was noticed while open is captured after its removal" {
   var recording = started()
   file = io.open_to_write("work/x")
-  recording.turn(true)
+  recording.take_turn()
   file.add("whole")
   file.close()
   io.remove("work/x")
@@ -162,16 +152,16 @@ test "a full store ends the watch with a failure" {
   var recording = started()
   write("x", "1".repeat(100_000))
   Fs.free_bytes = 10_000
-  expect recording.finish() fails io.Error { reason: :full, .. }
+  expect recording.recorder.finish() fails io.Error { reason: :full, .. }
 }
 
 test "a large file doesn't hold up a small one" {
   var recording = started()
   large = "0123456789".repeat(100_000)
   write("large", large)
-  recording.turn(true)
+  recording.take_turn()
   write("small", "1")
-  for _ in 0..2 { recording.turn(true) }
+  for _ in 0..2 { recording.take_turn() }
   write("small", "2")
   expect recording.outcome() == ["large={large}", "small=1", "small=2"]
 }
@@ -180,43 +170,6 @@ test "files wait their turn if few may be open at once" {
   var recording = started(max_held: 2)
   for number in 0..40 { write("{number}", "x") }
   expect recording.outcome() == List.filled_by(40, number => "{number}=x")
-}
-
-type Name = x | y
-type Act = write(Name) | remove(Name) | rename(Name)
-
-fn Name.other(self) -> Name {
-  if self is :x { :y } else { :x }
-}
-
-fn exists(name: Name) -> Bool { io.exists("work/{name.name}") }
-
-// The versions that the build has closed. Each one's contents are its position in `paths`.
-type Truth { paths: List<Name> = [], live: Map<Name, List<Size>> = Map() }
-
-fn Truth.add_version(edit self, name: Name) {
-  @live.get_or_insert(name, []).push(@paths.size)
-  @paths.push(name)
-}
-
-fn Truth.perform(edit self, act: Act) {
-  match act {
-    :write(name) => {
-      write(name.name, "{@paths.size}")
-      @add_version(name)
-    }
-    :remove(name) => {
-      io.remove("work/{name.name}")
-      _ = @live.swap_remove(name)
-    }
-    :rename(name) => {
-      moved = @live.swap_remove(name) else return
-      other = name.other()
-      io.rename("work/{name.name}", "work/{other.name}")
-      for version in moved { @paths[version] = other }
-      @live[other] = moved
-    }
-  }
 }
 
 fn check_steps(steps: [Step<Act>]) -> List<Text> {
@@ -291,7 +244,7 @@ test "whatever an unreported writer does, and whenever it lets go, the capture i
       :patch_start => file.write_at(0, "{number}")
       :append => file.add("{number}")
       :cut => file.resize(file.size() - 1)
-      :turn => recording.turn(true)
+      :turn => recording.take_turn()
     }
   }
 
@@ -314,15 +267,9 @@ test "a file that's moved out before it's copied isn't captured with what's writ
 test "nothing is left of a longer copy that was given up" {
   var recording = started()
   write("x", "0123456789".repeat(100_000))
-  recording.turn(true)
+  recording.take_turn()
   write("x", "1")
   expect recording.outcome() == ["x overwritten", "x=1"]
-}
-
-// The kernel drops all the events that haven't been read.
-fn Recorder.lose_events(edit self) {
-  _ = @watched.catch_up()
-  Watch.emit(-1, :events_lost, false, 0, "")
 }
 
 test "a link that takes a file's name unnoticed doesn't wipe out its versions" {
@@ -340,7 +287,7 @@ test "a link that takes a file's name unnoticed doesn't wipe out its versions" {
 test "a link is no file, even if it's renamed as it's looked at" {
   var recording = started()
   file_details.make_symlink("z", "work/x")
-  recording.turn(true)
+  recording.take_turn()
   if each(true, false) { io.rename("work/x", "work/y") }
   expect recording.outcome() == []
 }
@@ -546,7 +493,7 @@ test "a folder is never a file, whatever is done to it" (steps: List<FolderStep>
       :rename(name) => if exists(name) { io.rename("work/{name.name}", "work/{name.other().name}") }
       :set_time(name) => if exists(name) { set_time(name.name) }
       :set_mode(name) => if exists(name) { file_details.chmod("work/{name.name}", 0o700) }
-      :turn => recording.turn(true)
+      :turn => recording.take_turn()
     }
   }
 
@@ -560,13 +507,6 @@ test "a folder is never a file, whatever the kernel says of it" {
   Watch.after(0s, kind, "work/x/")
   _ = tasks.sleep(1s)
   expect recording.outcome() == []
-}
-
-fn started_with_capture(contents: Str) -> Recorder {
-  var recording = started()
-  write("x", contents)
-  recording.keep_up()
-  recording
 }
 
 test "a time that's set on another user's file is unseen" {
@@ -590,7 +530,7 @@ test "a file that's removed just as it's asked about may still have had a writer
   var recording = started_with_capture("1")
   file = io.open_to_write("work/x")
   file.add("half")
-  recording.turn(true)
+  recording.take_turn()
   recording.overtaken_turn(() => io.remove("work/x"))
   expect recording.outcome() == ["x=1", "x vanished"]
   file.close()
@@ -658,8 +598,7 @@ test "a version dates from its change of bytes, and not from a change of time" {
   change_by_name("y", "2")
   write("z", "1")
   set_time("x")
-  recording.finish()
-  seen = saved_build().sightings
+  seen = recording.into_build().sightings
   expect seen.sorted_by(file => file.time).map(file => file.path) == ["x", "y", "y", "z"]
 }
 
@@ -669,8 +608,7 @@ test "a version dates from its close, and not from its first write" {
   file.add("1")
   write("quick", "1")
   file.close()
-  recording.finish()
-  seen = saved_build().sightings
+  seen = recording.into_build().sightings
   expect seen.sorted_by(each => each.time).map(each => each.path) == ["quick", "slow"]
 }
 
@@ -679,7 +617,7 @@ test "dropped events and a work folder that's moved away are blind spots" {
   recording.lose_events()
   recording.keep_up()
   io.rename("work", "elsewhere")
-  recording.finish()
+  recording.recorder.finish()
   expect saved_build().blind_spots == [:events_lost, :work_folder_gone]
 }
 
@@ -747,7 +685,7 @@ fn recorded(rounds: [Round], side: Side) -> Build {
           recording.keep_up()  // Straight after a time is set, it would look like a real write.
           touch("x")
         }
-        :turn => recording.turn(true)
+        :turn => recording.take_turn()
         :keep_up => recording.keep_up()
       }
     }
@@ -779,14 +717,6 @@ test "changes of time neither hide a difference nor make one up, however they ra
   }
 
   expect compared.size == expected
-}
-
-// Ends the watch, and clears the disk for the other build.
-fn Recorder.into_build(edit self) -> Build {
-  @finish()
-  seen = saved_build()
-  for folder in ["work", "store"] { io.remove_tree("./{folder}") }
-  seen
 }
 
 fn compared_digests(a: Build, b: Build) -> List<(Text, Text)> {
