@@ -24,19 +24,20 @@ pub table Miss | text: Str {
 
 pub type Fate = captured(Capture) | unseen(Miss)
 
-// One version of one file. `path` is the last name that the file had, below the work folder. `time`
-// is when this version closed, in microseconds since the watch of both builds began.
-// `may_be_touch` is set if it isn't known to be a version at all, since setting the file's time
-// would have looked the same. `named_at` is when the file got its path. `is_moved_out` is set if it
-// then went where it wasn't watched. `is_by_name` is set if the bytes
-// were seen to change with no close, as in a truncation by name.
+// One version of one file. Its times are in microseconds since the watch of both builds began.
 pub data Sighting is Json {
+  // The last name that the file had, below the work folder.
   path: Text,
+  // When this version closed.
   time: Int,
   fate: Fate,
+  // It may be no version at all, since setting the file's time would have looked the same.
   may_be_touch: Bool = false,
+  // When the file got its path.
   named_at: Int = 0,
+  // The file left that path for somewhere that wasn't watched.
   is_moved_out: Bool = false,
+  // The bytes were seen to change with no close, as in a truncation by name.
   is_by_name: Bool = false,
 }
 
@@ -68,14 +69,12 @@ pub fn BlindSpot.folder(self) -> Str {
   }
 }
 
+// The journal gives a blind spot no time, so it's dated by the files that were recorded before it.
+// `last_named_at` is their latest `named_at`, or none if there were none.
+pub data DatedSpot { spot: BlindSpot, last_named_at: Int? }
+
 // `folders` has each known spelling of the work folder, beginning with its real path.
 pub data Origin is Json { folders: List<Text>, watched_at: Moment }
   where folders.size > 0 and folders.all(folder => folder.starts_with("/"))
 
-// For each blind spot's folder, `named_before` has the latest `named_at` from before the spot.
-pub data Build {
-  origin: Origin,
-  sightings: List<Sighting> = [],
-  blind_spots: List<BlindSpot> = [],
-  named_before: Map<Text, Int> = Map(),
-}
+pub data Build { origin: Origin, sightings: List<Sighting> = [], blind_spots: List<DatedSpot> = [] }

@@ -1,5 +1,5 @@
 // Decides what wasn't compared, and whether the builds agree.
-import ./build { BlindSpot, Build, Sighting }
+import ./build { Build, DatedSpot, Sighting }
 import ./noise { Noise, Rule }
 import ./pairs { Pair, Pairs }
 import ./standings { Differences, Standings, are_both_left_out, disagrees, is_alike }
@@ -11,7 +11,7 @@ pub data Sifted<T> { all: List<T>, remaining: List<T> }
 pub data Leftovers {
   unseen: Sifted<Sighting>,
   unpaired: Sifted<Sighting>,
-  blind_spots: Sifted<BlindSpot>,
+  blind_spots: Sifted<DatedSpot>,
 }
 
 pub table Verdict | exit_code: u8 {
@@ -39,7 +39,7 @@ pub data SetAside {
 }
 
 spec fn missed_nothing(one: Build, noise: Noise) -> Bool {
-  (every spot in one.blind_spots { noise.sets_aside(spot) })
+  (every dated in one.blind_spots { noise.sets_aside(dated.spot) })
     and every file in one.sightings { file.fate is :captured(_) or noise.leaves_out(file.path) }
 }
 
@@ -89,7 +89,8 @@ spec fn counts_match(left: Leftovers, one: Build, noise: Noise) -> Bool {
       == one.sightings.count(file => file.fate is :unseen(_) and noise.leaves_out(file.path))
     and left.unpaired.set_aside_count()
       == left.unpaired.all.count(file => noise.leaves_out(file.path))
-    and left.blind_spots.set_aside_count() == one.blind_spots.count(spot => noise.sets_aside(spot))
+    and left.blind_spots.set_aside_count()
+      == one.blind_spots.count(dated => noise.sets_aside(dated.spot))
 }
 
 pub fn judge(
@@ -230,7 +231,7 @@ fn leftovers(one: Build, noise: Noise, is_paired: pure fn(Size) -> Bool) -> Left
       file => noise.leaves_out(file.path),
     ),
     unpaired: sifted(unpaired, file => noise.leaves_out(file.path)),
-    blind_spots: sifted(one.blind_spots, spot => noise.sets_aside(spot)),
+    blind_spots: sifted(one.blind_spots, dated => noise.sets_aside(dated.spot)),
   }
 }
 

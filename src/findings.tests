@@ -14,10 +14,8 @@ test "builds agree if all their files were captured, paired and equal" {
 
 test "an unseen file, an unpaired one, a blind spot or an empty watch leaves it open" {
   whole = build_of(["x=1"])
-  partial = each(build_of(["x=1", "y"]), build_of(["x=1", "y=2"]), Build {
-    ..whole,
-    blind_spots: [:events_lost],
-  })
+  partial =
+    each(build_of(["x=1", "y"]), build_of(["x=1", "y=2"]), build_of(["x=1"], spots: [:events_lost]))
 
   expect judged(whole, partial, [(0, 0)]).verdict == :inconclusive
   expect judged(partial, whole, [(0, 0)]).verdict == :inconclusive

@@ -30,7 +30,7 @@ test "a journal from before named_at was saved still opens" {
 test "a journal that's cut off anywhere says so" {
   whole = sample()
   for size in whole.find_or_end('\n') + 1..whole.size {
-    expect decode(whole[..size]).blind_spots == [:cut_short]
+    expect decode(whole[..size]).blind_spots.map(dated => dated.spot) == [:cut_short]
   }
 }
 
@@ -54,7 +54,28 @@ test "a blind spot is dated by the files that were named before it" {
     :sighting(0, Sighting { ..made.sightings[0], named_at: 5 }),
     :blind_spot(:late_folder("d")),
     :sighting(1, Sighting { ..made.sightings[0], named_at: 9 }),
+    :finished,
   ])
 
-  expect decode(journal).named_before == Map.of_pairs([("e", -1), ("d", 5)])
+  expect decode(journal).blind_spots == [
+    DatedSpot { spot: :late_folder("e"), last_named_at: none },
+    DatedSpot { spot: :late_folder("d"), last_named_at: 5 },
+  ]
+}
+
+test "a blind spot that comes again is listed once, in its first place and with its later date" {
+  made = build_of(["d/x"])
+  journal = encode([
+    :began(made.origin),
+    :blind_spot(:late_folder("d")),
+    :blind_spot(:late_folder("e")),
+    :sighting(0, Sighting { ..made.sightings[0], named_at: 5 }),
+    :blind_spot(:late_folder("d")),
+    :finished,
+  ])
+
+  expect decode(journal).blind_spots == [
+    DatedSpot { spot: :late_folder("d"), last_named_at: 5 },
+    DatedSpot { spot: :late_folder("e"), last_named_at: none },
+  ]
 }

@@ -3,20 +3,25 @@ import ./build { Build, Side, Sighting }
 import ./folders
 import ./pairs { Pair }
 
-// What may be hidden in one build. `late` has each blind spot's folder, with its `named_before`.
+// What may be hidden in one build. `late` has each blind spot's folder, with its latest date.
 type Cover { is_whole: Bool = false, late: Map<Text, Int> = Map(), swapped: Set<Text> = Set() }
 
 fn Cover.of(one: Build) -> Cover {
-  var cover = Cover {}
-  for spot in one.blind_spots {
-    match spot {
+  var cover = Cover {}, late_folders = Set<Text>()
+  for dated in one.blind_spots {
+    match dated.spot {
       :events_lost | :work_folder_gone | :cut_short => cover.is_whole = true
       :swapped_names(first, second) => cover.swapped.extend([first, second])
-      :late_folder(path) | :unwatched_folder(path, _) =>
-        cover.late[path] = one.named_before.get(path) else Int.max_value()
+      :late_folder(path) | :unwatched_folder(path, _) => late_folders.add(path)
+    }
+
+    if dated.last_named_at is some(time) {
+      edit latest = cover.late.get_or_insert(dated.spot.folder(), time)
+      latest = max(latest, time)
     }
   }
 
+  cover.late.retain((folder, _) => late_folders.has(folder))
   cover
 }
 
@@ -122,7 +127,7 @@ fn matched_elsewhere(pairs: [Pair], side: Side, one: Build, other: Build) -> Lis
     }
   }
 
-  has_lost_events = one.blind_spots.has(:events_lost)
+  has_lost_events = one.blind_spots.any(dated => dated.spot is :events_lost)
   unequal
     .filter(((_, file)) => {
       last_match.get(copy file.digest()) is some(time)

@@ -148,7 +148,7 @@ fn paths_of(one: Build) -> List<Text> { one.sightings.map(sighting => sighting.p
 fn shared_words(a: Build, b: Build) -> SharedWords { SharedWords(paths_of(a), paths_of(b)) }
 
 fn blind_shapes(one: Build, words: SharedWords) -> Set<Text> {
-  Set.of(one.blind_spots.map(spot => words.shape(spot.folder())))
+  Set.of(one.blind_spots.map(dated => words.shape(dated.spot.folder())))
 }
 
 fn is_below_any(shape: Str, blind: Set<Text>) -> Bool {

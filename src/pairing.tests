@@ -1,4 +1,4 @@
-import ./build { BlindSpot }
+import ./build { BlindSpot, DatedSpot }
 import ./samples { Contents, Name, build_of, build_of_texts, generated_build }
 
 fn pairs_of(a: Build, b: Build) -> List<Pair> {
@@ -230,12 +230,12 @@ test "neither a change of time nor an earlier unseen version is a gap" {
 }
 
 test "nothing is guessed among files that a blind spot may have hidden" {
-  a = build_of(["d.1/x=p", "d.2/x=q", "t.1=p", "t.2=q"])
-  b = build_of(["d.3/x=r", "d.4/x=s", "t.3=r", "t.4=s"])
-  expect pairs_of(a, b).size == 4
-  expect pairs_of(a, Build { ..b, blind_spots: [:late_folder("d.5")] }).map(pair => pair.a)
+  a: List<Str> = ["d.1/x=p", "d.2/x=q", "t.1=p", "t.2=q"]
+  b: List<Str> = ["d.3/x=r", "d.4/x=s", "t.3=r", "t.4=s"]
+  expect pairs_of(build_of(a), build_of(b)).size == 4
+  expect pairs_of(build_of(a), build_of(b, spots: [:late_folder("d.5")])).map(pair => pair.a)
     == [2, 3]
-  expect pairs_of(Build { ..a, blind_spots: [:events_lost] }, b).is_empty()
+  expect pairs_of(build_of(a, spots: [:events_lost]), build_of(b)).is_empty()
 }
 
 test "each capture is in at most one pair" (a: List<(Name, Contents)>, b: List<(Name, Contents)>) {
@@ -390,10 +390,8 @@ test "a file that may have swapped names has no twin, even if it's renamed after
 
 test "a file that ends up different disagrees, whatever was hidden of others" {
   spot = each(BlindSpot.late_folder("d"), :swapped_names("x", "y"), :late_folder("e"))
-  a = Build {
-    ..build_of(["e/f=one", ">g=two"], spots: [spot]),
-    named_before: Map.of_pairs([("e", -1)]),
-  }
+  last_named_at: Int? = if spot.folder() == "e" { none } else { 0 }  // e/f came after that one.
+  a = Build { ..build_of(["e/f=one", ">g=two"]), blind_spots: [DatedSpot { spot, last_named_at }] }
 
   expect compared(a, build_of(["e/f=one", "e/f=two"])) == ["one two"]
 }

@@ -291,5 +291,5 @@ test "dropped events and a work folder that's moved away are blind spots" {
   recording.keep_up()
   io.rename("work", "elsewhere")
   recording.recorder.finish()
-  expect saved_build().blind_spots == [:events_lost, :work_folder_gone]
+  expect saved_build().blind_spots.map(dated => dated.spot) == [:events_lost, :work_folder_gone]
 }

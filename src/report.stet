@@ -2,7 +2,7 @@
 import codec
 import system
 import ./alias { Alias }
-import ./build { BlindSpot, Build, Capture, Side, Sighting }
+import ./build { Build, Capture, DatedSpot, Side, Sighting }
 import ./difference { Difference, Example }
 import ./findings { Findings, SetAside, Verdict }
 import ./likeness { Profile }
@@ -256,8 +256,8 @@ fn file_row(side: Side, file: Sighting) -> Text {
   "{side.label}  {seconds(file.time)}  {shown(file.path)}: {fate}"
 }
 
-fn blind_spot_row(side: Side, spot: BlindSpot) -> Text {
-  what = match spot {
+fn blind_spot_row(side: Side, dated: DatedSpot) -> Text {
+  what = match dated.spot {
     :late_folder(path) => "{shown(path)}/ was in use before it could be watched"
     :unwatched_folder(path, reason) => "{shown(path)}/ couldn't be watched: {reason}"
     :events_lost => "the kernel dropped events (see fs.inotify.max_queued_events)"

@@ -7,8 +7,12 @@ fn report_on(a: Build, b: Build, options: Str = "", aliases: Str = "") -> Text {
 
 test "a whole report" {
   a = build_of(["gone", "same=1", "t.1=at 05:40:11", "list=x\ny\n", "out=seed 1"])
-  b = build_of(["gone=1", "same=1", "t.2=at 05:40:12", "list=y\nx\n", "out=seed 2"], start: 5000)
-  expect report_on(a, Build { ..b, blind_spots: [:late_folder("obj")] }) == """
+  b = build_of(
+    ["gone=1", "same=1", "t.2=at 05:40:12", "list=y\nx\n", "out=seed 2"],
+    start: 5000,
+    spots: [:late_folder("obj")],
+  )
+  expect report_on(a, b) == """
     The builds first diverge at t.1 ~ t.2
       A  0.002s  t.1: copied to a/2
       B  0.007s  t.2: copied to b/2
@@ -50,9 +54,12 @@ test "a whole report" {
 
 test "a whole report, with noise set aside" {
   a = build_of(["t/gone", "t/log=1", "t/k=1", "t/same=1", "gone", "out=seed 1"])
-  b = build_of(["t/k=2", "t/same=1", "extra=1", "t/late", "t/later", "out=seed 2"], start: 5000)
-  spots = Build { ..b, blind_spots: [:late_folder("t/d"), :late_folder("obj")] }
-  expect report_on(a, spots, "--ignore cahce/ --ignore t --ignore /k") == """
+  b = build_of(
+    ["t/k=2", "t/same=1", "extra=1", "t/late", "t/later", "out=seed 2"],
+    start: 5000,
+    spots: [:late_folder("t/d"), :late_folder("obj")],
+  )
+  expect report_on(a, b, "--ignore cahce/ --ignore t --ignore /k") == """
     The builds first diverge at out
       A  0.005s  out: copied to a/5
       B  0.010s  out: copied to b/5
@@ -309,10 +316,10 @@ test "the counts and the exit code are a plain model's" (
     is_complete = false
   }
 
-  var second = build_of_texts(b)
-  if is_blind { second.blind_spots.push(:late_folder("d")) }
+  if is_blind { b.push("!d/hidden") }
   given = noise_of(options.map(option => "{option.0.prefix}{option.1.text}").join(" "))
-  made = compare(build_of_texts(a), second, given, [], (_, capture) => capture.digest.bytes)
+  made =
+    compare(build_of_texts(a), build_of_texts(b), given, [], (_, capture) => capture.digest.bytes)
   counts: List<Int> = [
     aside.left_out,
     aside.expected,

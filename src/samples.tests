@@ -1,7 +1,7 @@
 // What several modules' tests share.
 import grants
 import ./alias { Alias }
-import ./build { BlindSpot, Build, Capture, Fate, Origin, Sighting }
+import ./build { BlindSpot, Build, Capture, DatedSpot, Fate, Origin, Sighting }
 import ./folders
 import ./noise { Noise, Rule }
 import ./pieces { Clues }
@@ -23,6 +23,7 @@ const marks = ascii_set("?>~!")
 //   >  It was then moved to where it wasn't watched.
 //   ~  It was changed by name, as by a truncation.
 //   !  It came and went before its folder was watched, which left only a blind spot.
+// The blind spots come after all of the files.
 pub fn build_of(files: [Str], start: Int = 0, spots: [BlindSpot] = []) -> Build {
   var made = Build { origin: Origin { folders: ["/srv/one"], watched_at: clues().watched_at } }
   var all_spots = copy spots
@@ -49,7 +50,7 @@ pub fn build_of(files: [Str], start: Int = 0, spots: [BlindSpot] = []) -> Build 
     })
   }
 
-  made.blind_spots.extend(all_spots)
+  made.blind_spots = all_spots.map(spot => DatedSpot { spot, last_named_at: 0 })
   made
 }
 
