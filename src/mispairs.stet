@@ -1,51 +1,14 @@
 // Finds the pairs that may only disagree because the watcher lost sight of a file in one build.
 import ./build { Build, Side, Sighting }
-import ./folders
+import ./cover { Cover }
 import ./pairs { Pair }
-
-// What may be hidden in one build. `late` has each blind spot's folder, with its latest date.
-type Cover { is_whole: Bool = false, late: Map<Text, Int> = Map(), swapped: Set<Text> = Set() }
-
-fn Cover.of(one: Build) -> Cover {
-  var cover = Cover {}, late_folders = Set<Text>()
-  for dated in one.blind_spots {
-    match dated.spot {
-      :events_lost | :work_folder_gone | :cut_short => cover.is_whole = true
-      :swapped_names(first, second) => cover.swapped.extend([first, second])
-      :late_folder(path) | :unwatched_folder(path, _) => late_folders.add(path)
-    }
-
-    if dated.last_named_at is some(time) {
-      edit latest = cover.late.get_or_insert(dated.spot.folder(), time)
-      latest = max(latest, time)
-    }
-  }
-
-  cover.late.retain((folder, _) => late_folders.has(folder))
-  cover
-}
-
-// Whether a blind spot may hide a later version or name of the file. One that came to a folder
-// after its blind spot has been watched ever since.
-fn Cover.has(self, file: Sighting) -> Bool {
-  @is_whole
-    or @has_swapped(file)
-    or folders.any_at_or_above(
-      file.path,
-      path => @late.get(path) is some(time) and file.named_at <= time,
-    )
-}
-
-fn Cover.has_swapped(self, file: Sighting) -> Bool {
-  folders.any_at_or_above(file.path, path => @swapped.has(path))
-}
 
 // The positions of the versions that were moved out or are covered. Such a version may put the
 // others of its path out of place, so those count too, except the last.
 fn unsure(one: Build, cover: Cover) -> Set<Size> {
   var found = Set<Size>(), paths = Set<Text>(), last = Map<Text, Size>()
   for at, file in one.sightings {
-    if file.is_moved_out or cover.has(file) {
+    if file.is_moved_out or cover.may_hide_more_of(file) {
       found.add(at)
       paths.add(file.path)
     }
@@ -64,9 +27,7 @@ fn unsure(one: Build, cover: Cover) -> Set<Size> {
 
 // A pair is given up if something of either file may be hidden, and the other build has an equal
 // for one of them that has no twin. That leaves two more with no twin, which may undo other pairs.
-pub fn among(pairs: [Pair], a: Build, b: Build) -> Set<Pair> {
-  a_cover = Cover.of(a)
-  b_cover = Cover.of(b)
+pub fn among(pairs: [Pair], a: Build, a_cover: Cover, b: Build, b_cover: Cover) -> Set<Pair> {
   a_unsure = unsure(a, a_cover)
   b_unsure = unsure(b, b_cover)
   var given_up = Set.of(matched_elsewhere(pairs, :a, a, b) + matched_elsewhere(pairs, :b, b, a))
@@ -85,7 +46,9 @@ pub fn among(pairs: [Pair], a: Build, b: Build) -> Set<Pair> {
     by_equal.get_or_insert((:a, copy y.digest(), is_hidden), []).push(pair)
 
     // Files that trade names in a blind spot take each other's twins, so neither has a true one.
-    if a_cover.has(x) or b_cover.has(y) { twinless += [(Side.a, pair.a), (Side.b, pair.b)] }
+    if a_cover.may_hide_more_of(x) or b_cover.may_hide_more_of(y) {
+      twinless += [(Side.a, pair.a), (Side.b, pair.b)]
+    }
   }
 
   while twinless.pop() is some((side, at)) {
@@ -93,7 +56,7 @@ pub fn among(pairs: [Pair], a: Build, b: Build) -> Set<Pair> {
     var undone = by_equal.swap_remove((side, copy file.digest(), true)) else []
 
     // A file that's renamed after a swap shows no sign of it, but the one that it left behind does.
-    if (if side is :a { a_cover.has_swapped(file) } else { b_cover.has_swapped(file) }) {
+    if (if side is :a { a_cover.may_have_swapped(file) } else { b_cover.may_have_swapped(file) }) {
       undone += by_equal.swap_remove((side, copy file.digest(), false)) else []
     }
 

@@ -1,7 +1,7 @@
 // Pairs the captures of two builds: first the files, and then the versions of each.
 import system
 import ./build { Build, Capture, Side, Sighting }
-import ./folders
+import ./cover { Cover }
 import ./likeness { Profile }
 import ./mispairs
 import ./names { SharedWords }
@@ -58,12 +58,12 @@ pub fn pair_up<E>(a: Build, b: Build, profile_of: fn(Side, Capture) -> Profile f
   var matcher = Matcher { a: histories(a), b: histories(b), files: Pairs() }
   matcher.pair_by_path()
   words = shared_words(a, b)
-  a_blind = blind_shapes(a, words)
-  b_blind = blind_shapes(b, words)
+  a_cover = Cover.of(a, words)
+  b_cover = Cover.of(b, words)
   for shape, group in matcher.temporary_groups(words) {
     gaps = Gaps {
-      a: group.a.any(at => matcher.a[at].last is none) or is_below_any(shape, a_blind),
-      b: group.b.any(at => matcher.b[at].last is none) or is_below_any(shape, b_blind),
+      a: group.a.any(at => matcher.a[at].last is none) or a_cover.may_hide_a_file(shape),
+      b: group.b.any(at => matcher.b[at].last is none) or b_cover.may_hide_a_file(shape),
     }
 
     matcher.pair_group(group, gaps, profile_of)
@@ -76,7 +76,7 @@ pub fn pair_up<E>(a: Build, b: Build, profile_of: fn(Side, Capture) -> Profile f
 
   for file in twins { file.line_up(a, b, edit lined_up) }
 
-  given_up = mispairs.among(lined_up.all, a, b)
+  given_up = mispairs.among(lined_up.all, a, a_cover, b, b_cover)
   var captures = Pairs()
   for pair in lined_up.all {
     if not given_up.has(pair) { offer_captures(pair, a, b, edit captures) }
@@ -146,14 +146,6 @@ fn Twins.pair_equal_leftovers(self, a: Build, b: Build, edit captures: Pairs) {
 
 fn paths_of(one: Build) -> List<Text> { one.sightings.map(sighting => sighting.path) }
 fn shared_words(a: Build, b: Build) -> SharedWords { SharedWords(paths_of(a), paths_of(b)) }
-
-fn blind_shapes(one: Build, words: SharedWords) -> Set<Text> {
-  Set.of(one.blind_spots.map(dated => words.shape(dated.spot.folder())))
-}
-
-fn is_below_any(shape: Str, blind: Set<Text>) -> Bool {
-  folders.any_at_or_above(folders.parent(shape), folder => blind.has(folder))
-}
 
 fn histories(one: Build) -> List<History> {
   var by_path = Map<Text, History>()
