@@ -1,13 +1,13 @@
 // Pairs the captures of two builds: first the files, and then the versions of each.
 import system
-import ./build { Build, Capture, Side, Sighting }
+import ./build { Build, Capture, Side }
 import ./cover { Cover }
 import ./likeness { Profile }
 import ./mispairs
 import ./names { SharedWords }
-import ./pairs { Basis, Pair, Pairs }
+import ./pairs { Pair, Pairs }
 import ./pieces { Clues }
-import ./versions
+import ./twins { Twins }
 
 // Everything that one build had under one path, in the order that it came there. `sightings` are
 // positions in the build's list. The other fields leave out the versions that are in doubt:
@@ -25,9 +25,6 @@ type Group { a: List<Size> = [], b: List<Size> = [], looks_random: Bool = false 
 // A build has a gap in a group if one of its own files there is unseen, or may be in one of its own
 // blind spots.
 type Gaps { a: Bool, b: Bool }
-
-// The versions of two files that are paired, as positions in each build's list.
-type Twins { a: List<Size>, b: List<Size>, basis: Basis }
 
 type Matcher { a: List<History>, b: List<History>, files: Pairs }
 
@@ -70,78 +67,28 @@ pub fn pair_up<E>(a: Build, b: Build, profile_of: fn(Side, Capture) -> Profile f
   }
 
   var lined_up = Pairs()
-  twins = matcher.files.all.map(file => {
+  files = matcher.files.all.map(file => {
     Twins { a: matcher.a[file.a].sightings, b: matcher.b[file.b].sightings, basis: file.basis }
   })
 
-  for file in twins { file.line_up(a, b, edit lined_up) }
+  for file in files { file.line_up(a, b, edit lined_up) }
+  give_up(mispairs.among(lined_up.all, a, a_cover, b, b_cover), lined_up, files, a, b)
+}
 
-  given_up = mispairs.among(lined_up.all, a, a_cover, b, b_cover)
-  var captures = Pairs()
+// Returns the other pairs. A file that loses one has its equal versions paired instead.
+fn give_up(mispaired: Set<Pair>, lined_up: Pairs, files: [Twins], a: Build, b: Build) -> Pairs {
+  var kept = Pairs()
   for pair in lined_up.all {
-    if not given_up.has(pair) { offer_captures(pair, a, b, edit captures) }
+    if not mispaired.has(pair) { kept.offer(pair) }
   }
 
-  for file in twins {
-    if file.a.any(at => lined_up.has_a(at) and not captures.has_a(at)) {
-      file.pair_equal_leftovers(a, b, edit captures)
+  for file in files {
+    if file.a.any(at => lined_up.has_a(at) and not kept.has_a(at)) {
+      file.pair_equal_leftovers(a, b, edit kept)
     }
-  }
-
-  captures
-}
-
-fn offer_captures(pair: Pair, a: Build, b: Build, edit captures: Pairs) {
-  if not a.sightings[pair.a].is_unseen() and not b.sightings[pair.b].is_unseen() {
-    captures.offer(pair)
-  }
-}
-
-fn Twins.line_up(self, a: Build, b: Build, edit captures: Pairs) {
-  in_a = @a.map(at => a.sightings[at])
-  in_b = @b.map(at => b.sightings[at])
-  proposed = versions.propose(in_a, in_b)
-  if proposed.any(
-    ((i, j)) => versions.may_be_merged(in_a, i, in_b[j]) or versions.may_be_merged(in_b, j, in_a[i])
-  ) {
-    Twins { a: lasting(@a, in_a), b: lasting(@b, in_b), basis: @basis }.line_up(a, b, edit captures)
-    return @pair_equal_leftovers(a, b, edit captures)
-  }
-
-  for (i, j) in proposed {
-    offer_captures(Pair { a: @a[i], b: @b[j], basis: @basis }, a, b, edit captures)
-  }
-}
-
-// Leaves out the changes by name that a later version followed.
-fn lasting(positions: [Size], file: [Sighting]) -> List<Size> {
-  var kept = List<Size>()
-  for at, position in positions {
-    if not versions.is_passing_change(file, at) { kept.push(position) }
   }
 
   kept
-}
-
-// With as many versions in each build, only those in the same place are paired. Otherwise builds
-// that made them in another order would agree.
-fn Twins.pair_equal_leftovers(self, a: Build, b: Build, edit captures: Pairs) {
-  goes_by_place = @a.size == @b.size
-  var waiting = Map<(Text, Size), List<Size>>()
-  for place, at in reverse @b {
-    digest = b.sightings[at].digest() else continue
-    if captures.has_b(at) { continue }
-    waiting.get_or_insert((digest, if goes_by_place { place } else { 0 }), []).push(at)
-  }
-
-  for place, at in @a {
-    digest = a.sightings[at].digest() else continue
-    if captures.has_a(at) { continue }
-    edit equals = waiting.get((digest, if goes_by_place { place } else { 0 })) else continue
-    if equals.pop() is some(twin) {
-      offer_captures(Pair { a: at, b: twin, basis: @basis }, a, b, edit captures)
-    }
-  }
 }
 
 fn paths_of(one: Build) -> List<Text> { one.sightings.map(sighting => sighting.path) }

@@ -1,4 +1,4 @@
-import ./build { BlindSpot, DatedSpot }
+import ./build { BlindSpot, DatedSpot, Sighting }
 import ./samples { Contents, Name, build_of, build_of_texts, generated_build }
 
 fn pairs_of(a: Build, b: Build) -> List<Pair> {

@@ -77,20 +77,6 @@ pub fn propose(a: [Sighting], b: [Sighting]) -> List<(Size, Size)> {
   (differences_by_change(a, b) else []) + lined_up
 }
 
-// A change by name isn't closed, so a write that follows at once makes one version with it. That
-// may be so in `other`, if it has written bytes to go with such a change of `file`'s.
-pub fn may_be_merged(file: [Sighting], at: Size, other: Sighting) -> Bool {
-  is_passing_change(file, at)
-    and not other.is_by_name
-    and not other.is_in_doubt()
-    and other.digest() != file[at].digest()
-}
-
-// It's a change by name, and isn't what the file ended up with.
-pub fn is_passing_change(file: [Sighting], at: Size) -> Bool {
-  file[at].is_by_name and file[at + 1..].any(later => not later.is_in_doubt())
-}
-
 fn sure_positions(file: [Sighting]) -> List<Size> {
   claim result.size == sure(file).size and every k in 0..result.size { result[k] == sure(file)[k] }
   claim every at in result { at < file.size and is_sure(file[at]) }
