@@ -2,14 +2,15 @@
 //
 // A file is opened as soon as it appears, so that it can still be read after it's removed. But the
 // build may have moved on by the time of any open or read, so nothing that `work` does counts until
-// the caller has caught up with the events, with `confirm_opens` before them and `confirm` after.
+// the caller has caught up with the events. It calls `confirm_opens` before it applies them, and
+// `confirm_lookups` and `offer_copies` after.
 import codec
 import io
 import sha256
 import ./build { Capture }
-import ./folders
 import ./ledger { FileId, Ledger }
 import ./links { Links }
+import ./lookups { Lookup, Waiter }
 import ./quiet { Inode }
 import ./source { Source, SourceFile }
 
@@ -33,7 +34,7 @@ pub type Copier {
   asked: Deque<FileId> = Deque(),
   next_number: Size = 0,
   unconfirmed: Unconfirmed = Unconfirmed {},
-  lookups: Int = 0,
+  waiter: Waiter,
 }
 
 type Held {
@@ -50,20 +51,30 @@ fn Progress.new(revision: Int, expects_writer: Bool) -> Progress {
   Progress { revision, expects_writer, hash: sha256.Sha256.new() }
 }
 
+// What `work` has found, which the next events may yet overturn.
 type Unconfirmed {
-  opened: List<(FileId, Text, Inode)> = [],
-  irregular: List<(FileId, Text)> = [],
-  // Each has the path and the revision that the kernel was asked about.
-  unreadable: List<(FileId, Text, Int)> = [],
-  writerless: List<(FileId, Text, Int)> = [],
-  suspected: List<(FileId, Text)> = [],
-  // Each has the revision that was copied.
-  copied: List<(FileId, Int)> = [],
+  opened: List<Opened> = [],
+  // The path led to a link, a pipe or the like.
+  irregular: List<Lookup> = [],
+  // The file couldn't be opened.
+  unreadable: List<Answer> = [],
+  // The file was reported as written, but nobody has it open for writing.
+  writerless: List<Answer> = [],
+  copied: List<FinishedCopy> = [],
   // These copies have waited a turn, for a name that may be a link to them to be traced.
-  delayed: List<(FileId, Int)> = [],
+  delayed: List<FinishedCopy> = [],
 }
 
-pub fn Copier.new(take copies: io.Folder, max_held: Size) -> Copier { Copier { copies, max_held } }
+type Opened { lookup: Lookup, inode: Inode }
+
+// What the kernel said of a file only holds while it stays at this revision.
+type Answer { lookup: Lookup, revision: Int }
+
+type FinishedCopy { id: FileId, revision: Int }
+
+pub fn Copier.new(take copies: io.Folder, max_held: Size) -> Copier {
+  Copier { copies, max_held, waiter: Waiter("twins") }
+}
 
 pub fn Copier.is_busy(self) -> Bool {
   not @ready.is_empty()
@@ -116,65 +127,57 @@ pub fn Copier.work(edit self, source: Source, edit links: Links, edit book: Ledg
   }
 
   for id in retries { @advance(id, source, edit links, edit book) }
-  for (id, path) in links.take_to_check(checks_per_turn, book) {
-    if links.may_have_changed(id, source.stamp(path) catch _ { none }, book) {
-      @wait_for_folder(source, path)
-      @unconfirmed.suspected.push((id, path))
-    }
-  }
 }
 
 // `new_names` are the paths that got a new holder since the last turn. `book` has had none of the
 // events since then, so that a write among them reaches the names that have just been opened.
 pub fn Copier.confirm_opens(edit self, new_names: Set<Text>, edit links: Links, edit book: Ledger) {
-  for (id, path, inode) in replace(edit @unconfirmed.opened, []) {
-    if was_taken_over(path, new_names) {
+  for opened in replace(edit @unconfirmed.opened, []) {
+    id = opened.lookup.id
+    if opened.lookup.was_taken_over(new_names) {
       links.abandon_copy(id)
       @release(id)
       @attend(id, book)
     } else {
-      links.trace(id, inode, edit book)
+      links.trace(id, opened.inode, edit book)
     }
   }
 }
 
 // By now `book` has had all of those events.
-pub fn Copier.confirm(edit self, new_names: Set<Text>, edit links: Links, edit book: Ledger) {
-  pending = replace(edit @unconfirmed, Unconfirmed {})
-  for (id, path) in pending.irregular {
-    if kept_name(id, path, book, new_names) { book.mark_irregular(id) } else { @attend(id, book) }
+pub fn Copier.confirm_lookups(edit self, new_names: Set<Text>, edit book: Ledger) {
+  for lookup in replace(edit @unconfirmed.irregular, []) {
+    id = lookup.id
+    if lookup.is_confirmed(new_names, book) { book.mark_irregular(id) } else { @attend(id, book) }
   }
 
-  for (id, path, revision) in pending.unreadable {
-    if not kept_name(id, path, book, new_names) {
+  for answer in replace(edit @unconfirmed.unreadable, []) {
+    id = answer.lookup.id
+    if not answer.lookup.is_confirmed(new_names, book) {
       @attend(id, book)
-    } else if book.revision(id) == revision {
+    } else if book.revision(id) == answer.revision {
       book.mark_unreadable(id)
     }
   }
 
   // A name that's gone has no writer either, so the answer only counts if the file kept its name.
-  for (id, path, revision) in pending.writerless {
-    if kept_name(id, path, book, new_names) {
-      book.mark_writerless(id, revision)
+  for answer in replace(edit @unconfirmed.writerless, []) {
+    id = answer.lookup.id
+    if answer.lookup.is_confirmed(new_names, book) {
+      book.mark_writerless(id, answer.revision)
       if book.need(id) is :copy_now { @attend(id, book) }
     }
   }
+}
 
-  for (id, path) in pending.suspected {
-    if kept_name(id, path, book, new_names) {
-      links.mark_changed(id, edit book)
+// This comes last, when `book` has heard of all that could spoil a copy.
+pub fn Copier.offer_copies(edit self, links: Links, edit book: Ledger) {
+  for finished in replace(edit @unconfirmed.delayed, []) { @offer(finished, edit book) }
+  for finished in replace(edit @unconfirmed.copied, []) {
+    if links.has_untraced() and @has_other_names(finished.id) {
+      @unconfirmed.delayed.push(finished)
     } else {
-      links.check_again(id)
-    }
-  }
-
-  for (id, revision) in pending.delayed { @offer(id, revision, edit book) }
-  for (id, revision) in pending.copied {
-    if links.has_untraced() and @has_other_names(id) {
-      @unconfirmed.delayed.push((id, revision))
-    } else {
-      @offer(id, revision, edit book)
+      @offer(finished, edit book)
     }
   }
 }
@@ -184,23 +187,14 @@ fn Copier.has_other_names(self, id: FileId) -> Bool {
   (held.file.stamp().links > 1) catch _ { true }  // Waiting is the safe side.
 }
 
-// Offers the ledger a copy that was finished at `revision`, unless another has been begun since.
-fn Copier.offer(edit self, id: FileId, revision: Int, edit book: Ledger) {
+// Offers the ledger a copy, unless another has been begun since.
+fn Copier.offer(edit self, finished: FinishedCopy, edit book: Ledger) {
+  FinishedCopy { id, revision } = finished
   held = @held.get(id) else return
   progress = held.progress else return
   if progress.revision != revision or held.is_queued { return }
   capture = Capture { number: held.copy_number, digest: codec.hex(progress.hash.digest()) }
   if book.accept(id, revision, capture) { _ = @held.swap_remove(id) }
-}
-
-// Returns true if what was learned by looking up `path` in the last turn is true of this file.
-fn kept_name(id: FileId, path: Str, book: Ledger, new_names: Set<Text>) -> Bool {
-  book.path(id) == path and not was_taken_over(path, new_names)
-}
-
-// If the path or a folder above it has just got a new holder, an open may have reached either one.
-fn was_taken_over(path: Str, new_names: Set<Text>) -> Bool {
-  folders.any_at_or_above(path, name => new_names.has(name))
 }
 
 fn Copier.open(edit self, id: FileId, source: Source, book: Ledger) {
@@ -210,33 +204,28 @@ fn Copier.open(edit self, id: FileId, source: Source, book: Ledger) {
     match e.reason {
       :missing | :not_folder | :is_folder => {}  // An event will say where it went.
       :link | :not_file => {
-        @wait_for_folder(source, path)
-        @unconfirmed.irregular.push((id, path))
+        @waiter.wait_for_folder(source, path)
+        @unconfirmed.irregular.push(Lookup { id, path })
       }
-      else => @unconfirmed.unreadable.push((id, path, book.revision(id)))
+      else => {
+        answer = Answer { lookup: Lookup { id, path }, revision: book.revision(id) }
+        @unconfirmed.unreadable.push(answer)
+      }
     }
 
     return
   }
 
-  @wait_for_folder(source, path)
+  @waiter.wait_for_folder(source, path)
   @held[id] = Held { file, copy_number: @next_number }
   @next_number += 1
-  @unconfirmed.opened.push((id, path, inode))
+  @unconfirmed.opened.push(Opened { lookup: Lookup { id, path }, inode })
   @schedule(id, book)
 }
 
 fn open_with_inode(source: Source, path: Str) -> (Inode, SourceFile) {
   file = source.open(path)
   (file.stamp().inode, file)
-}
-
-// A name leads to its new file a moment before the event for that is queued. The folder stays
-// locked in between, and looking up a name that the kernel hasn't cached waits for that lock.
-fn Copier.wait_for_folder(edit self, source: Source, path: Str) {
-  @lookups += 1
-  prefix = if path.find_last('/') is some(slash) { path[..slash + 1] } else { "" }
-  _ = source.folder.exists("{prefix}.twins-{@lookups}") catch _ {}  // Only the wait matters.
 }
 
 fn Copier.schedule(edit self, id: FileId, book: Ledger) {
@@ -259,8 +248,11 @@ fn Copier.ask(edit self, id: FileId, source: Source, edit book: Ledger) -> Bool 
   is_filled = (held.file.stamp().size > 0) catch _ { false }  // Without a size, it stays in doubt.
   if is_filled { book.mark_filled(id) }
   if is_open_for_writing(source, path) == false {
-    @wait_for_folder(source, path)
-    @unconfirmed.writerless.push((id, path, book.revision(id)))
+    @waiter.wait_for_folder(source, path)
+    @unconfirmed.writerless.push(Answer {
+      lookup: Lookup { id, path },
+      revision: book.revision(id),
+    })
   }
 
   @asked.push_back(id)
@@ -305,7 +297,7 @@ fn Copier.advance(edit self, id: FileId, source: Source, edit links: Links, edit
     held.is_queued = true
     @postponed.push(id)
   } else {
-    @unconfirmed.copied.push((id, progress.revision))
+    @unconfirmed.copied.push(FinishedCopy { id, revision: progress.revision })
   }
 }
 

@@ -5,7 +5,12 @@
 // it's gone by then, it may have been a link to any file. So there's a *search* of them all, for
 // one whose stamp has changed since its copy began.
 import ./ledger { Change, Event, FileId, Ledger }
+import ./lookups { Lookup, Waiter }
 import ./quiet { Inode, Stamp }
+import ./source { Source }
+
+// This keeps each call of `search` short, so that the copier doesn't miss files meanwhile.
+const checks_per_turn = 16
 
 pub type Links {
   inodes: Map<FileId, Inode> = Map(),
@@ -15,6 +20,9 @@ pub type Links {
   copied: Map<FileId, Copied> = Map(),
   is_search_due: Bool = false,
   to_check: List<FileId> = [],
+  // The files that seemed changed in the search's last turn.
+  suspects: List<Lookup> = [],
+  waiter: Waiter,
   // The files that got a change some time after it happened.
   behind: Set<FileId> = Set(),
 }
@@ -22,8 +30,9 @@ pub type Links {
 // A file's stamp when its latest copy began, and when it had got the name that it had then.
 type Copied { stamp: Stamp, named_at: Int }
 
-pub fn Links.new() -> Links { Links {} }
+pub fn Links.new() -> Links { Links { waiter: Waiter("twins-search") } }
 pub fn Links.has_untraced(self) -> Bool { not @untraced.is_empty() }
+pub fn Links.has_suspects(self) -> Bool { not @suspects.is_empty() }
 pub fn Links.is_searching(self) -> Bool { not @to_check.is_empty() }
 pub fn Links.has_search_to_do(self) -> Bool { @is_search_due or @is_searching() }
 pub fn Links.take_behind(edit self) -> Set<FileId> { replace(edit @behind, Set()) }
@@ -86,20 +95,36 @@ pub fn Links.search_if_due(edit self) {
   if not @is_searching() and replace(edit @is_search_due, false) { @to_check = @copied.keys() }
 }
 
-// Returns up to `count` files to check, with their paths. The newest tend to come first.
-pub fn Links.take_to_check(edit self, count: Size, book: Ledger) -> List<(FileId, Text)> {
-  var found = List<(FileId, Text)>()
-  while found.size < count and @to_check.pop() is some(id) {
-    if book.path(id) is some(path) { found.push((id, path)) } else { _ = @copied.swap_remove(id) }
-  }
+// Checks the next few files. The newest tend to come first.
+pub fn Links.search(edit self, source: Source, book: Ledger) {
+  var checks = 0
+  while checks < checks_per_turn and @to_check.pop() is some(id) {
+    path = book.path(id) else {
+      _ = @copied.swap_remove(id)
+      continue
+    }
 
-  found
+    checks += 1
+    if @may_have_changed(id, source.stamp(path) catch _ { none }, book) {
+      @waiter.wait_for_folder(source, path)
+      @suspects.push(Lookup { id, path })
+    }
+  }
 }
 
-pub fn Links.check_again(edit self, id: FileId) { @to_check.push(id) }
+// Call this once `book` has had the events since `search`.
+pub fn Links.confirm_suspects(edit self, new_names: Set<Text>, edit book: Ledger) {
+  for suspect in replace(edit @suspects, []) {
+    if suspect.is_confirmed(new_names, book) {
+      @mark_changed(suspect.id, edit book)
+    } else {
+      @to_check.push(suspect.id)
+    }
+  }
+}
 
 // `now` is none if there's nothing at the file's path, or it can't be looked at.
-pub fn Links.may_have_changed(self, id: FileId, now: Stamp?, book: Ledger) -> Bool {
+fn Links.may_have_changed(self, id: FileId, now: Stamp?, book: Ledger) -> Bool {
   before = @copied.get(id) else return false
   stamp = now else return true
   if book.named_at(id) == before.named_at { return stamp != before.stamp }
@@ -107,7 +132,7 @@ pub fn Links.may_have_changed(self, id: FileId, now: Stamp?, book: Ledger) -> Bo
 }
 
 // The copier then finds out whether the bytes have changed, as after a truncation by name.
-pub fn Links.mark_changed(edit self, id: FileId, edit book: Ledger) {
+fn Links.mark_changed(edit self, id: FileId, edit book: Ledger) {
   if @copied.swap_remove(id) is none { return }  // Its own events have come meanwhile.
   book.pass_on(id, Change { is_close: false, time: book.time })
   @behind.add(id)

@@ -53,7 +53,7 @@ pub fn Recorder.start(take source: Source, plan: Plan) -> Recorder {
 pub fn Recorder.run(edit self) {
   var retry = first_retry
   while tasks.yield_now() {
-    if not @copies.is_busy() {
+    if not @is_busy() {
       limit = if @links.has_search_to_do() {
         search_pause
       } else if @copies.has_postponed() {
@@ -71,6 +71,9 @@ pub fn Recorder.run(edit self) {
 
   tasks.uncanceled(forever, () => @finish())
 }
+
+// There's work for the next turn, even if no event comes.
+fn Recorder.is_busy(self) -> Bool { @copies.is_busy() or @links.has_suspects() }
 
 fn Recorder.turn(edit self, takes_new_work: Bool) {
   @catch_up(takes_new_work)
@@ -91,7 +94,9 @@ fn Recorder.catch_up(edit self, takes_new_work: Bool) {
     @links.follow(event, edit @book)
   }
 
-  @copies.confirm(news.new_names, edit @links, edit @book)
+  @copies.confirm_lookups(news.new_names, edit @book)
+  @links.confirm_suspects(news.new_names, edit @book)
+  @copies.offer_copies(@links, edit @book)
   if not news.blind_spots.is_empty() { @links.suspect_all() }
   behind = @links.take_behind()  // What happened to these isn't new.
   for id in @book.take_touched() {
@@ -104,6 +109,7 @@ fn Recorder.catch_up(edit self, takes_new_work: Bool) {
 
 fn Recorder.work(edit self) {
   @copies.work(@watched.source, edit @links, edit @book)
+  @links.search(@watched.source, @book)
   @save(@book.take_unsaved().map(((number, sighting)) => Entry.sighting(number, sighting)))
 }
 
@@ -123,7 +129,7 @@ fn Recorder.finish(edit self) {
 
 fn Recorder.drain(edit self) {
   @turn(takes_new_work: false)
-  while @copies.is_busy() or @links.is_searching() { @turn(takes_new_work: false) }
+  while @is_busy() or @links.is_searching() { @turn(takes_new_work: false) }
 }
 
 fn Recorder.save(self, entries: [Entry]) {

@@ -44,7 +44,7 @@ pub fn Recording.take_turn(edit self) { @recorder.turn(takes_new_work: true) }
 
 pub fn Recording.keep_up(edit self) {
   for _ in 0..2 { @take_turn() }
-  while @recorder.copies.is_busy() { @take_turn() }
+  while @recorder.is_busy() { @take_turn() }
 }
 
 // Takes a turn in which the build acts after the events are read, and before they're acted on.
