@@ -8,6 +8,7 @@ import codec
 import io
 import sha256
 import ./build { Capture }
+import ./copy_queue { CopyQueue }
 import ./ledger { FileId, Ledger }
 import ./links { Links }
 import ./lookups { Lookup, Waiter }
@@ -26,9 +27,7 @@ pub type Copier {
   max_held: Size,
   to_open: Deque<FileId> = Deque(),
   held: Map<FileId, Held> = Map(),
-  ready: Deque<FileId> = Deque(),
-  // Files that may still be open for writing. They're tried again in the next turn.
-  postponed: List<FileId> = [],
+  queue: CopyQueue = CopyQueue(),
   // Files that were reported as written. If one turns out to have no writer, no close is to come.
   to_ask: Deque<FileId> = Deque(),
   asked: Deque<FileId> = Deque(),
@@ -37,12 +36,7 @@ pub type Copier {
   waiter: Waiter,
 }
 
-type Held {
-  file: SourceFile,
-  copy_number: Size,
-  is_queued: Bool = false,
-  progress: Progress? = none,
-}
+type Held { file: SourceFile, copy_number: Size, progress: Progress? = none }
 
 // With `expects_writer`, nothing is read until the file has no writer.
 type Progress { revision: Int, expects_writer: Bool, size: Size = 0, hash: sha256.Sha256 }
@@ -50,6 +44,9 @@ type Progress { revision: Int, expects_writer: Bool, size: Size = 0, hash: sha25
 fn Progress.new(revision: Int, expects_writer: Bool) -> Progress {
   Progress { revision, expects_writer, hash: sha256.Sha256.new() }
 }
+
+// Where a copy stands after a try at its next slice.
+type Outcome = has_more | has_writer | finished | stale | unreadable
 
 // What `work` has found, which the next events may yet overturn.
 type Unconfirmed {
@@ -77,13 +74,13 @@ pub fn Copier.new(take copies: io.Folder, max_held: Size) -> Copier {
 }
 
 pub fn Copier.is_busy(self) -> Bool {
-  not @ready.is_empty()
+  @queue.has_ready()
     or not @to_ask.is_empty()
     or @unconfirmed != Unconfirmed {}
     or (not @to_open.is_empty() and @has_room())
 }
 
-pub fn Copier.has_postponed(self) -> Bool { not @postponed.is_empty() or not @asked.is_empty() }
+pub fn Copier.has_postponed(self) -> Bool { @queue.has_postponed() or not @asked.is_empty() }
 fn Copier.has_room(self) -> Bool { @held.size < @max_held }
 
 // Takes up a file whose need has changed.
@@ -109,7 +106,7 @@ pub fn Copier.ask_all_again(edit self) {
 }
 
 pub fn Copier.work(edit self, source: Source, edit links: Links, edit book: Ledger) {
-  retries = replace(edit @postponed, [])
+  retries = @queue.take_postponed()
 
   // This comes before the opens, so that it only meets handles that have been confirmed.
   var questions = 0
@@ -122,11 +119,9 @@ pub fn Copier.work(edit self, source: Source, edit links: Links, edit book: Ledg
     @open(@to_open.pop_front() else break, source, book)
   }
 
-  for _ in 0..min(@ready.size, slices_per_turn) {
-    @advance(@ready.pop_front() else break, source, edit links, edit book)
+  for id in @queue.take_ready(slices_per_turn) + retries {
+    if @queue.remove(id) { @advance(id, source, edit links, edit book) }
   }
-
-  for id in retries { @advance(id, source, edit links, edit book) }
 }
 
 // `new_names` are the paths that got a new holder since the last turn. `book` has had none of the
@@ -192,7 +187,7 @@ fn Copier.offer(edit self, finished: FinishedCopy, edit book: Ledger) {
   FinishedCopy { id, revision } = finished
   held = @held.get(id) else return
   progress = held.progress else return
-  if progress.revision != revision or held.is_queued { return }
+  if progress.revision != revision or @queue.has(id) { return }
   capture = Capture { number: held.copy_number, digest: codec.hex(progress.hash.digest()) }
   if book.accept(id, revision, capture) { _ = @held.swap_remove(id) }
 }
@@ -235,8 +230,7 @@ fn Copier.schedule(edit self, id: FileId, book: Ledger) {
     held.progress = Progress(book.revision(id), expects_writer: book.need(id) is :copy_soon)
   }
 
-  if replace(edit held.is_queued, true) { return }
-  if book.need(id) is :copy_now { @ready.push_back(id) } else { @postponed.push(id) }
+  if book.need(id) is :copy_now { @queue.add(id) } else { @queue.postpone(id) }
 }
 
 // Asks the kernel whether a file has a writer. A close is queued before its writer lets go, so
@@ -259,46 +253,55 @@ fn Copier.ask(edit self, id: FileId, source: Source, edit book: Ledger) -> Bool 
   true
 }
 
-// Copies one slice of a file.
+// Gives a file its turn, and decides when it gets another.
 fn Copier.advance(edit self, id: FileId, source: Source, edit links: Links, edit book: Ledger) {
-  edit held = @held.get(id) else return
-  if not replace(edit held.is_queued, false) { return }
-  edit progress = held.progress else return
-  if progress.revision != book.revision(id) { return }
+  match @copy_slice(id, source, edit links, book) {
+    :has_more => @queue.add(id)
+    :has_writer => @queue.postpone(id)
+    :finished => @unconfirmed.copied.push(FinishedCopy { id, revision: book.revision(id) })
+    :stale => {}  // The event that says so has the file attended to again.
+    :unreadable => book.mark_unreadable(id)
+  }
+}
+
+fn Copier.copy_slice(
+  edit self,
+  id: FileId,
+  source: Source,
+  edit links: Links,
+  book: Ledger,
+) -> Outcome {
+  edit held = @held.get(id) else panic("a file leaves the queue when it's let go")
+  edit progress = held.progress else panic("a copy is begun before it's queued")
+  if progress.revision != book.revision(id) { return :stale }
 
   // A writer that opened the file by another name causes no event, not even when it's done.
-  if progress.expects_writer and has_writer(source, book.path(id)) {
-    held.is_queued = true
-    return @postponed.push(id)
-  }
-
+  if progress.expects_writer and has_writer(source, book.path(id)) { return :has_writer }
   progress.expects_writer = false
+
   slice = {
     if progress.size == 0 { links.begin_copy(id, held.file.stamp(), book) }
     held.file.read(progress.size, slice_bytes)
   } catch e {
-    // A file that has just been cut short is busy, and its event follows.
-    if e.reason is not :busy { book.mark_unreadable(id) }
-    return
+    // A file that has just been cut short is busy.
+    return if e.reason is :busy { :stale } else { :unreadable }
   }
 
-  target = @copies.open_to_write("{held.copy_number}", durable: false)
-  if target.size() > progress.size { target.resize(progress.size) }  // It has an abandoned attempt.
-  target.write_at(progress.size, slice)
+  progress.append(slice, @copies, held.copy_number)
+  if slice.size == slice_bytes { return :has_more }
+  if not has_writer(source, book.path(id)) { return :finished }
+  progress = Progress(progress.revision, expects_writer: true)
+  :has_writer
+}
+
+// Adds a slice to the copy with this number, and to its hash.
+fn Progress.append(edit self, slice: [u8], copies: io.Folder, number: Size) {
+  target = copies.open_to_write("{number}", durable: false)
+  if target.size() > @size { target.resize(@size) }  // It has an abandoned attempt.
+  target.write_at(@size, slice)
   target.close()
-  progress.hash.add(slice)
-  progress.size += slice.size
-
-  if slice.size == slice_bytes {
-    held.is_queued = true
-    @ready.push_back(id)
-  } else if has_writer(source, book.path(id)) {
-    progress = Progress(progress.revision, expects_writer: true)
-    held.is_queued = true
-    @postponed.push(id)
-  } else {
-    @unconfirmed.copied.push(FinishedCopy { id, revision: progress.revision })
-  }
+  @hash.add(slice)
+  @size += slice.size
 }
 
 // A write can be read before it's reported. But if nobody has the file open for writing after the
@@ -314,5 +317,6 @@ fn is_open_for_writing(source: Source, path: Str) -> Bool? {
 // Lets go of a file whose copy wasn't accepted.
 fn Copier.release(edit self, id: FileId) {
   held = @held.swap_remove(id) else return
+  _ = @queue.remove(id)
   if held.progress is not none { @copies.remove("{held.copy_number}", durable: false) }
 }
