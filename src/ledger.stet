@@ -77,6 +77,11 @@ fn File.latest(self) -> Size {
   @versions.last() else panic("a file is added with a version")
 }
 
+// An empty capture may be a placeholder that's still to be filled, unless the file was emptied.
+fn File.is_completed_by(self, capture: Capture) -> Bool {
+  not capture.is_empty() or (@versions.size > 1 and not @has_placeholder)
+}
+
 pub type Ledger {
   files: List<File> = [],
   sightings: Sightings = Sightings(),
@@ -248,34 +253,14 @@ pub fn Ledger.accept(edit self, id: FileId, revision: Int, capture: Capture) -> 
   }
 
   if revision != @revision(id) or @need(id) is not :copy_now | :copy_soon { return false }
-  edit file = @files[id]
-  was_closed = file.is_complete
-  if not capture.is_empty() or (file.versions.size > 1 and not file.has_placeholder) {
-    file.is_complete = true
+  was_closed = @files[id].is_complete
+  if @files[id].is_completed_by(capture) { @files[id].is_complete = true }
+  if @is_repeat(id, capture) {
+    @drop_repeat(id)
+    return false
   }
 
-  if @files[id].has_placeholder {
-    if capture.is_empty() {
-      @drop_repeat(id)
-      return false
-    }
-
-    @fill_placeholder(id)
-  } else if @version_before_doubt(id) is some(earlier) {
-    if @sightings.at(earlier).digest() == capture.digest {
-      @drop_repeat(id)
-      return false
-    }
-
-    // If the earlier one was missed, it may have held these very bytes.
-    @sightings.set_may_be_touch(@files[id].latest(), false)
-    if @sightings.at(earlier).is_unseen() {
-      @sightings.set_may_be_touch(earlier, true)
-    } else if not was_closed {
-      @sightings.set_by_name(@files[id].latest())
-    }
-  }
-
+  if @files[id].has_placeholder { @fill_placeholder(id) } else { @settle_doubt(id, was_closed) }
   @enter(id, :settled)
   @sightings.set_fate(@files[id].latest(), :captured(capture))
   true
@@ -328,6 +313,24 @@ pub fn Ledger.mark_irregular(edit self, id: FileId) {
 
   @enter(id, :irregular)
   for number in @files[id].versions { @sightings.drop(number) }
+}
+
+// Whether the copy only shows that the file hasn't changed since its last capture.
+fn Ledger.is_repeat(self, id: FileId, capture: Capture) -> Bool {
+  if @files[id].has_placeholder { return capture.is_empty() }
+  earlier = @version_before_doubt(id) else return false
+  @sightings.at(earlier).digest() == capture.digest
+}
+
+// A copy that's no repeat bears out a version in doubt. With no close, it was a change by name.
+fn Ledger.settle_doubt(edit self, id: FileId, was_closed: Bool) {
+  earlier = @version_before_doubt(id) else return
+  @sightings.set_may_be_touch(@files[id].latest(), false)
+  if @sightings.at(earlier).is_unseen() {
+    @sightings.set_may_be_touch(earlier, true)  // It was missed, so it may have held these bytes.
+  } else if not was_closed {
+    @sightings.set_by_name(@files[id].latest())
+  }
 }
 
 // If the latest version is in doubt, returns the last one that isn't.
