@@ -191,8 +191,8 @@ pub fn Ledger.apply(edit self, event: Event, now: Int) {
   @time = max(now, @time + 1)
   match event {
     :appeared(path) => _ = @file_at(path)
-    :written(path) => @write(@file_at(path, may_be_touch: true))
-    :closed(path) => @close(@file_at(path, may_be_touch: true))
+    :written(path) => @write(@file_at(path, may_be_touch: true), @time)
+    :closed(path) => @close(@file_at(path, may_be_touch: true), @time)
     :removed(path) => _ = @detach(path)
     :moved_away(move) => @move_away(move)
     :moved_here(move) => @move_here(move)
@@ -201,6 +201,7 @@ pub fn Ledger.apply(edit self, event: Event, now: Int) {
 }
 
 // Gives a file a change that came through another of its names. It may have lost its own since.
+// The change may have waited for that name to be traced, so it keeps the time that it was heard of.
 pub fn Ledger.pass_on(edit self, id: FileId, change: Change) {
   require id < @files.size
   claim keeps_fates(old @sightings.all, @sightings.all)
@@ -215,9 +216,7 @@ pub fn Ledger.pass_on(edit self, id: FileId, change: Change) {
     begins_version_if_due(id, old @files, @files, old @sightings.all.size)
   }
 
-  now = replace(edit @time, change.time)
-  if change.is_close { @close(id) } else { @write(id) }
-  @time = now
+  if change.is_close { @close(id, change.time) } else { @write(id, change.time) }
 }
 
 // Takes a copy that was begun at `revision`, unless the file may have changed since then, or the
@@ -354,17 +353,17 @@ fn Ledger.file_at(edit self, path: Str, may_be_touch: Bool = false) -> FileId {
   id = @files.size
   @files.push(File { path, named_at: @time, appeared_at: @time })
   @named[path] = id
-  @add_version(id, may_be_touch)
+  @add_version(id, @time, may_be_touch)
   @enter(id, :appeared)
   id
 }
 
-fn Ledger.add_version(edit self, id: FileId, may_be_touch: Bool) {
+fn Ledger.add_version(edit self, id: FileId, time: Int, may_be_touch: Bool) {
   path = @path(id) else @sightings.at(@files[id].latest()).path
   @places = proof_only(@places + [(id, @files[id].versions.size)])
   number = @sightings.add(Sighting {
     path,
-    time: @time,
+    time,
     fate: :unseen(:not_closed),
     may_be_touch,
     named_at: @files[id].named_at,
@@ -375,10 +374,10 @@ fn Ledger.add_version(edit self, id: FileId, may_be_touch: Bool) {
 }
 
 // Prepares to copy a file again, as a version in doubt, so that it gives up no capture.
-fn Ledger.look_again(edit self, id: FileId) {
+fn Ledger.look_again(edit self, id: FileId, time: Int) {
   if @files[id].phase is not :settled { return }
   was_empty = @sightings.at(@files[id].latest()).fate is :captured(capture) and capture.is_empty()
-  @add_version(id, may_be_touch: true)
+  @add_version(id, time, may_be_touch: true)
   @files[id].has_placeholder = was_empty and not @files[id].is_complete
 }
 
@@ -402,7 +401,7 @@ fn Ledger.fill_placeholder(edit self, id: FileId) {
   @sightings.set_fate(@files[id].latest(), :unseen(:not_closed))
 }
 
-fn Ledger.write(edit self, id: FileId) {
+fn Ledger.write(edit self, id: FileId, time: Int) {
   require id < @files.size
   claim identical(@named, old @named)
   claim awaits_fresh_copy(id, old @files, @files, @sightings.all)
@@ -411,17 +410,17 @@ fn Ledger.write(edit self, id: FileId) {
     (old @files)[id].has_placeholder or (old @files)[id].phase is :settled
   }
 
-  @files[id].written_at = @time
+  @files[id].written_at = time
   @files[id].revision += 1
   if @files[id].phase is :irregular { return }
   if @files[id].phase is :writing and not @files[id].is_unreadable { return }
   if @files[id].is_complete {
     earlier = @files[id].latest()
-    @add_version(id, may_be_touch: true)
+    @add_version(id, time, may_be_touch: true)
     if @need(id) is :copy_now { @sightings.set_fate(earlier, :unseen(:overwritten)) }
     @files[id].is_complete = false
   } else {
-    @look_again(id)
+    @look_again(id, time)
   }
 
   @enter(id, :writing)
@@ -429,7 +428,7 @@ fn Ledger.write(edit self, id: FileId) {
 
 // After a close with no write the file is copied again, since writes through mmap aren't reported.
 // That's a new version only if its bytes have changed.
-fn Ledger.close(edit self, id: FileId) {
+fn Ledger.close(edit self, id: FileId, time: Int) {
   require id < @files.size
   claim keeps_fates(old @sightings.all, @sightings.all)
     or ((old @files)[id].has_placeholder
@@ -444,10 +443,10 @@ fn Ledger.close(edit self, id: FileId) {
     if @files[id].has_placeholder { @fill_placeholder(id) }
     @sightings.set_may_be_touch(@files[id].latest(), false)
   } else {
-    @look_again(id)
+    @look_again(id, time)
   }
 
-  if not @files[id].is_complete { @sightings.set_time(@files[id].latest(), @time) }
+  if not @files[id].is_complete { @sightings.set_time(@files[id].latest(), time) }
   if @files[id].phase is :writing { @files[id].is_complete = true }
   @enter(id, :closed)
 }
@@ -475,8 +474,8 @@ fn Ledger.move_here(edit self, move: Move) {
     for (below, id) in moved { @attach(id, "{move.path}{below}") }
   } else if not move.is_folder {
     id = @file_at(move.path)  // It was written somewhere else, or before the watch.
-    @write(id)
-    @close(id)
+    @write(id, @time)
+    @close(id, @time)
   }
 }
 
