@@ -4,6 +4,7 @@ import cli
 import io
 import system
 import ./alias { Alias }
+import ./arguments
 import ./noise { Noise, Rule }
 import ./report
 import ./session
@@ -90,7 +91,7 @@ fn main() -> u8 {
   run(command) catch failure {
     message = match failure {
       io.Error(e) => e.unquoted()
-      noise.BadOption(e) => e.message
+      arguments.BadOption(e) => e.message
       store.Damaged(e) => e.message
       session.Refusal(e) => "{e.message}"
     }

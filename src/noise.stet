@@ -1,4 +1,5 @@
 // What a volunteer's options say doesn't matter.
+import ./arguments { BadOption }
 import ./build { BlindSpot, Build }
 import ./difference { Difference }
 import ./pattern { Pattern }
@@ -13,8 +14,6 @@ pub data Rule { effect: Effect, pattern: Pattern, given: Text }
 
 // The rules are in the order that they were given.
 pub data Noise { rules: List<Rule> = [] }
-
-pub data BadOption { message: Text }
 
 pub fn Rule.ignore(value: Str) -> Rule { rule_of(:ignore, value, "--ignore {value}") }
 pub fn Rule.only(value: Str) -> Rule { rule_of(:only, value, "--only {value}") }

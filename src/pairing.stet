@@ -16,7 +16,7 @@ pub fn clues_of(a: Build, b: Build) -> Clues {
   temporary = (paths_of(a) + paths_of(b)).flat_map(path => words.temporary_names(path))
   Clues {
     watched_at: a.origin.watched_at,
-    work_folders: (a.origin.folders + b.origin.folders).map(
+    known_folders: (a.origin.folders + b.origin.folders).map(
       folder => system.raw_name_bytes(folder)
     ),
     temporary_names: Set.of(temporary.map(name => copy name.bytes)),

@@ -1,5 +1,6 @@
 // The patterns by which a volunteer names files. Paths are below the work folder, as in a report.
 import glob
+import ./arguments
 
 // `wildcards` has an item for each name, in glob's syntax. A pattern that isn't matched from the
 // top has just one.
@@ -8,8 +9,7 @@ pub type Pattern { wildcards: List<Text>, is_from_top: Bool } where wildcards.si
 // Returns none if a name is empty, `.` or `..`.
 pub fn Pattern.parse(text: Str) -> Pattern? {
   path = text.trim_suffix("/")
-  names = path.trim_prefix("/").split('/').list()
-  if names.any(name => name is "" | "." | "..") { return none }
+  names = try arguments.names_in(path.trim_prefix("/"))
   Pattern { wildcards: names.map(wildcard_of), is_from_top: path.has('/') }
 }
 

@@ -17,12 +17,13 @@ pub fn Piece.masked(self, file: [u8]) -> (PieceKind, [u8]) {
 // equal bytes are cut in the same way.
 pub data Clues {
   watched_at: Moment,
-  work_folders: List<List<u8>> = [],
+  // Each name that a work folder goes by: those that the watch recorded, and any aliases.
+  known_folders: List<List<u8>> = [],
   temporary_names: Set<List<u8>> = Set(),
 }
 
 pub fn Clues.with_aliases(self, aliases: [Alias]) -> Clues {
-  Clues { ..self, work_folders: @work_folders + aliases.map(each => each.path) }
+  Clues { ..self, known_folders: @known_folders + aliases.map(each => each.path) }
 }
 
 // A name directly in one of these depends on who builds, or is random.
@@ -103,22 +104,22 @@ fn Clues.folder_end(self, file: [u8], at: Size) -> Size? {
   require at <= file.size
 
   // If work folders or aliases fit here, the path ends where the longest of them does.
-  claim every folder in @work_folders {
+  claim every folder in @known_folders {
     if fits_at(folder, file, at) {
-      result is some(end)
-        and end >= at + folder.size
-        and any longest in @work_folders { fits_at(longest, file, at) and end == at + longest.size }
+      result is some(end) and end >= at + folder.size and any longest in @known_folders {
+        fits_at(longest, file, at) and end == at + longest.size
+      }
     }
   }
 
-  work_folder_end = @work_folders
+  known_end = @known_folders
     .filter_map(folder => {
       end = at + folder.size
       if file[at..].starts_with(folder) and not continues_name(file, end) { end } else { none }
     })
     .max()
 
-  if work_folder_end is some(end) { return end }
+  if known_end is some(end) { return end }
   follows_option = file.get(at - 2) == '-'  // as in -I/home/ann
   if is_name_byte_at(file, at - 1) and not follows_option { return none }
   parent = try personal_folders.first_where(folder => file[at..].starts_with(folder))

@@ -77,7 +77,7 @@ pub fn compare<E>(
   // Pairing knows nothing of the aliases, and each difference is sorted with all of them.
   claim before Profile.of(_, used) { identical(used, pairing.clues_of(a, b)) }
   claim before difference.explain(_, _, used) {
-    every each in aliases { used.work_folders.has(each.path) }
+    every each in aliases { used.known_folders.has(each.path) }
   }
 
   clues = pairing.clues_of(a, b)
