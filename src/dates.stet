@@ -1,4 +1,8 @@
 // Recognizes dates and times in text, and in the headers of gzip, zip and tar files.
+//
+// No part of an address is a date. `Reader.step` never begins one inside a 0x number, and
+// `digits_end` lets none take its digits from an address.
+import ./addresses { is_digit_at }
 
 // The first layout that fits wins, so each comes before any that it begins with. The fields are
 // like strftime's, and `field_end` has their meanings.
@@ -43,16 +47,33 @@ const zip_entry_header: [u8; 4] = ['P', 'K', 3, 4]
 const zip_index_header: [u8; 4] = ['P', 'K', 1, 2]
 
 const digits = ascii_set("0123456789")
-const hex_digits = ascii_set("0123456789abcdefABCDEF")
-
-const hardware_address_size = 6 * 2 + 5
 
 // A count since 1970 looks like any other number, so it has to be near the time of the watch. This
 // leaves room for the usual test of setting one build's clock a year or so ahead.
 const max_seconds_from_watch = 2 * 366 * 24 * 60 * 60
 
-// Returns the end of the date or time that begins at `at`, if there's one.
-pub fn end_of_date(bytes: [u8], at: Size, watched_at: Moment) -> Size? {
+// Goes through a file from its start. The digits of a 0x number can only be told from a date's by
+// what came before them, which may be any distance back.
+pub type Reader { bytes: [u8], watched_at: Moment, pub readonly at: Size = 0 }
+
+pub fn Reader.new(bytes: [u8], watched_at: Moment) -> Reader { Reader { bytes, watched_at } }
+
+// Moves past a date and returns true, or else past a whole 0x number or one other byte.
+pub fn Reader.step(edit self) -> Bool {
+  if any_form_end(@bytes, @at, @watched_at) is some(end) {
+    @at = end
+    return true
+  }
+
+  @at = addresses.end_of_hex_number(@bytes, @at) else (@at + 1)
+  false
+}
+
+// Moves past something that the caller has recognized, such as a path.
+pub fn Reader.skip_to(edit self, end: Size) { @at = end }
+
+// Tries each form that a date can have: an archive's time, the layouts and a Unix time.
+fn any_form_end(bytes: [u8], at: Size, watched_at: Moment) -> Size? {
   if archive_time_size(bytes, at) is some(size) and at + size <= bytes.size { return at + size }
   if not may_begin_date(bytes, at) { return none }
   for layout in layouts {
@@ -60,33 +81,6 @@ pub fn end_of_date(bytes: [u8], at: Size, watched_at: Moment) -> Size? {
   }
 
   unix_time_end(bytes, at, watched_at)
-}
-
-// Returns the end of the number that begins with 0x at `at`, if there's one. No part of it is a
-// date, so a search for dates has to skip it.
-pub fn end_of_hex_number(bytes: [u8], at: Size) -> Size? {
-  ['0', 'x' | 'X', ..] = bytes[at..] else return none
-  if is_digit_at(bytes, at - 1) { none } else { bytes.skip(at + 2, hex_digits) }
-}
-
-// Whether the digit at `at` is in one of six hexadecimal pairs that are joined by colons.
-fn is_in_hardware_address(bytes: [u8], at: Size) -> Bool {
-  for start in at - hardware_address_size + 1..=at {
-    if is_hardware_address_at(bytes, start) { return true }
-  }
-
-  false
-}
-
-fn is_hardware_address_at(bytes: [u8], at: Int) -> Bool {
-  if bytes.get(at + 2) != ':' { return false }
-  address = bytes.slice(at, at + hardware_address_size) else return false
-  for offset, byte in address {
-    fits = if offset % 3 == 2 { byte == ':' } else { hex_digits.has(byte) }
-    if not fits { return false }
-  }
-
-  not is_digit_at(bytes, at - 1) and not is_digit_at(bytes, at + address.size)
 }
 
 // Returns the size of the time field that an archive has at `at`, if it has one there.
@@ -113,7 +107,6 @@ fn may_begin_date(bytes: [u8], at: Size) -> Bool {
   }
 }
 
-fn is_digit_at(bytes: [u8], at: Int) -> Bool { bytes.get(at) is some(byte) and byte.is_digit() }
 fn is_letter_at(bytes: [u8], at: Int) -> Bool { bytes.get(at) is some(byte) and byte.is_letter() }
 
 fn layout_end(bytes: [u8], start: Size, layout: [u8]) -> Size? {
@@ -152,7 +145,12 @@ fn field_end(bytes: [u8], at: Size, field: u8) -> Size? {
 
 fn number_end(bytes: [u8], at: Size, width: u8, low: u64, high: u64) -> Size? {
   number = try (try bytes.slice(at, at + width)).to_u64()
-  if low <= number <= high and not is_in_hardware_address(bytes, at) { at + width } else { none }
+  if low <= number <= high { digits_end(bytes, at, at + width) } else { none }
+}
+
+// Takes the digits from `at` to `end` for a part of a date, unless they're an address's.
+fn digits_end(bytes: [u8], at: Size, end: Size) -> Size? {
+  if addresses.is_met_at(bytes, at) { none } else { end }
 }
 
 // A name may be whole, or cut to three letters.
@@ -164,11 +162,7 @@ fn name_end(bytes: [u8], at: Size, names: [Text]) -> Size? {
 
 fn fraction_end(bytes: [u8], at: Size) -> Size? {
   if bytes.get(at) != '.' or not is_digit_at(bytes, at + 1) { return none }
-  if is_in_hardware_address(bytes, at + 1) or end_of_hex_number(bytes, at + 1) is not none {
-    return none
-  }
-
-  bytes.skip(at + 1, digits)
+  digits_end(bytes, at + 1, bytes.skip(at + 1, digits))
 }
 
 fn zone_end(bytes: [u8], at: Size) -> Size? {

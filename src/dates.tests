@@ -1,5 +1,12 @@
+// Returns the end of the date that a reader finds just after it has skipped to `at`.
+fn date_end(file: [u8], at: Size, watched_at: Moment) -> Size? {
+  var reader = Reader(file, watched_at)
+  reader.skip_to(at)
+  if reader.step() { reader.at } else { none }
+}
+
 fn date_at(text: Str, at: Size = 0) -> Str? {
-  text[at..try end_of_date(text, at, Moment.from_seconds(1_799_386_811))]
+  text[at..try date_end(text, at, Moment.from_seconds(1_799_386_811))]
 }
 
 test "the usual ways to write a date are found whole" {
@@ -59,7 +66,7 @@ test "a date never runs past the end of a file that's cut short" {
 fn dates_in(file: [u8]) -> List<(Int, Int)> {
   var found = List<(Int, Int)>()
   for at in 0..file.size {
-    if end_of_date(file, at, Moment.epoch()) is some(end) { found.push((at, end)) }
+    if date_end(file, at, Moment.epoch()) is some(end) { found.push((at, end)) }
   }
 
   found
@@ -73,4 +80,15 @@ test "the times in archives' headers are dates" {
   expect dates_in(concat(["PK\u{3}\u{4}", zeros(26), "PK\u{1}\u{2}", zeros(42)]))
     == [(10, 14), (42, 46)]
   expect dates_in(concat([zeros(512 + 257), "ustar", zeros(250)])) == [(648, 668)]
+}
+
+test "a reader finds no date in an address, and goes on to the one after it" {
+  address = each("0x20000104", "0Xa20240101", "00:11:22:33:44:55")
+  text = "{address} 20240101"
+  var reader = Reader(text, Moment.epoch()), ends = List<Size>()
+  while reader.at < text.size {
+    if reader.step() { ends.push(reader.at) }
+  }
+
+  expect ends == [text.size]
 }

@@ -62,36 +62,36 @@ pub proof fn equal_by_pieces(
 pub fn Clues.cut(self, file: [u8]) -> List<Piece> {
   claim covers(result, file.size)
 
-  var pieces = List<Piece>(), from = 0, at = 0
+  var pieces = List<Piece>(), from = 0, reader = dates.Reader(file, @watched_at)
   while from != file.size {
-    invariant covers(pieces, from) and from <= at
+    invariant covers(pieces, from) and from <= reader.at
 
-    if @date_or_path(file, at) is some(found) {
+    at = reader.at
+    kind = @step(file, edit reader)
+    to = reader.at
+    if kind is not :plain {
       if from < at { pieces.push(Piece { kind: :plain, from, to: at }) }
-      pieces.push(found)
-      at = found.to
-      from = at
-    } else {
-      at = dates.end_of_hex_number(file, at) else (at + 1)
-      if at == file.size or (file[at - 1] == '\n' and file[at] != '\n') {
-        pieces.push(Piece { kind: :plain, from, to: at })
-        from = at
-      }
+      pieces.push(Piece { kind, from: at, to })
+      from = to
+    } else if to == file.size or (file[to - 1] == '\n' and file[to] != '\n') {
+      pieces.push(Piece { kind, from, to })
+      from = to
     }
   }
 
   pieces
 }
 
-fn Clues.date_or_path(self, file: [u8], from: Size) -> Piece? {
-  path_end = if file[from] == '/' {
-    @folder_end(file, from)
-  } else {
-    @temporary_name_end(file, from)
+// Moves past a path, a date or some plain bytes, and says which.
+fn Clues.step(self, file: [u8], edit reader: dates.Reader) -> PieceKind {
+  at = reader.at
+  path_end = if file[at] == '/' { @folder_end(file, at) } else { @temporary_name_end(file, at) }
+  if path_end is some(end) {
+    reader.skip_to(end)
+    return :path
   }
 
-  if path_end is some(to) { return Piece { kind: :path, from, to } }
-  Piece { kind: :date, from, to: try dates.end_of_date(file, from, @watched_at) }
+  if reader.step() { :date } else { :plain }
 }
 
 spec fn fits_at(folder: [u8], file: [u8], at: Size) -> Bool {
