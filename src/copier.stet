@@ -18,7 +18,6 @@ import ./source { Source, SourceFile }
 // These keep each call of `work` short, so that one large file doesn't make it miss small ones.
 const opens_per_turn = 256
 const questions_per_turn = 16
-const checks_per_turn = 16
 const slices_per_turn = 16
 const slice_bytes = 256 * 1024
 
