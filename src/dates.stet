@@ -59,7 +59,8 @@ pub type Reader { bytes: [u8], watched_at: Moment, pub readonly at: Size = 0 }
 pub fn Reader.new(bytes: [u8], watched_at: Moment) -> Reader { Reader { bytes, watched_at } }
 
 // Moves past a date and returns true, or else past a whole 0x number or one other byte.
-pub fn Reader.step(edit self) -> Bool {
+// It's inline because it runs at nearly every byte.
+pub inline fn Reader.step(edit self) -> Bool {
   if any_form_end(@bytes, @at, @watched_at) is some(end) {
     @at = end
     return true

@@ -82,8 +82,9 @@ pub fn Clues.cut(self, file: [u8]) -> List<Piece> {
   pieces
 }
 
-// Moves past a path, a date or some plain bytes, and says which.
-fn Clues.step(self, file: [u8], edit reader: dates.Reader) -> PieceKind {
+// Moves past a path, a date or some plain bytes, and says which. A call for each byte would slow
+// `cut` by a tenth, so it's inline.
+inline fn Clues.step(self, file: [u8], edit reader: dates.Reader) -> PieceKind {
   at = reader.at
   path_end = if file[at] == '/' { @folder_end(file, at) } else { @temporary_name_end(file, at) }
   if path_end is some(end) {
