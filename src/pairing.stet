@@ -47,9 +47,11 @@ pub fn pair_up<E>(a: Build, b: Build, profile_of: fn(Side, Capture) -> Profile f
 
 // Returns the other pairs. A file that loses one has its equal versions paired instead.
 fn give_up(mispaired: Set<Pair>, lined_up: Pairs, files: [Twins], a: Build, b: Build) -> Pairs {
+  claim every pair in result.all { is_of_captures(pair, a, b) }
+
   var kept = Pairs()
   for pair in lined_up.all {
-    if not mispaired.has(pair) { kept.offer(pair) }
+    if not mispaired.has(pair) { twins.offer_captures(pair, a, b, edit kept) }
   }
 
   for file in files {

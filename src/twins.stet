@@ -79,7 +79,8 @@ pub fn Twins.pair_equal_leftovers(self, a: Build, b: Build, edit captures: Pairs
   }
 }
 
-fn offer_captures(pair: Pair, a: Build, b: Build, edit captures: Pairs) {
+// Offers the pair unless one of its versions is unseen.
+pub fn offer_captures(pair: Pair, a: Build, b: Build, edit captures: Pairs) {
   if not a.sightings[pair.a].is_unseen() and not b.sightings[pair.b].is_unseen() {
     captures.offer(pair)
   }
