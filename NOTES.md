@@ -56,7 +56,8 @@
   bytes that way, as by truncating it by name, makes a version. Until a copy shows which it was, the
   version is *in doubt*, and unseen.
 - A write or a close through one name counts for each other name that the file has then, if the watcher
-  has opened it by that name. Making or removing a link adds no version to the others.
+  has opened it by that name. Making or removing a link adds no version to the others. A new link and
+  a write that comes before its copy make one version under the link's name.
 - After a blind spot, or a write to a name that couldn't be opened, each captured file whose size or
   times have changed is treated as if its time had been set. All the writes that this finds are one version.
 - A renamed file is reported under its last name, with all of its versions. Renaming a watched folder
@@ -82,7 +83,8 @@
 - A lone candidate in each build is a pair. Several are paired by equal contents in every version,
   then in the last, then by equal contents apart from dates and paths, then by rare words, and last by
   order, which the report calls a guess. Weak likeness and order aren't used if either build has a gap in
-  the group. Likeness is weak if neither file shares a word with another of its build.
+  the group. Likeness is weak if neither file shares a word with another of its build. Files that only
+  end alike count as equal, even if both builds have a gap.
 - A candidate counts as unseen if its last version is, leaving out those in doubt, or if all of them are
   in doubt. A blind spot that names no folder, as for dropped events, swapped names or a killed watcher,
   is a gap in every group of its build.
